@@ -1,0 +1,23 @@
+# Notes
+
+## Open questions
+- **Is the venue's cut taken before or after discounts?** The spec doesn't say. It's taken after,
+  from what the counts say was sold, and not from the takings, so a short till is the band's loss.
+- **Sales tax, card fees and second currencies** aren't in the spec, and aren't handled. A tour has
+  one currency, and the cut is taken from prices as they're entered.
+- **How long does a reprint take?** The spec doesn't say where that comes from. The manager enters
+  the printer's days for each item and the carrier's days for each stop. They're whole 24-hour days
+  from the order, and know nothing of weekends or holidays.
+
+## What must always hold
+1. What we sold is the count in, plus additions, less the count out, giveaways and damage. A night
+   whose counts are missing or impossible isn't settled.
+2. The venue never takes a cut of a giveaway, or more than its rate for each kind of item.
+3. A reprint is only sent to a stop that accepts parcels, and that it reaches before we leave.
+4. A settled night stays as it was settled, unless a manager reopens it.
+5. Each night's sales leave the van's stock once, each reprint joins it once, and it's never
+   below zero.
+6. The reprint that we're told to order covers the rest of the tour from where it catches up, and
+   doesn't repeat what's already on its way.
+7. Nobody outside our crew sees or changes our tour, and a seller can't change its deals or order
+   reprints.
