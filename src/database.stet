@@ -1,0 +1,29 @@
+// The tables. Every statement in the program is checked against them.
+import server/db
+import server/idempotency_sql
+import server/owned
+
+pub type Migrations {}
+
+// At startup the server runs any of these that it hasn't run before. To change a table, add a step
+// at the end, and never edit one that has run.
+pub Migrations is db.Schema {
+  steps = [
+    // Another app has another id, so neither starts on the other's database.
+    db.app_id("0ada14d5f813f86a"),
+    idempotency_sql.create_table,
+    db.step(
+      "create_account",
+      """
+        create table account (
+          id bigserial primary key,
+          name text not null,
+          role text not null,
+          token_hash bytea unique);
+        insert into account (name, role) values ('admin', 'staff')
+        """,
+    ),
+    owned.create_memberships_table,
+    db.step("create_tour", "create table tour (id text primary key, name text not null)"),
+  ]
+}
