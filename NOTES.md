@@ -21,3 +21,7 @@
    doesn't repeat what's already on its way.
 7. Nobody outside our crew sees or changes our tour, and a seller can't change its deals or order
    reprints.
+
+## Other rules
+- A tour always has a manager. An invitation works once, for a week, and only while its sender is
+  still a manager.

@@ -1,15 +1,18 @@
 // Who is calling, and which rows they may reach. A statement takes each table from one of these
 // functions, and the library adds the owner's condition, so a handler can't forget it.
 
+import error
 import json { Json }
 import keys
+import sha256
 import sql { Row }
 import server/auth
 import server/db { Tx }
 import server/http { SignedIn, Staff }
 import server/owned
 import server/row_ids
-import server/tables
+import server/tables { Admits, OfTenant }
+import server/verbs
 
 // ## Signing in
 
@@ -53,6 +56,48 @@ pub fn accounts_for_staff(staff: Staff<Text>) -> sql.Writable<Accounts, sql.Ever
   Accounts.whole().for_staff(staff)
 }
 
+pub fn own_account(caller: SignedIn<Text>) -> sql.Writable<Accounts> {
+  Accounts.writable(caller.owner())
+}
+
+// ## Crews
+// A route under /tours/:tour takes a Crew or a Manager. Anyone who isn't on that tour's crew gets
+// 404. On a route that writes, admitting either locks the tour until the commit.
+
+pub type Job = seller | manager
+pub Job is Json
+pub Job is Row
+
+pub data Seat is Row { role: Job }
+pub type Seats = tables.Seats<Seat>
+
+data InTour { tour: Text }
+
+// A seller or a manager.
+pub check Crew { tour: owned.Tenant }
+
+pub Crew is verbs.Caller<Text> {
+  checks = ["crew"]
+  fn admit(take by: SignedIn<Text>, given: InTour, edit tx: Tx) -> Crew {
+    (tour, _) = Seats.admit_in(edit tx, by.owner(), given.tour)
+    Crew { tour }
+  }
+}
+
+pub check Manager { pub readonly crew: Crew, pub readonly account: Text }
+
+pub Manager is verbs.Caller<Text> {
+  checks = ["crew", "manager"]
+  fn admit(take by: SignedIn<Text>, given: InTour, edit tx: Tx) -> Manager {
+    (tour, seat) = Seats.admit_in(edit tx, by.owner(), given.tour)
+    if seat.role is not :manager { fail error.forbidden("only a manager may do that") }
+    Manager { crew: Crew { tour }, account: copy by.id }
+  }
+}
+
+pub fn Crew.seats(self) -> sql.Rows<Seats> { Seats.readable(@tour) }
+pub fn Manager.seats(self) -> sql.Writable<Seats> { Seats.writable(@crew.tour) }
+
 // ## Tours
 // Each tour is a tenant, and owns every row below.
 
@@ -70,4 +115,40 @@ pub Tours is row_ids.Table {
 // Makes a tour that the caller manages, and returns the place for its row.
 pub fn start_tour(edit tx: Tx, caller: SignedIn<Text>) -> sql.Writable<Tours> {
   Tours.writable(owned.create_tenant(edit tx, caller.owner(), "manager"))
+}
+
+pub fn tours_of(caller: SignedIn<Text>) -> sql.Rows<Tours> {
+  Tours.readable_in(Seats.tenants_of(caller.owner()))
+}
+
+// ## Invitations
+
+pub type Invitations {}
+
+Invitations is tables.OfTenant {
+  name = "invitation"
+  tenant_column = "tour_id"
+}
+
+pub fn Manager.invitations(self) -> sql.Writable<Invitations> { Invitations.writable(@crew.tour) }
+
+// Uses up an invitation, and puts the caller on its tour's crew. Returns that tour's one row.
+pub fn accept_invitation(edit tx: Tx, caller: SignedIn<Text>, token: Str) -> sql.Rows<Tours> {
+  hash = sha256.sha256(token)
+  tour = error.found(owned.owner_by_row_in(edit tx, Invitations.whole(), "token_hash", hash))
+  tx.lock(tour)
+  job = error.found(tx.execute_one<Job>("""
+    delete from {Invitations.writable(tour)} where token_hash = {hash} and expires_at > now()
+    returning job
+    """))
+
+  added = tx.execute_and_count("""
+    insert into {Seats.writable(tour)} (who, role) values ({caller.id}, {job})
+    on conflict (tenant, who) do nothing
+    """)
+  if added == 0 {
+    fail error.conflict("you're on that crew already", code: "already_on_crew")
+  }
+
+  Tours.readable(tour)
 }

@@ -25,5 +25,21 @@ pub Migrations is db.Schema {
     ),
     owned.create_memberships_table,
     db.step("create_tour", "create table tour (id text primary key, name text not null)"),
+    db.step(
+      "count_tours_started",
+      "alter table account add column tours_started int not null default 0",
+    ),
+    db.step(
+      "create_invitation",
+      """
+        create table invitation (
+          token_hash bytea primary key,
+          tour_id text not null references tour,
+          job text not null,
+          sent_by text not null,
+          expires_at timestamptz not null);
+        create index invitation_by_tour on invitation (tour_id)
+        """,
+    ),
   ]
 }

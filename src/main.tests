@@ -2,9 +2,10 @@
 // clock starts on 2027-03-01, just after 09:00 UTC.
 import json
 import keys { FakeKeys }
+import tasks
 import server/access_test { Customer }
 import server/db { Schema }
-import server/scenarios { TestClient, anonymous, as_user }
+import server/scenarios { Reply, TestClient, anonymous, as_user, day, move_clock }
 import server/test_db
 
 with scenarios
@@ -42,12 +43,84 @@ test "only staff hand out tokens, and a new token ends the last one" {
   })
 }
 
+// A tour with its crew. `path` is the start of each of its routes.
+data Band { path: Text, manager: TestClient, manager_id: Int, seller: TestClient, seller_id: Int }
+
+fn invite(manager: TestClient, tour_path: Str, job: Str) -> Text {
+  manager.post("{tour_path}/invitations", json.object().put("job", job).finish()).text_at("token")
+}
+
+fn join(client: TestClient, token: Str) -> Reply {
+  client.post("/join", json.object().put("token", token).finish())
+}
+
+fn new_band(name: Str = "ann") -> Band {
+  (manager_id, manager) = add_account(name)
+  (seller_id, seller) = add_account("{name}-seller")
+  id = manager.post("/tours", json.object().put("name", name).finish()).text_at("id")
+  expect join(seller, invite(manager, "/tours/{id}", "seller")).text_at("id") == id
+  Band { path: "/tours/{id}", manager, manager_id, seller, seller_id }
+}
+
+test "only a manager changes the crew, and someone who's removed loses the tour" {
+  with_server(() => {
+    band = new_band()
+    seat = "{band.path}/crew/{band.seller_id}"
+    expect band.seller.get("/tours").text_at("items.0.name") == "ann"
+    expect band.seller.get("{band.path}/crew").text_at("items.1.job") == "seller"
+    expect band.seller.put(seat, `{"job":"manager"}`).status() == 403
+    expect band.manager.put("{band.path}/crew/999", `{"job":"seller"}`).status() == 404
+
+    expect band.manager.delete(seat).status() == 204
+    expect band.seller.get("{band.path}/crew").status() == 404
+    expect band.seller.get("/tours").int_at("items.size") == 0
+  })
+}
+
+test "an invitation works once, for a week, and only while its sender manages the tour" {
+  with_server(() => {
+    band = new_band()
+    ((_, bo), (_, cy)) = (add_account("bo"), add_account("cy"))
+    used = invite(band.manager, band.path, "manager")
+    expect join(band.seller, used).text_at("code") == "already_on_crew"
+    expect join(bo, used).status() == 201 and join(cy, used).status() == 404
+
+    (stale, orphaned) = (invite(bo, band.path, "seller"), invite(band.manager, band.path, "seller"))
+    expect bo.put("{band.path}/crew/{band.manager_id}", `{"job":"seller"}`).status() == 204
+    expect join(cy, orphaned).status() == 404
+    move_clock(day * 8)
+    expect join(cy, stale).status() == 404
+  })
+}
+
+test "when both managers step down at once, one of them stays" {
+  with_server(() => {
+    band = new_band()
+    _ = band.manager.put("{band.path}/crew/{band.seller_id}", `{"job":"manager"}`)
+    (first, second) = tasks.all(
+      () => band.manager.delete("{band.path}/crew/{band.manager_id}").status(),
+      () => band.seller.put("{band.path}/crew/{band.seller_id}", `{"job":"seller"}`).status(),
+    )
+    expect [first, second].sorted() == [204, 409]
+  })
+}
+
 // ## Every route
 
 fn set_up_band(name: Str) -> Customer {
-  (_, manager) = add_account(name)
-  _ = manager.post("/tours", json.object().put("name", name).finish())
-  Customer { people: [manager] }
+  band = new_band(name)
+  (spare_id, spare) = add_account("{name}-spare")
+  spare_seat = "{band.path}/crew/{spare_id}"
+  _ = join(spare, invite(band.manager, band.path, "manager"))
+
+  Customer {
+    people: [band.manager, band.seller],
+    refused: [
+      (band.seller, "PUT DELETE /tours/:tour/crew/*"),
+      (band.seller, "POST /tours/:tour/invitations"),
+    ],
+    leavers: [(spare, band.manager.new_request("DELETE", spare_seat, ""))],
+  }
 }
 
 // This finds each route by itself, and fails if one band can see or change another's data. If it
@@ -55,6 +128,7 @@ fn set_up_band(name: Str) -> Customer {
 test "each route keeps bands apart" {
   set_time_limit(5m)
   access_test.run(with_server, set_up_band, [
-    :untested("/accounts/*"),  // Only staff can call these.
+    :shared_input("POST /join", "token"),  // An invitation works for whoever has it.
+    :untested("/accounts/*"),              // Only staff can call these.
   ])
 }
