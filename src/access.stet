@@ -6,6 +6,7 @@ import json { Json }
 import keys
 import sha256
 import sql { Row }
+import uuid { Uuid }
 import server/auth
 import server/db { Tx }
 import server/http { SignedIn, Staff }
@@ -152,3 +153,35 @@ pub fn accept_invitation(edit tx: Tx, caller: SignedIn<Text>, token: Str) -> sql
 
   Tours.readable(tour)
 }
+
+// ## Items
+// The crew reads them, and a manager changes them.
+
+pub type Items {}
+
+Items is tables.OfTenant {
+  name = "item"
+  tenant_column = "tour_id"
+}
+
+pub Items is row_ids.Table {
+  Key = Uuid
+  fn column() -> row_ids.Column { Items.whole().ids_in("id") }
+}
+
+pub type Skus {}
+
+Skus is tables.OfTenant {
+  name = "sku"
+  tenant_column = "tour_id"
+}
+
+pub Skus is row_ids.Table {
+  Key = Uuid
+  fn column() -> row_ids.Column { Skus.whole().ids_in("id") }
+}
+
+pub fn Crew.items(self) -> sql.Rows<Items> { Items.readable(@tour) }
+pub fn Crew.skus(self) -> sql.Rows<Skus> { Skus.readable(@tour) }
+pub fn Manager.items(self) -> sql.Writable<Items> { Items.writable(@crew.tour) }
+pub fn Manager.skus(self) -> sql.Writable<Skus> { Skus.writable(@crew.tour) }

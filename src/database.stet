@@ -7,6 +7,9 @@ pub type Migrations {}
 
 // At startup the server runs any of these that it hasn't run before. To change a table, add a step
 // at the end, and never edit one that has run.
+//
+// A tour's rows have random ids, which say nothing about other tours. A column `n` keeps the order
+// in which they were added, and is never shown.
 pub Migrations is db.Schema {
   steps = [
     // Another app has another id, so neither starts on the other's database.
@@ -39,6 +42,29 @@ pub Migrations is db.Schema {
           sent_by text not null,
           expires_at timestamptz not null);
         create index invitation_by_tour on invitation (tour_id)
+        """,
+    ),
+    db.step(
+      "create_item_and_sku",
+      """
+        create table item (
+          tour_id text not null references tour,
+          id uuid primary key default gen_random_uuid(),
+          n bigserial,
+          name text not null,
+          kind text not null,
+          print_days int,
+          unique (tour_id, id));
+        create table sku (
+          tour_id text not null,
+          id uuid primary key default gen_random_uuid(),
+          n bigserial,
+          item_id uuid not null,
+          size text not null,
+          price numeric(9, 2) not null,
+          foreign key (tour_id, item_id) references item (tour_id, id),
+          unique (tour_id, id),
+          unique (tour_id, item_id, size))
         """,
     ),
   ]

@@ -105,6 +105,50 @@ test "when both managers step down at once, one of them stays" {
   })
 }
 
+// ## Items
+
+// A shirt at 25.00 that takes 3 days to print, and a record at 30.00 that can't be reprinted.
+data Merch { shirt: Text, medium: Text, large: Text, record: Text, lp: Text }
+
+fn Band.add_merch(self) -> Merch {
+  shirt = @manager.post(
+    "{@path}/items",
+    `
+      {"name":"Moth shirt","kind":"apparel","print_days":3,
+       "skus":[{"size":"M","price":25},{"size":"L","price":25}]}
+      `,
+  )
+  record = @manager.post(
+    "{@path}/items",
+    `{"name":"Debut","kind":"music","skus":[{"size":"LP","price":30}]}`,
+  )
+
+  Merch {
+    shirt: shirt.text_at("id"),
+    medium: shirt.text_at("skus.0.id"),
+    large: shirt.text_at("skus.1.id"),
+    record: record.text_at("id"),
+    lp: record.text_at("skus.0.id"),
+  }
+}
+
+test "a manager keeps the list of items, and each size is on it once" {
+  with_server(() => {
+    band = new_band()
+    merch = band.add_merch()
+    (shirt, lp) = ("{band.path}/items/{merch.shirt}", "{band.path}/skus/{merch.lp}")
+    expect band.manager.post("{shirt}/skus", `{"size":"XXL","price":27.5}`).status() == 201
+    expect band.manager.post("{shirt}/skus", `{"size":"M","price":25}`).status() == 409
+    expect band.manager.patch(shirt, `{"print_days":null}`).json_at("print_days") == "null"
+    expect band.manager.patch(lp, `{"price":28}`).json_at("price") == "28.00"
+    expect band.manager.patch(lp, `{"price":-1}`).status() == 400
+    expect band.manager.patch(lp, `{"price":1.005}`).status() == 400
+
+    listed = band.seller.get("{band.path}/items")
+    expect listed.int_at("items.size") == 2 and listed.json_at("items.0.skus.2.price") == "27.50"
+  })
+}
+
 // ## Every route
 
 fn set_up_band(name: Str) -> Customer {
@@ -112,12 +156,19 @@ fn set_up_band(name: Str) -> Customer {
   (spare_id, spare) = add_account("{name}-spare")
   spare_seat = "{band.path}/crew/{spare_id}"
   _ = join(spare, invite(band.manager, band.path, "manager"))
+  merch = band.add_merch()
+  _ = band.manager.post(
+    "{band.path}/items",
+    `{"name":"Poster","kind":"other","skus":[{"size":"A2","price":10}]}`,
+  )
+  _ = band.manager.post("{band.path}/items/{merch.shirt}/skus", `{"size":"S","price":25}`)
 
   Customer {
     people: [band.manager, band.seller],
     refused: [
       (band.seller, "PUT DELETE /tours/:tour/crew/*"),
       (band.seller, "POST /tours/:tour/invitations"),
+      (band.seller, "POST PATCH /tours/:tour/items/* /tours/:tour/skus/*"),
     ],
     leavers: [(spare, band.manager.new_request("DELETE", spare_seat, ""))],
   }

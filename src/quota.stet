@@ -4,6 +4,7 @@ import error
 pub table Quota | most: Int {
   tours         | 1000  // that an account has started
   crew          | 100   // with those who are invited
+  skus          | 500
 }
 
 // Fails if there would be more than the quota allows.

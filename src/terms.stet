@@ -1,4 +1,19 @@
 // The values that the whole service shares, each with the range that it's held to where it comes
 // in.
 
+import json { Json }
+import sql { Row }
+
 pub type Name = Text where 1 <= it.char_count() <= 100
+
+// What a venue sets a rate for. Shirts are apparel, and records are music.
+pub type Kind = apparel | music | other
+pub Kind is Json
+pub Kind is Row
+
+// An amount in the tour's one currency.
+pub type Money = Decimal(2)
+pub type Price = Money where 0 <= it <= 1_000_000
+
+// Whole days of 24 hours, at the printer or with the carrier.
+pub type Days = Int where 0 <= it <= 365

@@ -1,0 +1,94 @@
+// What the band sells. An item has a SKU for each of its sizes, and a record has just one. Counts,
+// stock and sales all go by SKU.
+import error
+import json { Json }
+import sql { Row }
+import uuid { Uuid }
+import server/db { Tx }
+import server/http { Created }
+import server/row
+import server/row_ids { Id }
+import server/verbs { Verbs }
+import ./access { Crew, Items, Manager, Skus }
+import ./quota { Quota }
+import ./terms { Days, Kind, Name, Price }
+
+pub fn add_routes(edit router: http.Router<Text>) {
+  router.change("POST /tours/:tour/items", add_item)
+  router.query("GET /tours/:tour/items", list_items)
+  router.change("PATCH /tours/:tour/items/:id", change_item)
+  router.change("POST /tours/:tour/items/:id/skus", add_sku)
+  router.change("PATCH /tours/:tour/skus/:id", change_sku)
+}
+
+// An item with no `print_days` can't be reprinted.
+data ItemDetails is Json { name: Name, kind: Kind, print_days: Days? }
+data SkuDetails is Json { size: Name, price: Price }
+
+data ItemRow is Row { id: Uuid, details: ItemDetails }
+data SkuRow is Row { id: Uuid, details: SkuDetails }
+data SkuOfItem is Row { item_id: Uuid, sku: Sku }
+
+pub data Sku is Json, Row { id: Id<Skus>, size: Text, price: Price }
+pub data Item { id: Id<Items>, name: Text, kind: Kind, print_days: Days?, skus: List<Sku> }
+pub Item is Json { writes_null = true }
+
+pub fn all(crew: Crew, edit tx: Tx) -> List<Item> {
+  skus = tx.all<SkuOfItem>("select * from {crew.skus()} order by n")
+  tx.all<ItemRow>("select * from {crew.items()} order by n").map(item => {
+    item.with_skus(skus.filter(each => each.item_id == item.id).map(each => each.sku))
+  })
+}
+
+// Fails with 404 if the tour has no such item.
+pub fn find(crew: Crew, edit tx: Tx, id: Uuid) -> Item {
+  item = error.found(tx.find<ItemRow>(crew.items(), id))
+  item.with_skus(tx.all<Sku>("select * from {crew.skus()} where item_id = {id} order by n"))
+}
+
+fn ItemRow.with_skus(self, take skus: List<Sku>) -> Item {
+  ItemDetails { name, kind, print_days } = @details
+  Item { id: Id<Items>(@id), name, kind, print_days, skus }
+}
+
+data NewItem is Json { name: Name, kind: Kind, print_days: Days?, skus: NewSkus }
+type NewSkus = List<SkuDetails> where not it.is_empty(), "needs at least one size"
+
+fn add_item(manager: Manager, edit tx: Tx, new: NewItem) -> Created<Item> {
+  id = row.required(tx.execute_one<Uuid>("""
+    insert into {manager.items()} (name, kind, print_days)
+    values ({new.name}, {new.kind}, {new.print_days}) returning id
+    """))
+
+  insert_skus(manager, edit tx, id, new.skus)
+  Created(find(manager.crew, edit tx, id))
+}
+
+data NewSku is Row { item_id: Uuid, details: SkuDetails }
+
+fn insert_skus(manager: Manager, edit tx: Tx, item_id: Uuid, skus: [SkuDetails]) {
+  Quota.skus.check(skus.size + row.required(tx.one<Int>("select count(*) from {manager.skus()}")))
+  _ = tx.insert_all(manager.skus(), skus.map(details => NewSku { item_id, details }))
+}
+
+data ItemList is Json { items: List<Item> }
+
+fn list_items(crew: Crew, edit tx: Tx) -> ItemList { ItemList { items: all(crew, edit tx) } }
+
+fn change_item(manager: Manager, edit tx: Tx, id: Uuid, patch: http.Patch<ItemDetails>) -> Item {
+  item = error.found(tx.find<ItemRow>(manager.items(), id))
+  tx.save(manager.items(), item, ItemRow { id, details: patch.applied_to(item.details) })
+  find(manager.crew, edit tx, id)
+}
+
+fn add_sku(manager: Manager, edit tx: Tx, id: Uuid, new: SkuDetails) -> Created<Item> {
+  _ = error.found(tx.find<ItemRow>(manager.items(), id))
+  insert_skus(manager, edit tx, id, [new])
+  Created(find(manager.crew, edit tx, id))
+}
+
+fn change_sku(manager: Manager, edit tx: Tx, id: Uuid, patch: http.Patch<SkuDetails>) -> Sku {
+  sku = error.found(tx.find<SkuRow>(manager.skus(), id))
+  tx.save(manager.skus(), sku, SkuRow { id, details: patch.applied_to(sku.details) })
+  row.required(tx.find<Sku>(manager.skus(), Id<Skus>(id)))
+}
