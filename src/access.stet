@@ -185,3 +185,15 @@ pub fn Crew.items(self) -> sql.Rows<Items> { Items.readable(@tour) }
 pub fn Crew.skus(self) -> sql.Rows<Skus> { Skus.readable(@tour) }
 pub fn Manager.items(self) -> sql.Writable<Items> { Items.writable(@crew.tour) }
 pub fn Manager.skus(self) -> sql.Writable<Skus> { Skus.writable(@crew.tour) }
+
+// ## The van
+// The whole crew loads it and corrects its stock.
+
+pub type VanChanges {}
+
+VanChanges is tables.OfTenant {
+  name = "van_change"
+  tenant_column = "tour_id"
+}
+
+pub fn Crew.van_changes(self) -> sql.Writable<VanChanges> { VanChanges.writable(@tour) }

@@ -1,5 +1,6 @@
 // The tables. Every statement in the program is checked against them.
 import server/db
+import server/db_rules
 import server/idempotency_sql
 import server/owned
 
@@ -66,6 +67,27 @@ pub Migrations is db.Schema {
           unique (tour_id, id),
           unique (tour_id, item_id, size))
         """,
+    ),
+    db.step(
+      "create_van_change",
+      """
+        create table van_change (
+          tour_id text not null,
+          id uuid primary key default gen_random_uuid(),
+          at timestamptz not null default now(),
+          sku_id uuid not null,
+          units int not null,
+          note text not null default '',
+          foreign key (tour_id, sku_id) references sku (tour_id, id));
+        create index van_change_by_sku on van_change (sku_id);
+        create index van_change_by_time on van_change (tour_id, at, id)
+        """,
+    ),
+    db_rules.always(
+      "van_is_never_below_zero",
+      "sku",
+      "(select coalesce(sum(units), 0) from van_change where sku_id = sku.id) >= 0",
+      message: "That takes more from the van than it has. Record what was loaded first.",
     ),
   ]
 }

@@ -46,6 +46,12 @@ pub fn find(crew: Crew, edit tx: Tx, id: Uuid) -> Item {
   item.with_skus(tx.all<Sku>("select * from {crew.skus()} where item_id = {id} order by n"))
 }
 
+// Refuses a request's lines unless each names a different SKU of this tour.
+pub fn check_skus(crew: Crew, edit tx: Tx, ids: [Uuid]) {
+  found = row.required(tx.one<Int>("select count(*) from {crew.skus()} where id = any({ids})"))
+  error.check(found == ids.size, "a sku_id is unknown, or is there twice", code: "bad_sku")
+}
+
 fn ItemRow.with_skus(self, take skus: List<Sku>) -> Item {
   ItemDetails { name, kind, print_days } = @details
   Item { id: Id<Items>(@id), name, kind, print_days, skus }

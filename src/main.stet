@@ -14,11 +14,13 @@ import ./accounts
 import ./database
 import ./items
 import ./tours
+import ./van
 
 fn add_routes(edit router: http.Router<Text>) {
   accounts.add_routes(edit router)
   tours.add_routes(edit router)
   items.add_routes(edit router)
+  van.add_routes(edit router)
   router.health("/healthz", () => true)
 }
 

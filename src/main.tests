@@ -1,6 +1,6 @@
 // These tests run the real server beside an empty database, on a simulated network and clock. The
 // clock starts on 2027-03-01, just after 09:00 UTC.
-import json
+import json { Json }
 import keys { FakeKeys }
 import tasks
 import server/access_test { Customer }
@@ -149,6 +149,48 @@ test "a manager keeps the list of items, and each size is on it once" {
   })
 }
 
+// ## The van
+
+data SkuUnits is Json { sku_id: Text, units: Int }
+
+// The JSON of a request's lines, to which a test may add other fields.
+fn lines(pairs: [(Text, Int)]) -> json.Writer {
+  json.object().put("lines", pairs.map(((sku_id, units)) => SkuUnits { sku_id, units }))
+}
+
+fn Band.load(self, pairs: [(Text, Int)]) -> Reply {
+  @seller.post("{@path}/van/changes", lines(pairs).finish())
+}
+
+// The units of each SKU, in the order that they were added.
+fn Band.van(self) -> List<Int> {
+  van = @seller.get("{@path}/van")
+  List.filled_by(van.int_at("items.size"), at => van.int_at("items.{at}.units"))
+}
+
+test "the van has what was loaded, and a change that it can't bear is refused whole" {
+  with_server(() => {
+    band = new_band()
+    Merch { medium, lp, .. } = band.add_merch()
+    expect band.load([(medium, 40), (lp, 10)]).status() == 204
+    expect band.load([(medium, -2)]).status() == 204
+    expect band.load([(medium, 5), (lp, -11)]).status() == 409
+    expect band.load([(medium, 5), (medium, 5)]).text_at("code") == "bad_sku"
+    expect band.van() == [38, 0, 10]
+    expect band.seller.get("{band.path}/van/changes").int_at("items.size") == 3
+  })
+}
+
+test "when two people take the last units at once, only one gets them" {
+  with_server(() => {
+    band = new_band()
+    Merch { lp, .. } = band.add_merch()
+    _ = band.load([(lp, 10)])
+    expect tasks.map_index(2, _ => band.load([(lp, -7)]).status()).sorted() == [204, 409]
+    expect band.van() == [0, 0, 3]
+  })
+}
+
 // ## Every route
 
 fn set_up_band(name: Str) -> Customer {
@@ -162,6 +204,9 @@ fn set_up_band(name: Str) -> Customer {
     `{"name":"Poster","kind":"other","skus":[{"size":"A2","price":10}]}`,
   )
   _ = band.manager.post("{band.path}/items/{merch.shirt}/skus", `{"size":"S","price":25}`)
+  _ = band.load([(merch.medium, 50), (merch.large, 50), (merch.lp, 50)])
+  changes = "{band.path}/van/changes"
+  _ = band.seller.get("{changes}?after={band.seller.get("{changes}?limit=1").text_at("next")}")
 
   Customer {
     people: [band.manager, band.seller],

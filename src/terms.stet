@@ -5,6 +5,10 @@ import json { Json }
 import sql { Row }
 
 pub type Name = Text where 1 <= it.char_count() <= 100
+pub type Note = Text where it.char_count() <= 200
+
+// The most of one SKU that one count, entry or order may have.
+pub const max_units = 100_000
 
 // What a venue sets a rate for. Shirts are apparel, and records are music.
 pub type Kind = apparel | music | other

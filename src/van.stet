@@ -1,0 +1,61 @@
+// The van's stock, which is the sum of a list of changes.
+import json { Json }
+import sql { Row }
+import uuid { Uuid }
+import server/db { Page, Tx }
+import server/http
+import server/owned
+import server/row
+import server/verbs { Verbs }
+import ./access { Crew }
+import ./items
+import ./quota { Quota }
+import ./terms { Note, max_units }
+
+pub fn add_routes(edit router: http.Router<Text>) {
+  router.query("GET /tours/:tour/van", show_van)
+  router.change("POST /tours/:tour/van/changes", add_changes)
+  router.query("GET /tours/:tour/van/changes", list_changes)
+}
+
+data Stock is Json, Row { sku_id: Uuid, item: Text, size: Text, units: Size }
+
+fn stock_list(crew: Crew, edit tx: Tx) -> List<Stock> {
+  tx.all<Stock>("""
+    select sku.id as sku_id, item.name as item, sku.size, coalesce(total.units, 0)::bigint as units
+    from {crew.skus()}
+    join {crew.items()} on item.id = sku.item_id
+    left join (select sku_id, sum(units) as units from {crew.van_changes()} group by sku_id) total
+      on total.sku_id = sku.id
+    order by item.n, sku.n
+    """)
+}
+
+data Van is Json { items: List<Stock> }
+
+fn show_van(crew: Crew, edit tx: Tx) -> Van { Van { items: stock_list(crew, edit tx) } }
+
+// Units that are loaded, or taken off if it's negative. It's a difference and not a new total, so
+// it means the same whether or not last night has been settled yet.
+type Difference = Int where -max_units <= it <= max_units
+
+data ChangeLine is Json { sku_id: Uuid, units: Difference }
+data NewChanges is Json { lines: List<ChangeLine>, note: Note = "" }
+data ChangeByHand is Row { line: ChangeLine, note: Text }
+
+// The database refuses a change that would leave less than none.
+fn add_changes(crew: Crew, edit tx: Tx, new: NewChanges) {
+  items.check_skus(crew, edit tx, new.lines.map(line => line.sku_id))
+  by_hand = row.required(tx.one<Int>("select count(*) from {crew.van_changes()}"))
+  Quota.van_changes.check(by_hand + new.lines.size)
+  _ = tx.insert_all(
+    crew.van_changes(),
+    new.lines.map(line => ChangeByHand { line, note: new.note }),
+  )
+}
+
+data Change is Json, Row { id: Uuid, at: Moment, sku_id: Uuid, units: Int, note: Text }
+
+fn list_changes(crew: Crew, edit tx: Tx, paging: owned.Wanted<500>) -> Page<Change> {
+  tx.page<Change>(crew.van_changes(), "at desc, id desc", paging.page())
+}
