@@ -25,3 +25,4 @@
 ## Other rules
 - A tour always has a manager. An invitation works once, for a week, and only while its sender is
   still a manager.
+- Stops can't overlap: the band leaves one no later than the next one's doors.

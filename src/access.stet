@@ -197,3 +197,21 @@ VanChanges is tables.OfTenant {
 }
 
 pub fn Crew.van_changes(self) -> sql.Writable<VanChanges> { VanChanges.writable(@tour) }
+
+// ## Stops
+// The crew reads them, and a manager changes them.
+
+pub type Stops {}
+
+Stops is tables.OfTenant {
+  name = "stop"
+  tenant_column = "tour_id"
+}
+
+pub Stops is row_ids.Table {
+  Key = Uuid
+  fn column() -> row_ids.Column { Stops.whole().ids_in("id") }
+}
+
+pub fn Crew.stops(self) -> sql.Rows<Stops> { Stops.readable(@tour) }
+pub fn Manager.stops(self) -> sql.Writable<Stops> { Stops.writable(@crew.tour) }

@@ -89,5 +89,23 @@ pub Migrations is db.Schema {
       "(select coalesce(sum(units), 0) from van_change where sku_id = sku.id) >= 0",
       message: "That takes more from the van than it has. Record what was loaded first.",
     ),
+    db.step(
+      "create_stop",
+      """
+        create table stop (
+          tour_id text not null references tour,
+          id uuid primary key default gen_random_uuid(),
+          venue text not null,
+          doors_at timestamptz not null,
+          leaves_at timestamptz not null check (leaves_at > doors_at),
+          expected_attendance int not null,
+          apparel_cut numeric(5, 2) not null,
+          music_cut numeric(5, 2) not null,
+          other_cut numeric(5, 2) not null,
+          accepts_parcels boolean not null,
+          transit_days int not null,
+          unique (tour_id, id))
+        """,
+    ),
   ]
 }

@@ -13,6 +13,7 @@ import ./access { Role }
 import ./accounts
 import ./database
 import ./items
+import ./stops
 import ./tours
 import ./van
 
@@ -21,6 +22,7 @@ fn add_routes(edit router: http.Router<Text>) {
   tours.add_routes(edit router)
   items.add_routes(edit router)
   van.add_routes(edit router)
+  stops.add_routes(edit router)
   router.health("/healthz", () => true)
 }
 

@@ -191,6 +191,66 @@ test "when two people take the last units at once, only one gets them" {
   })
 }
 
+// ## Stops
+
+// A show on a day in March, from 19:00 until 23:30. Its venue takes 20% on apparel and 10% on
+// music, and parcels take 2 days to get there.
+fn stop_json(on_day: Int, accepts_parcels: Bool = true, attendance: Int = 200) -> Text {
+  json.object()
+    .put("venue", "Hall {on_day}")
+    .put("doors_at", "2027-03-{on_day.zero_pad(2)}T19:00:00Z")
+    .put("leaves_at", "2027-03-{on_day.zero_pad(2)}T23:30:00Z")
+    .put("expected_attendance", attendance)
+    .object("cut_percent", json.object().put("apparel", 20).put("music", 10).put("other", 0))
+    .put("accepts_parcels", accepts_parcels)
+    .put("transit_days", 2)
+    .finish()
+}
+
+data TestStop { id: Text, path: Text }
+
+fn Band.add_stop(
+  self,
+  on_day: Int,
+  accepts_parcels: Bool = true,
+  attendance: Int = 200,
+) -> TestStop {
+  id = @manager.post("{@path}/stops", stop_json(on_day, accepts_parcels, attendance)).text_at("id")
+  TestStop { id, path: "{@path}/stops/{id}" }
+}
+
+test "stops are listed by date, and the band is only at one at a time" {
+  with_server(() => {
+    band = new_band()
+    (later, earlier) = (band.add_stop(9), band.add_stop(4))
+    expect band.seller.get("{band.path}/stops").text_at("items.0.id") == earlier.id
+    expect band.manager.post("{band.path}/stops", stop_json(4)).text_at("code") == "stops_overlap"
+
+    change = band.manager.patch(earlier.path, `{"leaves_at":"2027-03-09T14:00:01-05:00"}`)
+    expect change.text_at("code") == "stops_overlap"
+    expect band.manager.patch(earlier.path, `{"leaves_at":"2027-03-09T19:00:00Z"}`).status() == 200
+    expect band.manager.patch(earlier.path, `{"leaves_at":"2027-03-04T19:00:00Z"}`).status() == 400
+
+    rates = band.manager.patch(later.path, `{"cut_percent":{"music":12.5}}`).json_at("cut_percent")
+    expect rates == `{"apparel":20.00,"music":12.50,"other":0.00}`
+    expect band.manager.patch(later.path, `{"cut_percent":{"music":101}}`).status() == 400
+    expect band.manager.delete(later.path).status() == 204
+    expect band.seller.get("{band.path}/stops").int_at("items.size") == 1
+  })
+}
+
+test "a stop's times may be far off, but not beyond what RFC 3339 can say" {
+  with_server(() => {
+    band = new_band()
+    stop = band.add_stop(4)
+    expect band.manager.patch(stop.path, `{"doors_at":"0000-01-01T00:00:00+23:00"}`).status() == 400
+    expect band.manager.patch(stop.path, `{"leaves_at":"9999-12-31T23:59:59-23:00"}`).status()
+      == 400
+    expect band.manager.patch(stop.path, `{"leaves_at":"9999-12-31T23:59:59Z"}`).status() == 200
+    expect band.seller.get("{band.path}/stops").status() == 200
+  })
+}
+
 // ## Every route
 
 fn set_up_band(name: Str) -> Customer {
@@ -207,6 +267,7 @@ fn set_up_band(name: Str) -> Customer {
   _ = band.load([(merch.medium, 50), (merch.large, 50), (merch.lp, 50)])
   changes = "{band.path}/van/changes"
   _ = band.seller.get("{changes}?after={band.seller.get("{changes}?limit=1").text_at("next")}")
+  _ = band.add_stop(1)
 
   Customer {
     people: [band.manager, band.seller],
@@ -214,6 +275,7 @@ fn set_up_band(name: Str) -> Customer {
       (band.seller, "PUT DELETE /tours/:tour/crew/*"),
       (band.seller, "POST /tours/:tour/invitations"),
       (band.seller, "POST PATCH /tours/:tour/items/* /tours/:tour/skus/*"),
+      (band.seller, "POST PATCH DELETE /tours/:tour/stops /tours/:tour/stops/:id"),
     ],
     leavers: [(spare, band.manager.new_request("DELETE", spare_seat, ""))],
   }

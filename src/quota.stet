@@ -5,6 +5,7 @@ pub table Quota | most: Int {
   tours         | 1000  // that an account has started
   crew          | 100   // with those who are invited
   skus          | 500
+  stops         | 500
   van_changes   | 20_000  // lines that are entered by hand
 }
 

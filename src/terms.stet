@@ -21,3 +21,17 @@ pub type Price = Money where 0 <= it <= 1_000_000
 
 // Whole days of 24 hours, at the printer or with the carrier.
 pub type Days = Int where 0 <= it <= 365
+
+pub type Attendance = Int where 0 <= it <= 1_000_000
+
+// The share of each kind's sales that a venue takes.
+pub type Percent = Decimal(2)
+pub type CutRate = Percent where 0 <= it <= 100
+pub data CutRates { apparel: CutRate, music: CutRate, other: CutRate }
+pub CutRates is Json
+
+pub CutRates is Row {
+  apparel as "apparel_cut"
+  music as "music_cut"
+  other as "other_cut"
+}
