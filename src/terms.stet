@@ -9,6 +9,10 @@ pub type Note = Text where it.char_count() <= 200
 
 // The most of one SKU that one count, entry or order may have.
 pub const max_units = 100_000
+pub type Units = Int where 0 <= it <= max_units
+
+// The most additions, giveaways, damage and discounts that one night may have.
+pub const max_entries = 2000
 
 // What a venue sets a rate for. Shirts are apparel, and records are music.
 pub type Kind = apparel | music | other

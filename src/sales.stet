@@ -1,0 +1,166 @@
+// Works out what was sold in one night, and the venue's cut of it.
+import json { Json }
+import sql { Row }
+import uuid { Uuid }
+import ./terms { CutRate, CutRates, Kind, Money, Percent, Price, Units, max_entries, max_units }
+
+// All that was recorded about one SKU in one night. Damaged units aren't part of the count out.
+pub data Line {
+  sku_id: Uuid,
+  kind: Kind,
+  price: Price,
+  count_in: Units,
+  added: Total,
+  count_out: Units?,
+  given_away: Total,
+  damaged: Total,
+  discount: Discount,
+}
+
+pub Line is Row
+
+// The sum of a night's entries of one type.
+pub type Total = Int where 0 <= it <= max_units * max_entries
+pub type Discount = Money where it >= 0
+
+pub data Sale { sku_id: Uuid, sold: Size, gross: Money, discount: Money, net: Money }
+pub data Cut { sales: Money, percent: Percent, amount: Money }
+pub data Cuts { apparel: Cut, music: Cut, other: Cut }
+
+pub data Statement {
+  lines: List<Sale>,
+  cuts: Cuts,
+  sales: Money,
+  venue_cut: Money,
+  takings: Money,
+  over_or_short: Money,  // negative if the till is short
+  band_keeps: Money,
+}
+
+pub Statement is Json
+
+pub type Fault = not_counted_out | more_out_than_in | discount_over_sales
+pub data BadLine { sku_id: Uuid, fault: Fault }
+
+// ## The rules
+// Amounts here are in cents, and rates in hundredths of a percent.
+
+spec fn units_sold(line: Line) -> Int {
+  line.count_in + line.added - (line.count_out else 0) - line.given_away - line.damaged
+}
+
+spec fn paid(line: Line) -> Int { units_sold(line) * line.price.units - line.discount.units }
+
+// A line that had nothing in the venue needs no count out.
+spec fn is_sound(line: Line) -> Bool {
+  (line.count_out is not none or line.count_in + line.added == 0)
+    and units_sold(line) >= 0
+    and paid(line) >= 0
+}
+
+spec fn paid_for(lines: [Line], kind: Kind) -> Int {
+  lines.sum(line => if line.kind == kind { paid(line) } else { 0 })
+}
+
+spec fn owed_to_venue(lines: [Line], rates: CutRates) -> Int {
+  paid_for(lines, :apparel) * rates.apparel.units / 10_000
+    + paid_for(lines, :music) * rates.music.units / 10_000
+    + paid_for(lines, :other) * rates.other.units / 10_000
+}
+
+// ## Settling
+
+pub fn settle(lines: [Line], rates: CutRates, takings: Money) -> Statement {
+  claim succeeds == every line in lines { is_sound(line) }
+  claim if succeeds {
+    result.lines.size == lines.size and every at, line in lines {
+      result.lines[at].sku_id == line.sku_id
+        and result.lines[at].sold == units_sold(line)
+        and result.lines[at].net.units == paid(line)
+    }
+  }
+
+  claim if succeeds { result.sales.units == lines.sum(line => paid(line)) }
+  claim if succeeds { result.venue_cut.units == owed_to_venue(lines, rates) }
+
+  // The venue never pays, and never takes more than was sold. No takings go missing in the split.
+  claim if succeeds { 0 <= result.venue_cut <= result.sales }
+  claim if succeeds { result.band_keeps + result.venue_cut == takings }
+  claim if succeeds { result.sales + result.over_or_short == takings }
+
+  var sold = List<Sale>(), apparel: Money = 0, music: Money = 0, other: Money = 0
+  for line in lines {
+    sale = sale_of(line)
+    match line.kind {
+      :apparel => apparel += sale.net
+      :music => music += sale.net
+      :other => other += sale.net
+    }
+
+    sold.push(sale)
+  }
+
+  cuts = Cuts {
+    apparel: cut_of(apparel, rates.apparel),
+    music: cut_of(music, rates.music),
+    other: cut_of(other, rates.other),
+  }
+
+  sales = apparel + music + other
+  venue_cut = cuts.apparel.amount + cuts.music.amount + cuts.other.amount
+  Statement {
+    lines: sold,
+    cuts,
+    sales,
+    venue_cut,
+    takings,
+    over_or_short: takings - sales,
+    band_keeps: takings - venue_cut,
+  }
+}
+
+fn sale_of(line: Line) -> Sale {
+  Line { sku_id, discount, .. } = line
+  brought = line.count_in + line.added
+
+  // Taking a missing count for 0 would charge the band for everything that it carried back out.
+  if line.count_out is none and brought > 0 { fail BadLine { sku_id, fault: :not_counted_out } }
+
+  sold = Size.of(brought - (line.count_out else 0) - line.given_away - line.damaged)
+    else fail BadLine { sku_id, fault: :more_out_than_in }
+  gross = line.price * sold
+  if discount > gross { fail BadLine { sku_id, fault: :discount_over_sales } }
+  Sale { sku_id, sold, gross, discount, net: gross - discount }
+}
+
+// Rounds down, so that the venue never gets more than its rate.
+fn cut_of(sales: Money, percent: CutRate) -> Cut {
+  require sales >= 0
+  claim result.amount.units == sales.units * percent.units / 10_000
+  claim 0 <= result.amount <= sales
+
+  amount = sales.mul_div(percent.units, 10_000, :down) else never
+  Cut { sales, percent, amount }
+}
+
+// Take two nights that differ only in that one gave away more, out of what it would have carried
+// back out. The venue gets the same from both.
+pub proof fn giveaways_are_never_cut(
+  plain: [Line],
+  generous: [Line],
+  rates: CutRates,
+  takings: Money,
+) {
+  require plain.size == generous.size
+  require every at, line in plain { differs_by_giveaways(line, generous[at]) }
+  require every line in plain { is_sound(line) }
+  require every line in generous { is_sound(line) }
+  claim settle(generous, rates, takings).venue_cut == settle(plain, rates, takings).venue_cut
+}
+
+spec fn differs_by_giveaways(plain: Line, generous: Line) -> Bool {
+  generous == Line { ..plain, count_out: generous.count_out, given_away: generous.given_away }
+    and plain.count_out is some(kept)
+    and generous.count_out is some(left)
+    and generous.given_away - plain.given_away == kept - left
+}
