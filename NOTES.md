@@ -26,3 +26,5 @@
 - A tour always has a manager. An invitation works once, for a week, and only while its sender is
   still a manager.
 - Stops can't overlap: the band leaves one no later than the next one's doors.
+- A night keeps each price from when it first mentioned that SKU, unless its count in gives another.
+- Deleting a stop deletes its sheet.

@@ -215,3 +215,36 @@ pub Stops is row_ids.Table {
 
 pub fn Crew.stops(self) -> sql.Rows<Stops> { Stops.readable(@tour) }
 pub fn Manager.stops(self) -> sql.Writable<Stops> { Stops.writable(@crew.tour) }
+
+// ## Sheets
+// The whole crew fills them in.
+
+pub type Lines {}
+
+Lines is tables.OfTenant {
+  name = "line"
+  tenant_column = "tour_id"
+}
+
+pub type Entries {}
+
+Entries is tables.OfTenant {
+  name = "entry"
+  tenant_column = "tour_id"
+}
+
+pub Entries is row_ids.Table {
+  Key = Uuid
+  fn column() -> row_ids.Column { Entries.whole().ids_in("id") }
+}
+
+pub type Tills {}
+
+Tills is tables.OfTenant {
+  name = "takings"
+  tenant_column = "tour_id"
+}
+
+pub fn Crew.lines(self) -> sql.Writable<Lines> { Lines.writable(@tour) }
+pub fn Crew.entries(self) -> sql.Writable<Entries> { Entries.writable(@tour) }
+pub fn Crew.takings(self) -> sql.Writable<Tills> { Tills.writable(@tour) }

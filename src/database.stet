@@ -107,5 +107,40 @@ pub Migrations is db.Schema {
           unique (tour_id, id))
         """,
     ),
+    db.step(
+      "create_sheet",
+      """
+        create table line (
+          tour_id text not null,
+          stop_id uuid not null,
+          sku_id uuid not null,
+          price numeric(9, 2) not null,
+          count_in int not null default 0,
+          count_out int,
+          primary key (tour_id, stop_id, sku_id),
+          foreign key (tour_id, stop_id) references stop (tour_id, id) on delete cascade,
+          foreign key (tour_id, sku_id) references sku (tour_id, id));
+        create table entry (
+          tour_id text not null,
+          id uuid primary key default gen_random_uuid(),
+          n bigserial,
+          stop_id uuid not null,
+          sku_id uuid not null,
+          type text not null,
+          units int check ((units is null) = (type = 'discount')),
+          amount numeric(12, 2) check ((amount is not null) = (type = 'discount')),
+          note text not null,
+          foreign key (tour_id, stop_id, sku_id) references line on delete cascade);
+        create index entry_by_line on entry (tour_id, stop_id, sku_id);
+        create table takings (
+          tour_id text not null,
+          stop_id uuid not null,
+          attendance int not null,
+          cash numeric(12, 2) not null,
+          card numeric(12, 2) not null,
+          primary key (tour_id, stop_id),
+          foreign key (tour_id, stop_id) references stop (tour_id, id) on delete cascade)
+        """,
+    ),
   ]
 }

@@ -13,6 +13,7 @@ import ./access { Role }
 import ./accounts
 import ./database
 import ./items
+import ./sheets
 import ./stops
 import ./tours
 import ./van
@@ -23,6 +24,7 @@ fn add_routes(edit router: http.Router<Text>) {
   items.add_routes(edit router)
   van.add_routes(edit router)
   stops.add_routes(edit router)
+  sheets.add_routes(edit router)
   router.health("/healthz", () => true)
 }
 

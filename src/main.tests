@@ -251,6 +251,84 @@ test "a stop's times may be far off, but not beyond what RFC 3339 can say" {
   })
 }
 
+// ## Sheets
+
+fn Band.count_in(self, stop: TestStop, pairs: [(Text, Int)]) -> Reply {
+  @seller.patch("{stop.path}/count-in", lines(pairs).finish())
+}
+
+fn Band.count_out(self, stop: TestStop, pairs: [(Text, Int)]) -> Reply {
+  @seller.patch("{stop.path}/count-out", lines(pairs).finish())
+}
+
+// `number` is a discount's amount, or another entry's units.
+fn entry_json(entry_type: Str, sku_id: Str, number: Int) -> Text {
+  field = if entry_type == "discount" { "amount" } else { "units" }
+  json.object().put("type", entry_type).put("sku_id", sku_id).put(field, number).finish()
+}
+
+fn Band.enter(self, stop: TestStop, entry_type: Str, sku_id: Str, number: Int) -> Reply {
+  @seller.post("{stop.path}/entries", entry_json(entry_type, sku_id, number))
+}
+
+fn Band.set_takings(self, stop: TestStop, attendance: Int, cash: Int, card: Int = 0) -> Reply {
+  body = json.object().put("attendance", attendance).put("cash", cash).put("card", card)
+  @seller.put("{stop.path}/takings", body.finish())
+}
+
+test "a sheet adds up its entries, and anything on it can be corrected" {
+  with_server(() => {
+    band = new_band()
+    (Merch { medium, lp, .. }, stop, other) = (band.add_merch(), band.add_stop(1), band.add_stop(2))
+    _ = band.count_in(stop, [(medium, 400), (lp, 10)])
+    expect band.count_in(stop, [(medium, 40)]).status() == 204
+    for units in [1, 2] { _ = band.enter(stop, "giveaway", medium, units) }
+    _ = band.enter(other, "giveaway", medium, 7)
+    _ = band.enter(stop, "discount", lp, 5)
+    mistake = band.enter(stop, "damage", medium, 9).text_at("id")
+    expect band.seller.delete("{other.path}/entries/{mistake}").status() == 404
+    expect band.seller.delete("{stop.path}/entries/{mistake}").status() == 204
+    for cash in [1, 100] { _ = band.set_takings(stop, 200, cash) }
+
+    sheet = band.seller.get("{stop.path}/sheet")
+    expect sheet.int_at("lines.0.count_in") == 40 and sheet.json_at("lines.0.count_out") == "null"
+    expect sheet.int_at("lines.0.given_away") == 3 and sheet.int_at("lines.0.damaged") == 0
+    expect sheet.int_at("lines.1.count_in") == 10 and sheet.json_at("lines.1.discount") == "5.00"
+    expect sheet.int_at("entries.size") == 3 and sheet.json_at("takings.cash") == "100.00"
+
+    expect band.count_out(stop, [(medium, -1)]).status() == 400
+    expect band.enter(stop, "giveaway", medium, 0).status() == 400
+    priced_giveaway = entry_json("discount", medium, 5).replace("discount", "giveaway")
+    expect band.seller.post("{stop.path}/entries", priced_giveaway).status() == 400
+  })
+}
+
+test "a night keeps the prices that it began with, unless its count in gives others" {
+  with_server(() => {
+    band = new_band()
+    (Merch { medium, .. }, stop) = (band.add_merch(), band.add_stop(1))
+    _ = band.count_in(stop, [(medium, 40)])
+    _ = band.manager.patch("{band.path}/skus/{medium}", `{"price":35}`)
+    _ = band.count_in(stop, [(medium, 41)])
+    expect band.seller.get("{stop.path}/sheet").json_at("lines.0.price") == "25.00"
+
+    priced = lines([(medium, 41)]).finish().replace(`"units"`, `"price":20,"units"`)
+    _ = band.seller.patch("{stop.path}/count-in", priced)
+    expect band.seller.get("{stop.path}/sheet").json_at("lines.0.price") == "20.00"
+  })
+}
+
+test "a giveaway that's sent again after a lost reply is entered once" {
+  with_server(() => {
+    band = new_band()
+    (Merch { medium, .. }, stop) = (band.add_merch(), band.add_stop(1))
+    phone = Band { ..band, seller: band.seller.with_header("idempotency-key", "k") }
+    _ = simulate(only: [:lost_reply], () => phone.enter(stop, "giveaway", medium, 1))
+    expect phone.enter(stop, "giveaway", medium, 1).status() == 201
+    expect band.seller.get("{stop.path}/sheet").int_at("lines.0.given_away") == 1
+  })
+}
+
 // ## Every route
 
 fn set_up_band(name: Str) -> Customer {
@@ -267,7 +345,15 @@ fn set_up_band(name: Str) -> Customer {
   _ = band.load([(merch.medium, 50), (merch.large, 50), (merch.lp, 50)])
   changes = "{band.path}/van/changes"
   _ = band.seller.get("{changes}?after={band.seller.get("{changes}?limit=1").text_at("next")}")
-  _ = band.add_stop(1)
+
+  tonight = band.add_stop(2)
+  _ = band.count_in(tonight, [(merch.medium, 20)])
+  for entry_type in ["addition", "giveaway", "damage", "discount"] {
+    _ = band.enter(tonight, entry_type, merch.medium, 1)
+  }
+
+  _ = band.count_out(tonight, [(merch.medium, 10)])
+  _ = band.set_takings(tonight, 100, 224)
 
   Customer {
     people: [band.manager, band.seller],

@@ -18,6 +18,7 @@ pub data Line {
 }
 
 pub Line is Row
+pub Line is Json { writes_null = true }
 
 // The sum of a night's entries of one type.
 pub type Total = Int where 0 <= it <= max_units * max_entries

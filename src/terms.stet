@@ -10,6 +10,7 @@ pub type Note = Text where it.char_count() <= 200
 // The most of one SKU that one count, entry or order may have.
 pub const max_units = 100_000
 pub type Units = Int where 0 <= it <= max_units
+pub type SomeUnits = Units where it >= 1
 
 // The most additions, giveaways, damage and discounts that one night may have.
 pub const max_entries = 2000
@@ -22,6 +23,7 @@ pub Kind is Row
 // An amount in the tour's one currency.
 pub type Money = Decimal(2)
 pub type Price = Money where 0 <= it <= 1_000_000
+pub type Amount = Money where 0 <= it <= 1_000_000_000
 
 // Whole days of 24 hours, at the printer or with the carrier.
 pub type Days = Int where 0 <= it <= 365
