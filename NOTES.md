@@ -27,4 +27,7 @@
   still a manager.
 - Stops can't overlap: the band leaves one no later than the next one's doors.
 - A night keeps each price from when it first mentioned that SKU, unless its count in gives another.
-- Deleting a stop deletes its sheet.
+- Deleting a stop deletes its sheet. A settled stop can't be deleted.
+- A night is settled with the venue's rates and the items' kinds as they are then.
+- The van's stock only drops when a night is settled. If the van never had what's gone, the night
+  can't be settled until the missing load is recorded, though its draft can still be read.

@@ -248,3 +248,15 @@ Tills is tables.OfTenant {
 pub fn Crew.lines(self) -> sql.Writable<Lines> { Lines.writable(@tour) }
 pub fn Crew.entries(self) -> sql.Writable<Entries> { Entries.writable(@tour) }
 pub fn Crew.takings(self) -> sql.Writable<Tills> { Tills.writable(@tour) }
+
+// ## Settlements
+// The whole crew settles. Only a manager's route deletes one.
+
+pub type Settlements {}
+
+Settlements is tables.OfTenant {
+  name = "settlement"
+  tenant_column = "tour_id"
+}
+
+pub fn Crew.settlements(self) -> sql.Writable<Settlements> { Settlements.writable(@tour) }

@@ -142,5 +142,23 @@ pub Migrations is db.Schema {
           foreign key (tour_id, stop_id) references stop (tour_id, id) on delete cascade)
         """,
     ),
+    db.step(
+      "create_settlement",
+      """
+        create table settlement (
+          tour_id text not null,
+          stop_id uuid not null,
+          settled_at timestamptz not null,
+          attendance int not null,
+          statement jsonb not null,
+          primary key (tour_id, stop_id),
+          foreign key (tour_id, stop_id) references stop (tour_id, id));
+        alter table van_change
+          add column stop_id uuid,
+          add foreign key (tour_id, stop_id) references settlement on delete cascade,
+          add unique (tour_id, stop_id, sku_id)
+        """,
+    ),
+    db_rules.on_update("settlement_is_final", "settlement", "false"),
   ]
 }

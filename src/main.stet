@@ -13,6 +13,7 @@ import ./access { Role }
 import ./accounts
 import ./database
 import ./items
+import ./settlements
 import ./sheets
 import ./stops
 import ./tours
@@ -25,6 +26,7 @@ fn add_routes(edit router: http.Router<Text>) {
   van.add_routes(edit router)
   stops.add_routes(edit router)
   sheets.add_routes(edit router)
+  settlements.add_routes(edit router)
   router.health("/healthz", () => true)
 }
 

@@ -329,6 +329,114 @@ test "a giveaway that's sent again after a lost reply is entered once" {
   })
 }
 
+// ## Settlements
+
+fn Band.settle(self, stop: TestStop) -> Reply { @seller.post("{stop.path}/settlement", "") }
+
+// Fills in a sheet on which 20 medium shirts and 5 records were sold, and 3 more shirts are gone.
+fn Band.play_usual_night(self, merch: Merch, stop: TestStop) {
+  _ = @load([(merch.medium, 100), (merch.lp, 30)])
+  _ = @count_in(stop, [(merch.medium, 40), (merch.lp, 20)])
+  for (entry_type, number) in [("addition", 10), ("giveaway", 2), ("damage", 1), ("discount", 15)] {
+    _ = @enter(stop, entry_type, merch.medium, number)
+  }
+
+  _ = @count_out(stop, [(merch.medium, 27), (merch.lp, 15)])
+  _ = @set_takings(stop, 200, 230, 400)
+}
+
+test "settling saves what the draft showed, and takes what's gone from the van" {
+  with_server(() => {
+    band = new_band()
+    (merch, stop) = (band.add_merch(), band.add_stop(1))
+    band.play_usual_night(merch, stop)
+    draft = band.seller.get("{stop.path}/settlement")
+    expect draft.json_at("settled_at") == "null" and band.van() == [100, 0, 30]
+
+    settled = band.settle(stop)
+    expect settled.status() == 201 and band.van() == [77, 0, 25]
+    expect band.seller.get("{stop.path}/settlement").body == settled.body
+    for reply in [draft, settled] {
+      expect reply.int_at("lines.0.sold") == 20 and reply.int_at("lines.1.sold") == 5
+      expect reply.json_at("cuts.apparel") == `{"sales":485.00,"percent":20.00,"amount":97.00}`
+      expect reply.json_at("cuts.music") == `{"sales":150.00,"percent":10.00,"amount":15.00}`
+      expect reply.json_at("venue_cut") == "112.00" and reply.json_at("band_keeps") == "518.00"
+      expect reply.json_at("over_or_short") == "-5.00"
+    }
+  })
+}
+
+test "a night isn't settled until its sheet makes sense, and the van had what was sold" {
+  with_server(() => {
+    band = new_band()
+    (Merch { lp, .. }, stop) = (band.add_merch(), band.add_stop(1))
+    _ = band.count_in(stop, [(lp, 10)])
+    expect band.settle(stop).text_at("code") == "no_takings"
+    _ = band.set_takings(stop, 100, 60)
+    expect band.settle(stop).text_at("code") == "not_counted_out"
+    expect band.settle(stop).text_at("field") == lp
+    _ = band.count_out(stop, [(lp, 11)])
+    expect band.settle(stop).text_at("code") == "more_out_than_in"
+    _ = band.count_out(stop, [(lp, 8)])
+    discount = band.enter(stop, "discount", lp, 61).text_at("id")
+    expect band.settle(stop).text_at("code") == "discount_over_sales"
+    _ = band.seller.delete("{stop.path}/entries/{discount}")
+    expect band.settle(stop).contains("more from the van")
+    _ = band.load([(lp, 10)])
+    expect band.settle(stop).status() == 201 and band.van() == [0, 0, 8]
+  })
+}
+
+test "a settled night stays as it is until a manager reopens it" {
+  with_server(() => {
+    band = new_band()
+    (merch, stop) = (band.add_merch(), band.add_stop(1))
+    band.play_usual_night(merch, stop)
+    (settled, path) = (band.settle(stop), "{stop.path}/settlement")
+    entry = band.seller.get("{stop.path}/sheet").text_at("entries.0.id")
+    for reply in [
+      band.count_in(stop, [(merch.lp, 1)]),
+      band.count_out(stop, [(merch.lp, 1)]),
+      band.enter(stop, "giveaway", merch.lp, 1),
+      band.seller.delete("{stop.path}/entries/{entry}"),
+      band.set_takings(stop, 1, 1),
+      band.settle(stop),
+      band.manager.delete(stop.path),
+    ] {
+      expect reply.text_at("code") == "settled"
+    }
+
+    _ = band.manager.patch(stop.path, `{"cut_percent":{"music":50}}`)
+    expect band.seller.delete(path).status() == 403
+    expect band.seller.get(path).body == settled.body
+
+    expect band.manager.delete(path).status() == 204 and band.van() == [100, 0, 30]
+    _ = band.count_out(stop, [(merch.lp, 16)])
+    expect band.settle(stop).json_at("cuts.music.amount") == "60.00" and band.van() == [77, 0, 26]
+  })
+}
+
+test "a night that two people settle at once is settled once, with any giveaway that was accepted" {
+  set_time_limit(120s)
+  with_server(() => {
+    band = new_band()
+    (merch, stop) = (band.add_merch(), band.add_stop(1))
+    band.play_usual_night(merch, stop)
+    (first, second, giveaway) = simulate(
+      only: [],
+      () => tasks.all(
+        () => band.settle(stop).status(),
+        () => band.settle(stop).status(),
+        () => band.enter(stop, "giveaway", merch.lp, 1).status(),
+      ),
+    )
+
+    expect [first, second].sorted() == [201, 409] and band.van() == [77, 0, 25]
+    sold = band.seller.get("{stop.path}/settlement").int_at("lines.1.sold")
+    expect (giveaway, sold) == (201, 4) or (giveaway, sold) == (409, 5)
+  })
+}
+
 // ## Every route
 
 fn set_up_band(name: Str) -> Customer {
@@ -346,6 +454,10 @@ fn set_up_band(name: Str) -> Customer {
   changes = "{band.path}/van/changes"
   _ = band.seller.get("{changes}?after={band.seller.get("{changes}?limit=1").text_at("next")}")
 
+  last_night = band.add_stop(1)
+  band.play_usual_night(merch, last_night)
+  _ = band.settle(last_night)
+
   tonight = band.add_stop(2)
   _ = band.count_in(tonight, [(merch.medium, 20)])
   for entry_type in ["addition", "giveaway", "damage", "discount"] {
@@ -362,6 +474,7 @@ fn set_up_band(name: Str) -> Customer {
       (band.seller, "POST /tours/:tour/invitations"),
       (band.seller, "POST PATCH /tours/:tour/items/* /tours/:tour/skus/*"),
       (band.seller, "POST PATCH DELETE /tours/:tour/stops /tours/:tour/stops/:id"),
+      (band.seller, "DELETE /tours/:tour/stops/:stop/settlement"),
     ],
     leavers: [(spare, band.manager.new_request("DELETE", spare_seat, ""))],
   }

@@ -38,7 +38,7 @@ pub data Statement {
   band_keeps: Money,
 }
 
-pub Statement is Json
+pub Statement is Json { is_saved = true }
 
 pub type Fault = not_counted_out | more_out_than_in | discount_over_sales
 pub data BadLine { sku_id: Uuid, fault: Fault }

@@ -1,5 +1,6 @@
 // What the seller records at a stop: the counts in and out, entries for whatever else happened to
-// the stock or the prices, and the takings. They may come in any order, and can be corrected.
+// the stock or the prices, and the takings. They may come in any order, and can be corrected until
+// the night is settled.
 import error
 import json { Json }
 import sql { Row }
@@ -69,7 +70,7 @@ fn show_sheet(crew: Crew, edit tx: Tx, stop: Uuid) -> Sheet {
 // Gives each SKU a line, unless it has one. A line keeps the price that it began with, so a change
 // to the price list doesn't reach back to a night that's waiting to be settled.
 fn begin_lines(crew: Crew, edit tx: Tx, stop: Uuid, skus: [Uuid]) {
-  _ = stops.find(crew, edit tx, stop)
+  _ = stops.find_open(crew, edit tx, stop)
   items.check_skus(crew, edit tx, skus)
   tx.execute("""
     insert into {crew.lines()} (stop_id, sku_id, price)
@@ -144,12 +145,12 @@ fn add_entry(crew: Crew, edit tx: Tx, stop: Uuid, new: NewEntry) -> Created<Entr
 }
 
 fn remove_entry(crew: Crew, edit tx: Tx, stop: Uuid, id: Uuid) {
-  _ = stops.find(crew, edit tx, stop)
+  _ = stops.find_open(crew, edit tx, stop)
   tx.must_change("delete from {crew.entries()} where stop_id = {stop} and id = {id}")
 }
 
 fn set_takings(crew: Crew, edit tx: Tx, stop: Uuid, new: Takings) {
-  _ = stops.find(crew, edit tx, stop)
+  _ = stops.find_open(crew, edit tx, stop)
   tx.execute("""
     insert into {crew.takings()} (stop_id, attendance, cash, card)
     values ({stop}, {new.attendance}, {new.cash}, {new.card})

@@ -43,6 +43,15 @@ pub fn find(crew: Crew, edit tx: Tx, id: Uuid) -> Stop {
   error.found(tx.find<Stop>(crew.stops(), id))
 }
 
+// Like `find`, but fails with 409 if its night has been settled.
+pub fn find_open(crew: Crew, edit tx: Tx, id: Uuid) -> Stop {
+  if tx.one<Uuid>("select stop_id from {crew.settlements()} where stop_id = {id}") is not none {
+    fail error.conflict("that night has been settled", code: "settled")
+  }
+
+  find(crew, edit tx, id)
+}
+
 data StopView is Json { id: Id<Stops>, details: format.Flat<Details> }
 StopView is row_ids.Searchable { skip details }
 
@@ -95,5 +104,6 @@ fn check_times(stop: Details, others: [Stop]) {
 }
 
 fn remove_stop(manager: Manager, edit tx: Tx, id: Uuid) {
+  _ = find_open(manager.crew, edit tx, id)
   tx.must_change("delete from {manager.stops()} where id = {id}")
 }

@@ -46,7 +46,8 @@ data ChangeByHand is Row { line: ChangeLine, note: Text }
 // The database refuses a change that would leave less than none.
 fn add_changes(crew: Crew, edit tx: Tx, new: NewChanges) {
   items.check_skus(crew, edit tx, new.lines.map(line => line.sku_id))
-  by_hand = row.required(tx.one<Int>("select count(*) from {crew.van_changes()}"))
+  by_hand =
+    row.required(tx.one<Int>("select count(*) from {crew.van_changes()} where stop_id is null"))
   Quota.van_changes.check(by_hand + new.lines.size)
   _ = tx.insert_all(
     crew.van_changes(),
@@ -54,7 +55,15 @@ fn add_changes(crew: Crew, edit tx: Tx, new: NewChanges) {
   )
 }
 
-data Change is Json, Row { id: Uuid, at: Moment, sku_id: Uuid, units: Int, note: Text }
+// One that came of settling a night has that `stop_id`.
+data Change is Json, Row {
+  id: Uuid,
+  at: Moment,
+  sku_id: Uuid,
+  units: Int,
+  note: Text,
+  stop_id: Uuid?,
+}
 
 fn list_changes(crew: Crew, edit tx: Tx, paging: owned.Wanted<500>) -> Page<Change> {
   tx.page<Change>(crew.van_changes(), "at desc, id desc", paging.page())
