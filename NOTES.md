@@ -31,3 +31,7 @@
 - A night is settled with the venue's rates and the items' kinds as they are then.
 - The van's stock only drops when a night is settled. If the van never had what's gone, the night
   can't be settled until the missing load is recorded, though its draft can still be read.
+- A SKU's rate is its units sold over the attendance, on the settled nights when it was on sale. A
+  night that it sold out counts only if that raises the rate, so if it has always sold out, its best
+  night sets the rate. With no such nights, it has no forecast and no reprint is suggested.
+- A forecast covers every stop that isn't settled, even a past one, so delete a canceled show.

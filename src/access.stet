@@ -259,4 +259,12 @@ Settlements is tables.OfTenant {
   tenant_column = "tour_id"
 }
 
+pub type Sales {}
+
+Sales is tables.OfTenant {
+  name = "sale"
+  tenant_column = "tour_id"
+}
+
+pub fn Crew.sales(self) -> sql.Writable<Sales> { Sales.writable(@tour) }
 pub fn Crew.settlements(self) -> sql.Writable<Settlements> { Settlements.writable(@tour) }

@@ -160,5 +160,21 @@ pub Migrations is db.Schema {
         """,
     ),
     db_rules.on_update("settlement_is_final", "settlement", "false"),
+    db.step(
+      "create_sale",
+      """
+        create table sale (
+          tour_id text not null,
+          stop_id uuid not null,
+          sku_id uuid not null,
+          sold int not null,
+          attendance int not null,
+          sold_out boolean not null,
+          primary key (tour_id, stop_id, sku_id),
+          foreign key (tour_id, stop_id) references settlement on delete cascade,
+          foreign key (tour_id, sku_id) references sku (tour_id, id));
+        create index sale_by_sku on sale (tour_id, sku_id)
+        """,
+    ),
   ]
 }

@@ -1,8 +1,9 @@
 // Learns how many of one SKU sell for each attendee, and from that, how many each show will want.
+import sql { Row }
 import ./terms { Attendance }
 
 // A settled night on which the SKU was on sale.
-pub data Showing { sold: Size, attendance: Attendance, sold_out: Bool }
+pub data Showing is Row { sold: Size, attendance: Attendance, sold_out: Bool }
 
 // An exact fraction, which also shows how much it rests on.
 pub data Rate { sold: Size, attendees: Size } where attendees > 0

@@ -12,6 +12,7 @@ import server/http
 import ./access { Role }
 import ./accounts
 import ./database
+import ./forecasts
 import ./items
 import ./settlements
 import ./sheets
@@ -27,6 +28,7 @@ fn add_routes(edit router: http.Router<Text>) {
   stops.add_routes(edit router)
   sheets.add_routes(edit router)
   settlements.add_routes(edit router)
+  forecasts.add_routes(edit router)
   router.health("/healthz", () => true)
 }
 

@@ -437,6 +437,56 @@ test "a night that two people settle at once is settled once, with any giveaway 
   })
 }
 
+// ## Forecasts
+
+// One field of a SKU's forecast, at each stop.
+fn along_tour(forecast: Reply, sku: Int, field: Str) -> List<Int> {
+  path = "skus.{sku}.stops"
+  List.filled_by(forecast.int_at("{path}.size"), at => forecast.int_at("{path}.{at}.{field}"))
+}
+
+fn Band.forecast(self, item: Str) -> Reply { @seller.get("{@path}/items/{item}/forecast") }
+
+test "each size's sales per attendee are projected over the stops that aren't settled" {
+  with_server(() => {
+    band = new_band()
+    (merch, first) = (band.add_merch(), band.add_stop(1, attendance: 999))
+    last = band.add_stop(5, attendance: 400)
+    _ = band.add_stop(3, attendance: 500)
+    band.play_usual_night(merch, first)
+    _ = band.count_in(first, [(merch.large, 0)])
+    expect band.forecast(merch.shirt).json_at("skus.0.learned") == "null"
+
+    // The giveaways and the damage have left the van, but they aren't demand.
+    _ = band.settle(first)
+    forecast = band.forecast(merch.shirt)
+    expect forecast.json_at("skus.0.learned") == `{"per_attendee":0.1,"sold":20,"attendees":200}`
+    expect along_tour(forecast, 0, "demand") == [50, 40]
+    expect along_tour(forecast, 0, "left") == [27, 0]
+    expect along_tour(forecast, 0, "missed") == [0, 13]
+    expect forecast.text_at("skus.0.runs_out_at") == last.id
+    expect forecast.json_at("skus.1.learned") == "null"
+    expect along_tour(band.forecast(merch.record), 0, "left") == [12, 2]
+
+    _ = band.manager.delete("{first.path}/settlement")
+    expect band.forecast(merch.shirt).json_at("skus.0.learned") == "null"
+  })
+}
+
+test "a night that runs out of a size doesn't lower its rate" {
+  with_server(() => {
+    band = new_band()
+    (merch, first, second) = (band.add_merch(), band.add_stop(1), band.add_stop(2))
+    band.play_usual_night(merch, first)
+    _ = band.count_in(second, [(merch.medium, 2), (merch.lp, 2)])
+    _ = band.count_out(second, [(merch.medium, 0), (merch.lp, 1)])
+    _ = band.set_takings(second, 300, 80)
+    for stop in [first, second] { _ = band.settle(stop) }
+    expect band.forecast(merch.shirt).int_at("skus.0.learned.attendees") == 200
+    expect band.forecast(merch.record).int_at("skus.0.learned.attendees") == 500
+  })
+}
+
 // ## Every route
 
 fn set_up_band(name: Str) -> Customer {

@@ -1,4 +1,5 @@
-// Settles a night: saves its statement, and takes what's gone out of the van.
+// Settles a night: saves its statement, takes what's gone out of the van, and keeps its sales for
+// the forecasts to learn from.
 import error
 import format
 import json { Json }
@@ -8,6 +9,7 @@ import server/db { Tx }
 import server/http { Created }
 import server/verbs { Verbs }
 import ./access { Crew, Manager }
+import ./demand { Showing }
 import ./sales { BadLine, Line, Statement }
 import ./sheets
 import ./stops { Stop }
@@ -62,6 +64,7 @@ fn refusal(bad: BadLine) -> error.Error {
 }
 
 data Gone is Row { stop_id: Uuid, sku_id: Uuid, units: Int }
+data SaleRow is Row { stop_id: Uuid, sku_id: Uuid, showing: Showing }
 
 fn settle(crew: Crew, edit tx: Tx, stop: Uuid) -> Created<Settlement> {
   found = stops.find_open(crew, edit tx, stop)
@@ -75,15 +78,21 @@ fn settle(crew: Crew, edit tx: Tx, stop: Uuid) -> Created<Settlement> {
     statement: json.AsText(statement.value),
   })
 
-  var gone = List<Gone>()
+  var gone = List<Gone>(), on_sale = List<SaleRow>()
   for at, line in lines {
-    units = statement.value.lines[at].sold + line.given_away + line.damaged
-    if units > 0 {
-      gone.push(Gone { stop_id: stop, sku_id: line.sku_id, units: -units })
+    (sku_id, sold) = (line.sku_id, statement.value.lines[at].sold)
+    units = sold + line.given_away + line.damaged
+    if units > 0 { gone.push(Gone { stop_id: stop, sku_id, units: -units }) }
+
+    // A night on which a SKU stayed in the van says nothing about how it sells.
+    if line.count_in + line.added > 0 {
+      showing = Showing { sold, attendance, sold_out: line.count_out == 0 }
+      on_sale.push(SaleRow { stop_id: stop, sku_id, showing })
     }
   }
 
   _ = tx.insert_all(crew.van_changes(), gone)
+  _ = tx.insert_all(crew.sales(), on_sale)
   Created(Settlement { settled_at, attendance, statement })
 }
 

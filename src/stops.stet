@@ -38,6 +38,13 @@ pub fn all(crew: Crew, edit tx: Tx) -> List<Stop> {
   tx.all<Stop>("select * from {crew.stops()} order by doors_at")
 }
 
+pub fn unsettled(crew: Crew, edit tx: Tx) -> List<Stop> {
+  tx.all<Stop>("""
+    select * from {crew.stops()} where id not in (select stop_id from {crew.settlements()})
+    order by doors_at
+    """)
+}
+
 // Fails with 404 if the tour has no such stop.
 pub fn find(crew: Crew, edit tx: Tx, id: Uuid) -> Stop {
   error.found(tx.find<Stop>(crew.stops(), id))

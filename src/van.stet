@@ -31,6 +31,11 @@ fn stock_list(crew: Crew, edit tx: Tx) -> List<Stock> {
     """)
 }
 
+// The units of every SKU.
+pub fn stock(crew: Crew, edit tx: Tx) -> Map<Uuid, Size> {
+  Map.of(stock_list(crew, edit tx), line => (line.sku_id, line.units))
+}
+
 data Van is Json { items: List<Stock> }
 
 fn show_van(crew: Crew, edit tx: Tx) -> Van { Van { items: stock_list(crew, edit tx) } }

@@ -1,0 +1,117 @@
+// Projects the van's stock along the dates that haven't been settled.
+import json { Json }
+import sql { Row }
+import uuid { Uuid }
+import server/db { Tx }
+import server/http
+import server/verbs { Verbs }
+import ./access { Crew }
+import ./demand { Rate, Showing }
+import ./items { Item, Sku }
+import ./projection { Night }
+import ./stops { Stop }
+import ./terms { Attendance }
+import ./van
+
+pub fn add_routes(edit router: http.Router<Text>) {
+  router.query("GET /tours/:tour/items/:id/forecast", show_forecast)
+}
+
+// ## What's known about the rest of the tour
+
+pub type Outlook {
+  // In order. A show that's been played but not settled is here, since its sales are still counted
+  // in the van's stock.
+  pub readonly ahead: List<Stop>,
+  stock: Map<Uuid, Size>,
+  rates: Map<Uuid, Rate>,
+}
+
+data History is Row {
+  sku_id: Uuid,
+  sold: List<Size>,
+  attendance: List<Attendance>,
+  sold_out: List<Bool>,
+}
+
+// It only knows the SKUs of these items.
+pub fn Outlook.load(crew: Crew, edit tx: Tx, wanted: [Item]) -> Outlook {
+  skus = wanted.flat_map(item => item.skus.map(sku => sku.id.value))
+  histories = tx.all<History>("""
+    select sale.sku_id, array_agg(sale.sold) as sold, array_agg(sale.attendance) as attendance,
+      array_agg(sale.sold_out) as sold_out
+    from {crew.sales()} where sale.sku_id = any({skus}) group by sale.sku_id
+    """)
+
+  var rates = Map<Uuid, Rate>()
+  for history in histories {
+    showings = List.filled_by(history.sold.size, at => Showing {
+      sold: history.sold[at],
+      attendance: history.attendance[at],
+      sold_out: history.sold_out[at],
+    })
+
+    if demand.learn(showings) is some(rate) { rates[history.sku_id] = rate }
+  }
+
+  Outlook { ahead: stops.unsettled(crew, edit tx), stock: van.stock(crew, edit tx), rates }
+}
+
+pub fn Outlook.in_van(self, sku: Sku) -> Size {
+  @stock.get(sku.id.value) else panic("the van's list has every SKU")
+}
+
+// None until the SKU has been on sale on a settled night.
+pub fn Outlook.rate(self, sku: Sku) -> Rate? { @rates.get(sku.id.value) }
+
+// A night for each stop that's ahead.
+pub fn Outlook.nights(self, rate: Rate) -> List<Night> {
+  rate.demand(@ahead.map(stop => stop.details.expected_attendance))
+    .map(wanted => Night { delivered: 0, demand: wanted })
+}
+
+// ## The route
+
+data Learned is Json { per_attendee: F64, sold: Size, attendees: Size }
+data NightView is Json { stop_id: Uuid, delivered: Int, demand: Int, missed: Int, left: Int }
+
+data SkuForecast {
+  sku_id: Uuid,
+  size: Text,
+  in_van: Size,
+  learned: Learned? = none,
+  runs_out_at: Uuid? = none,  // the first stop at which a sale is missed
+  stops: List<NightView> = [],
+}
+
+SkuForecast is Json { writes_null = true }
+
+data Forecast is Json { skus: List<SkuForecast> }
+
+fn show_forecast(crew: Crew, edit tx: Tx, id: Uuid) -> Forecast {
+  item = items.find(crew, edit tx, id)
+  outlook = Outlook.load(crew, edit tx, [item])
+  Forecast { skus: item.skus.map(sku => outlook.forecast(sku)) }
+}
+
+fn Outlook.forecast(self, sku: Sku) -> SkuForecast {
+  known = SkuForecast { sku_id: sku.id.value, size: sku.size, in_van: @in_van(sku) }
+  rate = @rate(sku) else return known
+  nights = @nights(rate)
+  outcomes = projection.project(known.in_van, nights)
+  views = List.filled_by(nights.size, at => NightView {
+    stop_id: @ahead[at].id,
+    delivered: nights[at].delivered,
+    demand: nights[at].demand,
+    missed: outcomes[at].missed,
+    left: outcomes[at].left,
+  })
+
+  Rate { sold, attendees } = rate
+  SkuForecast {
+    ..known,
+    learned: Learned { per_attendee: F64(sold) / F64(attendees), sold, attendees },
+    runs_out_at: views.first_where(view => view.missed > 0)?.stop_id,
+    stops: views,
+  }
+}
