@@ -35,3 +35,8 @@
   night that it sold out counts only if that raises the rate, so if it has always sold out, its best
   night sets the rate. With no such nights, it has no forecast and no reprint is suggested.
 - A forecast covers every stop that isn't settled, even a past one, so delete a canceled show.
+- A parcel that would arrive at the very moment that the band leaves is too late.
+- While a reprint is on its way, its stop can't be changed so that it would miss. A reprint that's
+  redirected after it has shipped takes the new stop's whole transit time from then.
+- A stop that a reprint names can't be deleted. If its show is off, set its expected attendance to 0.
+- A reprint is received whole. If the boxes are short, correct the van's stock.

@@ -268,3 +268,32 @@ Sales is tables.OfTenant {
 
 pub fn Crew.sales(self) -> sql.Writable<Sales> { Sales.writable(@tour) }
 pub fn Crew.settlements(self) -> sql.Writable<Settlements> { Settlements.writable(@tour) }
+
+// ## Reprints
+// A manager orders them. The rest of the crew can only say that one has come.
+
+pub type Reprints {}
+
+Reprints is tables.OfTenant {
+  name = "reprint"
+  tenant_column = "tour_id"
+}
+
+pub type ReprintLines {}
+
+ReprintLines is tables.OfTenant {
+  name = "reprint_line"
+  tenant_column = "tour_id"
+}
+
+pub fn Crew.reprints(self) -> sql.Rows<Reprints> { Reprints.readable(@tour) }
+pub fn Crew.reprint_lines(self) -> sql.Rows<ReprintLines> { ReprintLines.readable(@tour) }
+pub fn Manager.reprints(self) -> sql.Writable<Reprints> { Reprints.writable(@crew.tour) }
+
+pub fn Manager.reprint_lines(self) -> sql.Writable<ReprintLines> {
+  ReprintLines.writable(@crew.tour)
+}
+
+pub fn Crew.mark_received(self, id: Uuid) -> sql.Statement {
+  "update {Reprints.writable(@tour)} set received_at = now() where id = {id}"
+}

@@ -176,5 +176,45 @@ pub Migrations is db.Schema {
         create index sale_by_sku on sale (tour_id, sku_id)
         """,
     ),
+    db.step(
+      "create_reprint",
+      """
+        create table reprint (
+          tour_id text not null,
+          id uuid primary key,
+          item_id uuid not null,
+          stop_id uuid not null,
+          ordered_at timestamptz not null,
+          ships_at timestamptz not null,
+          received_at timestamptz,
+          foreign key (tour_id, item_id) references item (tour_id, id),
+          foreign key (tour_id, stop_id) references stop (tour_id, id),
+          unique (tour_id, id));
+        create index reprint_by_stop on reprint (stop_id);
+        create table reprint_line (
+          tour_id text not null,
+          n bigserial,
+          reprint_id uuid not null,
+          sku_id uuid not null,
+          units int not null,
+          primary key (tour_id, reprint_id, sku_id),
+          foreign key (tour_id, reprint_id) references reprint (tour_id, id) on delete cascade,
+          foreign key (tour_id, sku_id) references sku (tour_id, id));
+        alter table van_change
+          add column reprint_id uuid,
+          add foreign key (tour_id, reprint_id) references reprint (tour_id, id),
+          add unique (tour_id, reprint_id, sku_id)
+        """,
+    ),
+    db_rules.always(
+      "reprint_reaches_its_stop",
+      "reprint",
+      """
+        received_at is not null or exists (
+          select 1 from stop where stop.id = reprint.stop_id and stop.accepts_parcels
+            and reprint.ships_at + stop.transit_days * interval '24 hours' < stop.leaves_at)
+        """,
+      message: "A reprint that's on its way would miss that stop. Redirect or cancel it first.",
+    ),
   ]
 }

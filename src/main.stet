@@ -14,6 +14,7 @@ import ./accounts
 import ./database
 import ./forecasts
 import ./items
+import ./reprints
 import ./settlements
 import ./sheets
 import ./stops
@@ -29,6 +30,7 @@ fn add_routes(edit router: http.Router<Text>) {
   sheets.add_routes(edit router)
   settlements.add_routes(edit router)
   forecasts.add_routes(edit router)
+  reprints.add_routes(edit router)
   router.health("/healthz", () => true)
 }
 

@@ -487,6 +487,102 @@ test "a night that runs out of a size doesn't lower its rate" {
   })
 }
 
+// ## Reprints
+// A shirt that's ordered as a scene begins ships on March 4, and arrives on March 6 at 09:00.
+
+fn Band.order(self, item: Str, stop: TestStop, pairs: [(Text, Int)]) -> Reply {
+  @manager.post(
+    "{@path}/reprints",
+    lines(pairs).put("item_id", item).put("stop_id", stop.id).finish(),
+  )
+}
+
+fn Band.redirect(self, reprint: Str, stop: TestStop) -> Reply {
+  @manager.put("{@path}/reprints/{reprint}/stop", json.object().put("stop_id", stop.id).finish())
+}
+
+fn Band.receive(self, reprint: Str) -> Reply {
+  @seller.post("{@path}/reprints/{reprint}/receipt", "")
+}
+
+test "a reprint is only ordered to a stop that takes parcels and that it reaches in time" {
+  with_server(() => {
+    band = new_band()
+    Merch { shirt, medium, record, lp, .. } = band.add_merch()
+    (early, good, closed) = (band.add_stop(5), band.add_stop(6), band.add_stop(7, false))
+    expect band.order(shirt, early, [(medium, 50)]).text_at("code") == "arrives_too_late"
+    expect band.order(shirt, closed, [(medium, 50)]).text_at("code") == "takes_no_parcels"
+    expect band.order(record, good, [(lp, 50)]).text_at("code") == "not_reprintable"
+    expect band.order(shirt, good, [(lp, 50)]).text_at("code") == "bad_sku"
+    expect band.order(shirt, good, [(medium, 50)]).text_at("ships_at").starts_with("2027-03-04T09")
+
+    listed = band.seller.get("{band.path}/reprints")
+    expect listed.int_at("items.size") == 1 and listed.int_at("items.0.lines.0.units") == 50
+  })
+}
+
+test "a stop can't change so that a reprint would miss it, until that has been redirected" {
+  with_server(() => {
+    band = new_band()
+    Merch { shirt, medium, .. } = band.add_merch()
+    (first, closed, second) = (band.add_stop(6), band.add_stop(7, false), band.add_stop(8))
+    id = band.order(shirt, first, [(medium, 50)]).text_at("id")
+    for change in [
+      `{"accepts_parcels":false}`,
+      `{"transit_days":3}`,
+      `{"doors_at":"2027-03-05T19:00:00Z","leaves_at":"2027-03-06T08:00:00Z"}`,
+    ] {
+      refused = band.manager.patch(first.path, change)
+      expect refused.status() == 409 and refused.contains("Redirect or cancel")
+    }
+
+    expect band.manager.delete(first.path).status() == 409
+    expect band.redirect(id, closed).text_at("code") == "takes_no_parcels"
+    expect band.redirect(id, second).status() == 204
+    expect band.manager.delete(first.path).status() == 204
+
+    // On March 7, boxes that are sent on can't be anywhere before March 9.
+    (too_soon, later) = (band.add_stop(6), band.add_stop(9))
+    move_clock(day * 6)
+    expect band.redirect(id, too_soon).text_at("code") == "arrives_too_late"
+    expect band.redirect(id, later).status() == 204
+    expect band.manager.patch(later.path, `{"transit_days":3}`).status() == 409
+  })
+}
+
+test "when a stop closes to parcels just as a reprint is ordered to it, one of them is refused" {
+  set_time_limit(120s)
+  with_server(() => {
+    band = new_band()
+    (Merch { shirt, medium, .. }, stop) = (band.add_merch(), band.add_stop(6))
+    statuses = simulate(
+      only: [],
+      () => tasks.all(
+        () => band.order(shirt, stop, [(medium, 50)]).status(),
+        () => band.manager.patch(stop.path, `{"accepts_parcels":false}`).status(),
+      ),
+    )
+
+    expect statuses == (201, 409) or statuses == (409, 200)
+  })
+}
+
+test "a reprint joins the van once, and a canceled one never does" {
+  with_server(() => {
+    band = new_band()
+    (Merch { shirt, medium, large, .. }, stop) = (band.add_merch(), band.add_stop(6))
+    kept = band.order(shirt, stop, [(medium, 50), (large, 20)]).text_at("id")
+    canceled = band.order(shirt, stop, [(medium, 7)]).text_at("id")
+    expect band.manager.delete("{band.path}/reprints/{canceled}").status() == 204
+    expect band.receive(canceled).status() == 404 and band.van() == [0, 0, 0]
+
+    expect tasks.map_index(2, _ => band.receive(kept).status()).sorted() == [204, 409]
+    expect band.van() == [50, 20, 0]
+    expect band.manager.delete("{band.path}/reprints/{kept}").text_at("code") == "received"
+    expect band.manager.patch(stop.path, `{"accepts_parcels":false}`).status() == 200
+  })
+}
+
 // ## Every route
 
 fn set_up_band(name: Str) -> Customer {
@@ -517,6 +613,9 @@ fn set_up_band(name: Str) -> Customer {
   _ = band.count_out(tonight, [(merch.medium, 10)])
   _ = band.set_takings(tonight, 100, 224)
 
+  reprint = band.order(merch.shirt, band.add_stop(20), [(merch.medium, 10)]).text_at("id")
+  _ = band.redirect(reprint, band.add_stop(21))
+
   Customer {
     people: [band.manager, band.seller],
     refused: [
@@ -525,6 +624,10 @@ fn set_up_band(name: Str) -> Customer {
       (band.seller, "POST PATCH /tours/:tour/items/* /tours/:tour/skus/*"),
       (band.seller, "POST PATCH DELETE /tours/:tour/stops /tours/:tour/stops/:id"),
       (band.seller, "DELETE /tours/:tour/stops/:stop/settlement"),
+      (
+        band.seller,
+        "POST PUT DELETE /tours/:tour/reprints/* except /tours/:tour/reprints/:id/receipt",
+      ),
     ],
     leavers: [(spare, band.manager.new_request("DELETE", spare_seat, ""))],
   }

@@ -8,7 +8,8 @@ pub table Quota | most: Int {
   skus          | 500
   stops         | 500
   entries       | terms.max_entries  // in one night
-  van_changes   | 20_000             // lines that are entered by hand
+  reprints      | 1000
+  van_changes   | 20_000  // lines that are entered by hand
 }
 
 // Fails if there would be more than the quota allows.

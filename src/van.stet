@@ -51,8 +51,11 @@ data ChangeByHand is Row { line: ChangeLine, note: Text }
 // The database refuses a change that would leave less than none.
 fn add_changes(crew: Crew, edit tx: Tx, new: NewChanges) {
   items.check_skus(crew, edit tx, new.lines.map(line => line.sku_id))
-  by_hand =
-    row.required(tx.one<Int>("select count(*) from {crew.van_changes()} where stop_id is null"))
+  by_hand = row.required(
+    tx.one<Int>(
+      "select count(*) from {crew.van_changes()} where stop_id is null and reprint_id is null"
+    )
+  )
   Quota.van_changes.check(by_hand + new.lines.size)
   _ = tx.insert_all(
     crew.van_changes(),
@@ -60,7 +63,7 @@ fn add_changes(crew: Crew, edit tx: Tx, new: NewChanges) {
   )
 }
 
-// One that came of settling a night has that `stop_id`.
+// One that came of settling a night has that `stop_id`, and one that came of a reprint has its id.
 data Change is Json, Row {
   id: Uuid,
   at: Moment,
@@ -68,6 +71,7 @@ data Change is Json, Row {
   units: Int,
   note: Text,
   stop_id: Uuid?,
+  reprint_id: Uuid?,
 }
 
 fn list_changes(crew: Crew, edit tx: Tx, paging: owned.Wanted<500>) -> Page<Change> {
