@@ -40,3 +40,6 @@
   redirected after it has shipped takes the new stop's whole transit time from then.
 - A stop that a reprint names can't be deleted. If its show is off, set its expected attendance to 0.
 - A reprint is received whole. If the boxes are short, correct the van's stock.
+- Boxes that arrive after a stop's doors open are forecast to sell from the next show.
+- Once the band has left a stop, a reprint that was sent there and not received is listed as
+  overdue, and isn't counted on until it's received or redirected.

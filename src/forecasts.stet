@@ -8,7 +8,9 @@ import server/verbs { Verbs }
 import ./access { Crew }
 import ./demand { Rate, Showing }
 import ./items { Item, Sku }
-import ./projection { Night }
+import ./projection { Count, Night }
+import ./reprints
+import ./shipping
 import ./stops { Stop }
 import ./terms { Attendance }
 import ./van
@@ -25,6 +27,10 @@ pub type Outlook {
   pub readonly ahead: List<Stop>,
   stock: Map<Uuid, Size>,
   rates: Map<Uuid, Rate>,
+  // What reprints bring, by SKU and by the position in `ahead` of the first show that can sell it.
+  deliveries: Map<(Uuid, Size), Int>,
+  // Reprints whose stop the band has left without receiving them. They aren't counted on.
+  pub readonly overdue: List<Uuid>,
 }
 
 data History is Row {
@@ -35,7 +41,26 @@ data History is Row {
 }
 
 // It only knows the SKUs of these items.
-pub fn Outlook.load(crew: Crew, edit tx: Tx, wanted: [Item]) -> Outlook {
+pub fn Outlook.load(crew: Crew, edit tx: Tx, wanted: [Item], now: Moment) -> Outlook {
+  ahead = stops.unsettled(crew, edit tx)
+  var deliveries = Map<(Uuid, Size), Int>(), overdue = List<Uuid>()
+  for parcel in reprints.on_their_way(crew, edit tx, wanted.map(item => item.id.value)) {
+    if parcel.to.details.leaves_at <= now {
+      overdue.push(parcel.reprint_id)
+      continue
+    }
+
+    show = shipping.shows_before(ahead, parcel.to.details, parcel.ships_at)
+    for line in parcel.lines {
+      deliveries.get_or_insert((line.sku_id, show), 0) += line.units
+    }
+  }
+
+  rates = learn_rates(crew, edit tx, wanted)
+  Outlook { ahead, stock: van.stock(crew, edit tx), rates, deliveries, overdue }
+}
+
+fn learn_rates(crew: Crew, edit tx: Tx, wanted: [Item]) -> Map<Uuid, Rate> {
   skus = wanted.flat_map(item => item.skus.map(sku => sku.id.value))
   histories = tx.all<History>("""
     select sale.sku_id, array_agg(sale.sold) as sold, array_agg(sale.attendance) as attendance,
@@ -54,7 +79,7 @@ pub fn Outlook.load(crew: Crew, edit tx: Tx, wanted: [Item]) -> Outlook {
     if demand.learn(showings) is some(rate) { rates[history.sku_id] = rate }
   }
 
-  Outlook { ahead: stops.unsettled(crew, edit tx), stock: van.stock(crew, edit tx), rates }
+  rates
 }
 
 pub fn Outlook.in_van(self, sku: Sku) -> Size {
@@ -65,9 +90,12 @@ pub fn Outlook.in_van(self, sku: Sku) -> Size {
 pub fn Outlook.rate(self, sku: Sku) -> Rate? { @rates.get(sku.id.value) }
 
 // A night for each stop that's ahead.
-pub fn Outlook.nights(self, rate: Rate) -> List<Night> {
-  rate.demand(@ahead.map(stop => stop.details.expected_attendance))
-    .map(wanted => Night { delivered: 0, demand: wanted })
+pub fn Outlook.nights(self, sku: Sku, rate: Rate) -> List<Night> {
+  wanted = rate.demand(@ahead.map(stop => stop.details.expected_attendance))
+  List.filled_by(wanted.size, at => Night {
+    delivered: @deliveries.get((sku.id.value, at)) else 0,
+    demand: wanted[at],
+  })
 }
 
 // ## The route
@@ -86,18 +114,18 @@ data SkuForecast {
 
 SkuForecast is Json { writes_null = true }
 
-data Forecast is Json { skus: List<SkuForecast> }
+data Forecast is Json { skus: List<SkuForecast>, overdue_reprints: List<Uuid> }
 
 fn show_forecast(crew: Crew, edit tx: Tx, id: Uuid) -> Forecast {
   item = items.find(crew, edit tx, id)
-  outlook = Outlook.load(crew, edit tx, [item])
-  Forecast { skus: item.skus.map(sku => outlook.forecast(sku)) }
+  outlook = Outlook.load(crew, edit tx, [item], Clock.now())
+  Forecast { skus: item.skus.map(sku => outlook.forecast(sku)), overdue_reprints: outlook.overdue }
 }
 
 fn Outlook.forecast(self, sku: Sku) -> SkuForecast {
   known = SkuForecast { sku_id: sku.id.value, size: sku.size, in_van: @in_van(sku) }
   rate = @rate(sku) else return known
-  nights = @nights(rate)
+  nights = @nights(sku, rate)
   outcomes = projection.project(known.in_van, nights)
   views = List.filled_by(nights.size, at => NightView {
     stop_id: @ahead[at].id,

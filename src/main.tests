@@ -583,6 +583,29 @@ test "a reprint joins the van once, and a canceled one never does" {
   })
 }
 
+test "a forecast counts a reprint from its stop on, until the band has left without it" {
+  with_server(() => {
+    band = new_band()
+    (merch, first) = (band.add_merch(), band.add_stop(1))
+    band.play_usual_night(merch, first)
+    _ = band.settle(first)
+    ahead = [5, 6, 7, 8].map(on_day => band.add_stop(on_day))
+    id = band.order(merch.shirt, ahead[2], [(merch.medium, 30)]).text_at("id")
+    _ = band.order(merch.shirt, ahead[2], [(merch.medium, 5), (merch.large, 9)])
+    expect along_tour(band.forecast(merch.shirt), 0, "delivered") == [0, 0, 35, 0]
+
+    // The boxes now come an hour after the doors open.
+    _ = band.manager.patch(ahead[2].path, `{"transit_days":3,"doors_at":"2027-03-07T08:00:00Z"}`)
+    expect along_tour(band.forecast(merch.shirt), 0, "left") == [57, 37, 17, 32]
+
+    move_clock(day * 7)
+    expect band.forecast(merch.shirt).text_at("overdue_reprints.0") == id
+    expect along_tour(band.forecast(merch.shirt), 0, "left") == [57, 37, 17, 0]
+    _ = band.receive(id)
+    expect along_tour(band.forecast(merch.shirt), 0, "left") == [87, 67, 47, 27]
+  })
+}
+
 // ## Every route
 
 fn set_up_band(name: Str) -> Customer {

@@ -58,6 +58,41 @@ fn list(crew: Crew, edit tx: Tx, paging: owned.Wanted<50>) -> Page<Reprint> {
   Page { items: with_lines(crew, edit tx, page.items), next: page.next }
 }
 
+pub data Parcel { reprint_id: Uuid, to: Stop, ships_at: Moment, lines: List<OrderLine> }
+
+data ParcelRow is Row {
+  reprint_id: Uuid,
+  to: Stop,
+  ships_at: Moment,
+  skus: List<Uuid>,
+  units: List<SomeUnits>,
+}
+
+// The reprints of these items that haven't been received.
+pub fn on_their_way(crew: Crew, edit tx: Tx, item_ids: [Uuid]) -> List<Parcel> {
+  rows = tx.all<ParcelRow>("""
+    select stop.*, reprint.id as reprint_id, reprint.ships_at, packed.skus, packed.units
+    from {crew.reprints()}
+    join {crew.stops()} on stop.id = reprint.stop_id
+    join (
+      select reprint_id, array_agg(sku_id) as skus, array_agg(units) as units
+      from {crew.reprint_lines()} group by reprint_id
+    ) packed on packed.reprint_id = reprint.id
+    where reprint.received_at is null and reprint.item_id = any({item_ids})
+    order by reprint.ordered_at, reprint.id
+    """)
+
+  rows.map(found => Parcel {
+    reprint_id: found.reprint_id,
+    to: found.to,
+    ships_at: found.ships_at,
+    lines: List.filled_by(found.skus.size, at => OrderLine {
+      sku_id: found.skus[at],
+      units: found.units[at],
+    }),
+  })
+}
+
 // The database has the same rule, which also keeps a stop from changing under a reprint.
 fn check_destination(stop: Stop, ships_at: Moment) {
   match shipping.refusal(stop.details, ships_at) else return {

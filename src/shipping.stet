@@ -32,6 +32,12 @@ pub fn on_sale_from(stop: Details, ships_at: Moment) -> Moment {
   max(stop.doors_at, arrival(stop, ships_at))
 }
 
+// How many of these shows, which are in order, open before a parcel's goods are on sale.
+pub fn shows_before(ahead: [Stop], stop: Details, ships_at: Moment) -> Size {
+  from = on_sale_from(stop, ships_at)
+  ahead.partition_point(show => show.details.doors_at < from)
+}
+
 // The stop that gets the goods on sale soonest, of those that the parcel may be sent to.
 pub fn catch_up(route: [Stop], ships_at: Moment) -> Stop? {
   claim (result is none) == every stop in route { not reaches(stop.details, ships_at) }

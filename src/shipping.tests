@@ -36,3 +36,10 @@ test "a parcel passes over stops that are too soon, too far or take no parcels" 
   expect catch_up(route, hour(8 * 24)) is none
   expect catch_up([], hour(0)) is none
 }
+
+test "a parcel that comes just at the doors sells that night" {
+  ahead = [stop(1, 2), stop(2, 2), stop(3, 2)]
+  expect shows_before(ahead, ahead[1].details, hour(19)) == 1
+  expect shows_before(ahead, ahead[1].details, hour(19) + 1us) == 2
+  expect shows_before(ahead, ahead[2].details, hour(24 + 20)) == 3
+}
