@@ -43,3 +43,5 @@
 - Boxes that arrive after a stop's doors open are forecast to sell from the next show.
 - Once the band has left a stop, a reprint that was sent there and not received is listed as
   overdue, and isn't counted on until it's received or redirected.
+- The plan names the first stop that the boxes can reach, even if the shortage is weeks off. It adds
+  no safety margin, and knows nothing of a printer's minimum order.

@@ -14,6 +14,7 @@ import ./accounts
 import ./database
 import ./forecasts
 import ./items
+import ./plans
 import ./reprints
 import ./settlements
 import ./sheets
@@ -31,6 +32,7 @@ fn add_routes(edit router: http.Router<Text>) {
   settlements.add_routes(edit router)
   forecasts.add_routes(edit router)
   reprints.add_routes(edit router)
+  plans.add_routes(edit router)
   router.health("/healthz", () => true)
 }
 

@@ -606,6 +606,62 @@ test "a forecast counts a reprint from its stop on, until the band has left with
   })
 }
 
+// ## Plans
+
+fn Band.plan(self) -> Reply { @manager.get("{@path}/reprint-plan") }
+
+test "the plan reprints what the tour lacks from the first stop that the boxes can reach" {
+  with_server(() => {
+    band = new_band()
+    (merch, first) = (band.add_merch(), band.add_stop(1))
+    band.play_usual_night(merch, first)
+    expect band.plan().text_at("items.0.verdict") == "unknown"
+    _ = band.settle(first)
+    expect band.plan().text_at("items.1.verdict") == "enough"
+
+    // The van has 77 mediums, and each of these wants 50. The boxes are too late for the first, and
+    // the second takes no parcels.
+    _ = [band.add_stop(5, true, 500), band.add_stop(6, false, 500)]
+    expect band.plan().text_at("items.0.verdict") == "out_of_reach"
+    expect band.plan().json_at("items.0.order") == "null"
+    (reached, _) = (band.add_stop(7, true, 500), band.add_stop(8, true, 500))
+
+    plan = band.plan()
+    expect plan.text_at("items.0.verdict") == "reprint"
+    expect plan.json_at("items.0.skus.0.need") == `{"short":123,"reprint":100,"missed_anyway":23}`
+    expect plan.json_at("items.0.skus.1.need") == "null"
+    expect plan.text_at("items.0.ship_to.stop_id") == reached.id
+    expect plan.text_at("items.0.ship_to.arrives_at").starts_with("2027-03-06T09")
+    expect plan.text_at("items.0.ship_to.order_before") == "2027-03-02T19:00:00.000Z"
+    expect plan.text_at("items.1.verdict") == "not_reprintable"
+    expect plan.json_at("items.1.skus.0.need") == `{"short":25,"reprint":0,"missed_anyway":25}`
+
+    // Following it leaves nothing more to order.
+    expect band.manager.post("{band.path}/reprints", plan.json_at("items.0.order")).status() == 201
+    expect along_tour(band.forecast(merch.shirt), 0, "missed") == [0, 23, 0, 0]
+    expect band.plan().json_at("items.0.skus.0.need")
+      == `{"short":23,"reprint":0,"missed_anyway":23}`
+  })
+}
+
+test "boxes can catch up where the band stays on after a show that's been settled" {
+  with_server(() => {
+    band = new_band()
+    (merch, first) = (band.add_merch(), band.add_stop(1))
+    band.play_usual_night(merch, first)
+    _ = band.settle(first)
+    _ = band.manager.patch(first.path, `{"leaves_at":"2027-03-06T12:00:00Z"}`)
+    _ = band.add_stop(7, false, 1000)
+
+    plan = band.plan()
+    expect plan.text_at("items.0.order.stop_id") == first.id
+    expect plan.int_at("items.0.order.lines.0.units") == 23
+    expect plan.text_at("items.0.ship_to.order_before") == "2027-03-01T12:00:00.000Z"
+    move_clock(3h)
+    expect band.plan().text_at("items.0.verdict") == "out_of_reach"
+  })
+}
+
 // ## Every route
 
 fn set_up_band(name: Str) -> Customer {

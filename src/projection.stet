@@ -44,3 +44,49 @@ pub fn project(stock: Count, nights: [Night]) -> List<Outcome> {
 
   outcomes
 }
+
+pub data Shortfall { missed_anyway: Int, reprint: Int }
+
+// The units to reprint, if they'll be on sale from `nights[first]` on.
+pub fn shortfall(stock: Count, nights: [Night], first: Size) -> Shortfall {
+  require first <= nights.size
+  claim result.missed_anyway == missed_over(stock, nights[..first])
+  claim result.reprint >= 0
+
+  // With that many more, no sale is missed from then on. With any fewer, some are.
+  claim every extra: Int {
+    if extra >= 0 {
+      (missed_over(left_after(stock, nights[..first]) + extra, nights[first..]) == 0)
+        == (extra >= result.reprint)
+    }
+  }
+
+  before = project(stock, nights[..first])
+  left = before.last()?.left else stock
+  after = project(left, nights[first..])
+  prove every extra: Int {
+    if extra >= 0 {
+      missed_over(left + extra, nights[first..])
+        == max(missed_over(left, nights[first..]) - extra, 0)
+    }
+  } by {
+    if extra >= 0 { each_unit_saves_a_sale(left, extra, nights[first..]) }
+  }
+
+  Shortfall {
+    missed_anyway: before.sum(outcome => outcome.missed),
+    reprint: after.sum(outcome => outcome.missed),
+  }
+}
+
+// Each extra unit saves one missed sale, until none are missed, and the rest are left over.
+proof fn each_unit_saves_a_sale(stock: Int, extra: Int, nights: [Night]) {
+  require extra >= 0
+  claim missed_over(stock + extra, nights) == max(missed_over(stock, nights) - extra, 0)
+  claim left_after(stock + extra, nights)
+    == left_after(stock, nights) + max(extra - missed_over(stock, nights), 0)
+
+  if not nights.is_empty() {
+    each_unit_saves_a_sale(stock, extra, nights[..nights.size - 1])
+  }
+}

@@ -12,7 +12,7 @@ pub fn days(count: Days) -> Duration {
 
 pub fn arrival(stop: Details, ships_at: Moment) -> Moment { ships_at + days(stop.transit_days) }
 
-spec fn reaches(stop: Details, ships_at: Moment) -> Bool {
+pub spec fn reaches(stop: Details, ships_at: Moment) -> Bool {
   stop.accepts_parcels
     and ships_at.micros() + stop.transit_days * 86_400_000_000 < stop.leaves_at.micros()
 }
