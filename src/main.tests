@@ -473,6 +473,20 @@ test "each size's sales per attendee are projected over the stops that aren't se
   })
 }
 
+test "a size that was only given away isn't taken for one that doesn't sell" {
+  with_server(() => {
+    band = new_band()
+    (merch, stop) = (band.add_merch(), band.add_stop(1))
+    band.play_usual_night(merch, stop)
+    _ = band.load([(merch.large, 1)])
+    _ = band.count_in(stop, [(merch.large, 1)])
+    _ = band.enter(stop, "giveaway", merch.large, 1)
+    _ = band.count_out(stop, [(merch.large, 0)])
+    expect band.settle(stop).status() == 201
+    expect band.forecast(merch.shirt).json_at("skus.1.learned") == "null"
+  })
+}
+
 test "a night that runs out of a size doesn't lower its rate" {
   with_server(() => {
     band = new_band()

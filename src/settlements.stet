@@ -84,8 +84,8 @@ fn settle(crew: Crew, edit tx: Tx, stop: Uuid) -> Created<Settlement> {
     units = sold + line.given_away + line.damaged
     if units > 0 { gone.push(Gone { stop_id: stop, sku_id, units: -units }) }
 
-    // A night on which a SKU stayed in the van says nothing about how it sells.
-    if line.count_in + line.added > 0 {
+    // If none reached the table, or all were given away, that says nothing about how it sells.
+    if line.count_in + line.added > line.given_away + line.damaged {
       showing = Showing { sold, attendance, sold_out: line.count_out == 0 }
       on_sale.push(SaleRow { stop_id: stop, sku_id, showing })
     }
