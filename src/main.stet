@@ -30,9 +30,14 @@ fn add_routes(edit router: http.Router<Text>) {
   stops.add_routes(edit router)
   sheets.add_routes(edit router)
   settlements.add_routes(edit router)
-  forecasts.add_routes(edit router)
   reprints.add_routes(edit router)
-  plans.add_routes(edit router)
+
+  // These take about a second for a tour that's at all of its quotas.
+  router.with(http.Options { cpu: 5s }, group => {
+    forecasts.add_routes(edit group)
+    plans.add_routes(edit group)
+  })
+
   router.health("/healthz", () => true)
 }
 
@@ -46,7 +51,7 @@ fn main() {
     fail config.invalid("ADMIN_TOKEN", "it's under 16 bytes, so it could be guessed")
   }
 
-  http_config = http.Config { max_body: 65_536, staff_role: Int(Role.staff) }
+  http_config = http.Config { max_body: 1 << 20, staff_role: Int(Role.staff) }
 
   // Check the settings first, since a migration can't be undone.
   http_config.validate(host)

@@ -1,0 +1,13 @@
+#!/usr/bin/env python3
+"""test/largest.py, with all nights but one settled and every reprint ordered. It takes minutes.
+Like the scripts in test/, it needs PROGRAM, PORT and an empty database in DATABASE_URL."""
+import sys
+from pathlib import Path
+
+sys.path.insert(0, str(Path(__file__).resolve().parent.parent / "test"))
+
+from largest import REPRINTS, STOPS, run
+from service import Server
+
+with Server():
+    run(nights=STOPS - 1, reprints=REPRINTS)

@@ -1,0 +1,87 @@
+#!/usr/bin/env python3
+"""Takes a tour to its quotas, with the largest numbers allowed, and sends each route its most.
+slow/full_tour.py does the same with every night settled and every reprint ordered."""
+import time
+
+from service import Server, new_tour, stop_on
+
+SKUS, STOPS, ENTRIES, REPRINTS, VAN_CHANGES = 500, 500, 2000, 1000, 20_000
+UNITS, PRICE, CROWD = 100_000, 1_000_000, 1_000_000
+
+
+def run(nights, reprints):
+    tour = new_tour()
+    slowest = {}
+
+    def call(method, path, body=None):
+        began = time.monotonic()
+        reply = tour(method, path, body)
+        route = " ".join([method, *(part for part in path.split("/") if 0 < len(part) < 36)])
+        slowest[route] = max(slowest.get(route, 0), time.monotonic() - began)
+        return reply
+
+    def check_full(path, body):
+        status, reply = tour.send("POST", path, body)
+        assert (status, reply["code"]) == (409, "over_quota"), reply
+
+    sizes = [{"size": f"{n:03}" + "\U0001f455" * 97, "price": PRICE} for n in range(SKUS)]
+    item = call("POST", "/items", {"name": "Shirt", "kind": "apparel", "print_days": 0, "skus": sizes})
+    check_full(f"/items/{item['id']}/skus", {"size": "M", "price": 1})
+
+    def lines(units):
+        return {"lines": [{"sku_id": sku["id"], "units": units} for sku in item["skus"]]}
+
+    for _ in range(VAN_CHANGES // SKUS):
+        call("POST", "/van/changes", {**lines(UNITS), "note": "n" * 200})
+    check_full("/van/changes", lines(1))
+
+    deal = {
+        "expected_attendance": CROWD,
+        "cut_percent": {"apparel": 100, "music": 100, "other": 100},
+        "accepts_parcels": True,
+        "transit_days": 0,
+    }
+    stops = [call("POST", "/stops", stop_on(day, **deal))["id"] for day in range(STOPS)]
+    check_full("/stops", stop_on(STOPS, **deal))
+
+    # The first night sells all that a sheet can hold, to a crowd of one.
+    first = f"/stops/{stops[0]}"
+    for n in range(ENTRIES):
+        entry = {"type": "addition", "sku_id": item["skus"][n % SKUS]["id"], "units": UNITS}
+        call("POST", f"{first}/entries", {**entry, "note": "n" * 200})
+    check_full(f"{first}/entries", entry)
+
+    for night, stop in enumerate(stops[:nights]):
+        call("PATCH", f"/stops/{stop}/count-in", lines(UNITS if night == 0 else 1 + night))
+        call("PATCH", f"/stops/{stop}/count-out", lines(0))
+        call("PUT", f"/stops/{stop}/takings", {"attendance": 1, "cash": 10**9, "card": 10**9})
+        call("POST", f"/stops/{stop}/settlement")
+
+    sold = SKUS * UNITS + ENTRIES * UNITS
+    assert call("GET", f"{first}/settlement")["venue_cut"] == sold * PRICE
+    assert len(call("GET", f"{first}/sheet")["entries"]) == ENTRIES
+
+    order = {"item_id": item["id"], "stop_id": stops[-1], **lines(UNITS)}
+    ordered = [call("POST", "/reprints", order)["id"] for _ in range(reprints)]
+    if reprints == REPRINTS:
+        check_full("/reprints", order)
+
+    forecast = call("GET", f"/items/{item['id']}/forecast")["skus"]
+    assert len(forecast) == SKUS and len(forecast[0]["stops"]) == STOPS - nights
+    assert forecast[0]["stops"][0]["demand"] == sold // SKUS * CROWD
+    assert len(call("GET", "/reprint-plan")["items"][0]["order"]["lines"]) == SKUS
+
+    for path in ["/items", "/stops", "/van", "/van/changes", "/reprints"]:
+        assert call("GET", path)["items"]
+    call("PATCH", f"/stops/{stops[-1]}", {"transit_days": 1})
+    call("POST", f"/reprints/{ordered[0]}/receipt")
+    call("DELETE", f"{first}/settlement")
+    call("DELETE", first)
+
+    for route, seconds in slowest.items():
+        print(f"{seconds:6.2f} s  {route}")
+
+
+if __name__ == "__main__":
+    with Server():
+        run(nights=3, reprints=50)
