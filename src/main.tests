@@ -5,6 +5,7 @@ import keys { FakeKeys }
 import tasks
 import server/access_test { Customer }
 import server/db { Schema }
+import server/request_search
 import server/scenarios { Reply, TestClient, anonymous, as_user, day, move_clock }
 import server/test_db
 
@@ -733,5 +734,13 @@ test "each route keeps bands apart" {
   access_test.run(with_server, set_up_band, [
     :shared_input("POST /join", "token"),  // An invitation works for whoever has it.
     :untested("/accounts/*"),              // Only staff can call these.
+  ])
+}
+
+test "no run of requests gets a 500" (seed: request_search.Seed) {
+  set_time_limit(5m)
+  request_search.run(with_server, seed, set_up_band, except: [
+    "POST /accounts",
+    "POST /accounts/:id/token",
   ])
 }

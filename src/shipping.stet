@@ -29,6 +29,11 @@ pub fn refusal(stop: Details, ships_at: Moment) -> Refusal? {
 // A parcel's goods are on sale at each show whose doors open at this time or later. One that comes
 // early waits for the band, and one that comes after the doors only sells from the next show.
 pub fn on_sale_from(stop: Details, ships_at: Moment) -> Moment {
+  claim if reaches(stop, ships_at) {
+    result.micros()
+      == max(stop.doors_at.micros(), ships_at.micros() + stop.transit_days * 86_400_000_000)
+  }
+
   max(stop.doors_at, arrival(stop, ships_at))
 }
 
