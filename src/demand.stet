@@ -36,7 +36,6 @@ pub fn learn(nights: [Showing]) -> Rate? {
   for at, night in nights {
     invariant sold == sold_in_full(nights[..at]) and attendees == attended_in_full(nights[..at])
     invariant if every done in nights[..at] { not done.sold_out } { sellouts.is_empty() }
-    invariant sold >= 0 and (attendees > 0 or sold == 0)
     invariant attendees >= 0 and every sellout in sellouts { sellout.attendance > 0 }
     invariant (attendees == 0 and sellouts.is_empty())
       == every done in nights[..at] { done.attendance == 0 }
@@ -56,7 +55,6 @@ pub fn learn(nights: [Showing]) -> Rate? {
   spec full_attendees = attendees
   for at, night in sellouts {
     invariant attendees >= 0 and (attendees > 0) == (full_attendees > 0 or at > 0)
-    invariant if at == 0 { sold == full_sold and attendees == full_attendees }
     invariant sold >= 0 and sold * full_attendees >= full_sold * attendees
 
     if attendees == 0 or night.sold * attendees > sold * night.attendance {

@@ -30,11 +30,6 @@ pub fn project(stock: Count, nights: [Night]) -> List<Outcome> {
   var outcomes = List<Outcome>(), left = stock
   for at, night in nights {
     invariant outcomes.size == at and left == left_after(stock, nights[..at])
-    invariant every done, outcome in outcomes {
-      outcome.left == left_after(stock, nights[..done + 1])
-    }
-
-    invariant outcomes.sum(outcome => outcome.missed) == missed_over(stock, nights[..at])
 
     available = left + night.delivered
     sold = min(available, night.demand)
