@@ -69,20 +69,68 @@ spec fn owed_to_venue(lines: [Line], rates: CutRates) -> Int {
     + paid_for(lines, :other) * rates.other.units / 10_000
 }
 
+spec fn is_sale_of(sale: Sale, line: Line) -> Bool {
+  sale.sku_id == line.sku_id
+    and sale.sold == units_sold(line)
+    and sale.gross.units == units_sold(line) * line.price.units
+    and sale.discount == line.discount
+    and sale.net.units == paid(line)
+}
+
+spec fn is_cut_of(cut: Cut, lines: [Line], kind: Kind, rate: CutRate) -> Bool {
+  cut.sales.units == paid_for(lines, kind)
+    and cut.percent == rate
+    and cut.amount.units == paid_for(lines, kind) * rate.units / 10_000
+}
+
+spec fn is_within_rate(cut: Cut) -> Bool {
+  0 <= cut.amount.units * 10_000 <= cut.sales.units * cut.percent.units
+}
+
+spec fn adds_up(statement: Statement) -> Bool {
+  Cuts { apparel, music, other } = statement.cuts
+  every sale in statement.lines { sale.gross - sale.discount == sale.net }
+    and statement.lines.sum(sale => sale.net.units) == statement.sales.units
+    and apparel.sales + music.sales + other.sales == statement.sales
+    and apparel.amount + music.amount + other.amount == statement.venue_cut
+    and is_within_rate(apparel)
+    and is_within_rate(music)
+    and is_within_rate(other)
+}
+
+spec fn has_fault(line: Line, fault: Fault) -> Bool {
+  match fault {
+    :not_counted_out => line.count_out is none and line.count_in + line.added > 0
+    :more_out_than_in => units_sold(line) < 0
+    :discount_over_sales => units_sold(line) >= 0 and paid(line) < 0
+  }
+}
+
 // ## Settling
 
 pub fn settle(lines: [Line], rates: CutRates, takings: Money) -> Statement {
   claim succeeds == every line in lines { is_sound(line) }
+  claim if fails BadLine(bad) {
+    any line in lines { line.sku_id == bad.sku_id and has_fault(line, bad.fault) }
+  }
+
   claim if succeeds {
-    result.lines.size == lines.size and every at, line in lines {
-      result.lines[at].sku_id == line.sku_id
-        and result.lines[at].sold == units_sold(line)
-        and result.lines[at].net.units == paid(line)
-    }
+    result.lines.size == lines.size
+      and every at, line in lines { is_sale_of(result.lines[at], line) }
+  }
+
+  claim if succeeds {
+    is_cut_of(result.cuts.apparel, lines, :apparel, rates.apparel)
+      and is_cut_of(result.cuts.music, lines, :music, rates.music)
+      and is_cut_of(result.cuts.other, lines, :other, rates.other)
   }
 
   claim if succeeds { result.sales.units == lines.sum(line => paid(line)) }
   claim if succeeds { result.venue_cut.units == owed_to_venue(lines, rates) }
+  claim if succeeds { result.takings == takings }
+
+  // A venue that checks the statement by hand finds that it adds up.
+  claim if succeeds { adds_up(result) }
 
   // The venue never pays, and never takes more than was sold. No takings go missing in the split.
   claim if succeeds { 0 <= result.venue_cut <= result.sales }
@@ -157,6 +205,7 @@ pub proof fn giveaways_are_never_cut(
   require every line in plain { is_sound(line) }
   require every line in generous { is_sound(line) }
   claim settle(generous, rates, takings).venue_cut == settle(plain, rates, takings).venue_cut
+  claim settle(generous, rates, takings).cuts == settle(plain, rates, takings).cuts
 }
 
 spec fn differs_by_giveaways(plain: Line, generous: Line) -> Bool {
