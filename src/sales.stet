@@ -46,14 +46,14 @@ pub data BadLine { sku_id: Uuid, fault: Fault }
 // ## The rules
 // Amounts here are in cents, and rates in hundredths of a percent.
 
-spec fn units_sold(line: Line) -> Int {
+pub spec fn units_sold(line: Line) -> Int {
   line.count_in + line.added - (line.count_out else 0) - line.given_away - line.damaged
 }
 
 spec fn paid(line: Line) -> Int { units_sold(line) * line.price.units - line.discount.units }
 
 // A line that had nothing in the venue needs no count out.
-spec fn is_sound(line: Line) -> Bool {
+pub spec fn is_sound(line: Line) -> Bool {
   (line.count_out is not none or line.count_in + line.added == 0)
     and units_sold(line) >= 0
     and paid(line) >= 0
@@ -69,7 +69,7 @@ spec fn owed_to_venue(lines: [Line], rates: CutRates) -> Int {
     + paid_for(lines, :other) * rates.other.units / 10_000
 }
 
-spec fn is_sale_of(sale: Sale, line: Line) -> Bool {
+pub spec fn is_sale_of(sale: Sale, line: Line) -> Bool {
   sale.sku_id == line.sku_id
     and sale.sold == units_sold(line)
     and sale.gross.units == units_sold(line) * line.price.units

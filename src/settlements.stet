@@ -9,7 +9,7 @@ import server/db { Tx }
 import server/http { Created }
 import server/verbs { Verbs }
 import ./access { Crew, Manager }
-import ./demand { Showing }
+import ./aftermath
 import ./sales { BadLine, Line, Statement }
 import ./sheets
 import ./stops { Stop }
@@ -63,9 +63,6 @@ fn refusal(bad: BadLine) -> error.Error {
   }
 }
 
-data Gone is Row { stop_id: Uuid, sku_id: Uuid, units: Int }
-data SaleRow is Row { stop_id: Uuid, sku_id: Uuid, showing: Showing }
-
 fn settle(crew: Crew, edit tx: Tx, stop: Uuid) -> Created<Settlement> {
   found = stops.find_open(crew, edit tx, stop)
   lines = sheets.lines(crew, edit tx, stop)
@@ -78,21 +75,9 @@ fn settle(crew: Crew, edit tx: Tx, stop: Uuid) -> Created<Settlement> {
     statement: json.AsText(statement.value),
   })
 
-  var gone = List<Gone>(), on_sale = List<SaleRow>()
-  for at, line in lines {
-    (sku_id, sold) = (line.sku_id, statement.value.lines[at].sold)
-    units = sold + line.given_away + line.damaged
-    if units > 0 { gone.push(Gone { stop_id: stop, sku_id, units: -units }) }
-
-    // If none reached the table, or all were given away, that says nothing about how it sells.
-    if line.count_in + line.added > line.given_away + line.damaged {
-      showing = Showing { sold, attendance, sold_out: line.count_out == 0 }
-      on_sale.push(SaleRow { stop_id: stop, sku_id, showing })
-    }
-  }
-
-  _ = tx.insert_all(crew.van_changes(), gone)
-  _ = tx.insert_all(crew.sales(), on_sale)
+  sold = statement.value.lines
+  _ = tx.insert_all(crew.van_changes(), aftermath.gone(stop, lines, sold))
+  _ = tx.insert_all(crew.sales(), aftermath.lessons(stop, lines, sold, attendance))
   Created(Settlement { settled_at, attendance, statement })
 }
 
