@@ -11,7 +11,7 @@ import ./items { Item, Sku }
 import ./projection { Count, Night }
 import ./reprints
 import ./shipping
-import ./stops { Stop }
+import ./stops { InOrder }
 import ./terms { Attendance }
 import ./van
 
@@ -22,9 +22,9 @@ pub fn add_routes(edit router: http.Router<Text>) {
 // ## What's known about the rest of the tour
 
 pub type Outlook {
-  // In order. A show that's been played but not settled is here, since its sales are still counted
-  // in the van's stock.
-  pub readonly ahead: List<Stop>,
+  // A show that's been played but not settled is here, since its sales are still counted in
+  // the van's stock.
+  pub readonly ahead: InOrder,
   stock: Map<Uuid, Size>,
   rates: Map<Uuid, Rate>,
   // What reprints bring, by SKU and by the position in `ahead` of the first show that can sell it.

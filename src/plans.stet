@@ -98,8 +98,7 @@ fn catch_up(item: Item, outlook: Outlook, route: [Stop], now: Moment) -> CatchUp
   ships_at = now + shipping.days(try item.print_days)
   Stop { id, details } = try shipping.catch_up(route, ships_at)
   arrives_at = shipping.arrival(details, ships_at)
-  deadline = if arrives_at <= details.doors_at { details.doors_at } else { details.leaves_at }
-  order_before = now + (deadline - arrives_at)
+  order_before = now + shipping.time_to_spare(details, ships_at)
   CatchUp {
     ship_to: ShipTo { stop_id: id, venue: details.venue, arrives_at, order_before },
     first_show: shipping.shows_before(outlook.ahead, details, ships_at),

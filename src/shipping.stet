@@ -1,5 +1,5 @@
 // Where a parcel may be sent, and where it catches up with the band.
-import ./stops { Details, Stop }
+import ./stops { Details, InOrder, Stop }
 import ./terms { Days }
 
 pub type Refusal = takes_no_parcels | arrives_too_late
@@ -37,10 +37,51 @@ pub fn on_sale_from(stop: Details, ships_at: Moment) -> Moment {
   max(stop.doors_at, arrival(stop, ships_at))
 }
 
-// How many of these shows, which are in order, open before a parcel's goods are on sale.
-pub fn shows_before(ahead: [Stop], stop: Details, ships_at: Moment) -> Size {
+// By the time that these doors open, both the band and the parcel have come to its stop.
+pub spec fn can_sell(doors_at: Moment, stop: Details, ships_at: Moment) -> Bool {
+  doors_at >= stop.doors_at and doors_at >= ships_at + 24h * stop.transit_days
+}
+
+// How many of these shows open before a parcel's goods are on sale.
+pub fn shows_before(ahead: InOrder, stop: Details, ships_at: Moment) -> Size {
+  claim result <= ahead.size
+  claim every at, show in ahead {
+    (at >= result) == can_sell(show.details.doors_at, stop, ships_at)
+  }
+
   from = on_sale_from(stop, ships_at)
   ahead.partition_point(show => show.details.doors_at < from)
+}
+
+// How much later a parcel could ship, and still come before the doors open, or if it's already too
+// late for those, before the band leaves.
+pub fn time_to_spare(stop: Details, ships_at: Moment) -> Duration {
+  proved require reaches(stop, ships_at)
+  claim result >= 0s
+
+  // With any shorter delay it reaches the stop, and the same shows can sell it. No other show opens
+  // while the band is at this one.
+  claim every later: Moment {
+    if stop.doors_at < stop.leaves_at and ships_at <= later and later - ships_at < result {
+      reaches(stop, later) and every doors_at: Moment {
+        if doors_at <= stop.doors_at or doors_at >= stop.leaves_at {
+          can_sell(doors_at, stop, later) == can_sell(doors_at, stop, ships_at)
+        }
+      }
+    }
+  }
+
+  // With any longer one, it misses the band, or a show that it would have made.
+  claim every later: Moment {
+    if later - ships_at > result {
+      not reaches(stop, later)
+        or (can_sell(stop.doors_at, stop, ships_at) and not can_sell(stop.doors_at, stop, later))
+    }
+  }
+
+  arrives_at = arrival(stop, ships_at)
+  deadline = if arrives_at <= stop.doors_at { stop.doors_at } else { stop.leaves_at }
+  deadline - arrives_at
 }
 
 // The stop that gets the goods on sale soonest, of those that the parcel may be sent to.

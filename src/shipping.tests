@@ -38,8 +38,14 @@ test "a parcel passes over stops that are too soon, too far or take no parcels" 
 }
 
 test "a parcel that comes just at the doors sells that night" {
-  ahead = [stop(1, 2), stop(2, 2), stop(3, 2)]
+  ahead: InOrder = [stop(1, 2), stop(2, 2), stop(3, 2)]
   expect shows_before(ahead, ahead[1].details, hour(19)) == 1
   expect shows_before(ahead, ahead[1].details, hour(19) + 1us) == 2
   expect shows_before(ahead, ahead[2].details, hour(24 + 20)) == 3
+}
+
+test "a parcel has until the doors, or if it's too late for those, until the band leaves" {
+  expect time_to_spare(stop(2, 2).details, hour(9)) == 10h
+  expect time_to_spare(stop(2, 2).details, hour(19)) == 0s
+  expect time_to_spare(stop(2, 2).details, hour(20)) == 3h
 }

@@ -34,11 +34,24 @@ pub Details is Json
 
 pub data Stop is Row { id: Uuid, details: Details }
 
+// Stops in the order of their doors, which a search among them relies on.
+pub type InOrder = List<Stop> where is_in_order(it)
+
+fn is_in_order(shows: [Stop]) -> Bool {
+  claim result == every later in 0..shows.size {
+    every earlier in 0..later {
+      shows[earlier].details.doors_at <= shows[later].details.doors_at
+    }
+  }
+
+  every at in 1..shows.size { shows[at - 1].details.doors_at <= shows[at].details.doors_at }
+}
+
 pub fn all(crew: Crew, edit tx: Tx) -> List<Stop> {
   tx.all<Stop>("select * from {crew.stops()} order by doors_at")
 }
 
-pub fn unsettled(crew: Crew, edit tx: Tx) -> List<Stop> {
+pub fn unsettled(crew: Crew, edit tx: Tx) -> InOrder {
   tx.all<Stop>("""
     select * from {crew.stops()} where id not in (select stop_id from {crew.settlements()})
     order by doors_at
