@@ -8,12 +8,14 @@ import server/verbs { Verbs }
 import ./access { Crew }
 import ./demand { Rate, Showing }
 import ./items { Item, Sku }
-import ./projection { Count, Night }
-import ./reprints
+import ./projection { Night, Shortfall }
+import ./reprints { OrderLine, Parcel }
 import ./shipping
-import ./stops { InOrder }
+import ./stops { InOrder, Stop }
 import ./terms { Attendance }
 import ./van
+
+part proofs/forecasts
 
 pub fn add_routes(edit router: http.Router<Text>) {
   router.query("GET /tours/:tour/items/:id/forecast", show_forecast)
@@ -27,10 +29,138 @@ pub type Outlook {
   pub readonly ahead: InOrder,
   stock: Map<Uuid, Size>,
   rates: Map<Uuid, Rate>,
-  // What reprints bring, by SKU and by the position in `ahead` of the first show that can sell it.
+  // The reprints that haven't been received.
+  pub readonly parcels: List<Parcel>,
+  pub readonly now: Moment,
+  // What they bring, by SKU and by the position in `ahead` of the first show that can sell it.
   deliveries: Map<(Uuid, Size), Int>,
-  // Reprints whose stop the band has left without receiving them. They aren't counted on.
-  pub readonly overdue: List<Uuid>,
+}
+  claim every sku_id: Uuid {
+    every show: Size {
+      (@deliveries.get((sku_id, show)) else 0) == due(@parcels, @ahead, @now, sku_id, show)
+    }
+  }
+
+// ## The rules
+// The shows ahead are numbered from 0.
+
+pub spec fn units_in(lines: [OrderLine], sku_id: Uuid) -> Int {
+  claim result >= 0
+
+  lines.sum(line => if line.sku_id == sku_id { line.units } else { 0 })
+}
+
+// Each parcel is counted once, at the first show that can sell it, unless the band has left its
+// stop.
+spec fn due(parcels: [Parcel], ahead: [Stop], now: Moment, sku_id: Uuid, show: Int) -> Int {
+  parcels.sum(parcel => {
+    is_due = now < parcel.to.details.leaves_at
+      and shipping.first_to_sell(ahead, parcel.to.details, parcel.ships_at) == show
+    if is_due { units_in(parcel.lines, sku_id) } else { 0 }
+  })
+}
+
+spec fn Outlook.delivered(self, sku_id: Uuid, show: Int) -> Int {
+  due(@parcels, @ahead, @now, sku_id, show)
+}
+
+pub spec fn Outlook.has_rate(self, sku_id: Uuid) -> Bool { @rates.has(sku_id) }
+
+// All that's wanted over this many shows.
+spec fn Outlook.wanted_over(self, sku_id: Uuid, shows: Int) -> Int {
+  rate = @rates.get(sku_id) else return 0
+  crowds = @ahead.map(stop => stop.details.expected_attendance)
+  (rate.sold * crowds[..shows.clamp(0, crowds.size)].sum()).ceil_div(rate.attendees)
+}
+
+spec fn Outlook.wanted(self, sku_id: Uuid, show: Int) -> Int {
+  @wanted_over(sku_id, show + 1) - @wanted_over(sku_id, show)
+}
+
+spec fn Outlook.left_after(self, sku_id: Uuid, shows: Int) -> Int {
+  claim result >= 0
+
+  if shows <= 0 { return @stock.get(sku_id) else 0 }
+  last = shows - 1
+  max(@left_after(sku_id, last) + @delivered(sku_id, last) - @wanted(sku_id, last), 0)
+}
+
+// The sales that are missed over this many shows.
+pub spec fn Outlook.missed_over(self, sku_id: Uuid, shows: Int) -> Int {
+  claim result >= 0
+
+  if shows <= 0 { return 0 }
+  last = shows - 1
+  available = @left_after(sku_id, last) + @delivered(sku_id, last)
+  @missed_over(sku_id, last) + max(@wanted(sku_id, last) - available, 0)
+}
+
+// The sales that are missed at this show and all that follow it.
+pub spec fn Outlook.missed_from(self, sku_id: Uuid, show: Int) -> Int {
+  @missed_over(sku_id, @ahead.size) - @missed_over(sku_id, show)
+}
+
+// ## Working it out
+
+pub fn Outlook.new(
+  take ahead: InOrder,
+  take stock: Map<Uuid, Size>,
+  take rates: Map<Uuid, Rate>,
+  take parcels: List<Parcel>,
+  now: Moment,
+) -> Outlook {
+  var deliveries = Map<(Uuid, Size), Int>()
+  for at, parcel in parcels {
+    invariant every sku_id: Uuid {
+      every show: Size {
+        (deliveries.get((sku_id, show)) else 0) == due(parcels[..at], ahead, now, sku_id, show)
+      }
+    }
+
+    if parcel.to.details.leaves_at <= now { continue }
+    unpack(
+      edit deliveries,
+      parcel,
+      shipping.shows_before(ahead, parcel.to.details, parcel.ships_at),
+    )
+  }
+
+  Outlook { ahead, stock, rates, parcels, now, deliveries }
+}
+
+fn unpack(edit deliveries: Map<(Uuid, Size), Int>, parcel: Parcel, first_show: Size) {
+  claim every sku_id: Uuid {
+    every show: Size {
+      (deliveries.get((sku_id, show)) else 0) - ((old deliveries).get((sku_id, show)) else 0)
+        == if show == first_show { units_in(parcel.lines, sku_id) } else { 0 }
+    }
+  }
+
+  for at, line in parcel.lines {
+    invariant every sku_id: Uuid {
+      every show: Size {
+        (deliveries.get((sku_id, show)) else 0) - ((old deliveries).get((sku_id, show)) else 0)
+          == if show == first_show { units_in(parcel.lines[..at], sku_id) } else { 0 }
+      }
+    }
+
+    deliveries.get_or_insert((line.sku_id, first_show), 0) += line.units
+  }
+}
+
+// Reprints whose stop the band has left without receiving them. They aren't counted on.
+pub fn Outlook.overdue(self) -> List<Uuid> {
+  claim every id: Uuid {
+    result.has(id) == any parcel in @parcels {
+      parcel.reprint_id == id and @now >= parcel.to.details.leaves_at
+    }
+  }
+
+  @parcels.filter_map(parcel => if parcel.to.details.leaves_at <= @now {
+    parcel.reprint_id
+  } else {
+    none
+  })
 }
 
 data History is Row {
@@ -43,21 +173,9 @@ data History is Row {
 // It only knows the SKUs of these items.
 pub fn Outlook.load(crew: Crew, edit tx: Tx, wanted: [Item], now: Moment) -> Outlook {
   ahead = stops.unsettled(crew, edit tx)
-  var deliveries = Map<(Uuid, Size), Int>(), overdue = List<Uuid>()
-  for parcel in reprints.on_their_way(crew, edit tx, wanted.map(item => item.id.value)) {
-    if parcel.to.details.leaves_at <= now {
-      overdue.push(parcel.reprint_id)
-      continue
-    }
-
-    show = shipping.shows_before(ahead, parcel.to.details, parcel.ships_at)
-    for line in parcel.lines {
-      deliveries.get_or_insert((line.sku_id, show), 0) += line.units
-    }
-  }
-
+  parcels = reprints.on_their_way(crew, edit tx, wanted.map(item => item.id.value))
   rates = learn_rates(crew, edit tx, wanted)
-  Outlook { ahead, stock: van.stock(crew, edit tx), rates, deliveries, overdue }
+  Outlook(ahead, van.stock(crew, edit tx), rates, parcels, now)
 }
 
 fn learn_rates(crew: Crew, edit tx: Tx, wanted: [Item]) -> Map<Uuid, Rate> {
@@ -82,20 +200,39 @@ fn learn_rates(crew: Crew, edit tx: Tx, wanted: [Item]) -> Map<Uuid, Rate> {
   rates
 }
 
-pub fn Outlook.in_van(self, sku: Sku) -> Size {
+fn Outlook.in_van(self, sku: Sku) -> Size {
   @stock.get(sku.id.value) else panic("the van's list has every SKU")
 }
 
 // None until the SKU has been on sale on a settled night.
-pub fn Outlook.rate(self, sku: Sku) -> Rate? { @rates.get(sku.id.value) }
+fn Outlook.rate(self, sku: Sku) -> Rate? { @rates.get(sku.id.value) }
 
 // A night for each stop that's ahead.
-pub fn Outlook.nights(self, sku: Sku, rate: Rate) -> List<Night> {
+fn Outlook.nights(self, sku: Sku, rate: Rate) -> List<Night> {
+  proved require @rates.get(sku.id.value) == some(rate)
+  claim are_nights_of(result, self, sku.id.value)
+
   wanted = rate.demand(@ahead.map(stop => stop.details.expected_attendance))
   List.filled_by(wanted.size, at => Night {
     delivered: @deliveries.get((sku.id.value, at)) else 0,
     demand: wanted[at],
   })
+}
+
+// What a SKU lacks, if a reprint would be on sale from `first_show` on.
+pub fn Outlook.shortfall(self, sku: Sku, first_show: Size) -> Shortfall? {
+  require first_show <= @ahead.size
+  claim (result is not none) == @has_rate(sku.id.value)
+  claim if result is some(lack) {
+    lack.missed_anyway == @missed_over(sku.id.value, first_show)
+      and lack.reprint == @missed_from(sku.id.value, first_show)
+      and lack.reprint >= 0
+  }
+
+  nights = @nights(sku, try @rate(sku))
+  proof follows_projection(self, sku.id.value, nights, first_show)
+  proof follows_projection(self, sku.id.value, nights, nights.size)
+  projection.shortfall(@in_van(sku), nights, first_show)
 }
 
 // ## The route
@@ -119,14 +256,35 @@ data Forecast is Json { skus: List<SkuForecast>, overdue_reprints: List<Uuid> }
 fn show_forecast(crew: Crew, edit tx: Tx, id: Uuid) -> Forecast {
   item = items.find(crew, edit tx, id)
   outlook = Outlook.load(crew, edit tx, [item], Clock.now())
-  Forecast { skus: item.skus.map(sku => outlook.forecast(sku)), overdue_reprints: outlook.overdue }
+  Forecast {
+    skus: item.skus.map(sku => outlook.forecast(sku)),
+    overdue_reprints: outlook.overdue(),
+  }
 }
 
 fn Outlook.forecast(self, sku: Sku) -> SkuForecast {
+  spec sku_id = sku.id.value
+  claim result.sku_id == sku_id and result.in_van == @left_after(sku_id, 0)
+  claim result.stops.size == if @has_rate(sku_id) { @ahead.size } else { 0 }
+  claim every at, view in result.stops {
+    view.stop_id == @ahead[at].id
+      and view.delivered == @delivered(sku_id, at)
+      and view.demand == @wanted(sku_id, at)
+      and view.missed == @missed_over(sku_id, at + 1) - @missed_over(sku_id, at)
+      and view.left == @left_after(sku_id, at + 1)
+  }
+
   known = SkuForecast { sku_id: sku.id.value, size: sku.size, in_van: @in_van(sku) }
   rate = @rate(sku) else return known
   nights = @nights(sku, rate)
   outcomes = projection.project(known.in_van, nights)
+  prove every shows in 0..=nights.size {
+    projection.left_after(known.in_van, nights[..shows]) == @left_after(sku_id, shows)
+      and projection.missed_over(known.in_van, nights[..shows]) == @missed_over(sku_id, shows)
+  } by {
+    follows_projection(self, sku_id, nights, shows)
+  }
+
   views = List.filled_by(nights.size, at => NightView {
     stop_id: @ahead[at].id,
     delivered: nights[at].delivered,

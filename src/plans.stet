@@ -57,7 +57,7 @@ fn show_plan(crew: Crew, edit tx: Tx) -> Plan {
   route = stops.all(crew, edit tx)
   Plan {
     items: all_items.map(item => plan_item(item, outlook, route, now)),
-    overdue_reprints: outlook.overdue,
+    overdue_reprints: outlook.overdue(),
   }
 }
 
@@ -106,9 +106,7 @@ fn catch_up(item: Item, outlook: Outlook, route: [Stop], now: Moment) -> CatchUp
 }
 
 fn need_of(sku: Sku, outlook: Outlook, first_show: Size) -> Need? {
-  nights = outlook.nights(sku, try outlook.rate(sku))
-  Shortfall { missed_anyway, reprint } =
-    projection.shortfall(outlook.in_van(sku), nights, first_show)
+  Shortfall { missed_anyway, reprint } = try outlook.shortfall(sku, first_show)
   Need { short: missed_anyway + reprint, reprint, missed_anyway }
 }
 

@@ -6,7 +6,7 @@ pub type Count = Int where it >= 0
 pub data Night { delivered: Count, demand: Count }
 pub data Outcome { missed: Count, left: Count }
 
-spec fn left_after(stock: Int, nights: [Night]) -> Int {
+pub spec fn left_after(stock: Int, nights: [Night]) -> Int {
   claim if stock >= 0 { result >= 0 }
 
   last = nights.last() else return stock
@@ -14,7 +14,7 @@ spec fn left_after(stock: Int, nights: [Night]) -> Int {
 }
 
 // The sales that are lost over all of these nights.
-spec fn missed_over(stock: Int, nights: [Night]) -> Int {
+pub spec fn missed_over(stock: Int, nights: [Night]) -> Int {
   claim result >= 0
 
   last = nights.last() else return 0
@@ -26,6 +26,9 @@ pub fn project(stock: Count, nights: [Night]) -> List<Outcome> {
   claim result.size == nights.size
   claim every at, outcome in result { outcome.left == left_after(stock, nights[..at + 1]) }
   claim result.sum(outcome => outcome.missed) == missed_over(stock, nights)
+  claim every at, outcome in result {
+    outcome.missed == missed_over(stock, nights[..at + 1]) - missed_over(stock, nights[..at])
+  }
 
   var outcomes = List<Outcome>(), left = stock
   for at, night in nights {
@@ -47,6 +50,9 @@ pub fn shortfall(stock: Count, nights: [Night], first: Size) -> Shortfall {
   require first <= nights.size
   claim result.missed_anyway == missed_over(stock, nights[..first])
   claim result.reprint >= 0
+  claim result.missed_anyway + result.reprint == missed_over(stock, nights) by {
+    splits_at(stock, nights, first)
+  }
 
   // With that many more, no sale is missed from then on. With any fewer, some are.
   claim every extra: Int {
@@ -84,4 +90,15 @@ proof fn each_unit_saves_a_sale(stock: Int, extra: Int, nights: [Night]) {
   if not nights.is_empty() {
     each_unit_saves_a_sale(stock, extra, nights[..nights.size - 1])
   }
+}
+
+proof fn splits_at(stock: Int, nights: [Night], first: Int) {
+  require 0 <= first <= nights.size
+
+  spec left = left_after(stock, nights[..first])
+  claim left_after(stock, nights) == left_after(left, nights[first..])
+  claim missed_over(stock, nights)
+    == missed_over(stock, nights[..first]) + missed_over(left, nights[first..])
+
+  if first < nights.size { splits_at(stock, nights[..nights.size - 1], first) }
 }

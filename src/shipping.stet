@@ -42,9 +42,16 @@ pub spec fn can_sell(doors_at: Moment, stop: Details, ships_at: Moment) -> Bool 
   doors_at >= stop.doors_at and doors_at >= ships_at + 24h * stop.transit_days
 }
 
+// The position of the first of these shows that can sell a parcel, or their number if none can.
+pub spec fn first_to_sell(ahead: [Stop], stop: Details, ships_at: Moment) -> Int {
+  claim 0 <= result <= ahead.size
+
+  ahead.count(show => not can_sell(show.details.doors_at, stop, ships_at))
+}
+
 // How many of these shows open before a parcel's goods are on sale.
 pub fn shows_before(ahead: InOrder, stop: Details, ships_at: Moment) -> Size {
-  claim result <= ahead.size
+  claim result == first_to_sell(ahead, stop, ships_at)
   claim every at, show in ahead {
     (at >= result) == can_sell(show.details.doors_at, stop, ships_at)
   }
