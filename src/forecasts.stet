@@ -53,6 +53,8 @@ pub spec fn units_in(lines: [OrderLine], sku_id: Uuid) -> Int {
 // Each parcel is counted once, at the first show that can sell it, unless the band has left its
 // stop.
 spec fn due(parcels: [Parcel], ahead: [Stop], now: Moment, sku_id: Uuid, show: Int) -> Int {
+  claim result >= 0
+
   parcels.sum(parcel => {
     is_due = now < parcel.to.details.leaves_at
       and shipping.first_to_sell(ahead, parcel.to.details, parcel.ships_at) == show
@@ -88,6 +90,7 @@ spec fn Outlook.left_after(self, sku_id: Uuid, shows: Int) -> Int {
 // The sales that are missed over this many shows.
 pub spec fn Outlook.missed_over(self, sku_id: Uuid, shows: Int) -> Int {
   claim result >= 0
+  claim if not @has_rate(sku_id) { result == 0 }
 
   if shows <= 0 { return 0 }
   last = shows - 1

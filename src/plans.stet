@@ -49,20 +49,122 @@ ItemPlan is Json { writes_null = true }
 data Plan is Json { items: List<ItemPlan>, overdue_reprints: List<Uuid> }
 
 fn show_plan(crew: Crew, edit tx: Tx) -> Plan {
-  now = Clock.now()
   all_items = items.all(crew, edit tx)
-  outlook = Outlook.load(crew, edit tx, all_items, now)
+  outlook = Outlook.load(crew, edit tx, all_items, Clock.now())
 
   // These include the settled stops, since the band may stay on at one for some days.
   route = stops.all(crew, edit tx)
   Plan {
-    items: all_items.map(item => plan_item(item, outlook, route, now)),
+    items: all_items.map(item => plan_item(item, outlook, route)),
     overdue_reprints: outlook.overdue(),
   }
 }
 
-fn plan_item(item: Item, outlook: Outlook, route: [Stop], now: Moment) -> ItemPlan {
-  catching_up = catch_up(item, outlook, route, now)
+// ## The rules
+
+// When a reprint that's ordered now would leave the printer.
+spec fn shipping_time(item: Item, outlook: Outlook) -> Moment {
+  outlook.now + 24h * (item.print_days else 0)
+}
+
+spec fn can_be_sent(item: Item, outlook: Outlook, stop: Stop) -> Bool {
+  item.print_days is not none and shipping.reaches(stop.details, shipping_time(item, outlook))
+}
+
+spec fn first_to_sell(item: Item, outlook: Outlook, stop: Stop) -> Int {
+  shipping.first_to_sell(outlook.ahead, stop.details, shipping_time(item, outlook))
+}
+
+// A reprint can be sent to this stop, and no other would get it on sale at an earlier show.
+spec fn is_soonest(stop: Stop, item: Item, outlook: Outlook, route: [Stop]) -> Bool {
+  can_be_sent(item, outlook, stop) and every other in route {
+    if can_be_sent(item, outlook, other) {
+      first_to_sell(item, outlook, stop) <= first_to_sell(item, outlook, other)
+    }
+  }
+}
+
+spec fn is_ship_to(ship_to: ShipTo, stop: Stop, item: Item, outlook: Outlook) -> Bool {
+  ship_to.stop_id == stop.id
+    and ship_to.venue == stop.details.venue
+    and ship_to.arrives_at == shipping_time(item, outlook) + 24h * stop.details.transit_days
+    and shipping.is_time_to_spare(
+      ship_to.order_before - outlook.now,
+      stop.details,
+      shipping_time(item, outlook),
+    )
+}
+
+spec fn is_need_of(need: Need?, sku_id: Uuid, outlook: Outlook, first_show: Int) -> Bool {
+  known = need else return not outlook.has_rate(sku_id)
+  outlook.has_rate(sku_id)
+    and known.short == outlook.missed_over(sku_id, outlook.ahead.size)
+    and known.missed_anyway == outlook.missed_over(sku_id, first_show)
+    and known.reprint == outlook.missed_from(sku_id, first_show)
+}
+
+spec fn are_plans_of(plans: [SkuPlan], item: Item, outlook: Outlook, first_show: Int) -> Bool {
+  plans.size == item.skus.size and every at, sku in item.skus {
+    plans[at].sku_id == sku.id.value
+      and is_need_of(plans[at].need, sku.id.value, outlook, first_show)
+  }
+}
+
+spec fn units_in(lines: [OrderLine], sku_id: Uuid) -> Int {
+  lines.sum(line => if line.sku_id == sku_id { line.units } else { 0 })
+}
+
+// It has a unit for each sale of this item that would be missed from that show on, and no others.
+spec fn is_order_for(order: Order, item: Item, outlook: Outlook, first_show: Int) -> Bool {
+  order.item_id == item.id.value
+    and (every line in order.lines { line.units > 0 })
+    and every sku_id: Uuid {
+      units_in(order.lines, sku_id) == item.skus.sum(sku => {
+        if sku.id.value == sku_id { outlook.missed_from(sku_id, first_show) } else { 0 }
+      })
+    }
+}
+
+spec fn runs_short(item: Item, outlook: Outlook, from_show: Int) -> Bool {
+  any sku in item.skus { outlook.missed_from(sku.id.value, from_show) > 0 }
+}
+
+spec fn is_verdict_on(verdict: Verdict, item: Item, outlook: Outlook, can_help: Bool) -> Bool {
+  is_short = runs_short(item, outlook, 0)
+  is_known = every sku in item.skus { outlook.has_rate(sku.id.value) }
+  match verdict {
+    :reprint => can_help
+    :out_of_reach => is_short and not can_help and item.print_days is not none
+    :not_reprintable => is_short and not can_help and item.print_days is none
+    :unknown => not is_short and not can_help and not is_known
+    :enough => not is_short and not can_help and is_known
+  }
+}
+
+// ## Planning
+
+fn plan_item(item: Item, outlook: Outlook, route: [Stop]) -> ItemPlan {
+  // Whether a reprint to any stop at all would save a sale.
+  spec can_help = any stop in route {
+    can_be_sent(item, outlook, stop)
+      and runs_short(item, outlook, first_to_sell(item, outlook, stop))
+  }
+
+  claim result.item_id == item.id.value and is_verdict_on(result.verdict, item, outlook, can_help)
+  claim (result.order is not none) == can_help and (result.ship_to is not none) == can_help
+  claim if result.order is some(order) and result.ship_to is some(ship_to) {
+    any stop in route {
+      is_soonest(stop, item, outlook, route)
+        and order.stop_id == stop.id
+        and is_ship_to(ship_to, stop, item, outlook)
+        and is_order_for(order, item, outlook, first_to_sell(item, outlook, stop))
+        and are_plans_of(result.skus, item, outlook, first_to_sell(item, outlook, stop))
+    }
+  }
+
+  claim if not can_help { are_plans_of(result.skus, item, outlook, outlook.ahead.size) }
+
+  catching_up = catch_up(item, outlook, route)
   first_show = catching_up?.first_show else outlook.ahead.size
   skus = item.skus.map(sku => SkuPlan {
     sku_id: sku.id.value,
@@ -70,52 +172,101 @@ fn plan_item(item: Item, outlook: Outlook, route: [Stop], now: Moment) -> ItemPl
     need: need_of(sku, outlook, first_show),
   })
 
+  prove are_plans_of(skus, item, outlook, first_show)
+  prove every sku in item.skus { outlook.missed_over(sku.id.value, 0) == 0 }
+  prove can_help == runs_short(item, outlook, first_show)
+
   plan = ItemPlan { item_id: item.id.value, name: item.name, verdict: verdict_on(item, skus), skus }
   if plan.verdict is not :reprint { return plan }
 
-  ship_to =
-    catching_up?.ship_to else panic("with no stop to send it to, no show can sell a reprint")
-  lines = plan.skus.filter_map(sku => {
-    units = (try sku.need).reprint
-    if units > 0 { OrderLine { sku_id: sku.sku_id, units } } else { none }
-  })
+  // With no stop to send it to, no show can sell a reprint.
+  prove catching_up is not none
+  CatchUp { stop, ship_to, .. } = catching_up else never
+  order = Order { item_id: plan.item_id, stop_id: stop.id, lines: order_lines(plan.skus) }
+  prove every sku_id: Uuid {
+    plan.skus.sum(sku => if sku.sku_id == sku_id { max(sku.need?.reprint else 0, 0) } else { 0 })
+      == item.skus.sum(sku => if sku.id.value == sku_id {
+        outlook.missed_from(sku_id, first_show)
+      } else {
+        0
+      })
+  }
 
-  order = Order { item_id: plan.item_id, stop_id: ship_to.stop_id, lines }
+  prove is_order_for(order, item, outlook, first_show)
+  prove route.has(stop)
   ItemPlan { ..plan, ship_to, order }
 }
 
-// `first_show` is the position in the outlook of the first show that can sell the reprint.
-data CatchUp { ship_to: ShipTo, first_show: Size }
+fn order_lines(skus: [SkuPlan]) -> List<OrderLine> {
+  claim every line in result { line.units > 0 }
+  claim every sku_id: Uuid {
+    units_in(result, sku_id)
+      == skus.sum(sku => if sku.sku_id == sku_id { max(sku.need?.reprint else 0, 0) } else { 0 })
+  }
 
-fn catch_up(item: Item, outlook: Outlook, route: [Stop], now: Moment) -> CatchUp? {
+  skus.filter_map(sku => {
+    units = (try sku.need).reprint
+    if units > 0 { OrderLine { sku_id: sku.sku_id, units } } else { none }
+  })
+}
+
+// `first_show` is the position in the outlook of the first show that can sell the reprint.
+data CatchUp { stop: Stop, ship_to: ShipTo, first_show: Size }
+
+fn catch_up(item: Item, outlook: Outlook, route: [Stop]) -> CatchUp? {
+  claim (result is none) == every stop in route { not can_be_sent(item, outlook, stop) }
   claim if result is some(found) {
-    item.print_days is some(print_days) and any stop in route {
-      stop.id == found.ship_to.stop_id
-        and shipping.reaches(stop.details, now + shipping.days(print_days))
+    route.has(found.stop)
+      and is_soonest(found.stop, item, outlook, route)
+      and is_ship_to(found.ship_to, found.stop, item, outlook)
+      and found.first_show == first_to_sell(item, outlook, found.stop)
+  }
+
+  now = outlook.now
+  ships_at = now + shipping.days(try item.print_days)
+  stop = try shipping.catch_up(route, ships_at)
+  Stop { id, details } = stop
+  prove every other in route {
+    if can_be_sent(item, outlook, other) {
+      every show in outlook.ahead {
+        if shipping.can_sell(show.details.doors_at, other.details, ships_at) {
+          shipping.can_sell(show.details.doors_at, details, ships_at)
+        }
+      }
     }
   }
 
-  ships_at = now + shipping.days(try item.print_days)
-  Stop { id, details } = try shipping.catch_up(route, ships_at)
+  prove is_soonest(stop, item, outlook, route)
   arrives_at = shipping.arrival(details, ships_at)
   order_before = now + shipping.time_to_spare(details, ships_at)
   CatchUp {
+    stop,
     ship_to: ShipTo { stop_id: id, venue: details.venue, arrives_at, order_before },
     first_show: shipping.shows_before(outlook.ahead, details, ships_at),
   }
 }
 
 fn need_of(sku: Sku, outlook: Outlook, first_show: Size) -> Need? {
+  claim is_need_of(result, sku.id.value, outlook, first_show)
+
   Shortfall { missed_anyway, reprint } = try outlook.shortfall(sku, first_show)
   Need { short: missed_anyway + reprint, reprint, missed_anyway }
 }
 
 fn verdict_on(item: Item, skus: [SkuPlan]) -> Verdict {
+  spec can_help = any sku in skus { sku.need is some(need) and need.reprint > 0 }
+  spec is_short = any sku in skus { sku.need is some(need) and need.short > 0 }
+  claim (result is :reprint) == can_help
+  claim (result is :out_of_reach) == (is_short and not can_help and item.print_days is not none)
+  claim (result is :not_reprintable) == (is_short and not can_help and item.print_days is none)
+  claim (result is :enough)
+    == (not is_short and not can_help and every sku in skus { sku.need is not none })
+
   needs = skus.filter_map(sku => sku.need)
   if needs.any(need => need.reprint > 0) { return :reprint }
   if needs.any(need => need.short > 0) {
     return if item.print_days is none { :not_reprintable } else { :out_of_reach }
   }
 
-  if needs.size < skus.size { :unknown } else { :enough }
+  if skus.any(sku => sku.need is none) { :unknown } else { :enough }
 }

@@ -60,31 +60,32 @@ pub fn shows_before(ahead: InOrder, stop: Details, ships_at: Moment) -> Size {
   ahead.partition_point(show => show.details.doors_at < from)
 }
 
-// How much later a parcel could ship, and still come before the doors open, or if it's already too
-// late for those, before the band leaves.
-pub fn time_to_spare(stop: Details, ships_at: Moment) -> Duration {
-  proved require reaches(stop, ships_at)
-  claim result >= 0s
-
-  // With any shorter delay it reaches the stop, and the same shows can sell it. No other show opens
-  // while the band is at this one.
-  claim every later: Moment {
-    if stop.doors_at < stop.leaves_at and ships_at <= later and later - ships_at < result {
+// With any shorter delay, a parcel still reaches the stop, and the same shows can sell it. (No
+// other show opens while the band is at this one.) With any longer delay, it misses the band, or a
+// show that it would have made.
+pub spec fn is_time_to_spare(spare: Duration, stop: Details, ships_at: Moment) -> Bool {
+  opaque
+  spare >= 0s and every later: Moment {
+    if later - ships_at > spare {
+      not reaches(stop, later)
+        or (can_sell(stop.doors_at, stop, ships_at) and not can_sell(stop.doors_at, stop, later))
+    } else if stop.doors_at < stop.leaves_at and ships_at <= later and later - ships_at < spare {
       reaches(stop, later) and every doors_at: Moment {
         if doors_at <= stop.doors_at or doors_at >= stop.leaves_at {
           can_sell(doors_at, stop, later) == can_sell(doors_at, stop, ships_at)
         }
       }
+    } else {
+      true
     }
   }
+}
 
-  // With any longer one, it misses the band, or a show that it would have made.
-  claim every later: Moment {
-    if later - ships_at > result {
-      not reaches(stop, later)
-        or (can_sell(stop.doors_at, stop, ships_at) and not can_sell(stop.doors_at, stop, later))
-    }
-  }
+// How much later a parcel could ship, and still come before the doors open, or if it's already too
+// late for those, before the band leaves.
+pub fn time_to_spare(stop: Details, ships_at: Moment) -> Duration {
+  proved require reaches(stop, ships_at)
+  claim is_time_to_spare(result, stop, ships_at)
 
   arrives_at = arrival(stop, ships_at)
   deadline = if arrives_at <= stop.doors_at { stop.doors_at } else { stop.leaves_at }

@@ -16,3 +16,15 @@ proof fn follows_projection(outlook: Outlook, sku_id: Uuid, nights: [Night], sho
 
   if shows > 0 { follows_projection(outlook, sku_id, nights, shows - 1) }
 }
+
+// A sale that's been missed stays missed.
+pub proof fn misses_add_up(outlook: Outlook, sku_id: Uuid, fewer: Int, more: Int) {
+  require fewer <= more
+
+  about outlook.missed_over(sku_id, fewer), outlook.missed_over(sku_id, more)
+  claim outlook.missed_over(sku_id, fewer) <= outlook.missed_over(sku_id, more)
+
+  decreases more - fewer
+
+  if fewer < more { misses_add_up(outlook, sku_id, fewer, more - 1) }
+}
