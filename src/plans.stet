@@ -8,6 +8,7 @@ import ./access { Crew }
 import ./forecasts { Outlook }
 import ./items { Item, Sku }
 import ./projection { Shortfall }
+import ./reprints { Parcel }
 import ./shipping
 import ./stops { Stop }
 
@@ -269,4 +270,52 @@ fn verdict_on(item: Item, skus: [SkuPlan]) -> Verdict {
   }
 
   if skus.any(sku => sku.need is none) { :unknown } else { :enough }
+}
+
+// ## Following the plan
+
+// This is the parcel that comes of placing that order now.
+spec fn is_parcel_for(
+  parcel: Parcel,
+  order: Order,
+  item: Item,
+  outlook: Outlook,
+  route: [Stop],
+) -> Bool {
+  parcel.ships_at == shipping_time(item, outlook)
+    and (every stop in route {
+      if stop.id == order.stop_id { stop == parcel.to }
+    })
+    and every sku_id: Uuid {
+      forecasts.units_in(parcel.lines, sku_id) == units_in(order.lines, sku_id)
+    }
+}
+
+// Once the plan's order is on its way, no size runs short from where it catches up, and the manager
+// isn't told to order that item again.
+pub proof fn one_order_is_enough(
+  item: Item,
+  route: [Stop],
+  before: Outlook,
+  parcel: Parcel,
+  after: Outlook,
+) {
+  require plan_item(item, before, route).order is some(order)
+    and is_parcel_for(parcel, order, item, before, route)
+  require forecasts.adds_parcel(before, parcel, after)
+
+  spec first = first_to_sell(item, before, parcel.to)
+  claim not runs_short(item, after, first)
+  claim if plan_item(item, after, route) returns next { next.order is none }
+
+  prove is_soonest(parcel.to, item, before, route)
+  prove before.now < parcel.to.details.leaves_at
+  prove every sku in item.skus {
+    forecasts.units_in(parcel.lines, sku.id.value) >= before.missed_from(sku.id.value, first)
+  }
+
+  prove every sku in item.skus { after.missed_from(sku.id.value, first) == 0 } by {
+    forecasts.parcel_saves_sales(before, parcel, after, sku.id.value, first)
+    forecasts.parcel_saves_sales(before, parcel, after, sku.id.value, before.ahead.size)
+  }
 }

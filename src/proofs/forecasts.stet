@@ -28,3 +28,39 @@ pub proof fn misses_add_up(outlook: Outlook, sku_id: Uuid, fewer: Int, more: Int
 
   if fewer < more { misses_add_up(outlook, sku_id, fewer, more - 1) }
 }
+
+// The two outlooks are the same, except that `after` has one more parcel.
+pub spec fn adds_parcel(before: Outlook, parcel: Parcel, after: Outlook) -> Bool {
+  after.parcels == before.parcels + [parcel]
+    and after.ahead == before.ahead
+    and after.now == before.now
+    and identical(after.stock, before.stock)
+    and identical(after.rates, before.rates)
+}
+
+// From the first show that can sell a new parcel, each of its units saves one missed sale, until
+// none are missed.
+pub proof fn parcel_saves_sales(
+  before: Outlook,
+  parcel: Parcel,
+  after: Outlook,
+  sku_id: Uuid,
+  shows: Int,
+) {
+  require adds_parcel(before, parcel, after) and before.now < parcel.to.details.leaves_at
+
+  spec first = shipping.first_to_sell(before.ahead, parcel.to.details, parcel.ships_at)
+  spec extra = if shows > first { units_in(parcel.lines, sku_id) } else { 0 }
+  spec lacking = max(before.missed_over(sku_id, shows) - before.missed_over(sku_id, first), 0)
+  claim after.missed_over(sku_id, shows) == before.missed_over(sku_id, shows) - min(extra, lacking)
+  claim after.left_after(sku_id, shows)
+    == before.left_after(sku_id, shows) + max(extra - lacking, 0)
+
+  if shows > 0 {
+    parcel_saves_sales(before, parcel, after, sku_id, shows - 1)
+    prove after.wanted(sku_id, shows - 1) == before.wanted(sku_id, shows - 1)
+    prove after.delivered(sku_id, shows - 1)
+      == before.delivered(sku_id, shows - 1)
+        + if shows - 1 == first { units_in(parcel.lines, sku_id) } else { 0 }
+  }
+}
