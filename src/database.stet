@@ -216,5 +216,40 @@ pub Migrations is db.Schema {
         """,
       message: "A reprint that's on its way would miss that stop. Redirect or cancel it first.",
     ),
+
+    // The handlers look first, so that they can say why. These rules are for one that forgets.
+    db_rules.on_insert("line_joins_an_open_night", "line", new_night_is_open),
+    db_rules.on_update("line_changes_on_an_open_night", "line", both_nights_are_open),
+    db_rules.on_delete("line_leaves_an_open_night", "line", old_night_is_open),
+    db_rules.on_insert("entry_joins_an_open_night", "entry", new_night_is_open),
+    db_rules.on_update("entry_changes_on_an_open_night", "entry", both_nights_are_open),
+    db_rules.on_delete("entry_leaves_an_open_night", "entry", old_night_is_open),
+    // A settled night has its one row of takings, so the key refuses another.
+    db_rules.on_update("takings_changes_on_an_open_night", "takings", both_nights_are_open),
+    db_rules.on_delete("takings_leaves_an_open_night", "takings", old_night_is_open),
+    db_rules.on_insert("new_stop_overlaps_none", "stop", overlaps_no_stop),
+    db_rules.on_update("changed_stop_overlaps_none", "stop", overlaps_no_stop),
   ]
 }
+
+// These are part of steps that have run, so don't edit them.
+
+const new_night_is_open: Literal = """
+  not exists (select 1 from settlement s where s.tour_id = new.tour_id and s.stop_id = new.stop_id)
+  """
+
+const old_night_is_open: Literal = """
+  not exists (select 1 from settlement s where s.tour_id = old.tour_id and s.stop_id = old.stop_id)
+  """
+
+const both_nights_are_open: Literal = """
+  not exists (select 1 from settlement s where s.tour_id = new.tour_id and s.stop_id = new.stop_id)
+  and not exists (
+    select 1 from settlement s where s.tour_id = old.tour_id and s.stop_id = old.stop_id)
+  """
+
+const overlaps_no_stop: Literal = """
+  not exists (
+    select 1 from stop other where other.tour_id = new.tour_id and other.id <> new.id
+      and other.doors_at < new.leaves_at and new.doors_at < other.leaves_at)
+  """

@@ -2,6 +2,7 @@
 // clock starts on 2027-03-01, just after 09:00 UTC.
 import json { Json }
 import keys { FakeKeys }
+import sql
 import tasks
 import server/access_test { Customer }
 import server/db { Schema }
@@ -674,6 +675,109 @@ test "boxes can catch up where the band stays on after a show that's been settle
     expect plan.text_at("items.0.ship_to.order_before") == "2027-03-01T12:00:00.000Z"
     move_clock(3h)
     expect band.plan().text_at("items.0.verdict") == "out_of_reach"
+  })
+}
+
+// ## What the database refuses
+// These send statements that no route does, as a new handler might if it forgot a check.
+
+// Sends a statement, and tells whether it was rolled back because of that rule or constraint.
+fn breaks(rule: Str, statement: sql.Statement) -> Bool {
+  with db.Pool = db.new_pool(), db.Db = test_db.of_scene() {
+    db.transaction(tx => tx.execute(statement)) catch e { return "{e}".contains(rule) }
+  }
+
+  false
+}
+
+test "the database keeps a settled night's sheet closed" {
+  with_server(() => {
+    band = new_band()
+    (merch, settled, open) = (band.add_merch(), band.add_stop(1), band.add_stop(2))
+    band.play_usual_night(merch, settled)
+    _ = band.settle(settled)
+    expect breaks("settlement_is_final", "update settlement set attendance = 1")
+
+    expect breaks(
+      "line_joins_an_open_night",
+      """
+        insert into line (tour_id, stop_id, sku_id, price)
+        select tour_id, {settled.id}::uuid, id, price from sku where size = 'L'
+        """,
+    )
+    expect breaks("line_changes_on_an_open_night", "update line set price = 1")
+
+    expect breaks(
+      "entry_joins_an_open_night",
+      """
+        insert into entry (tour_id, stop_id, sku_id, type, units, note)
+        select tour_id, stop_id, sku_id, 'giveaway', 1, '' from line
+        """,
+    )
+    expect breaks("entry_changes_on_an_open_night", "update entry set note = 'later'")
+    expect breaks("entry_leaves_an_open_night", "delete from entry where type = 'giveaway'")
+
+    expect breaks("takings_changes_on_an_open_night", "update takings set cash = 1")
+    expect breaks("takings_leaves_an_open_night", "delete from takings")
+
+    // Nor can a row be moved off a settled night, or on to one.
+    expect breaks(
+      "takings_changes_on_an_open_night",
+      "update takings set stop_id = {open.id}::uuid",
+    )
+    _ = band.enter(open, "giveaway", merch.lp, 1)
+    expect breaks(
+      "entry_changes_on_an_open_night",
+      "update entry set stop_id = {settled.id}::uuid where stop_id = {open.id}::uuid",
+    )
+
+    // An open night's sheet goes with its stop.
+    _ = band.set_takings(open, 1, 1)
+    expect band.manager.delete(open.path).status() == 204
+  })
+}
+
+test "the database keeps a settled night's empty line" {
+  with_server(() => {
+    band = new_band()
+    (Merch { lp, .. }, stop) = (band.add_merch(), band.add_stop(1))
+    _ = [band.count_in(stop, [(lp, 0)]), band.set_takings(stop, 1, 0)]
+    expect band.settle(stop).status() == 201
+    expect breaks("line_leaves_an_open_night", "delete from line")
+  })
+}
+
+test "the database keeps a tour's stops from overlapping" {
+  with_server(() => {
+    band = new_band()
+    (first, _) = (band.add_stop(1), band.add_stop(2))
+    expect breaks(
+      "new_stop_overlaps_none",
+      """
+        insert into stop (tour_id, venue, doors_at, leaves_at, expected_attendance, apparel_cut,
+          music_cut, other_cut, accepts_parcels, transit_days)
+        select tour_id, venue, doors_at + interval '1 hour', leaves_at - interval '1 hour', 0, 0, 0, 0,
+          true, 0
+        from stop where id = {first.id}::uuid
+        """,
+    )
+    expect breaks(
+      "changed_stop_overlaps_none",
+      "update stop set leaves_at = '2027-03-02T19:00:00.000001Z' where id = {first.id}::uuid",
+    )
+
+    // Another band may play on the same night.
+    other = new_band("bo")
+    expect other.manager.post("{other.path}/stops", stop_json(1)).status() == 201
+  })
+}
+
+test "when two stops are added for the same night at once, one of them is refused" {
+  with_server(() => {
+    band = new_band()
+    statuses =
+      tasks.map_index(2, _ => band.manager.post("{band.path}/stops", stop_json(1)).status())
+    expect statuses.sorted() == [201, 409]
   })
 }
 
