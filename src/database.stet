@@ -229,6 +229,42 @@ pub Migrations is db.Schema {
     db_rules.on_delete("takings_leaves_an_open_night", "takings", old_night_is_open),
     db_rules.on_insert("new_stop_overlaps_none", "stop", overlaps_no_stop),
     db_rules.on_update("changed_stop_overlaps_none", "stop", overlaps_no_stop),
+
+    // The unique keys stop a night or a reprint from changing the van twice. These make it do so
+    // once, and by the right number.
+    db_rules.always(
+      "settled_night_leaves_the_van",
+      "settlement",
+      """
+        not exists (
+          select 1 from (
+            select l.sku_id, l.count_in - coalesce(l.count_out, 0) as units from line l
+            where l.tour_id = settlement.tour_id and l.stop_id = settlement.stop_id
+            union all
+            select e.sku_id, e.units from entry e
+            where e.tour_id = settlement.tour_id and e.stop_id = settlement.stop_id
+              and e.type = 'addition'
+            union all
+            select v.sku_id, v.units from van_change v
+            where v.tour_id = settlement.tour_id and v.stop_id = settlement.stop_id
+          ) moved group by moved.sku_id having sum(moved.units) <> 0)
+        """,
+    ),
+    db_rules.always(
+      "received_reprint_joins_the_van",
+      "reprint",
+      """
+        not exists (
+          select 1 from (
+            select l.sku_id, -l.units as units from reprint_line l
+            where l.tour_id = reprint.tour_id and l.reprint_id = reprint.id
+              and reprint.received_at is not null
+            union all
+            select v.sku_id, v.units from van_change v
+            where v.tour_id = reprint.tour_id and v.reprint_id = reprint.id
+          ) moved group by moved.sku_id having sum(moved.units) <> 0)
+        """,
+    ),
   ]
 }
 

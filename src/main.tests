@@ -681,7 +681,7 @@ test "boxes can catch up where the band stays on after a show that's been settle
 // ## What the database refuses
 // These send statements that no route does, as a new handler might if it forgot a check.
 
-// Sends a statement, and tells whether it was rolled back because of that rule or constraint.
+// Sends a statement, and tells whether it was rolled back because of that rule.
 fn breaks(rule: Str, statement: sql.Statement) -> Bool {
   with db.Pool = db.new_pool(), db.Db = test_db.of_scene() {
     db.transaction(tx => tx.execute(statement)) catch e { return "{e}".contains(rule) }
@@ -744,6 +744,51 @@ test "the database keeps a settled night's empty line" {
     _ = [band.count_in(stop, [(lp, 0)]), band.set_takings(stop, 1, 0)]
     expect band.settle(stop).status() == 201
     expect breaks("line_leaves_an_open_night", "delete from line")
+  })
+}
+
+test "the database makes a settled night take just what's gone from the van" {
+  with_server(() => {
+    band = new_band()
+    (merch, settled, open) = (band.add_merch(), band.add_stop(1), band.add_stop(2))
+    for stop in [settled, open] { band.play_usual_night(merch, stop) }
+    _ = band.settle(settled)
+
+    rule = "settled_night_leaves_the_van"
+    expect breaks(rule, "delete from van_change where stop_id is not null")
+    expect breaks(rule, "update van_change set units = units - 1 where stop_id is not null")
+    expect breaks(rule, """
+      insert into settlement (tour_id, stop_id, settled_at, attendance, statement)
+      select tour_id, {open.id}::uuid, settled_at, attendance, statement from settlement
+      """)
+
+    expect breaks(rule, """
+      insert into van_change (tour_id, stop_id, sku_id, units)
+      select tour_id, stop_id, {merch.large}::uuid, 1 from settlement
+      """)
+  })
+}
+
+test "the database puts a reprint in the van when it's received, and not before" {
+  with_server(() => {
+    band = new_band()
+    Merch { shirt, medium, large, .. } = band.add_merch()
+    id = band.order(shirt, band.add_stop(6), [(medium, 50)]).text_at("id")
+
+    rule = "received_reprint_joins_the_van"
+    expect breaks(rule, "update reprint set received_at = now()")
+    expect breaks(rule, """
+      insert into van_change (tour_id, reprint_id, sku_id, units)
+      select tour_id, reprint_id, sku_id, units from reprint_line
+      """)
+
+    expect band.receive(id).status() == 204
+    expect breaks(rule, "update van_change set units = 51")
+    expect breaks(rule, "update reprint set received_at = null")
+    expect breaks(rule, """
+      insert into van_change (tour_id, reprint_id, sku_id, units)
+      select tour_id, id, {large}::uuid, 1 from reprint
+      """)
   })
 }
 
