@@ -320,6 +320,29 @@ test "a night keeps the prices that it began with, unless its count in gives oth
   })
 }
 
+test "a count may list its SKUs in any order, with a price for just some" {
+  with_server(() => {
+    band = new_band()
+    (Merch { medium, large, lp, .. }, stop) = (band.add_merch(), band.add_stop(1))
+    counted = lines([(lp, 3), (large, 2), (medium, 1)]).finish()
+    _ = band.seller.patch(
+      "{stop.path}/count-in",
+      counted.replace(`"units":2`, `"units":2,"price":9.5`),
+    )
+    _ = band.count_out(stop, [(lp, 2), (medium, 0)])
+    expect band.count_in(stop, []).status() == 204 and band.count_out(stop, []).status() == 204
+
+    sheet = band.seller.get("{stop.path}/sheet")
+    for (field, values) in [
+      ("count_in", ["1", "2", "3"]),
+      ("price", ["25.00", "9.50", "30.00"]),
+      ("count_out", ["0", "null", "2"]),
+    ] {
+      for at, value in values { expect sheet.json_at("lines.{at}.{field}") == value }
+    }
+  })
+}
+
 test "a giveaway that's sent again after a lost reply is entered once" {
   with_server(() => {
     band = new_band()

@@ -66,6 +66,7 @@ fn show_sheet(crew: Crew, edit tx: Tx, stop: Uuid) -> Sheet {
 
 // ## Counts
 // A count sets the SKUs that it lists and leaves the others, so two people can each count a box.
+// It's one statement, since the database's rules have work to do after each.
 
 // Gives each SKU a line, unless it has one. A line keeps the price that it began with, so a change
 // to the price list doesn't reach back to a night that's waiting to be settled.
@@ -83,26 +84,27 @@ data CountedIn is Json { sku_id: Uuid, units: Units, price: Price? }
 data CountIn is Json { lines: List<CountedIn> }
 
 fn count_in(crew: Crew, edit tx: Tx, stop: Uuid, count: CountIn) {
-  begin_lines(crew, edit tx, stop, count.lines.map(line => line.sku_id))
-  for line in count.lines {
-    tx.must_change("""
-      update {crew.lines()} set count_in = {line.units}, price = coalesce({line.price}, price)
-      where stop_id = {stop} and sku_id = {line.sku_id}
-      """)
-  }
+  skus = count.lines.map(line => line.sku_id)
+  begin_lines(crew, edit tx, stop, skus)
+  (units, prices) = (count.lines.map(line => line.units), count.lines.map(line => line.price))
+  tx.execute("""
+    update {crew.lines()}
+    set count_in = ({units}::int[])[array_position({skus}::uuid[], sku_id)],
+      price = coalesce(({prices}::numeric[])[array_position({skus}::uuid[], sku_id)], price)
+    where stop_id = {stop} and sku_id = any({skus})
+    """)
 }
 
 data CountedOut is Json { sku_id: Uuid, units: Units }
 data CountOut is Json { lines: List<CountedOut> }
 
 fn count_out(crew: Crew, edit tx: Tx, stop: Uuid, count: CountOut) {
-  begin_lines(crew, edit tx, stop, count.lines.map(line => line.sku_id))
-  for line in count.lines {
-    tx.must_change("""
-      update {crew.lines()} set count_out = {line.units}
-      where stop_id = {stop} and sku_id = {line.sku_id}
-      """)
-  }
+  (skus, units) = (count.lines.map(line => line.sku_id), count.lines.map(line => line.units))
+  begin_lines(crew, edit tx, stop, skus)
+  tx.execute("""
+    update {crew.lines()} set count_out = ({units}::int[])[array_position({skus}::uuid[], sku_id)]
+    where stop_id = {stop} and sku_id = any({skus})
+    """)
 }
 
 // ## Entries and takings
