@@ -28,8 +28,8 @@ fn with_token(name: Str, token: Str) -> TestClient {
 
 fn admin() -> TestClient { with_token("admin", admin_token) }
 
-fn add_account(name: Str) -> (Int, TestClient) {
-  body = json.object().put("name", name).put("role", "member").finish()
+fn add_account(name: Str, role: Str = "member") -> (Int, TestClient) {
+  body = json.object().put("name", name).put("role", role).finish()
   id = admin().post("/accounts", body).int_at("id")
   (id, with_token(name, admin().post("/accounts/{id}/token", "").text_at("token")))
 }
@@ -40,6 +40,8 @@ test "only staff hand out tokens, and a new token ends the last one" {
     expect ann.post("/tours", `{"name":"Spring"}`).text_at("name") == "Spring"
     expect anonymous().post("/tours", `{"name":"Spring"}`).status() == 401
     expect ann.post("/accounts/{id}/token", "").status() == 403
+    expect ann.post("/accounts", `{"name":"me","role":"staff"}`).status() == 403
+    expect admin().post("/accounts/999/token", "").status() == 404
     expect admin().post("/accounts/{id}/token", "").status() == 201
     expect ann.post("/tours", `{"name":"Fall"}`).status() == 401
   })
@@ -868,7 +870,7 @@ fn set_up_band(name: Str) -> Customer {
 
   last_night = band.add_stop(1)
   band.play_usual_night(merch, last_night)
-  _ = band.settle(last_night)
+  settled_at = band.settle(last_night).text_at("settled_at")
 
   tonight = band.add_stop(2)
   _ = band.count_in(tonight, [(merch.medium, 20)])
@@ -882,8 +884,28 @@ fn set_up_band(name: Str) -> Customer {
   reprint = band.order(merch.shirt, band.add_stop(20), [(merch.medium, 10)]).text_at("id")
   _ = band.redirect(reprint, band.add_stop(21))
 
+  tour = band.path.trim_prefix("/tours/")
   Customer {
     people: [band.manager, band.seller],
+    // These also cover a route that's added later, and that nobody lists below.
+    never_changes: [
+      ([band.seller], "select * from item where tour_id = {tour}"),
+      ([band.seller], "select * from sku where tour_id = {tour}"),
+      ([band.seller], "select * from stop where tour_id = {tour}"),
+      ([band.seller], "select id, item_id, stop_id, ships_at from reprint where tour_id = {tour}"),
+      ([band.seller], "select * from reprint_line where tour_id = {tour}"),
+      ([band.seller], "select * from st_seat where tenant = {tour}"),
+
+      // A seller may settle that night again if a manager has reopened it, so this names the time.
+      (
+        [band.seller],
+        """
+          select * from settlement left join sale using (tour_id, stop_id)
+          where stop_id = {last_night.id}::uuid and settled_at = {settled_at}::text::timestamptz
+          order by sku_id
+          """,
+      ),
+    ],
     refused: [
       (band.seller, "PUT DELETE /tours/:tour/crew/*"),
       (band.seller, "POST /tours/:tour/invitations"),
@@ -903,10 +925,55 @@ fn set_up_band(name: Str) -> Customer {
 // can't make a request work, send that route one in the set-up.
 test "each route keeps bands apart" {
   set_time_limit(5m)
-  access_test.run(with_server, set_up_band, [
-    :shared_input("POST /join", "token"),  // An invitation works for whoever has it.
-    :untested("/accounts/*"),              // Only staff can call these.
-  ])
+  access_test.run(
+    with_server,
+    set_up_band,
+    [
+      :shared_input("POST /join", "token"),  // An invitation works for whoever has it.
+      :untested("/accounts/*"),              // The next test has these.
+    ],
+    read_rows: test_db.rows,
+  )
+}
+
+// Staff replace tokens, which would sign a band's crew out partway through the test above. So their
+// routes have a set-up of their own.
+fn set_up_member(name: Str) -> Customer {
+  (_, member) = add_account(name)
+  (_, clerk) = add_account("{name}-clerk", role: "staff")
+  _ = member.post("/tours", json.object().put("name", name).finish())
+  Customer { people: [member], staff: [admin(), clerk], staff_only: ["/accounts/*"] }
+}
+
+test "only staff can use the routes for accounts" {
+  set_time_limit(5m)
+  access_test.run(with_server, set_up_member, [:untested("/tours/:tour/*"), :untested("/join")])
+}
+
+test "an outsider, even on the staff, is told the same of a tour as of one that doesn't exist" {
+  with_server(() => {
+    (band, rival) = (new_band("ann"), new_band("bo"))
+    (_, clerk) = add_account("clerk", role: "staff")
+    (merch, stop) = (band.add_merch(), band.add_stop(1))
+    band.play_usual_night(merch, stop)
+    _ = band.settle(stop)
+
+    no_tour = "/tours/tenant:{"0".repeat(32)}"
+    for outsider in [rival.manager, clerk, admin()] {
+      expect not outsider.get("/tours").contains(band.path.trim_prefix("/tours/"))
+      for path in ["crew", "items", "van", "reprint-plan", "stops/{stop.id}/settlement"] {
+        (real, made_up) = (outsider.get("{band.path}/{path}"), outsider.get("{no_tour}/{path}"))
+        expect real.status() == 404 and made_up.status() == 404 and real.body == made_up.body
+      }
+    }
+
+    // Nor does a route of their own tour say that the night is settled, or that the SKU exists.
+    (own_stop, no_id) = (rival.add_stop(1), "00000000-0000-4000-8000-000000000000")
+    settle = [stop.id, no_id].map(id => rival.seller.post("{rival.path}/stops/{id}/settlement", ""))
+    expect settle[0].status() == 404 and settle[0].body == settle[1].body
+    count = [merch.lp, no_id].map(id => rival.count_in(own_stop, [(id, 1)]))
+    expect count[0].status() == 400 and count[0].body == count[1].body
+  })
 }
 
 // A search takes about a minute on Postgres, so all 128 seeds would hold up a release.
@@ -914,8 +981,25 @@ type FewSeeds = request_search.Seed where it < 8
 
 test "no run of requests gets a 500" (seed: FewSeeds) {
   set_time_limit(10m)
+
+  // A band's requests to these are all refused. The next test sends them as staff.
   request_search.run(with_server, seed, set_up_band, except: [
     "POST /accounts",
     "POST /accounts/:id/token",
+  ])
+}
+
+fn set_up_band_with_staff(name: Str) -> Customer {
+  Customer { people: set_up_band(name).people + set_up_member(name).staff }
+}
+
+type OneSeed = request_search.Seed where it < 1
+
+test "no run of requests gets a 500 with staff among the callers" (seed: OneSeed) {
+  set_time_limit(10m)
+
+  // One seed is too few to reopen a night, which the search above does.
+  request_search.run(with_server, seed, set_up_band_with_staff, except: [
+    "DELETE /tours/:tour/stops/:stop/settlement",
   ])
 }
