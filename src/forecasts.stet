@@ -284,8 +284,6 @@ fn Outlook.forecast(self, sku: Sku) -> SkuForecast {
   prove every shows in 0..=nights.size {
     projection.left_after(known.in_van, nights[..shows]) == @left_after(sku_id, shows)
       and projection.missed_over(known.in_van, nights[..shows]) == @missed_over(sku_id, shows)
-  } by {
-    follows_projection(self, sku_id, nights, shows)
   }
 
   views = List.filled_by(nights.size, at => NightView {

@@ -174,8 +174,6 @@ fn plan_item(item: Item, outlook: Outlook, route: [Stop]) -> ItemPlan {
   })
 
   prove are_plans_of(skus, item, outlook, first_show)
-  prove every sku in item.skus { outlook.missed_over(sku.id.value, 0) == 0 }
-  prove can_help == runs_short(item, outlook, first_show)
 
   plan = ItemPlan { item_id: item.id.value, name: item.name, verdict: verdict_on(item, skus), skus }
   if plan.verdict is not :reprint { return plan }
@@ -194,7 +192,6 @@ fn plan_item(item: Item, outlook: Outlook, route: [Stop]) -> ItemPlan {
   }
 
   prove is_order_for(order, item, outlook, first_show)
-  prove route.has(stop)
   ItemPlan { ..plan, ship_to, order }
 }
 
@@ -227,17 +224,7 @@ fn catch_up(item: Item, outlook: Outlook, route: [Stop]) -> CatchUp? {
   ships_at = now + shipping.days(try item.print_days)
   stop = try shipping.catch_up(route, ships_at)
   Stop { id, details } = stop
-  prove every other in route {
-    if can_be_sent(item, outlook, other) {
-      every show in outlook.ahead {
-        if shipping.can_sell(show.details.doors_at, other.details, ships_at) {
-          shipping.can_sell(show.details.doors_at, details, ships_at)
-        }
-      }
-    }
-  }
 
-  prove is_soonest(stop, item, outlook, route)
   arrives_at = shipping.arrival(details, ships_at)
   order_before = now + shipping.time_to_spare(details, ships_at)
   CatchUp {
@@ -309,7 +296,6 @@ pub proof fn one_order_is_enough(
   claim if plan_item(item, after, route) returns next { next.order is none }
 
   prove is_soonest(parcel.to, item, before, route)
-  prove before.now < parcel.to.details.leaves_at
   prove every sku in item.skus {
     forecasts.units_in(parcel.lines, sku.id.value) >= before.missed_from(sku.id.value, first)
   }

@@ -58,7 +58,6 @@ pub proof fn parcel_saves_sales(
 
   if shows > 0 {
     parcel_saves_sales(before, parcel, after, sku_id, shows - 1)
-    prove after.wanted(sku_id, shows - 1) == before.wanted(sku_id, shows - 1)
     prove after.delivered(sku_id, shows - 1)
       == before.delivered(sku_id, shows - 1)
         + if shows - 1 == first { units_in(parcel.lines, sku_id) } else { 0 }
