@@ -112,6 +112,9 @@ pub fn Outlook.new(
   take parcels: List<Parcel>,
   now: Moment,
 ) -> Outlook {
+  claim result.ahead == old ahead and result.parcels == old parcels and result.now == now
+  claim identical(result.stock, old stock) and identical(result.rates, old rates)
+
   var deliveries = Map<(Uuid, Size), Int>()
   for at, parcel in parcels {
     invariant every sku_id: Uuid {
@@ -275,6 +278,15 @@ fn Outlook.forecast(self, sku: Sku) -> SkuForecast {
       and view.demand == @wanted(sku_id, at)
       and view.missed == @missed_over(sku_id, at + 1) - @missed_over(sku_id, at)
       and view.left == @left_after(sku_id, at + 1)
+  }
+
+  claim match result.runs_out_at {
+    none => every view in result.stops { view.missed == 0 }
+    some(stop_id) => any at in 0..result.stops.size {
+      result.stops[at].stop_id == stop_id
+        and result.stops[at].missed > 0
+        and every earlier in 0..at { result.stops[earlier].missed == 0 }
+    }
   }
 
   known = SkuForecast { sku_id: sku.id.value, size: sku.size, in_van: @in_van(sku) }
