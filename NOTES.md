@@ -1,6 +1,9 @@
 # Notes
 
 ## Open questions
+- **Are the service's staff inside rule 7?** Their own tokens open no tour, but they can give any
+  account a new token and then use it. That's the only way to replace a lost one, so it's allowed.
+  The account's owner is signed out by it.
 - **Is the venue's cut taken before or after discounts?** The spec doesn't say. It's taken after,
   from what the counts say was sold, and not from the takings, so a short till is the band's loss.
 - **Sales tax, card fees and second currencies** aren't in the spec, and aren't handled. A tour has
@@ -45,3 +48,5 @@
   overdue, and isn't counted on until it's received or redirected.
 - The plan names the first stop that the boxes can reach, even if the shortage is weeks off. It adds
   no safety margin, and knows nothing of a printer's minimum order.
+- A reprint has at most 100,000 of a size. If the plan asks for more, its order is refused as it
+  stands, and has to be placed as several.

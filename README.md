@@ -91,26 +91,69 @@ A tour may have 500 stops, 500 SKUs and 2,000 entries a night, and a count may h
 each. src/quota.stet and src/terms.stet have the other limits, and NOTES.md has the finer rules.
 
 ## What's proved, and what isn't
-These are proved of the calculations, for every input. Reading those inputs from the database, and
-saving and showing the results, is only tested.
-- Units sold are the count in, plus additions, less the count out, giveaways and damage. A sheet is
-  refused exactly when a count out is missing, more went out than came in, or a discount is more
-  than its sales.
-- The venue's cut is its rate on each kind's sales after discounts, rounded down to the cent. It's
-  never more than the sales, and it's the same whether a unit is given away or carried back out. The
-  cut and what the band keeps add up to the takings.
-- The stop that the plan names accepts parcels, and is reached before the band leaves. The search
-  finds a stop whenever there is one, and none gets the goods on sale sooner.
-- With no sell-outs, a size's rate is its units over the attendance, and a sell-out never puts it
-  below that of the other nights. Which sell-outs count is only tested.
-- Given each show's demand and deliveries, a reprint quantity is the fewest units that miss no sale
-  from a given show on. Which show that is, when other reprints come in, and how the tour's demand
-  is split among its shows are only tested.
+### Proved
+These hold of the calculations, for every input on which they return. Reading those inputs from the
+database, and saving and sending the results, is only tested, as is that the largest numbers allowed
+don't overflow.
 
-The database checks these at every commit: a reprint that's on its way is bound for a stop that
-accepts parcels and that it reaches in time, the van's stock isn't below zero, a night or a reprint
-changes that stock once, and a settlement is never edited.
+**A night's statement** (src/sales.stet)
+- Units sold are the count in, plus additions, less the count out, giveaways and damage. A line's
+  gross is those units at its price, and its net is that less its discount.
+- A sheet is refused exactly when a count out is missing, more went out than came in, or a discount
+  is more than its sales. The refusal names a SKU that has that fault.
+- Each kind's sales are the net of its lines, and its cut is the venue's rate on those, rounded down
+  to the cent. The cuts are the same whether a unit is given away or carried back out.
+- The lines and the kinds add up to the totals. The venue's cut is never more than the sales, and it
+  and what the band keeps add up to the takings.
 
-These are only tested: who may see and change what, that a settled night's sheet is closed, and
-retries and callers who act at once. test/tours.py also plays random tours through two copies of
-the built server.
+**What settling leaves behind** (src/aftermath.stet)
+- The van loses just what went into the venue and didn't come back out.
+- The forecast learns from just the lines that sold some or had some left. It takes each one's units
+  sold, without giveaways or damage, and counts it as sold out if none were left.
+
+**The forecast** (src/demand.stet, src/forecasts.stet)
+- A size's rate is its units over the attendance, on the nights that didn't sell out and on just the
+  sell-outs that beat that rate. If it has always sold out, it's the best night's. It's never above
+  the best night's, nor below that of the nights that didn't sell out.
+- The demand up to each show is the rate times the crowds so far, rounded up. So each show's is less
+  than one unit from its own crowd's share.
+- A reprint that's on its way is counted once, at the first show that can sell it, unless the band
+  has left its stop. Then it's listed as overdue.
+- What's missed and left at each stop, and where a size first runs out, follow from those and the
+  van's stock. The `learned` figures in the reply are only tested.
+
+**The plan** (src/plans.stet, src/shipping.stet)
+- An item has an order exactly when a reprint to some stop would save a sale. Its verdict and each
+  size's `need` are as described above.
+- The order's stop accepts parcels and is reached before the band leaves, and no other stop would
+  get the goods on sale at an earlier show.
+- The order has one unit for each sale that would be missed from that show on, and no others. A size
+  with no rate is taken to miss none.
+- Once that order is on its way, and if nothing else has changed, no size runs short from that show
+  on, and the plan has no further order for the item. That `POST /reprints` saves the order with the
+  plan's shipping time is only tested.
+- An order that's placed before `order_before` still reaches the stop, and the same shows can sell
+  it, given that stops don't overlap. A later one misses the band, or that stop's show.
+
+### Checked as it runs
+The database refuses any commit that breaks one of these, whichever route makes it. Tests try to
+break each.
+- A reprint that's on its way is bound for a stop that accepts parcels and that it reaches in time,
+  going by its saved shipping time.
+- The van's stock isn't below zero. A settled night has taken from it just what went in and didn't
+  come back out, and a reprint has added its lines if it's been received, and otherwise nothing.
+- A settlement is never edited, and nor are its night's counts, prices, entries and takings.
+- A tour's stops don't overlap.
+
+The server checks that the stops ahead are in order each time that it reads them.
+
+### Only tested
+- Who may see and change what, including that only a manager reopens a night. An access test tries
+  each route as another band, as a seller and as someone who has left, and the routes for accounts
+  as someone who isn't staff. A few routes are tested for a refusal that gives another tour away.
+- Invitations, quotas, that a tour keeps a manager, a reprint's shipping time, retries, and callers
+  who act at once.
+- That no run of requests gets a 500.
+
+src/plans.tests plays small tours an hour at a time, and compares them with the plan. test/tours.py
+plays random tours through two copies of the built server.

@@ -826,8 +826,8 @@ test "the database keeps a tour's stops from overlapping" {
       """
         insert into stop (tour_id, venue, doors_at, leaves_at, expected_attendance, apparel_cut,
           music_cut, other_cut, accepts_parcels, transit_days)
-        select tour_id, venue, doors_at + interval '1 hour', leaves_at - interval '1 hour', 0, 0, 0, 0,
-          true, 0
+        select tour_id, venue, doors_at + interval '1 hour', leaves_at - interval '1 hour',
+          0, 0, 0, 0, true, 0
         from stop where id = {first.id}::uuid
         """,
     )

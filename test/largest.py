@@ -69,7 +69,11 @@ def run(nights, reprints):
     forecast = call("GET", f"/items/{item['id']}/forecast")["skus"]
     assert len(forecast) == SKUS and len(forecast[0]["stops"]) == STOPS - nights
     assert forecast[0]["stops"][0]["demand"] == sold // SKUS * CROWD
-    assert len(call("GET", "/reprint-plan")["items"][0]["order"]["lines"]) == SKUS
+    planned = call("GET", "/reprint-plan")["items"][0]["order"]
+    assert len(planned["lines"]) == SKUS
+
+    # The plan isn't cut down to what one reprint may have.
+    assert planned["lines"][0]["units"] > UNITS and tour.send("POST", "/reprints", planned)[0] == 400
 
     for path in ["/items", "/stops", "/van", "/van/changes", "/reprints"]:
         assert call("GET", path)["items"]
