@@ -936,6 +936,18 @@ test "each route keeps bands apart" {
   )
 }
 
+// The test above can't run its queries around these two routes.
+test "a seller can't add a stop, and a discount leaves the prices and the deals alone" {
+  with_server(() => {
+    band = new_band()
+    (merch, stop) = (band.add_merch(), band.add_stop(1))
+    before = ["items", "stops"].map(list => band.manager.get("{band.path}/{list}").body)
+    expect band.seller.post("{band.path}/stops", stop_json(2)).status() == 403
+    expect band.enter(stop, "discount", merch.lp, 5).status() == 201
+    expect ["items", "stops"].map(list => band.manager.get("{band.path}/{list}").body) == before
+  })
+}
+
 // Staff replace tokens, which would sign a band's crew out partway through the test above. So their
 // routes have a set-up of their own.
 fn set_up_member(name: Str) -> Customer {
