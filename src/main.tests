@@ -414,6 +414,28 @@ test "a night isn't settled until its sheet makes sense, and the van had what wa
   })
 }
 
+test "a night isn't settled without its count in" {
+  with_server(() => {
+    band = new_band()
+    (Merch { medium, lp, .. }, stop) = (band.add_merch(), band.add_stop(1))
+    _ = band.load([(medium, 100), (lp, 10)])
+    _ = band.set_takings(stop, 200, 1375)
+    nothing_counted = band.settle(stop)
+    expect nothing_counted.status() == 409 and nothing_counted.text_at("code") == "not_counted_in"
+
+    // The records sold out and the shirts were topped up, so neither count out looks too high.
+    _ = band.enter(stop, "addition", medium, 10)
+    _ = band.count_out(stop, [(medium, 7), (lp, 0)])
+    for (sku_id, units) in [(medium, 40), (lp, 10)] {
+      refused = band.settle(stop)
+      expect refused.text_at("code") == "not_counted_in" and refused.text_at("field") == sku_id
+      _ = band.count_in(stop, [(sku_id, units)])
+    }
+
+    expect band.settle(stop).json_at("venue_cut") == "245.00" and band.van() == [57, 0, 0]
+  })
+}
+
 test "a settled night stays as it is until a manager reopens it" {
   with_server(() => {
     band = new_band()
