@@ -3,7 +3,7 @@
 import sql { Row }
 import uuid { Uuid }
 import ./demand { Showing }
-import ./sales { Line, Sale, is_sale_of, is_sound, units_sold }
+import ./sales { Line, Sale, brought_in, is_sale_of, is_sound, units_sold }
 import ./terms { Attendance }
 
 // `units` is negative, as for anything that's taken off the van.
@@ -17,7 +17,7 @@ spec fn are_sales_of(sold: [Sale], lines: [Line]) -> Bool {
 
 // ## The van
 
-spec fn not_carried_back(line: Line) -> Int { line.count_in + line.added - (line.count_out else 0) }
+spec fn not_carried_back(line: Line) -> Int { brought_in(line) - (line.count_out else 0) }
 
 pub fn gone(stop_id: Uuid, lines: [Line], sold: [Sale]) -> List<Gone> {
   proved require are_sales_of(sold, lines)
@@ -66,7 +66,7 @@ pub fn lessons(stop_id: Uuid, lines: [Line], sold: [Sale], attendance: Attendanc
   var learned = List<Lesson>()
   for at, line in lines {
     // If none reached the table, or all were given away, that says nothing about how it sells.
-    if line.count_in + line.added > line.given_away + line.damaged {
+    if (line.count_in else 0) + line.added > line.given_away + line.damaged {
       showing = Showing { sold: sold[at].sold, attendance, sold_out: line.count_out == 0 }
       learned.push(Lesson { stop_id, sku_id: line.sku_id, showing })
     }

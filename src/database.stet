@@ -265,6 +265,10 @@ pub Migrations is db.Schema {
           ) moved group by moved.sku_id having sum(moved.units) <> 0)
         """,
     ),
+    db.step(
+      "count_in_may_be_missing",
+      "alter table line alter column count_in drop default, alter column count_in drop not null",
+    ),
   ]
 }
 

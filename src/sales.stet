@@ -9,7 +9,7 @@ pub data Line {
   sku_id: Uuid,
   kind: Kind,
   price: Price,
-  count_in: Units,
+  count_in: Units?,
   added: Total,
   count_out: Units?,
   given_away: Total,
@@ -40,23 +40,31 @@ pub data Statement {
 
 pub Statement is Json { is_saved = true }
 
-pub type Fault = not_counted_out | more_out_than_in | discount_over_sales
+pub type Fault = not_counted_in | not_counted_out | more_out_than_in | discount_over_sales
 pub data BadLine { sku_id: Uuid, fault: Fault }
 
 // ## The rules
 // Amounts here are in cents, and rates in hundredths of a percent.
 
+pub spec fn brought_in(line: Line) -> Int { (line.count_in else 0) + line.added }
+
 pub spec fn units_sold(line: Line) -> Int {
-  line.count_in + line.added - (line.count_out else 0) - line.given_away - line.damaged
+  brought_in(line) - (line.count_out else 0) - line.given_away - line.damaged
 }
 
 spec fn paid(line: Line) -> Int { units_sold(line) * line.price.units - line.discount.units }
 
-// A line that had nothing in the venue needs no count out.
+// A line needs a count in if it was added to or counted out, and a count out if it had anything in
+// the venue.
 pub spec fn is_sound(line: Line) -> Bool {
-  (line.count_out is not none or line.count_in + line.added == 0)
+  (line.count_in is not none or (line.added == 0 and line.count_out is none))
+    and (line.count_out is not none or brought_in(line) == 0)
     and units_sold(line) >= 0
     and paid(line) >= 0
+}
+
+spec fn has_uncounted_takings(lines: [Line], takings: Money) -> Bool {
+  takings > 0 and every line in lines { line.count_in is none }
 }
 
 spec fn paid_for(lines: [Line], kind: Kind) -> Int {
@@ -100,7 +108,8 @@ spec fn adds_up(statement: Statement) -> Bool {
 
 spec fn has_fault(line: Line, fault: Fault) -> Bool {
   match fault {
-    :not_counted_out => line.count_out is none and line.count_in + line.added > 0
+    :not_counted_in => line.count_in is none and (line.added > 0 or line.count_out is not none)
+    :not_counted_out => line.count_out is none and brought_in(line) > 0
     :more_out_than_in => units_sold(line) < 0
     :discount_over_sales => units_sold(line) >= 0 and paid(line) < 0
   }
@@ -109,7 +118,8 @@ spec fn has_fault(line: Line, fault: Fault) -> Bool {
 // ## Settling
 
 pub fn settle(lines: [Line], rates: CutRates, takings: Money) -> Statement {
-  claim succeeds == every line in lines { is_sound(line) }
+  claim succeeds
+    == (not has_uncounted_takings(lines, takings) and every line in lines { is_sound(line) })
   claim if fails BadLine(bad) {
     any line in lines { line.sku_id == bad.sku_id and has_fault(line, bad.fault) }
   }
@@ -128,6 +138,13 @@ pub fn settle(lines: [Line], rates: CutRates, takings: Money) -> Statement {
   claim if succeeds { result.sales.units == lines.sum(line => paid(line)) }
   claim if succeeds { result.venue_cut.units == owed_to_venue(lines, rates) }
   claim if succeeds { result.takings == takings }
+
+  // Nobody is paid on a count that was never made.
+  claim if succeeds {
+    every at, line in lines {
+      if result.lines[at].sold > 0 { line.count_in is not none and line.count_out is not none }
+    }
+  }
 
   // A venue that checks the statement by hand finds that it adds up.
   claim if succeeds { adds_up(result) }
@@ -170,7 +187,7 @@ pub fn settle(lines: [Line], rates: CutRates, takings: Money) -> Statement {
 
 fn sale_of(line: Line) -> Sale {
   Line { sku_id, discount, .. } = line
-  brought = line.count_in + line.added
+  brought = (line.count_in else 0) + line.added
 
   // Taking a missing count for 0 would charge the band for everything that it carried back out.
   if line.count_out is none and brought > 0 { fail BadLine { sku_id, fault: :not_counted_out } }
@@ -204,6 +221,7 @@ pub proof fn giveaways_are_never_cut(
   require every at, line in plain { differs_by_giveaways(line, generous[at]) }
   require every line in plain { is_sound(line) }
   require every line in generous { is_sound(line) }
+  require not has_uncounted_takings(plain, takings)
   claim settle(generous, rates, takings).venue_cut == settle(plain, rates, takings).venue_cut
   claim settle(generous, rates, takings).cuts == settle(plain, rates, takings).cuts
 }

@@ -56,6 +56,7 @@ fn draft(crew: Crew, edit tx: Tx, stop: Stop, lines: [Line]) -> Settlement {
 
 fn refusal(bad: BadLine) -> error.Error {
   match bad.fault {
+    :not_counted_in => error.conflict("hasn't been counted in", code: "not_counted_in")
     :not_counted_out => error.conflict("hasn't been counted out", code: "not_counted_out")
     :more_out_than_in => error.conflict("has more going out than came in", code: "more_out_than_in")
     :discount_over_sales =>
