@@ -29,6 +29,8 @@
 - A tour always has a manager. An invitation works once, for a week, and only while its sender is
   still a manager.
 - Stops can't overlap: the band leaves one no later than the next one's doors.
+- A SKU that's added to or counted out needs a count in, even if that's 0, and one that was in the
+  venue needs a count out. One that's in neither count is taken to have stayed in the van.
 - A night keeps each price from when it first mentioned that SKU, unless its count in gives another.
 - Deleting a stop deletes its sheet. A settled stop can't be deleted.
 - A night is settled with the venue's rates and the items' kinds as they are then.

@@ -99,8 +99,9 @@ don't overflow.
 **A night's statement** (src/sales.stet)
 - Units sold are the count in, plus additions, less the count out, giveaways and damage. A line's
   gross is those units at its price, and its net is that less its discount.
-- A sheet is refused exactly when a count out is missing, more went out than came in, or a discount
-  is more than its sales. The refusal names a SKU that has that fault.
+- A sheet is refused exactly when a SKU lacks a count that it needs, more went out than came in, a
+  discount is more than its sales, or there are takings and nothing was counted in. If a SKU is at
+  fault, the refusal names one that is. No unit is reported sold without both of its counts.
 - Each kind's sales are the net of its lines, and its cut is the venue's rate on those, rounded down
   to the cent. The cuts are the same whether a unit is given away or carried back out.
 - The lines and the kinds add up to the totals. The venue's cut is never more than the sales, and it

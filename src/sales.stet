@@ -43,6 +43,9 @@ pub Statement is Json { is_saved = true }
 pub type Fault = not_counted_in | not_counted_out | more_out_than_in | discount_over_sales
 pub data BadLine { sku_id: Uuid, fault: Fault }
 
+// There are takings, but nothing at all was counted in.
+pub data NothingCountedIn {}
+
 // ## The rules
 // Amounts here are in cents, and rates in hundredths of a percent.
 
@@ -120,6 +123,7 @@ spec fn has_fault(line: Line, fault: Fault) -> Bool {
 pub fn settle(lines: [Line], rates: CutRates, takings: Money) -> Statement {
   claim succeeds
     == (not has_uncounted_takings(lines, takings) and every line in lines { is_sound(line) })
+  claim if fails NothingCountedIn(_) { has_uncounted_takings(lines, takings) }
   claim if fails BadLine(bad) {
     any line in lines { line.sku_id == bad.sku_id and has_fault(line, bad.fault) }
   }
@@ -166,6 +170,8 @@ pub fn settle(lines: [Line], rates: CutRates, takings: Money) -> Statement {
     sold.push(sale)
   }
 
+  if takings > 0 and lines.all(line => line.count_in is none) { fail NothingCountedIn {} }
+
   cuts = Cuts {
     apparel: cut_of(apparel, rates.apparel),
     music: cut_of(music, rates.music),
@@ -189,7 +195,11 @@ fn sale_of(line: Line) -> Sale {
   Line { sku_id, discount, .. } = line
   brought = (line.count_in else 0) + line.added
 
-  // Taking a missing count for 0 would charge the band for everything that it carried back out.
+  // Taking a missing count for 0 would hide sales, or charge the band for all that it carried out.
+  if line.count_in is none and (line.added > 0 or line.count_out is not none) {
+    fail BadLine { sku_id, fault: :not_counted_in }
+  }
+
   if line.count_out is none and brought > 0 { fail BadLine { sku_id, fault: :not_counted_out } }
 
   sold = Size.of(brought - (line.count_out else 0) - line.given_away - line.damaged)

@@ -68,3 +68,16 @@ test "counts that are missing or impossible are refused" {
 
   expect settle([Line { ..shirts, count_in: 0, count_out: none }], rates, 0).sales == 0
 }
+
+test "a count in may be 0, but it's only left out for a SKU that was never in the venue" {
+  fetched = Line { ..line(:apparel, 25, 0), added: 3, count_out: 1 }
+  unused = Line { ..line(:music, 30, 0), count_in: none, count_out: none }
+  expect settle([fetched, unused], rates, 50).sales == 50
+  expect settle([Line { ..fetched, count_in: none }], rates, 50) fails BadLine {
+    fault: :not_counted_in,
+    ..,
+  }
+
+  expect settle([unused], rates, 0).sales == 0
+  expect settle([unused], rates, 0.01) fails NothingCountedIn {}
+}

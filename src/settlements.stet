@@ -10,7 +10,7 @@ import server/http { Created }
 import server/verbs { Verbs }
 import ./access { Crew, Manager }
 import ./aftermath
-import ./sales { BadLine, Line, Statement }
+import ./sales { BadLine, Line, NothingCountedIn, Statement }
 import ./sheets
 import ./stops { Stop }
 import ./terms { Attendance }
@@ -47,8 +47,12 @@ fn show(crew: Crew, edit tx: Tx, stop: Uuid) -> Settlement {
 fn draft(crew: Crew, edit tx: Tx, stop: Stop, lines: [Line]) -> Settlement {
   takings = sheets.takings(crew, edit tx, stop.id)
     else fail error.conflict("the takings haven't been entered", code: "no_takings")
-  statement = sales.settle(lines, stop.details.cut_percent, takings.cash + takings.card) catch bad {
-    fail error.with_field(refusal(bad), "{bad.sku_id}")
+  statement = sales.settle(lines, stop.details.cut_percent, takings.cash + takings.card) catch e {
+    match e {
+      BadLine(bad) => fail error.with_field(refusal(bad), "{bad.sku_id}")
+      NothingCountedIn(_) =>
+        fail error.conflict("there are takings, but nothing was counted in", code: "not_counted_in")
+    }
   }
 
   Settlement { settled_at: none, attendance: takings.attendance, statement: format.Flat(statement) }
