@@ -725,6 +725,30 @@ test "boxes can catch up where the band stays on after a show that's been settle
   })
 }
 
+test "receiving a reprint doesn't make the plan order more, while an earlier night isn't settled" {
+  with_server(() => {
+    band = new_band()
+    (merch, first) = (band.add_merch(), band.add_stop(1))
+    band.play_usual_night(merch, first)
+    _ = band.settle(first)
+
+    // The van's 77 mediums run out on March 3. The boxes come an hour after the next doors open.
+    _ = band.add_stop(3, attendance: 1000)
+    reached = band.add_stop(6, attendance: 100)
+    _ = band.manager.patch(reached.path, `{"doors_at":"2027-03-06T08:00:00Z"}`)
+    _ = band.add_stop(20, attendance: 500)
+    id = band.manager.post("{band.path}/reprints", band.plan().json_at("items.0.order"))
+      .text_at("id")
+    move_clock(day * 5 + 1h)
+    expect along_tour(band.forecast(merch.shirt), 0, "missed") == [23, 10, 0]
+
+    expect band.receive(id).status() == 204
+    expect band.plan().json_at("items.0.order") == "null"
+    expect along_tour(band.forecast(merch.shirt), 0, "missed") == [23, 10, 0]
+    expect band.forecast(merch.shirt).int_at("skus.0.in_van") == 127
+  })
+}
+
 // ## What the database refuses
 // These send statements that no route does, as a new handler might if it forgot a check.
 
