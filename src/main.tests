@@ -749,6 +749,70 @@ test "receiving a reprint doesn't make the plan order more, while an earlier nig
   })
 }
 
+type Few = Int where 0 <= it <= 3
+
+// Boxes that come `:early` reach the band before the first of the shows below, and those that are
+// `:entered_late` are received after the last.
+type Receipt = on_time | early | entered_late
+data Boxes { units: Few, receipt: Receipt }
+data PlayedNight { wanted: Few, boxes: Boxes, is_settled: Bool }
+
+// One fan in ten wants a shirt, just as the forecast expects.
+test "the forecast knows what's left after the nights played, whichever of them are settled" (
+  stock: Few,
+  nights: [PlayedNight; 3],
+) {
+  set_time_limit(5m)
+  with_server(() => {
+    band = new_band()
+    (Merch { shirt, medium, .. }, first) = (band.add_merch(), band.add_stop(1))
+    _ = band.load([(medium, stock + 1)])
+    band.play(first, medium, on_table: stock + 1, crowd: 10)
+    _ = band.settle(first)
+
+    played = List.filled_by(3, at => band.add_stop(7 + at, attendance: nights[at].wanted * 10))
+    _ = band.add_stop(20, attendance: 0)
+    var sent = List<(Int, Text)>()
+    for at, night in nights {
+      if night.boxes.units == 0 { continue }
+      sent.push((at, band.order(shirt, played[at], [(medium, night.boxes.units)]).text_at("id")))
+    }
+
+    var in_van = stock
+    move_clock(day * 6)
+    for at, night in nights {
+      for (to, id) in sent {
+        Boxes { units, receipt } = nights[to].boxes
+        if at != (if receipt is :early { 0 } else { to }) { continue }
+        in_van += units
+        if receipt is not :entered_late { expect band.receive(id).status() == 204 }
+      }
+
+      band.play(played[at], medium, on_table: in_van, crowd: night.wanted * 10)
+      in_van -= min(in_van, night.wanted)
+      move_clock(day)
+    }
+
+    for (to, id) in sent {
+      if nights[to].boxes.receipt is :entered_late { expect band.receive(id).status() == 204 }
+    }
+
+    for at, night in nights {
+      if night.is_settled { expect band.settle(played[at]).status() == 201 }
+    }
+
+    expect along_tour(band.forecast(shirt), 0, "left").last() == in_van
+  })
+}
+
+// Fills in a night's sheet, on which one fan in ten buys a shirt for as long as there are any.
+fn Band.play(self, stop: TestStop, sku_id: Text, on_table: Int, crowd: Int) {
+  sold = min(on_table, crowd / 10)
+  _ = @count_in(stop, [(sku_id, on_table)])
+  _ = @count_out(stop, [(sku_id, on_table - sold)])
+  _ = @set_takings(stop, crowd, sold * 25)
+}
+
 // ## What the database refuses
 // These send statements that no route does, as a new handler might if it forgot a check.
 
