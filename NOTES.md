@@ -46,6 +46,10 @@
 - A stop that a reprint names can't be deleted. If its show is off, set its expected attendance to 0.
 - A reprint is received whole. If the boxes are short, correct the van's stock.
 - Boxes that arrive after a stop's doors open are forecast to sell from the next show.
+- A received reprint came when it was due to go on sale, or when it was received if that was sooner.
+  Unsettled nights before then aren't forecast to sell it, so it's in `in_van` and is also
+  `delivered` at the first show that can, less what later settled nights took. A change by hand has
+  no such date, and counts from the first unsettled night.
 - Once the band has left a stop, a reprint that was sent there and not received is listed as
   overdue, and isn't counted on until it's received or redirected.
 - The plan names the first stop that the boxes can reach, even if the shortage is weeks off. It adds

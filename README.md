@@ -120,8 +120,11 @@ don't overflow.
   than one unit from its own crowd's share.
 - A reprint that's on its way is counted once, at the first show that can sell it, unless the band
   has left its stop. Then it's listed as overdue.
-- What's missed and left at each stop, and where a size first runs out, follow from those and the
-  van's stock. The `learned` figures in the reply are only tested.
+- The unsettled shows up to any one share only the least that the van has held since its doors, so
+  they don't sell a reprint that came later. Finding when each came, and putting that in order with
+  the settled nights, is only tested.
+- What's missed and left at each stop, and where a size first runs out, follow from those. The
+  `learned` figures in the reply are only tested.
 
 **The plan** (src/plans.stet, src/shipping.stet)
 - An item has an order exactly when a reprint to some stop would save a sale. Its verdict and each

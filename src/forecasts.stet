@@ -13,7 +13,7 @@ import ./reprints { OrderLine, Parcel }
 import ./shipping
 import ./stops { InOrder, Stop }
 import ./terms { Attendance }
-import ./van
+import ./van { Move }
 
 part proofs/forecasts
 
@@ -28,6 +28,8 @@ pub type Outlook {
   // the van's stock.
   pub readonly ahead: InOrder,
   stock: Map<Uuid, Size>,
+  // What has joined or left the stock since the first of those shows.
+  moves: Map<Uuid, List<Move>>,
   rates: Map<Uuid, Rate>,
   // The reprints that haven't been received.
   pub readonly parcels: List<Parcel>,
@@ -62,8 +64,21 @@ spec fn due(parcels: [Parcel], ahead: [Stop], now: Moment, sku_id: Uuid, show: I
   })
 }
 
+spec fn Outlook.held_by(self, sku_id: Uuid, show: Int) -> Int {
+  claim result >= 0
+
+  stock = @stock.get(sku_id) else 0
+  stop = @ahead.get(show) else return stock
+  moves = @moves.get(sku_id) else return stock
+  van.least_held(stock, moves, stop.details.doors_at)
+}
+
+// A reprint that has been received is in the van's stock, but still only sells from when it came.
 spec fn Outlook.delivered(self, sku_id: Uuid, show: Int) -> Int {
-  due(@parcels, @ahead, @now, sku_id, show)
+  claim result >= 0 by { held_never_falls(self, sku_id, show) }
+
+  received = if show > 0 { @held_by(sku_id, show) - @held_by(sku_id, show - 1) } else { 0 }
+  due(@parcels, @ahead, @now, sku_id, show) + received
 }
 
 pub spec fn Outlook.has_rate(self, sku_id: Uuid) -> Bool { @rates.has(sku_id) }
@@ -82,7 +97,7 @@ spec fn Outlook.wanted(self, sku_id: Uuid, show: Int) -> Int {
 spec fn Outlook.left_after(self, sku_id: Uuid, shows: Int) -> Int {
   claim result >= 0
 
-  if shows <= 0 { return @stock.get(sku_id) else 0 }
+  if shows <= 0 { return @held_by(sku_id, 0) }
   last = shows - 1
   max(@left_after(sku_id, last) + @delivered(sku_id, last) - @wanted(sku_id, last), 0)
 }
@@ -108,12 +123,14 @@ pub spec fn Outlook.missed_from(self, sku_id: Uuid, show: Int) -> Int {
 pub fn Outlook.new(
   take ahead: InOrder,
   take stock: Map<Uuid, Size>,
+  take moves: Map<Uuid, List<Move>>,
   take rates: Map<Uuid, Rate>,
   take parcels: List<Parcel>,
   now: Moment,
 ) -> Outlook {
   claim result.ahead == old ahead and result.parcels == old parcels and result.now == now
-  claim identical(result.stock, old stock) and identical(result.rates, old rates)
+  claim identical(result.stock, old stock) and identical(result.moves, old moves)
+  claim identical(result.rates, old rates)
 
   var deliveries = Map<(Uuid, Size), Int>()
   for at, parcel in parcels {
@@ -131,7 +148,7 @@ pub fn Outlook.new(
     )
   }
 
-  Outlook { ahead, stock, rates, parcels, now, deliveries }
+  Outlook { ahead, stock, moves, rates, parcels, now, deliveries }
 }
 
 fn unpack(edit deliveries: Map<(Uuid, Size), Int>, parcel: Parcel, first_show: Size) {
@@ -180,12 +197,12 @@ data History is Row {
 pub fn Outlook.load(crew: Crew, edit tx: Tx, wanted: [Item], now: Moment) -> Outlook {
   ahead = stops.unsettled(crew, edit tx)
   parcels = reprints.on_their_way(crew, edit tx, wanted.map(item => item.id.value))
-  rates = learn_rates(crew, edit tx, wanted)
-  Outlook(ahead, van.stock(crew, edit tx), rates, parcels, now)
+  skus = wanted.flat_map(item => item.skus.map(sku => sku.id.value))
+  moves = van.moves_after(crew, edit tx, skus, ahead.first()?.details.doors_at else now)
+  Outlook(ahead, van.stock(crew, edit tx), moves, learn_rates(crew, edit tx, skus), parcels, now)
 }
 
-fn learn_rates(crew: Crew, edit tx: Tx, wanted: [Item]) -> Map<Uuid, Rate> {
-  skus = wanted.flat_map(item => item.skus.map(sku => sku.id.value))
+fn learn_rates(crew: Crew, edit tx: Tx, skus: [Uuid]) -> Map<Uuid, Rate> {
   histories = tx.all<History>("""
     select sale.sku_id, array_agg(sale.sold) as sold, array_agg(sale.attendance) as attendance,
       array_agg(sale.sold_out) as sold_out
@@ -210,6 +227,16 @@ fn Outlook.in_van(self, sku: Sku) -> Size {
   @stock.get(sku.id.value) else panic("the van's list has every SKU")
 }
 
+// How much of the van's stock the shows up to this one can sell.
+fn Outlook.on_hand(self, sku: Sku, show: Size) -> Size {
+  claim result == @held_by(sku.id.value, show)
+
+  stock = @in_van(sku)
+  stop = @ahead.get(show) else return stock
+  moves = @moves.get(sku.id.value) else return stock
+  van.on_hand(stock, moves, stop.details.doors_at)
+}
+
 // None until the SKU has been on sale on a settled night.
 fn Outlook.rate(self, sku: Sku) -> Rate? { @rates.get(sku.id.value) }
 
@@ -219,9 +246,10 @@ fn Outlook.nights(self, sku: Sku, rate: Rate) -> List<Night> {
   claim are_nights_of(result, self, sku.id.value)
 
   wanted = rate.demand(@ahead.map(stop => stop.details.expected_attendance))
-  List.filled_by(wanted.size, at => Night {
-    delivered: @deliveries.get((sku.id.value, at)) else 0,
-    demand: wanted[at],
+  held = List.filled_by(wanted.size, at => @on_hand(sku, at))
+  List.filled_by(wanted.size, at => {
+    received = if at > 0 { held[at] - held[at - 1] } else { 0 }
+    Night { delivered: (@deliveries.get((sku.id.value, at)) else 0) + received, demand: wanted[at] }
   })
 }
 
@@ -238,7 +266,7 @@ pub fn Outlook.shortfall(self, sku: Sku, first_show: Size) -> Shortfall? {
   nights = @nights(sku, try @rate(sku))
   proof follows_projection(self, sku.id.value, nights, first_show)
   proof follows_projection(self, sku.id.value, nights, nights.size)
-  projection.shortfall(@in_van(sku), nights, first_show)
+  projection.shortfall(@on_hand(sku, 0), nights, first_show)
 }
 
 // ## The route
@@ -270,7 +298,7 @@ fn show_forecast(crew: Crew, edit tx: Tx, id: Uuid) -> Forecast {
 
 fn Outlook.forecast(self, sku: Sku) -> SkuForecast {
   spec sku_id = sku.id.value
-  claim result.sku_id == sku_id and result.in_van == @left_after(sku_id, 0)
+  claim result.sku_id == sku_id and result.in_van == @stock.get(sku_id)
   claim result.stops.size == if @has_rate(sku_id) { @ahead.size } else { 0 }
   claim every at, view in result.stops {
     view.stop_id == @ahead[at].id
@@ -292,10 +320,11 @@ fn Outlook.forecast(self, sku: Sku) -> SkuForecast {
   known = SkuForecast { sku_id: sku.id.value, size: sku.size, in_van: @in_van(sku) }
   rate = @rate(sku) else return known
   nights = @nights(sku, rate)
-  outcomes = projection.project(known.in_van, nights)
+  stock = @on_hand(sku, 0)
+  outcomes = projection.project(stock, nights)
   prove every shows in 0..=nights.size {
-    projection.left_after(known.in_van, nights[..shows]) == @left_after(sku_id, shows)
-      and projection.missed_over(known.in_van, nights[..shows]) == @missed_over(sku_id, shows)
+    projection.left_after(stock, nights[..shows]) == @left_after(sku_id, shows)
+      and projection.missed_over(stock, nights[..shows]) == @missed_over(sku_id, shows)
   }
 
   views = List.filled_by(nights.size, at => NightView {

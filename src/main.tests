@@ -665,7 +665,7 @@ test "a forecast counts a reprint from its stop on, until the band has left with
     expect band.forecast(merch.shirt).text_at("overdue_reprints.0") == id
     expect along_tour(band.forecast(merch.shirt), 0, "left") == [57, 37, 17, 0]
     _ = band.receive(id)
-    expect along_tour(band.forecast(merch.shirt), 0, "left") == [87, 67, 47, 27]
+    expect along_tour(band.forecast(merch.shirt), 0, "left") == [57, 37, 17, 27]
   })
 }
 

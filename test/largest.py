@@ -78,8 +78,16 @@ def run(nights, reprints):
     for path in ["/items", "/stops", "/van", "/van/changes", "/reprints"]:
         assert call("GET", path)["items"]
     call("PATCH", f"/stops/{stops[-1]}", {"transit_days": 1})
-    call("POST", f"/reprints/{ordered[0]}/receipt")
+    for reprint in ordered:
+        call("POST", f"/reprints/{reprint}/receipt")
+
+    # With the first night open again and in the past, every receipt and other night comes after it.
+    call("PATCH", first, stop_on(-2))
     call("DELETE", f"{first}/settlement")
+    forecast = call("GET", f"/items/{item['id']}/forecast")["skus"]
+    sold_since = sum(1 + night for night in range(1, nights))
+    assert forecast[0]["stops"][1]["delivered"] == reprints * UNITS - sold_since
+    assert call("GET", "/reprint-plan")["items"]
     call("DELETE", first)
 
     for route, seconds in slowest.items():

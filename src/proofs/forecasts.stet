@@ -7,6 +7,21 @@ spec fn are_nights_of(nights: [Night], outlook: Outlook, sku_id: Uuid) -> Bool {
   }
 }
 
+proof fn held_never_falls(outlook: Outlook, sku_id: Uuid, show: Int) {
+  claim if show > 0 {
+    outlook.held_by(sku_id, show - 1) <= outlook.held_by(sku_id, show)
+  }
+
+  if 0 < show < outlook.ahead.size and outlook.moves.get(sku_id) is some(moves) {
+    van.least_held_never_falls(
+      outlook.stock.get(sku_id) else 0,
+      moves,
+      outlook.ahead[show - 1].details.doors_at,
+      outlook.ahead[show].details.doors_at,
+    )
+  }
+}
+
 proof fn follows_projection(outlook: Outlook, sku_id: Uuid, nights: [Night], shows: Int) {
   require are_nights_of(nights, outlook, sku_id) and 0 <= shows <= nights.size
 
@@ -35,6 +50,7 @@ pub spec fn adds_parcel(before: Outlook, parcel: Parcel, after: Outlook) -> Bool
     and after.ahead == before.ahead
     and after.now == before.now
     and identical(after.stock, before.stock)
+    and identical(after.moves, before.moves)
     and identical(after.rates, before.rates)
 }
 
