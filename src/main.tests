@@ -47,6 +47,16 @@ test "only staff hand out tokens, and a new token ends the last one" {
   })
 }
 
+test "ADMIN_TOKEN is the only way to sign in as the admin" {
+  with_server(() => {
+    (_, clerk) = add_account("clerk", role: "staff")
+    for staff in [clerk, admin()] {
+      refused = staff.post("/accounts/1/token", "")
+      expect refused.status() == 409 and refused.text_at("code") == "admin_account"
+    }
+  })
+}
+
 // A tour with its crew. `path` is the start of each of its routes.
 data Band { path: Text, manager: TestClient, manager_id: Int, seller: TestClient, seller_id: Int }
 
