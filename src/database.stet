@@ -269,6 +269,10 @@ pub Migrations is db.Schema {
       "count_in_may_be_missing",
       "alter table line alter column count_in drop default, alter column count_in drop not null",
     ),
+
+    // The admin's token is a setting, and changing that wouldn't end one that's stored.
+    db.step("end_stored_admin_token", "update account set token_hash = null where id = 1"),
+    db_rules.always("admin_has_no_stored_token", "account", "id <> 1 or token_hash is null"),
   ]
 }
 

@@ -971,6 +971,16 @@ test "when two stops are added for the same night at once, one of them is refuse
   })
 }
 
+test "the database stores no token for the admin, and ends one that it had" {
+  before_the_rule = database.Migrations.steps[..30]
+  stored: Sql = "update account set token_hash = sha256('a stored token')"
+  test_db.run(main, before_the_rule, inserts: [stored], () => {
+    expect test_db.rows("select id from account where token_hash is not null").is_empty()
+    expect admin().get("/tours").status() == 200
+    expect breaks("admin_has_no_stored_token", "update account set token_hash = sha256('another')")
+  })
+}
+
 // ## Every route
 
 fn set_up_band(name: Str) -> Customer {
