@@ -2,8 +2,8 @@
 
 ## Open questions
 - **Are the service's staff inside rule 7?** Their own tokens open no tour, but they can give any
-  account a new token and then use it. That's the only way to replace a lost one, so it's allowed.
-  The account's owner is signed out by it.
+  account except the admin's a new token and then use it. That's the only way to replace a lost one,
+  so it's allowed. The account's owner is signed out by it.
 - **Is the venue's cut taken before or after discounts?** The spec doesn't say. It's taken after,
   from what the counts say was sold, and not from the takings, so a short till is the band's loss.
 - **Sales tax, card fees and second currencies** aren't in the spec, and aren't handled. A tour has

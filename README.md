@@ -148,6 +148,7 @@ break each.
   come back out, and a reprint has added its lines if it's been received, and otherwise nothing.
 - A settlement is never edited, and nor are its night's counts, prices, entries and takings.
 - A tour's stops don't overlap.
+- No token is stored for the admin's account, so changing ADMIN_TOKEN ends the only one that it has.
 
 The server checks that the stops ahead are in order each time that it reads them.
 
