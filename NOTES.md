@@ -43,7 +43,8 @@
 - A parcel that would arrive at the very moment that the band leaves is too late.
 - While a reprint is on its way, its stop can't be changed so that it would miss. A reprint that's
   redirected after it has shipped takes the new stop's whole transit time from then.
-- A stop that a reprint names can't be deleted. If its show is off, set its expected attendance to 0.
+- A stop that a reprint names can't be deleted. If its show is off, set its expected attendance to 0
+  and `accepts_parcels` to false, or the plan may still send boxes there.
 - A reprint is received whole. If the boxes are short, correct the van's stock.
 - Boxes that arrive after a stop's doors open are forecast to sell from the next show.
 - A received reprint came when it was due to go on sale, or when it was received if that was sooner.

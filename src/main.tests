@@ -735,6 +735,24 @@ test "boxes can catch up where the band stays on after a show that's been settle
   })
 }
 
+test "the plan passes over a canceled show that can't be deleted, once it's closed to parcels" {
+  with_server(() => {
+    band = new_band()
+    (merch, first) = (band.add_merch(), band.add_stop(1))
+    band.play_usual_night(merch, first)
+    _ = band.settle(first)
+    (canceled, next) = (band.add_stop(7), band.add_stop(8, attendance: 1000))
+    _ = band.receive(band.order(merch.shirt, canceled, [(merch.medium, 1)]).text_at("id"))
+    expect band.manager.delete(canceled.path).status() == 409
+
+    // With no crowd, it could still be a day off where the band picks up its mail.
+    _ = band.manager.patch(canceled.path, `{"expected_attendance":0}`)
+    expect band.plan().text_at("items.0.order.stop_id") == canceled.id
+    _ = band.manager.patch(canceled.path, `{"accepts_parcels":false}`)
+    expect band.plan().text_at("items.0.order.stop_id") == next.id
+  })
+}
+
 test "receiving a reprint doesn't make the plan order more, while an earlier night isn't settled" {
   with_server(() => {
     band = new_band()
