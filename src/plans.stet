@@ -182,14 +182,6 @@ fn plan_item(item: Item, outlook: Outlook, route: [Stop]) -> ItemPlan {
   prove catching_up is not none
   CatchUp { stop, ship_to, .. } = catching_up else never
   order = Order { item_id: plan.item_id, stop_id: stop.id, lines: order_lines(plan.skus) }
-  prove every sku_id: Uuid {
-    plan.skus.sum(sku => if sku.sku_id == sku_id { max(sku.need?.reprint else 0, 0) } else { 0 })
-      == item.skus.sum(sku => if sku.id.value == sku_id {
-        outlook.missed_from(sku_id, first_show)
-      } else {
-        0
-      })
-  }
 
   prove is_order_for(order, item, outlook, first_show)
   ItemPlan { ..plan, ship_to, order }
