@@ -11,6 +11,18 @@
 - **How long does a reprint take?** The spec doesn't say where that comes from. The manager enters
   the printer's days for each item and the carrier's days for each stop. They're whole 24-hour days
   from the order, and know nothing of weekends or holidays.
+- **Should a played night's counts feed the forecast before it's settled?** It's forecast from its
+  expected crowd. So if it sold far more, the plan can say `enough` while the van is empty.
+- **May a seller set a night's price?** A count in can give any price, even 0, which lowers the sales
+  and the cut. Rule 7's deals are taken to be the venues' rates and the price list.
+- **Should a manager be able to undo a receipt?** Anyone on the crew can mark a reprint received,
+  even before it ships, and that's final. The only repair is to correct the van and enter it again.
+- **Should an account's writes be limited?** Each one with an `Idempotency-Key` keeps its reply for a
+  day, and no quota counts those. One manager with a 500-size item can store about 75 MB a second.
+  Only staff add accounts, so there's no limit.
+- **Are the limits on reprints and van changes high enough?** A stadium tour's plan can ask for over
+  100,000 of a size. And a seller can use up a tour's 20,000 van changes for good, even with lines of
+  0 units, after which no load can be recorded.
 
 ## What must always hold
 1. What we sold is the count in, plus additions, less the count out, giveaways and damage. A night
