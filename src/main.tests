@@ -841,6 +841,133 @@ fn Band.play(self, stop: TestStop, sku_id: Text, on_table: Int, crowd: Int) {
   _ = @set_takings(stop, crowd, sold * 25)
 }
 
+// ## Nights that are counted but not settled
+
+data Shirt { item: Text, medium: Text }
+
+// An item with one size, which takes 3 days to print.
+fn Band.add_shirt(self, loaded: Int) -> Shirt {
+  added = @manager.post(
+    "{@path}/items",
+    `{"name":"Shirt","kind":"apparel","print_days":3,"skus":[{"size":"M","price":25}]}`,
+  )
+
+  medium = added.text_at("skus.0.id")
+  _ = @load([(medium, loaded)])
+  Shirt { item: added.text_at("id"), medium }
+}
+
+// The van has 100 shirts, and one fan in ten buys one. Last night expected 100 people and has no
+// sheet yet. The next show is in ten days, and it and the one after each expect 300.
+data MidTour { band: Band, shirt: Shirt, last_night: TestStop, next: TestStop }
+
+fn mid_tour() -> MidTour {
+  band = new_band()
+  (shirt, first) = (band.add_shirt(loaded: 110), band.add_stop(1, attendance: 100))
+  (last_night, next) = (band.add_stop(3, attendance: 100), band.add_stop(14, attendance: 300))
+  _ = band.add_stop(15, attendance: 300)
+  move_clock(day * 3)
+  band.play(first, shirt.medium, on_table: 50, crowd: 100)
+  expect band.settle(first).status() == 201
+  MidTour { band, shirt, last_night, next }
+}
+
+fn Band.count(self, stop: TestStop, sku_id: Text, went_in: Int, came_out: Int) {
+  expect @count_in(stop, [(sku_id, went_in)]).status() == 204
+  expect @count_out(stop, [(sku_id, came_out)]).status() == 204
+}
+
+// The stop and the units of the plan's first order.
+fn Band.planned_order(self) -> (Text, Int) {
+  plan = @plan()
+  (plan.text_at("items.0.order.stop_id"), plan.int_at("items.0.order.lines.0.units"))
+}
+
+fn Band.follow_plan(self) -> Reply {
+  @manager.post("{@path}/reprints", @plan().json_at("items.0.order"))
+}
+
+test "the plan believes last night's counts, before and after it's settled" {
+  with_server(() => {
+    MidTour { band, shirt, last_night, next } = mid_tour()
+    band.count(last_night, shirt.medium, went_in: 100, came_out: 5)
+    forecast = band.forecast(shirt.item)
+    expect forecast.int_at("skus.0.in_van") == 100 and band.van() == [100]
+    expect along_tour(forecast, 0, "demand") == [95, 30, 30]
+    expect along_tour(forecast, 0, "missed") == [0, 25, 30]
+    expect along_tour(forecast, 0, "left") == [5, 0, 0]
+    expect band.planned_order() == (next.id, 55)
+
+    _ = band.set_takings(last_night, 950, 2375)
+    expect band.settle(last_night).status() == 201 and band.van() == [5]
+    expect band.planned_order() == (next.id, 55)
+  })
+}
+
+test "a size is forecast from the crowd until it has two counts that make sense" {
+  with_server(() => {
+    MidTour { band, shirt, last_night, next } = mid_tour()
+    _ = band.count_out(next, [(shirt.medium, 0)])
+    _ = band.count_in(last_night, [(shirt.medium, 100)])
+    if each(false, true) { _ = band.count_out(last_night, [(shirt.medium, 101)]) }
+
+    forecast = band.forecast(shirt.item)
+    expect along_tour(forecast, 0, "demand") == [10, 30, 30]
+    expect along_tour(forecast, 0, "left") == [90, 60, 30]
+    expect band.plan().text_at("items.0.verdict") == "enough"
+  })
+}
+
+test "a counted night's demand is all that left the van, with additions, giveaways and damage" {
+  with_server(() => {
+    MidTour { band, shirt, last_night, next } = mid_tour()
+    band.count(last_night, shirt.medium, went_in: 60, came_out: 30)
+    for (entry_type, units) in [("addition", 20), ("giveaway", 4), ("damage", 1)] {
+      _ = band.enter(last_night, entry_type, shirt.medium, units)
+    }
+
+    forecast = band.forecast(shirt.item)
+    expect along_tour(forecast, 0, "demand") == [50, 30, 30]
+    expect along_tour(forecast, 0, "missed") == [0, 0, 10]
+    expect along_tour(forecast, 0, "left") == [50, 20, 0]
+    expect band.planned_order() == (next.id, 10)
+
+    // All that went in may come out again.
+    _ = band.count_out(last_night, [(shirt.medium, 80)])
+    expect along_tour(band.forecast(shirt.item), 0, "demand") == [0, 30, 30]
+  })
+}
+
+test "a counted night misses nothing, even if more left than the van is known to have had" {
+  with_server(() => {
+    MidTour { band, shirt, last_night, next } = mid_tour()
+    band.count(last_night, shirt.medium, went_in: 130, came_out: 10)
+    forecast = band.forecast(shirt.item)
+    expect along_tour(forecast, 0, "demand") == [120, 30, 30]
+    expect along_tour(forecast, 0, "missed") == [0, 30, 30]
+    expect along_tour(forecast, 0, "left") == [0, 0, 0]
+    expect forecast.text_at("skus.0.runs_out_at") == next.id
+    expect band.plan().json_at("items.0.skus.0.need")
+      == `{"short":60,"reprint":60,"missed_anyway":0}`
+  })
+}
+
+test "a counted night's crowd doesn't round the demand at other shows, and other sizes keep it" {
+  with_server(() => {
+    band = new_band()
+    (Merch { shirt, medium, large, .. }, first) = (band.add_merch(), band.add_stop(1))
+    _ = band.load([(medium, 50), (large, 50)])
+    for sku_id in [medium, large] { band.play(first, sku_id, on_table: 50, crowd: 100) }
+    _ = band.settle(first)
+
+    counted = band.add_stop(2, attendance: 15)
+    _ = band.add_stop(3, attendance: 15)
+    band.count(counted, medium, went_in: 10, came_out: 3)
+    expect along_tour(band.forecast(shirt), 0, "demand") == [7, 2]
+    expect along_tour(band.forecast(shirt), 1, "demand") == [2, 1]
+  })
+}
+
 // ## What the database refuses
 // These send statements that no route does, as a new handler might if it forgot a check.
 
