@@ -968,6 +968,74 @@ test "a counted night's crowd doesn't round the demand at other shows, and other
   })
 }
 
+// Boxes that aren't sent `:to_that_stop` are sent to a later one, and the printer finishes early.
+type Sent = to_that_stop | ahead_of_time | that_morning
+data Delivery { units: Few, sent: Sent, comes_mid_show: Bool, is_entered_late: Bool }
+
+// What's loaded after a show, or lost if it's negative.
+type ByHand = Int where -3 <= it <= 3
+data CountedNight { wanted: Few, gifts: Few, delivery: Delivery, by_hand: ByHand, is_settled: Bool }
+
+test "the next show starts with what's really in the van, whichever counted nights are settled" (
+  stock: Few,
+  nights: [CountedNight; 3],
+) {
+  set_time_limit(5m)
+  with_server(() => {
+    band = new_band()
+    (Shirt { item, medium }, first) = (band.add_shirt(loaded: stock + 1), band.add_stop(1))
+    band.play(first, medium, on_table: stock + 1, crowd: 10)
+    _ = band.settle(first)
+
+    played = List.filled_by(3, at => band.add_stop(7 + at))
+    next = band.add_stop(20, attendance: 0)
+    var reprints = Map<Int, Text>()
+    for at, night in nights {
+      Delivery { units, sent, .. } = night.delivery
+      if units == 0 or sent is :that_morning { continue }
+      to = if sent is :to_that_stop { played[at] } else { next }
+      reprints[at] = band.order(item, to, [(medium, units)]).text_at("id")
+    }
+
+    var in_van = stock, not_entered = List<Text>()
+    move_clock(day * 6)
+    for at, night in nights {
+      Delivery { units, sent, comes_mid_show, is_entered_late } = night.delivery
+      if units > 0 and sent is :that_morning {
+        reprints[at] = band.order(item, next, [(medium, units)]).text_at("id")
+      }
+
+      if comes_mid_show { move_clock(12h) }
+      if reprints.get(at) is some(id) {
+        if is_entered_late { not_entered.push(id) } else { expect band.receive(id).status() == 204 }
+        if comes_mid_show { _ = band.enter(played[at], "addition", medium, units) }
+      }
+
+      went_in = if comes_mid_show { in_van } else { in_van + units }
+      gifts = min(in_van + units, night.gifts)
+      if gifts > 0 { _ = band.enter(played[at], "giveaway", medium, gifts) }
+      in_van = max(in_van + units - gifts - night.wanted, 0)
+      band.count(played[at], medium, went_in, came_out: in_van)
+
+      // Units can't be taken off the van's list while it lacks the boxes that they came in.
+      move_clock(if comes_mid_show { 12h } else { day })
+      by_hand = max(night.by_hand, -min(in_van, band.van()[0]))
+      expect band.load([(medium, by_hand)]).status() == 204
+      in_van += by_hand
+    }
+
+    for id in not_entered { expect band.receive(id).status() == 204 }
+    for at, night in nights {
+      _ = band.set_takings(played[at], 200, 0)
+      if night.is_settled { expect band.settle(played[at]).status() == 201 }
+    }
+
+    forecast = band.forecast(item)
+    expect along_tour(forecast, 0, "left").last() == in_van
+    expect along_tour(forecast, 0, "missed").sum() == 0
+  })
+}
+
 // ## What the database refuses
 // These send statements that no route does, as a new handler might if it forgot a check.
 
