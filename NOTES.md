@@ -11,8 +11,6 @@
 - **How long does a reprint take?** The spec doesn't say where that comes from. The manager enters
   the printer's days for each item and the carrier's days for each stop. They're whole 24-hour days
   from the order, and know nothing of weekends or holidays.
-- **Should a played night's counts feed the forecast before it's settled?** It's forecast from its
-  expected crowd. So if it sold far more, the plan can say `enough` while the van is empty.
 - **May a seller set a night's price?** A count in can give any price, even 0, which lowers the sales
   and the cut. Rule 7's deals are taken to be the venues' rates and the price list.
 - **Should a manager be able to undo a receipt?** Anyone on the crew can mark a reprint received,
@@ -52,6 +50,12 @@
   night that it sold out counts only if that raises the rate, so if it has always sold out, its best
   night sets the rate. With no such nights, it has no forecast and no reprint is suggested.
 - A forecast covers every stop that isn't settled, even a past one, so delete a canceled show.
+- A size is counted at an unsettled night once it has both counts there, and the count out isn't more
+  than the count in plus additions. Its `demand` is then all that left the van, giveaways and damage
+  too, and that night's crowd plays no part in its demand elsewhere. It misses nothing there, and if
+  more left than the van is known to have had, `left` is 0. Counts teach no rate until they're settled.
+- Counts at a show whose doors haven't opened are believed too, but they use up no boxes that are
+  still on their way.
 - A parcel that would arrive at the very moment that the band leaves is too late.
 - While a reprint is on its way, its stop can't be changed so that it would miss. A reprint that's
   redirected after it has shipped takes the new stop's whole transit time from then.

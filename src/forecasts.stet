@@ -6,6 +6,7 @@ import server/db { Tx }
 import server/http
 import server/verbs { Verbs }
 import ./access { Crew }
+import ./counts { Count, Counts }
 import ./demand { Rate, Showing }
 import ./items { Item, Sku }
 import ./projection { Night, Shortfall }
@@ -30,6 +31,7 @@ pub type Outlook {
   stock: Map<Uuid, Size>,
   // What has joined or left the stock since the first of those shows.
   moves: Map<Uuid, List<Move>>,
+  counts: Counts,
   rates: Map<Uuid, Rate>,
   // The reprints that haven't been received.
   pub readonly parcels: List<Parcel>,
@@ -73,25 +75,59 @@ spec fn Outlook.held_by(self, sku_id: Uuid, show: Int) -> Int {
   van.least_held(stock, moves, stop.details.doors_at)
 }
 
+spec fn Outlook.count_at(self, sku_id: Uuid, show: Int) -> Count? {
+  @counts.get((sku_id, (try @ahead.get(show)).id))
+}
+
 // A reprint that has been received is in the van's stock, but still only sells from when it came.
-spec fn Outlook.delivered(self, sku_id: Uuid, show: Int) -> Int {
+spec fn Outlook.received(self, sku_id: Uuid, show: Int) -> Int {
   claim result >= 0 by { held_never_falls(self, sku_id, show) }
 
-  received = if show > 0 { @held_by(sku_id, show) - @held_by(sku_id, show - 1) } else { 0 }
-  due(@parcels, @ahead, @now, sku_id, show) + received
+  if show > 0 { @held_by(sku_id, show) - @held_by(sku_id, show - 1) } else { 0 }
+}
+
+spec fn Outlook.delivered(self, sku_id: Uuid, show: Int) -> Int {
+  claim result >= 0
+
+  due(@parcels, @ahead, @now, sku_id, show) + @received(sku_id, show)
 }
 
 pub spec fn Outlook.has_rate(self, sku_id: Uuid) -> Bool { @rates.has(sku_id) }
 
-// All that's wanted over this many shows.
-spec fn Outlook.wanted_over(self, sku_id: Uuid, shows: Int) -> Int {
+// All that the crowds want over this many shows, leaving out those at which the SKU is counted.
+spec fn Outlook.expected_over(self, sku_id: Uuid, shows: Int) -> Int {
   rate = @rates.get(sku_id) else return 0
-  crowds = @ahead.map(stop => stop.details.expected_attendance)
+  crowds = @ahead.map(stop => {
+    if @counts.has((sku_id, stop.id)) { 0 } else { stop.details.expected_attendance }
+  })
+
   (rate.sold * crowds[..shows.clamp(0, crowds.size)].sum()).ceil_div(rate.attendees)
 }
 
 spec fn Outlook.wanted(self, sku_id: Uuid, show: Int) -> Int {
-  @wanted_over(sku_id, show + 1) - @wanted_over(sku_id, show)
+  @count_at(sku_id, show)?.gone
+    else (@expected_over(sku_id, show + 1) - @expected_over(sku_id, show))
+}
+
+// What the van is known to have for this show. That leaves out parcels that are still to come.
+spec fn Outlook.known_at(self, sku_id: Uuid, show: Int) -> Int {
+  claim result >= 0
+
+  before = if show <= 0 {
+    @held_by(sku_id, 0)
+  } else {
+    max(@known_at(sku_id, show - 1) - @wanted(sku_id, show - 1), 0)
+  }
+
+  has_begun = @ahead.get(show) is some(stop) and stop.details.doors_at < @now
+  before + if has_begun { @delivered(sku_id, show) } else { @received(sku_id, show) }
+}
+
+// What a show asks of the van. If a count says that more left than the van is known to have had,
+// the rest came from a load that wasn't recorded.
+spec fn Outlook.asked(self, sku_id: Uuid, show: Int) -> Int {
+  count = @count_at(sku_id, show) else return @wanted(sku_id, show)
+  min(count.gone, @known_at(sku_id, show))
 }
 
 spec fn Outlook.left_after(self, sku_id: Uuid, shows: Int) -> Int {
@@ -99,7 +135,7 @@ spec fn Outlook.left_after(self, sku_id: Uuid, shows: Int) -> Int {
 
   if shows <= 0 { return @held_by(sku_id, 0) }
   last = shows - 1
-  max(@left_after(sku_id, last) + @delivered(sku_id, last) - @wanted(sku_id, last), 0)
+  max(@left_after(sku_id, last) + @delivered(sku_id, last) - @asked(sku_id, last), 0)
 }
 
 // The sales that are missed over this many shows.
@@ -110,7 +146,7 @@ pub spec fn Outlook.missed_over(self, sku_id: Uuid, shows: Int) -> Int {
   if shows <= 0 { return 0 }
   last = shows - 1
   available = @left_after(sku_id, last) + @delivered(sku_id, last)
-  @missed_over(sku_id, last) + max(@wanted(sku_id, last) - available, 0)
+  @missed_over(sku_id, last) + max(@asked(sku_id, last) - available, 0)
 }
 
 // The sales that are missed at this show and all that follow it.
@@ -124,13 +160,14 @@ pub fn Outlook.new(
   take ahead: InOrder,
   take stock: Map<Uuid, Size>,
   take moves: Map<Uuid, List<Move>>,
+  take counts: Counts,
   take rates: Map<Uuid, Rate>,
   take parcels: List<Parcel>,
   now: Moment,
 ) -> Outlook {
   claim result.ahead == old ahead and result.parcels == old parcels and result.now == now
   claim identical(result.stock, old stock) and identical(result.moves, old moves)
-  claim identical(result.rates, old rates)
+  claim identical(result.counts, old counts) and identical(result.rates, old rates)
 
   var deliveries = Map<(Uuid, Size), Int>()
   for at, parcel in parcels {
@@ -148,7 +185,7 @@ pub fn Outlook.new(
     )
   }
 
-  Outlook { ahead, stock, moves, rates, parcels, now, deliveries }
+  Outlook { ahead, stock, moves, counts, rates, parcels, now, deliveries }
 }
 
 fn unpack(edit deliveries: Map<(Uuid, Size), Int>, parcel: Parcel, first_show: Size) {
@@ -199,7 +236,9 @@ pub fn Outlook.load(crew: Crew, edit tx: Tx, wanted: [Item], now: Moment) -> Out
   parcels = reprints.on_their_way(crew, edit tx, wanted.map(item => item.id.value))
   skus = wanted.flat_map(item => item.skus.map(sku => sku.id.value))
   moves = van.moves_after(crew, edit tx, skus, ahead.first()?.details.doors_at else now)
-  Outlook(ahead, van.stock(crew, edit tx), moves, learn_rates(crew, edit tx, skus), parcels, now)
+  counted = counts.at_stops(crew, edit tx, ahead.map(stop => stop.id), skus)
+  rates = learn_rates(crew, edit tx, skus)
+  Outlook(ahead, van.stock(crew, edit tx), moves, counted, rates, parcels, now)
 }
 
 fn learn_rates(crew: Crew, edit tx: Tx, skus: [Uuid]) -> Map<Uuid, Rate> {
@@ -240,17 +279,39 @@ fn Outlook.on_hand(self, sku: Sku, show: Size) -> Size {
 // None until the SKU has been on sale on a settled night.
 fn Outlook.rate(self, sku: Sku) -> Rate? { @rates.get(sku.id.value) }
 
+fn Outlook.count(self, sku: Sku, stop: Stop) -> Count? { @counts.get((sku.id.value, stop.id)) }
+
+// The units that each show wants: what's gone if it's been counted, or else its crowd's share.
+fn Outlook.demands(self, sku: Sku, rate: Rate) -> List<Int> {
+  proved require @rates.get(sku.id.value) == some(rate)
+  claim result.size == @ahead.size
+  claim every at, units in result { units == @wanted(sku.id.value, at) and units >= 0 }
+
+  expected = rate.demand(@ahead.map(stop => {
+    if @count(sku, stop) is none { stop.details.expected_attendance } else { 0 }
+  }))
+
+  List.filled_by(@ahead.size, at => @count(sku, @ahead[at])?.gone else expected[at])
+}
+
 // A night for each stop that's ahead.
 fn Outlook.nights(self, sku: Sku, rate: Rate) -> List<Night> {
   proved require @rates.get(sku.id.value) == some(rate)
   claim are_nights_of(result, self, sku.id.value)
 
-  wanted = rate.demand(@ahead.map(stop => stop.details.expected_attendance))
+  wanted = @demands(sku, rate)
   held = List.filled_by(wanted.size, at => @on_hand(sku, at))
-  List.filled_by(wanted.size, at => {
+  var nights = List<Night>(), known: Int = @on_hand(sku, 0)
+  for at, stop in @ahead {
     received = if at > 0 { held[at] - held[at - 1] } else { 0 }
-    Night { delivered: (@deliveries.get((sku.id.value, at)) else 0) + received, demand: wanted[at] }
-  })
+    delivered = (@deliveries.get((sku.id.value, at)) else 0) + received
+    known += if stop.details.doors_at < @now { delivered } else { received }
+    asked = if @count(sku, stop) is none { wanted[at] } else { min(wanted[at], known) }
+    nights.push(Night { delivered, demand: asked })
+    known = max(known - wanted[at], 0)
+  }
+
+  nights
 }
 
 // What a SKU lacks, if a reprint would be on sale from `first_show` on.
@@ -330,7 +391,7 @@ fn Outlook.forecast(self, sku: Sku) -> SkuForecast {
   views = List.filled_by(nights.size, at => NightView {
     stop_id: @ahead[at].id,
     delivered: nights[at].delivered,
-    demand: nights[at].demand,
+    demand: @count(sku, @ahead[at])?.gone else nights[at].demand,
     missed: outcomes[at].missed,
     left: outcomes[at].left,
   })

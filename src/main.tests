@@ -783,7 +783,7 @@ type Few = Int where 0 <= it <= 3
 // `:entered_late` are received after the last.
 type Receipt = on_time | early | entered_late
 data Boxes { units: Few, receipt: Receipt }
-data PlayedNight { wanted: Few, boxes: Boxes, is_settled: Bool }
+data PlayedNight { wanted: Few, boxes: Boxes, is_counted: Bool, is_settled: Bool }
 
 // One fan in ten wants a shirt, just as the forecast expects.
 test "the forecast knows what's left after the nights played, whichever of them are settled" (
@@ -816,7 +816,10 @@ test "the forecast knows what's left after the nights played, whichever of them 
         if receipt is not :entered_late { expect band.receive(id).status() == 204 }
       }
 
-      band.play(played[at], medium, on_table: in_van, crowd: night.wanted * 10)
+      if night.is_counted or night.is_settled {
+        band.play(played[at], medium, on_table: in_van, crowd: night.wanted * 10)
+      }
+
       in_van -= min(in_van, night.wanted)
       move_clock(day)
     }
@@ -949,6 +952,25 @@ test "a counted night misses nothing, even if more left than the van is known to
     expect forecast.text_at("skus.0.runs_out_at") == next.id
     expect band.plan().json_at("items.0.skus.0.need")
       == `{"short":60,"reprint":60,"missed_anyway":0}`
+  })
+}
+
+test "the plan's order is enough, even if a show that's still to come has counts that are too high" {
+  with_server(() => {
+    MidTour { band, shirt, next, .. } = mid_tour()
+    band.count(next, shirt.medium, went_in: 130, came_out: 10)
+    expect band.planned_order() == (next.id, 30) and band.follow_plan().status() == 201
+    expect band.plan().text_at("items.0.verdict") == "enough"
+  })
+}
+
+test "a counted night can have sold boxes that were waiting there, and aren't yet marked received" {
+  with_server(() => {
+    MidTour { band, shirt, next, .. } = mid_tour()
+    _ = band.order(shirt.item, next, [(shirt.medium, 60)])
+    move_clock(day * 10 + 14h)
+    band.count(next, shirt.medium, went_in: 150, came_out: 25)
+    expect along_tour(band.forecast(shirt.item), 0, "left") == [90, 25, 0]
   })
 }
 

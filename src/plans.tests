@@ -36,7 +36,7 @@ fn shirt(print_days: Days) -> Item {
 // One fan in ten wants a shirt.
 fn outlook_on(route: InOrder, stock: Size, parcels: List<Parcel>, now: Moment) -> Outlook {
   rates = Map.of_pairs([(medium, Rate { sold: 1, attendees: 10 })])
-  Outlook(route, Map.of_pairs([(medium, stock)]), Map(), rates, parcels, now)
+  Outlook(route, Map.of_pairs([(medium, stock)]), Map(), Map(), rates, parcels, now)
 }
 
 // Plays the tour an hour at a time, and counts the fans who are turned away. The band picks a

@@ -3,7 +3,7 @@ part of forecasts
 
 spec fn are_nights_of(nights: [Night], outlook: Outlook, sku_id: Uuid) -> Bool {
   nights.size == outlook.ahead.size and every at, night in nights {
-    night.delivered == outlook.delivered(sku_id, at) and night.demand == outlook.wanted(sku_id, at)
+    night.delivered == outlook.delivered(sku_id, at) and night.demand == outlook.asked(sku_id, at)
   }
 }
 
@@ -51,6 +51,7 @@ pub spec fn adds_parcel(before: Outlook, parcel: Parcel, after: Outlook) -> Bool
     and after.now == before.now
     and identical(after.stock, before.stock)
     and identical(after.moves, before.moves)
+    and identical(after.counts, before.counts)
     and identical(after.rates, before.rates)
 }
 
