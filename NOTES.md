@@ -34,6 +34,8 @@
    doesn't repeat what's already on its way.
 7. Nobody outside our crew sees or changes our tour, and a seller can't change its deals or order
    reprints.
+8. Once a size has been counted out at every night played so far, the next show is forecast to start
+   with what's really in the van, whichever of those nights are settled.
 
 ## Other rules
 - A tour always has a manager. An invitation works once, for a week, and only while its sender is
@@ -67,6 +69,9 @@
   Unsettled nights before then aren't forecast to sell it, so it's in `in_van` and is also
   `delivered` at the first show that can, less what later settled nights took. A change by hand has
   no such date, and counts from the first unsettled night.
+- If counted nights took more than those dates allow, that much came sooner and is `delivered` there,
+  as when boxes are opened mid-show. But a night can't have sold a reprint that was ordered after the
+  band left it. What's still lacking is put down to a load that wasn't recorded.
 - Once the band has left a stop, a reprint that was sent there and not received is listed as
   overdue, and isn't counted on until it's received or redirected.
 - The plan names the first stop that the boxes can reach, even if the shortage is weeks off. It adds

@@ -3,9 +3,13 @@ import sql { Row }
 import uuid { Uuid }
 import server/db { Tx }
 import ./access { Crew }
+import ./stops { Stop }
+import ./van
 
-// `gone` is what went into the venue and didn't come back out.
-pub data Count { gone: Size }
+pub data Count {
+  gone: Size,        // what went into the venue and didn't come back out
+  came_later: Size,  // how much of the van's stock is sure to have come after the band left
+}
 
 // By SKU and by stop.
 pub type Counts = Map<(Uuid, Uuid), Count>
@@ -13,7 +17,8 @@ pub type Counts = Map<(Uuid, Uuid), Count>
 data NightsRow is Row { sku_id: Uuid, stops: List<Uuid>, gone: List<Size> }
 
 // A SKU is counted at a stop once it has both counts, unless more came out than went in.
-pub fn at_stops(crew: Crew, edit tx: Tx, stops: [Uuid], skus: [Uuid]) -> Counts {
+pub fn at_stops(crew: Crew, edit tx: Tx, shows: [Stop], skus: [Uuid]) -> Counts {
+  ids = shows.map(show => show.id)
   rows = tx.all<NightsRow>("""
     select night.sku_id, array_agg(night.stop_id) as stops, array_agg(night.gone) as gone
     from (
@@ -22,17 +27,22 @@ pub fn at_stops(crew: Crew, edit tx: Tx, stops: [Uuid], skus: [Uuid]) -> Counts 
       from {crew.lines()}
       left join (
         select stop_id, sku_id, sum(units) as units from {crew.entries()}
-        where type = 'addition' and stop_id = any({stops}) group by stop_id, sku_id
+        where type = 'addition' and stop_id = any({ids}) group by stop_id, sku_id
       ) added on added.stop_id = line.stop_id and added.sku_id = line.sku_id
-      where line.stop_id = any({stops}) and line.sku_id = any({skus})
+      where line.stop_id = any({ids}) and line.sku_id = any({skus})
     ) night
     where night.gone >= 0 group by night.sku_id
     """)
 
+  leaving_times = Map.of(shows, show => (show.id, show.details.leaves_at))
+  moves = van.moves_at_fullest(crew, edit tx, rows.map(nights => nights.sku_id))
   var counts = Counts()
   for nights in rows {
+    changes = moves.get(nights.sku_id) else []
     for at, stop_id in nights.stops {
-      counts[(nights.sku_id, stop_id)] = Count { gone: nights.gone[at] }
+      leaves_at = leaving_times.get(stop_id) else panic("only these shows were read")
+      later = changes.sum(move => if move.at > leaves_at { move.units } else { 0 })
+      counts[(nights.sku_id, stop_id)] = Count { gone: nights.gone[at], came_later: max(later, 0) }
     }
   }
 

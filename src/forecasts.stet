@@ -79,11 +79,27 @@ spec fn Outlook.count_at(self, sku_id: Uuid, show: Int) -> Count? {
   @counts.get((sku_id, (try @ahead.get(show)).id))
 }
 
+// What the counts at this many shows took from the van's stock. None took what came after it.
+spec fn Outlook.used_over(self, sku_id: Uuid, shows: Int) -> Int {
+  claim result >= 0
+
+  if shows <= 0 { return 0 }
+  before = @used_over(sku_id, shows - 1)
+  count = @count_at(sku_id, shows - 1) else return before
+  ((@stock.get(sku_id) else 0) - count.came_later).clamp(before, before + count.gone)
+}
+
+// How much of the stock had come by the end of this many shows. If their counts took more than the
+// dates allow, some boxes came sooner than they're dated.
+spec fn Outlook.come_over(self, sku_id: Uuid, shows: Int) -> Int {
+  max(@held_by(sku_id, max(shows - 1, 0)), @used_over(sku_id, shows))
+}
+
 // A reprint that has been received is in the van's stock, but still only sells from when it came.
 spec fn Outlook.received(self, sku_id: Uuid, show: Int) -> Int {
   claim result >= 0 by { held_never_falls(self, sku_id, show) }
 
-  if show > 0 { @held_by(sku_id, show) - @held_by(sku_id, show - 1) } else { 0 }
+  @come_over(sku_id, show + 1) - @come_over(sku_id, show)
 }
 
 spec fn Outlook.delivered(self, sku_id: Uuid, show: Int) -> Int {
@@ -236,7 +252,7 @@ pub fn Outlook.load(crew: Crew, edit tx: Tx, wanted: [Item], now: Moment) -> Out
   parcels = reprints.on_their_way(crew, edit tx, wanted.map(item => item.id.value))
   skus = wanted.flat_map(item => item.skus.map(sku => sku.id.value))
   moves = van.moves_after(crew, edit tx, skus, ahead.first()?.details.doors_at else now)
-  counted = counts.at_stops(crew, edit tx, ahead.map(stop => stop.id), skus)
+  counted = counts.at_stops(crew, edit tx, ahead, skus)
   rates = learn_rates(crew, edit tx, skus)
   Outlook(ahead, van.stock(crew, edit tx), moves, counted, rates, parcels, now)
 }
@@ -294,18 +310,35 @@ fn Outlook.demands(self, sku: Sku, rate: Rate) -> List<Int> {
   List.filled_by(@ahead.size, at => @count(sku, @ahead[at])?.gone else expected[at])
 }
 
+// How much of the van's stock first goes on sale at each show, besides what it starts with.
+fn Outlook.receipts(self, sku: Sku) -> List<Int> {
+  claim result.size == @ahead.size
+  claim every at, units in result { units == @received(sku.id.value, at) }
+
+  var receipts = List<Int>(), used = 0, come: Int = @on_hand(sku, 0)
+  for at, stop in @ahead {
+    if @count(sku, stop) is some(count) {
+      used = (@in_van(sku) - count.came_later).clamp(used, used + count.gone)
+    }
+
+    by_now = max(@on_hand(sku, at), used)
+    receipts.push(by_now - come)
+    come = by_now
+  }
+
+  receipts
+}
+
 // A night for each stop that's ahead.
 fn Outlook.nights(self, sku: Sku, rate: Rate) -> List<Night> {
   proved require @rates.get(sku.id.value) == some(rate)
   claim are_nights_of(result, self, sku.id.value)
 
-  wanted = @demands(sku, rate)
-  held = List.filled_by(wanted.size, at => @on_hand(sku, at))
+  (wanted, received) = (@demands(sku, rate), @receipts(sku))
   var nights = List<Night>(), known: Int = @on_hand(sku, 0)
   for at, stop in @ahead {
-    received = if at > 0 { held[at] - held[at - 1] } else { 0 }
-    delivered = (@deliveries.get((sku.id.value, at)) else 0) + received
-    known += if stop.details.doors_at < @now { delivered } else { received }
+    delivered = (@deliveries.get((sku.id.value, at)) else 0) + received[at]
+    known += if stop.details.doors_at < @now { delivered } else { received[at] }
     asked = if @count(sku, stop) is none { wanted[at] } else { min(wanted[at], known) }
     nights.push(Night { delivered, demand: asked })
     known = max(known - wanted[at], 0)

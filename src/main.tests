@@ -990,6 +990,40 @@ test "a counted night's crowd doesn't round the demand at other shows, and other
   })
 }
 
+test "boxes that come mid-show and are sold there aren't counted on for the next show" {
+  with_server(() => {
+    MidTour { band, shirt, last_night, next } = mid_tour()
+    _ = band.manager.patch(last_night.path, `{"leaves_at":"2027-03-04T12:00:00Z"}`)
+    _ = band.receive(band.order(shirt.item, next, [(shirt.medium, 55)]).text_at("id"))
+    _ = band.enter(last_night, "addition", shirt.medium, 55)
+    band.count(last_night, shirt.medium, went_in: 100, came_out: 15)
+
+    forecast = band.forecast(shirt.item)
+    expect along_tour(forecast, 0, "delivered") == [40, 15, 0]
+    expect along_tour(forecast, 0, "missed") == [0, 15, 30]
+  })
+}
+
+test "boxes that were ordered after a night don't make up for a load that it lacks" {
+  with_server(() => {
+    MidTour { band, shirt, last_night, .. } = mid_tour()
+    band.count(last_night, shirt.medium, went_in: 130, came_out: 10)
+    expect band.receive(band.follow_plan().text_at("id")).status() == 204
+    expect along_tour(band.forecast(shirt.item), 0, "left") == [0, 30, 0]
+    expect band.plan().text_at("items.0.verdict") == "enough"
+  })
+}
+
+test "boxes that were short leave the next show with less, though a change by hand has no date" {
+  with_server(() => {
+    MidTour { band, shirt, last_night, next } = mid_tour()
+    band.count(last_night, shirt.medium, went_in: 100, came_out: 5)
+    expect band.receive(band.follow_plan().text_at("id")).status() == 204
+    _ = band.load([(shirt.medium, -10)])
+    expect band.planned_order() == (next.id, 10)
+  })
+}
+
 // Boxes that aren't sent `:to_that_stop` are sent to a later one, and the printer finishes early.
 type Sent = to_that_stop | ahead_of_time | that_morning
 data Delivery { units: Few, sent: Sent, comes_mid_show: Bool, is_entered_late: Bool }

@@ -36,14 +36,14 @@ pub fn stock(crew: Crew, edit tx: Tx) -> Map<Uuid, Size> {
   Map.of(stock_list(crew, edit tx), line => (line.sku_id, line.units))
 }
 
-// What a settled night or a received reprint did to a SKU's stock, and when. A change by hand isn't
-// one, since it may be recorded long after it was made.
+// A change to a SKU's stock, and when it's taken to have been made.
 pub data Move { at: Moment, units: Int }
 
 data MovesRow is Row { sku_id: Uuid, times: List<Moment>, units: List<Int> }
 
 // Each SKU's moves after that time, latest first. A reprint came when it was due to go on sale, or
 // when it was received if that was sooner, and before a show whose doors opened at the same moment.
+// Changes by hand are left out, since they may be recorded long after they were made.
 pub fn moves_after(crew: Crew, edit tx: Tx, skus: [Uuid], from: Moment) -> Map<Uuid, List<Move>> {
   rows = tx.all<MovesRow>("""
     select moved.sku_id, array_agg(moved.at order by moved.at desc, moved.units) as times,
@@ -61,6 +61,25 @@ pub fn moves_after(crew: Crew, edit tx: Tx, skus: [Uuid], from: Moment) -> Map<U
     where moved.at > {from} and moved.sku_id = any({skus}) group by moved.sku_id
     """)
 
+  by_sku(rows)
+}
+
+// Each SKU's moves, dated so that the van is as full as it can have been. A reprint came as soon as
+// it was ordered, and units were taken off by hand only when that was recorded. Loads by hand are
+// left out, since they may always have been there.
+pub fn moves_at_fullest(crew: Crew, edit tx: Tx, skus: [Uuid]) -> Map<Uuid, List<Move>> {
+  by_sku(tx.all<MovesRow>("""
+    select van_change.sku_id, array_agg(van_change.units) as units,
+      array_agg(coalesce(reprint.ordered_at, stop.leaves_at, van_change.at)) as times
+    from {crew.van_changes()}
+    left join {crew.reprints()} on reprint.id = van_change.reprint_id
+    left join {crew.stops()} on stop.id = van_change.stop_id
+    where van_change.sku_id = any({skus}) and (reprint.id is not null or van_change.units < 0)
+    group by van_change.sku_id
+    """))
+}
+
+fn by_sku(rows: [MovesRow]) -> Map<Uuid, List<Move>> {
   Map.of(
     rows,
     found => (
