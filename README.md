@@ -116,13 +116,19 @@ don't overflow.
 - A size's rate is its units over the attendance, on the nights that didn't sell out and on just the
   sell-outs that beat that rate. If it has always sold out, it's the best night's. It's never above
   the best night's, nor below that of the nights that didn't sell out.
-- The demand up to each show is the rate times the crowds so far, rounded up. So each show's is less
-  than one unit from its own crowd's share.
+- At an unsettled night where a size is counted, its demand is what's gone, and it misses nothing.
+  Finding those nights, and what's gone by their counts, is only tested.
+- At the other shows, the demand so far is the rate times their crowds so far, rounded up. So each
+  one's is less than one unit from its own crowd's share.
+- If a size is counted at every unsettled night that's been played, the next show starts with the
+  van's stock less all that's gone, besides parcels. That supposes that the van can have had what's
+  gone, and that no parcel is still waiting at one of those nights. Finding what the van can have had
+  is only tested.
 - A reprint that's on its way is counted once, at the first show that can sell it, unless the band
   has left its stop. Then it's listed as overdue.
 - The unsettled shows up to any one share only the least that the van has held since its doors, so
-  they don't sell a reprint that came later. Finding when each came, and putting that in order with
-  the settled nights, is only tested.
+  they don't sell a reprint that came later, unless their counts took more than that. Finding when
+  each came, and putting that in order with the settled nights, is only tested.
 - What's missed and left at each stop, and where a size first runs out, follow from those. The
   `learned` figures in the reply are only tested.
 

@@ -110,13 +110,17 @@ spec fn Outlook.delivered(self, sku_id: Uuid, show: Int) -> Int {
 
 pub spec fn Outlook.has_rate(self, sku_id: Uuid) -> Bool { @rates.has(sku_id) }
 
-// All that the crowds want over this many shows, leaving out those at which the SKU is counted.
-spec fn Outlook.expected_over(self, sku_id: Uuid, shows: Int) -> Int {
-  rate = @rates.get(sku_id) else return 0
-  crowds = @ahead.map(stop => {
+// The crowd at each show, unless the SKU is counted there.
+spec fn Outlook.crowds(self, sku_id: Uuid) -> [Int] {
+  @ahead.map(stop => {
     if @counts.has((sku_id, stop.id)) { 0 } else { stop.details.expected_attendance }
   })
+}
 
+// All that those crowds want over this many shows.
+spec fn Outlook.expected_over(self, sku_id: Uuid, shows: Int) -> Int {
+  rate = @rates.get(sku_id) else return 0
+  crowds = @crowds(sku_id)
   (rate.sold * crowds[..shows.clamp(0, crowds.size)].sum()).ceil_div(rate.attendees)
 }
 
@@ -125,29 +129,31 @@ spec fn Outlook.wanted(self, sku_id: Uuid, show: Int) -> Int {
     else (@expected_over(sku_id, show + 1) - @expected_over(sku_id, show))
 }
 
-// What the van is known to have for this show. That leaves out parcels that are still to come.
-spec fn Outlook.known_at(self, sku_id: Uuid, show: Int) -> Int {
-  claim result >= 0
-
-  before = if show <= 0 {
-    @held_by(sku_id, 0)
-  } else {
-    max(@known_at(sku_id, show - 1) - @wanted(sku_id, show - 1), 0)
-  }
+// What's known to come for this show. That leaves out parcels, until its doors have opened.
+spec fn Outlook.known_to_come(self, sku_id: Uuid, show: Int) -> Int {
+  claim 0 <= result <= @delivered(sku_id, show)
 
   has_begun = @ahead.get(show) is some(stop) and stop.details.doors_at < @now
-  before + if has_begun { @delivered(sku_id, show) } else { @received(sku_id, show) }
+  if has_begun { @delivered(sku_id, show) } else { @received(sku_id, show) }
+}
+
+spec fn Outlook.known_after(self, sku_id: Uuid, shows: Int) -> Int {
+  claim result >= 0
+
+  if shows <= 0 { return @held_by(sku_id, 0) }
+  last = shows - 1
+  max(@known_after(sku_id, last) + @known_to_come(sku_id, last) - @wanted(sku_id, last), 0)
 }
 
 // What a show asks of the van. If a count says that more left than the van is known to have had,
 // the rest came from a load that wasn't recorded.
 spec fn Outlook.asked(self, sku_id: Uuid, show: Int) -> Int {
   count = @count_at(sku_id, show) else return @wanted(sku_id, show)
-  min(count.gone, @known_at(sku_id, show))
+  min(count.gone, @known_after(sku_id, show) + @known_to_come(sku_id, show))
 }
 
 spec fn Outlook.left_after(self, sku_id: Uuid, shows: Int) -> Int {
-  claim result >= 0
+  claim result >= @known_after(sku_id, shows)
 
   if shows <= 0 { return @held_by(sku_id, 0) }
   last = shows - 1
@@ -168,6 +174,38 @@ pub spec fn Outlook.missed_over(self, sku_id: Uuid, shows: Int) -> Int {
 // The sales that are missed at this show and all that follow it.
 pub spec fn Outlook.missed_from(self, sku_id: Uuid, show: Int) -> Int {
   @missed_over(sku_id, @ahead.size) - @missed_over(sku_id, show)
+}
+
+// All that the counts at this many shows say is gone.
+spec fn Outlook.gone_over(self, sku_id: Uuid, shows: Int) -> Int {
+  claim result >= 0
+
+  if shows <= 0 { return 0 }
+  @gone_over(sku_id, shows - 1) + (@count_at(sku_id, shows - 1)?.gone else 0)
+}
+
+// Once a SKU is counted at each night that's been played, the next show starts with the van's stock
+// less all that's gone, just as it would if they were settled. It makes no difference when the
+// stock is dated, so long as the van can have had what's gone, and no parcel is waiting at them.
+pub proof fn next_show_starts_with_whats_left(outlook: Outlook, sku_id: Uuid, played: Int) {
+  spec stock = outlook.stock.get(sku_id) else 0
+
+  require played >= 0 and are_counted_from_stock(outlook, sku_id, played)
+  require outlook.held_by(sku_id, played) == stock and outlook.count_at(sku_id, played) is none
+
+  claim outlook.left_after(sku_id, played) + outlook.received(sku_id, played)
+    == stock - outlook.gone_over(sku_id, played)
+
+  counts_come_from_stock(outlook, sku_id, played)
+}
+
+spec fn are_counted_from_stock(outlook: Outlook, sku_id: Uuid, shows: Int) -> Bool {
+  every show in 0..shows {
+    outlook.count_at(sku_id, show) is some(count)
+      and outlook.gone_over(sku_id, show + 1) + count.came_later
+        <= (outlook.stock.get(sku_id) else 0)
+      and due(outlook.parcels, outlook.ahead, outlook.now, sku_id, show) == 0
+  }
 }
 
 // ## Working it out
@@ -303,9 +341,19 @@ fn Outlook.demands(self, sku: Sku, rate: Rate) -> List<Int> {
   claim result.size == @ahead.size
   claim every at, units in result { units == @wanted(sku.id.value, at) and units >= 0 }
 
-  expected = rate.demand(@ahead.map(stop => {
+  crowds: List<Attendance> = @ahead.map(stop => {
     if @count(sku, stop) is none { stop.details.expected_attendance } else { 0 }
-  }))
+  })
+
+  expected = rate.demand(crowds)
+  prove crowds == @crowds(sku.id.value)
+  prove every shows in 0..=crowds.size {
+    expected[..shows].sum() == @expected_over(sku.id.value, shows)
+  }
+
+  prove every at, units in expected {
+    units == @expected_over(sku.id.value, at + 1) - @expected_over(sku.id.value, at)
+  }
 
   List.filled_by(@ahead.size, at => @count(sku, @ahead[at])?.gone else expected[at])
 }
@@ -317,6 +365,10 @@ fn Outlook.receipts(self, sku: Sku) -> List<Int> {
 
   var receipts = List<Int>(), used = 0, come: Int = @on_hand(sku, 0)
   for at, stop in @ahead {
+    invariant used == @used_over(sku.id.value, at) and come == @come_over(sku.id.value, at)
+    invariant receipts.size == at
+    invariant every show, units in receipts { units == @received(sku.id.value, show) }
+
     if @count(sku, stop) is some(count) {
       used = (@in_van(sku) - count.came_later).clamp(used, used + count.gone)
     }
@@ -337,6 +389,9 @@ fn Outlook.nights(self, sku: Sku, rate: Rate) -> List<Night> {
   (wanted, received) = (@demands(sku, rate), @receipts(sku))
   var nights = List<Night>(), known: Int = @on_hand(sku, 0)
   for at, stop in @ahead {
+    invariant nights.size == at and known == @known_after(sku.id.value, at)
+    invariant every show, night in nights { is_night_of(night, self, sku.id.value, show) }
+
     delivered = (@deliveries.get((sku.id.value, at)) else 0) + received[at]
     known += if stop.details.doors_at < @now { delivered } else { received[at] }
     asked = if @count(sku, stop) is none { wanted[at] } else { min(wanted[at], known) }
@@ -400,6 +455,13 @@ fn Outlook.forecast(self, sku: Sku) -> SkuForecast {
       and view.demand == @wanted(sku_id, at)
       and view.missed == @missed_over(sku_id, at + 1) - @missed_over(sku_id, at)
       and view.left == @left_after(sku_id, at + 1)
+  }
+
+  // A show that's been counted wanted what's gone, and is never said to have turned a fan away.
+  claim every view in result.stops {
+    if @counts.get((sku_id, view.stop_id)) is some(count) {
+      view.demand == count.gone and view.missed == 0
+    }
   }
 
   claim match result.runs_out_at {

@@ -49,6 +49,16 @@ pub spec fn first_to_sell(ahead: [Stop], stop: Details, ships_at: Moment) -> Int
   ahead.count(show => not can_sell(show.details.doors_at, stop, ships_at))
 }
 
+pub proof fn sells_after_shipping(ahead: InOrder, stop: Details, ships_at: Moment, at: Int) {
+  claim if ahead.get(at) is some(show) and show.details.doors_at < ships_at {
+    at < first_to_sell(ahead, stop, ships_at)
+  }
+
+  if ahead.get(at) is some(show) and show.details.doors_at < ships_at {
+    prove first_to_sell(ahead[..at + 1], stop, ships_at) == at + 1
+  }
+}
+
 // How many of these shows open before a parcel's goods are on sale.
 pub fn shows_before(ahead: InOrder, stop: Details, ships_at: Moment) -> Size {
   claim result == first_to_sell(ahead, stop, ships_at)
