@@ -1092,6 +1092,82 @@ test "the next show starts with what's really in the van, whichever counted nigh
   })
 }
 
+// ## Undoing a receipt
+
+fn Band.undo_receipt(self, reprint: Str) -> Reply {
+  @manager.delete("{@path}/reprints/{reprint}/receipt")
+}
+
+// The van is down to 5, and the plan's 55 are ordered. Returns that reprint's id.
+fn MidTour.sell_and_reorder(self) -> Text {
+  @band.count(@last_night, @shirt.medium, went_in: 100, came_out: 5)
+  _ = @band.set_takings(@last_night, 950, 2375)
+  _ = @band.settle(@last_night)
+  @band.follow_plan().text_at("id")
+}
+
+test "a manager can undo a receipt, and the reprint is on its way as it was" {
+  with_server(() => {
+    tour = mid_tour()
+    (band, id) = (tour.band, tour.sell_and_reorder())
+    lists = ["{band.path}/reprints", "{band.path}/van/changes"]
+    before = lists.map(path => band.seller.get(path).body)
+    expect band.receive(id).status() == 204 and band.van() == [60]
+    expect band.seller.delete("{band.path}/reprints/{id}/receipt").status() == 403
+
+    move_clock(day * 4)
+    expect band.undo_receipt(id).status() == 204 and band.van() == [5]
+    expect band.seller.get(lists[0]).json_at("items.0.received_at") == "null"
+    expect lists.map(path => band.seller.get(path).body) == before
+    expect along_tour(band.forecast(tour.shirt.item), 0, "delivered") == [55, 0]
+    expect band.plan().text_at("items.0.verdict") == "enough"
+
+    again = band.undo_receipt(id)
+    expect again.status() == 409 and again.text_at("code") == "not_received"
+    expect band.receive(id).status() == 204 and band.van() == [60]
+  })
+}
+
+test "a receipt isn't undone while the van lacks its boxes, or they couldn't reach their stop" {
+  with_server(() => {
+    tour = mid_tour()
+    (MidTour { band, shirt, next, .. }, id) = (tour, tour.sell_and_reorder())
+    _ = band.receive(id)
+    _ = band.load([(shirt.medium, -10)])
+    lacking = band.undo_receipt(id)
+    expect lacking.status() == 409 and lacking.text_at("code") == "not_in_van"
+    expect lacking.text_at("field") == shirt.medium and band.van() == [50]
+    _ = band.load([(shirt.medium, 10)])
+
+    for (change, code) in [
+      (`{"accepts_parcels":false}`, "takes_no_parcels"),
+      (`{"accepts_parcels":true,"transit_days":8}`, "arrives_too_late"),
+    ] {
+      _ = band.manager.patch(next.path, change)
+      refused = band.undo_receipt(id)
+      expect refused.status() == 409 and refused.text_at("code") == code
+      expect refused.contains("Change that stop") and band.van() == [60]
+    }
+
+    _ = band.manager.patch(next.path, `{"transit_days":2}`)
+    expect band.undo_receipt(id).status() == 204 and band.van() == [5]
+  })
+}
+
+test "a reprint whose receipt is undone can be overdue, redirected and canceled" {
+  with_server(() => {
+    tour = mid_tour()
+    (band, id) = (tour.band, tour.sell_and_reorder())
+    _ = band.receive(id)
+    move_clock(day * 11)
+    expect band.undo_receipt(id).status() == 204
+    expect band.plan().text_at("overdue_reprints.0") == id
+    expect band.redirect(id, band.add_stop(20)).status() == 204
+    expect band.manager.delete("{band.path}/reprints/{id}").status() == 204
+    expect band.undo_receipt(id).status() == 404 and band.van() == [5]
+  })
+}
+
 // ## What the database refuses
 // These send statements that no route does, as a new handler might if it forgot a check.
 
