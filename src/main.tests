@@ -1168,6 +1168,81 @@ test "a reprint whose receipt is undone can be overdue, redirected and canceled"
   })
 }
 
+type Which = Int where 0 <= it <= 1
+type ReceiptStep = receive(Which) | undo(Which) | load(Which, ByHand) | accept_parcels(Bool)
+
+// There are two reprints, and each has both sizes.
+test "however often receipts are made and undone, boxes are in the van just while they're received" (
+  steps: [ReceiptStep; 10],
+) {
+  set_time_limit(5m)
+  with_server(() => {
+    band = new_band()
+    (Merch { shirt, medium, large, .. }, stop) = (band.add_merch(), band.add_stop(6))
+    (sizes, boxes) = ([medium, large], [[1, 3], [2, 1]])
+    ids = boxes.map(units => {
+      band.order(shirt, stop, [(medium, units[0]), (large, units[1])]).text_at("id")
+    })
+
+    var received = [false, false], van = [0, 0], accepts_parcels = true
+    for step in steps {
+      match step {
+        :receive(which) => {
+          expect band.receive(ids[which]).status() == if received[which] { 409 } else { 204 }
+          if not received[which] { van = [van[0] + boxes[which][0], van[1] + boxes[which][1]] }
+          received[which] = true
+        }
+        :undo(which) => {
+          without = [van[0] - boxes[which][0], van[1] - boxes[which][1]]
+          is_allowed = received[which] and accepts_parcels and without.all(units => units >= 0)
+          expect band.undo_receipt(ids[which]).status() == if is_allowed { 204 } else { 409 }
+          if is_allowed {
+            van = copy without
+            received[which] = false
+          }
+        }
+        :load(which, units) => if van[which] + units >= 0 {
+          expect band.load([(sizes[which], units)]).status() == 204
+          van[which] += units
+        }
+        :accept_parcels(accepts) => if not received.has(false) {
+          change = json.object().put("accepts_parcels", accepts).finish()
+          expect band.manager.patch(stop.path, change).status() == 200
+          accepts_parcels = accepts
+        }
+      }
+
+      expect band.van() == [van[0], van[1], 0]
+      changes = band.seller.get("{band.path}/van/changes").body
+      for which, id in ids {
+        expect changes.count(id) == if received[which] { 2 } else { 0 }
+      }
+    }
+  })
+}
+
+test "of two undos, a loss and a stop's closing that come at once, only those that fit are done" {
+  set_time_limit(120s)
+  with_server(() => {
+    band = new_band()
+    (Shirt { item, medium }, stop) = (band.add_shirt(loaded: 5), band.add_stop(6))
+    id = band.order(item, stop, [(medium, 55)]).text_at("id")
+    _ = band.receive(id)
+    (first, second, loss, closing) = simulate(
+      only: [],
+      () => tasks.all(
+        () => band.undo_receipt(id).status(),
+        () => band.undo_receipt(id).status(),
+        () => band.load([(medium, -10)]).status(),
+        () => band.manager.patch(stop.path, `{"accepts_parcels":false}`).status(),
+      ),
+    )
+
+    outcome = ([first, second].sorted(), loss, closing, band.van())
+    expect outcome == ([204, 409], 409, 409, [5]) or outcome == ([409, 409], 204, 200, [50])
+  })
+}
+
 // ## What the database refuses
 // These send statements that no route does, as a new handler might if it forgot a check.
 
