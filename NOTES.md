@@ -13,8 +13,6 @@
   from the order, and know nothing of weekends or holidays.
 - **May a seller set a night's price?** A count in can give any price, even 0, which lowers the sales
   and the cut. Rule 7's deals are taken to be the venues' rates and the price list.
-- **Should a manager be able to undo a receipt?** Anyone on the crew can mark a reprint received,
-  even before it ships, and that's final. The only repair is to correct the van and enter it again.
 - **Should an account's writes be limited?** Each one with an `Idempotency-Key` keeps its reply for a
   day, and no quota counts those. One manager with a 500-size item can store about 75 MB a second.
   Only staff add accounts, so there's no limit.
@@ -28,8 +26,8 @@
 2. The venue never takes a cut of a giveaway, or more than its rate for each kind of item.
 3. A reprint is only sent to a stop that accepts parcels, and that it reaches before we leave.
 4. A settled night stays as it was settled, unless a manager reopens it.
-5. Each night's sales leave the van's stock once, each reprint joins it once, and it's never
-   below zero.
+5. Each night's sales leave the van's stock once, and it's never below zero. However often a receipt
+   is made and undone, a reprint's boxes are in it once while it's received, and otherwise not at all.
 6. The reprint that we're told to order covers the rest of the tour from where it catches up, and
    doesn't repeat what's already on its way.
 7. Nobody outside our crew sees or changes our tour, and a seller can't change its deals or order
@@ -63,7 +61,11 @@
   redirected after it has shipped takes the new stop's whole transit time from then.
 - A stop that a reprint names can't be deleted. If its show is off, set its expected attendance to 0
   and `accepts_parcels` to false, or the plan may still send boxes there.
-- A reprint is received whole. If the boxes are short, correct the van's stock.
+- A reprint is received whole, even before it's due to ship. If the boxes are short, correct the
+  van's stock.
+- Undoing a receipt leaves the reprint with the stop and shipping time that it had, so it may be
+  overdue at once. It's refused if the van's list lacks the boxes, or if that stop has been changed so
+  that it takes no parcels or they'd miss the band.
 - Boxes that arrive after a stop's doors open are forecast to sell from the next show.
 - A received reprint came when it was due to go on sale, or when it was received if that was sooner.
   Unsettled nights before then aren't forecast to sell it, so it's in `in_van` and is also

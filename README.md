@@ -80,7 +80,7 @@ The rest are under `/tours/:tour`, for that tour's crew. Those in **bold** are f
 | `GET /reprint-plan` | For each item, a `verdict`, each size's `need`, and any `ship_to` and `order` |
 | `GET /reprints`, **`POST /reprints`**, **`DELETE /reprints/:id`** | `item_id`, `stop_id` and `lines`, as in the plan's `order`. This records an order, and doesn't contact the printer |
 | **`PUT /reprints/:id/stop`** | `stop_id`, to redirect it |
-| `POST /reprints/:id/receipt` | Puts its boxes in the van |
+| `POST /reprints/:id/receipt`, **`DELETE /reprints/:id/receipt`** | Puts its boxes in the van, or takes them out again and leaves it on its way |
 
 A verdict is `reprint`, `enough`, `out_of_reach` (it will run short, and no reprint can arrive in
 time to help), `not_reprintable` (it will run short, and has no `print_days`) or `unknown` (a size
@@ -159,9 +159,10 @@ break each.
 The server checks that the stops ahead are in order each time that it reads them.
 
 ### Only tested
-- Who may see and change what, including that only a manager reopens a night. An access test tries
-  each route as another band, as a seller and as someone who has left, and the routes for accounts
-  as someone who isn't staff. A few routes are tested for a refusal that gives another tour away.
+- Who may see and change what, including that only a manager reopens a night or undoes a receipt. An
+  access test tries each route as another band, as a seller and as someone who has left, and the
+  routes for accounts as someone who isn't staff. A few routes are tested for a refusal that gives
+  another tour away.
 - Invitations, quotas, that a tour keeps a manager, a reprint's shipping time, retries, and callers
   who act at once.
 - That no run of requests gets a 500.

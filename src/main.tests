@@ -1433,6 +1433,7 @@ fn set_up_band(name: Str) -> Customer {
 
   reprint = band.order(merch.shirt, band.add_stop(20), [(merch.medium, 10)]).text_at("id")
   _ = band.redirect(reprint, band.add_stop(21))
+  _ = [band.receive(reprint), band.undo_receipt(reprint)]
 
   tour = band.path.trim_prefix("/tours/")
   Customer {
@@ -1466,6 +1467,7 @@ fn set_up_band(name: Str) -> Customer {
         band.seller,
         "POST PUT DELETE /tours/:tour/reprints/* except /tours/:tour/reprints/:id/receipt",
       ),
+      (band.seller, "DELETE /tours/:tour/reprints/:id/receipt"),
     ],
     leavers: [(spare, band.manager.new_request("DELETE", spare_seat, ""))],
   }

@@ -15,12 +15,14 @@ import ./quota { Quota }
 import ./shipping
 import ./stops { Stop }
 import ./terms { SomeUnits }
+import ./van
 
 pub fn add_routes(edit router: http.Router<Text>) {
   router.change("POST /tours/:tour/reprints", order)
   router.query("GET /tours/:tour/reprints", list)
   router.change("PUT /tours/:tour/reprints/:id/stop", redirect)
   router.change("POST /tours/:tour/reprints/:id/receipt", receive)
+  router.change("DELETE /tours/:tour/reprints/:id/receipt", undo_receipt)
   router.change("DELETE /tours/:tour/reprints/:id", cancel)
 }
 
@@ -151,8 +153,56 @@ fn redirect(manager: Manager, edit tx: Tx, id: Uuid, to: Destination) {
 fn receive(crew: Crew, edit tx: Tx, id: Uuid) {
   _ = find_on_its_way(crew, edit tx, id)
   tx.must_change(crew.mark_received(id))
-  lines = tx.all<LineRow>("select * from {crew.reprint_lines()} where reprint_id = {id}")
-  _ = tx.insert_all(crew.van_changes(), lines)
+  _ = tx.insert_all(crew.van_changes(), lines_of(crew, edit tx, id))
+}
+
+fn lines_of(crew: Crew, edit tx: Tx, id: Uuid) -> List<LineRow> {
+  tx.all<LineRow>("select * from {crew.reprint_lines()} where reprint_id = {id}")
+}
+
+// The database would refuse the same things, but its advice is for a reprint that's on its way.
+fn undo_receipt(manager: Manager, edit tx: Tx, id: Uuid) {
+  reprint = error.found(tx.find<ReprintRow>(manager.reprints(), id))
+  if reprint.received_at is none {
+    fail error.conflict(
+      "that reprint hasn't been received. If it isn't coming, cancel it",
+      code: "not_received",
+    )
+  }
+
+  check_van_has_boxes(manager.crew, edit tx, id)
+  check_still_reached(stops.find(manager.crew, edit tx, reprint.stop_id), reprint.ships_at)
+  tx.execute("delete from {manager.crew.van_changes()} where reprint_id = {id}")
+  tx.save(manager.reprints(), reprint, ReprintRow { ..reprint, received_at: none })
+}
+
+fn check_van_has_boxes(crew: Crew, edit tx: Tx, id: Uuid) {
+  stock = van.stock(crew, edit tx)
+  for packed in lines_of(crew, edit tx, id) {
+    OrderLine { sku_id, units } = packed.line
+    in_van = stock.get(sku_id) else panic("the van's list has every SKU")
+    if in_van < units {
+      refusal = error.conflict(
+        "has {in_van} in the van, and that reprint brought {units}. Correct the van's stock first",
+        code: "not_in_van",
+      )
+
+      fail error.with_field(refusal, "{sku_id}")
+    }
+  }
+}
+
+fn check_still_reached(stop: Stop, ships_at: Moment) {
+  match shipping.refusal(stop.details, ships_at) else return {
+    :takes_no_parcels => fail error.conflict(
+      "its stop now takes no parcels. Change that stop back, undo the receipt, and then redirect it",
+      code: "takes_no_parcels",
+    )
+    :arrives_too_late => fail error.conflict(
+      "it would now miss the band. Change that stop back, undo the receipt, and then redirect it",
+      code: "arrives_too_late",
+    )
+  }
 }
 
 fn cancel(manager: Manager, edit tx: Tx, id: Uuid) {
