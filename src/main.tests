@@ -207,13 +207,14 @@ test "when two people take the last units at once, only one gets them" {
 
 // ## Stops
 
-// A show on a day in March, from 19:00 until 23:30. Its venue takes 20% on apparel and 10% on
-// music, and parcels take 2 days to get there.
+// A show on a day that's counted from March 1, from 19:00 until 23:30. Its venue takes 20% on
+// apparel and 10% on music, and parcels take 2 days to get there.
 fn stop_json(on_day: Int, accepts_parcels: Bool = true, attendance: Int = 200) -> Text {
+  date = if on_day <= 31 { "03-{on_day.zero_pad(2)}" } else { "04-{(on_day - 31).zero_pad(2)}" }
   json.object()
     .put("venue", "Hall {on_day}")
-    .put("doors_at", "2027-03-{on_day.zero_pad(2)}T19:00:00Z")
-    .put("leaves_at", "2027-03-{on_day.zero_pad(2)}T23:30:00Z")
+    .put("doors_at", "2027-{date}T19:00:00Z")
+    .put("leaves_at", "2027-{date}T23:30:00Z")
     .put("expected_attendance", attendance)
     .object("cut_percent", json.object().put("apparel", 20).put("music", 10).put("other", 0))
     .put("accepts_parcels", accepts_parcels)
@@ -1240,6 +1241,35 @@ test "of two undos, a loss and a stop's closing that come at once, only those th
 
     outcome = ([first, second].sorted(), loss, closing, band.van())
     expect outcome == ([204, 409], 409, 409, [5]) or outcome == ([409, 409], 204, 200, [50])
+  })
+}
+
+// ## Large orders
+
+test "a stadium tour's order is accepted, as is any up to 10,000,000 of a size" {
+  with_server(() => {
+    band = new_band()
+    (Shirt { item, medium }, first) = (band.add_shirt(loaded: 5000), band.add_stop(1))
+    move_clock(day)
+    band.count(first, medium, went_in: 5000, came_out: 1000)
+    _ = [band.set_takings(first, 60_000, 100_000), band.settle(first)]
+    shows = List.filled_by(30, at => band.add_stop(12 + at, attendance: 60_000))
+    expect band.planned_order() == (shows[0].id, 119_000)
+
+    ordered = band.follow_plan()
+    expect ordered.status() == 201 and band.plan().text_at("items.0.verdict") == "enough"
+    expect band.receive(ordered.text_at("id")).status() == 204 and band.van() == [120_000]
+    expect band.order(item, shows[0], [(medium, 10_000_000)]).status() == 201
+    expect band.order(item, shows[0], [(medium, 10_000_001)]).status() == 400
+
+    for reply in [
+      band.count_in(shows[0], [(medium, 100_001)]),
+      band.count_out(shows[0], [(medium, 100_001)]),
+      band.enter(shows[0], "addition", medium, 100_001),
+      band.load([(medium, 100_001)]),
+    ] {
+      expect reply.status() == 400
+    }
   })
 }
 
