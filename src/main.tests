@@ -1273,6 +1273,29 @@ test "a stadium tour's order is accepted, as is any up to 10,000,000 of a size" 
   })
 }
 
+type Crowd = Int where 1 <= it <= 1_000_000
+
+// Each fan wants ten shirts and the van is empty, so the plan orders up to 10,000,000.
+test "the plan's order can be placed, received and undone, whatever the crowd" (crowd: Crowd) {
+  set_time_limit(5m)
+  with_server(() => {
+    band = new_band()
+    (Shirt { item, medium }, first) = (band.add_shirt(loaded: 10), band.add_stop(1))
+    band.count(first, medium, went_in: 10, came_out: 0)
+    _ = [band.set_takings(first, 1, 250), band.settle(first)]
+    _ = band.add_stop(12, attendance: crowd)
+
+    ordered = band.follow_plan()
+    expect ordered.status() == 201
+    id = ordered.text_at("id")
+    expect band.receive(id).status() == 204 and band.van() == [crowd * 10]
+    expect band.plan().text_at("items.0.verdict") == "enough"
+    expect band.undo_receipt(id).status() == 204 and band.van() == [0]
+    expect along_tour(band.forecast(item), 0, "delivered") == [crowd * 10]
+    expect band.seller.get("{band.path}/reprints").int_at("items.0.lines.0.units") == crowd * 10
+  })
+}
+
 // ## What the database refuses
 // These send statements that no route does, as a new handler might if it forgot a check.
 
