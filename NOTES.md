@@ -78,5 +78,5 @@
   overdue, and isn't counted on until it's received or redirected.
 - The plan names the first stop that the boxes can reach, even if the shortage is weeks off. It adds
   no safety margin, and knows nothing of a printer's minimum order.
-- A reprint has at most 100,000 of a size. If the plan asks for more, its order is refused as it
-  stands, and has to be placed as several.
+- If the plan asks for more than a reprint's 10,000,000 of a size, its order is refused as it stands,
+  and has to be placed as several.

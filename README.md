@@ -87,8 +87,9 @@ time to help), `not_reprintable` (it will run short, and has no `print_days`) or
 has no sales to go by). A `need` has the sales that would be missed (`short`), and splits them into
 those that a `reprint` saves and those that are `missed_anyway`.
 
-A tour may have 500 stops, 500 SKUs and 2,000 entries a night, and a count may have 100,000 units of
-each. src/quota.stet and src/terms.stet have the other limits, and NOTES.md has the finer rules.
+A tour may have 500 stops, 500 SKUs and 2,000 entries a night, and a count, an entry or a change by
+hand may have 100,000 units of each. A reprint may have 10,000,000 of a size. src/quota.stet and
+src/terms.stet have the other limits, and NOTES.md has the finer rules.
 
 ## What's proved, and what isn't
 ### Proved

@@ -14,7 +14,7 @@ import ./items
 import ./quota { Quota }
 import ./shipping
 import ./stops { Stop }
-import ./terms { SomeUnits }
+import ./terms { OrderedUnits }
 import ./van
 
 pub fn add_routes(edit router: http.Router<Text>) {
@@ -26,7 +26,7 @@ pub fn add_routes(edit router: http.Router<Text>) {
   router.change("DELETE /tours/:tour/reprints/:id", cancel)
 }
 
-pub data OrderLine is Json, Row { sku_id: Uuid, units: SomeUnits }
+pub data OrderLine is Json, Row { sku_id: Uuid, units: OrderedUnits }
 type OrderLines = List<OrderLine> where not it.is_empty(), "needs at least one line"
 data NewReprint is Json { item_id: Uuid, stop_id: Uuid, lines: OrderLines }
 
@@ -67,7 +67,7 @@ data ParcelRow is Row {
   to: Stop,
   ships_at: Moment,
   skus: List<Uuid>,
-  units: List<SomeUnits>,
+  units: List<OrderedUnits>,
 }
 
 // The reprints of these items that haven't been received.

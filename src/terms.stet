@@ -7,10 +7,13 @@ import sql { Row }
 pub type Name = Text where 1 <= it.char_count() <= 100
 pub type Note = Text where it.char_count() <= 200
 
-// The most of one SKU that one count, entry or order may have.
+// The most of one SKU that one count, entry or change by hand may have.
 pub const max_units = 100_000
 pub type Units = Int where 0 <= it <= max_units
 pub type SomeUnits = Units where it >= 1
+
+// A reprint may be for the whole rest of a tour.
+pub type OrderedUnits = Int where 1 <= it <= 10_000_000
 
 // The most additions, giveaways, damage and discounts that one night may have.
 pub const max_entries = 2000

@@ -6,7 +6,7 @@ import time
 from service import Server, new_tour, stop_on
 
 SKUS, STOPS, ENTRIES, REPRINTS, VAN_CHANGES = 500, 500, 2000, 1000, 20_000
-UNITS, PRICE, CROWD = 100_000, 1_000_000, 1_000_000
+UNITS, ORDERED, PRICE, CROWD = 100_000, 10_000_000, 1_000_000, 1_000_000
 
 
 def run(nights, reprints):
@@ -61,7 +61,7 @@ def run(nights, reprints):
     assert call("GET", f"{first}/settlement")["venue_cut"] == sold * PRICE
     assert len(call("GET", f"{first}/sheet")["entries"]) == ENTRIES
 
-    order = {"item_id": item["id"], "stop_id": stops[-1], **lines(UNITS)}
+    order = {"item_id": item["id"], "stop_id": stops[-1], **lines(ORDERED)}
     ordered = [call("POST", "/reprints", order)["id"] for _ in range(reprints)]
     if reprints == REPRINTS:
         check_full("/reprints", order)
@@ -73,7 +73,7 @@ def run(nights, reprints):
     assert len(planned["lines"]) == SKUS
 
     # The plan isn't cut down to what one reprint may have.
-    assert planned["lines"][0]["units"] > UNITS and tour.send("POST", "/reprints", planned)[0] == 400
+    assert planned["lines"][0]["units"] > ORDERED and tour.send("POST", "/reprints", planned)[0] == 400
 
     for path in ["/items", "/stops", "/van", "/van/changes", "/reprints"]:
         assert call("GET", path)["items"]
@@ -86,8 +86,19 @@ def run(nights, reprints):
     call("DELETE", f"{first}/settlement")
     forecast = call("GET", f"/items/{item['id']}/forecast")["skus"]
     sold_since = sum(1 + night for night in range(1, nights))
-    assert forecast[0]["stops"][1]["delivered"] == reprints * UNITS - sold_since
+    assert forecast[0]["stops"][1]["delivered"] == reprints * ORDERED - sold_since
     assert call("GET", "/reprint-plan")["items"]
+
+    # With all but one of the others open too, each of them is forecast from its counts.
+    for stop in stops[2:nights]:
+        call("DELETE", f"/stops/{stop}/settlement")
+    shows = call("GET", f"/items/{item['id']}/forecast")["skus"][0]["stops"]
+    assert [show["demand"] for show in shows[:nights - 1]] == [sold // SKUS, *range(3, nights + 1)]
+    assert call("GET", "/reprint-plan")["items"]
+
+    call("DELETE", f"/reprints/{ordered[0]}/receipt")
+    loaded = VAN_CHANGES // SKUS * UNITS
+    assert call("GET", "/van")["items"][0]["units"] == loaded + (reprints - 1) * ORDERED - 2
     call("DELETE", first)
 
     for route, seconds in slowest.items():
