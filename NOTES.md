@@ -1,24 +1,11 @@
 # Notes
 
 ## Open questions
-- **Are the service's staff inside rule 7?** Their own tokens open no tour, but they can give any
-  account except the admin's a new token and then use it. That's the only way to replace a lost one,
-  so it's allowed. The account's owner is signed out by it.
-- **Is the venue's cut taken before or after discounts?** The spec doesn't say. It's taken after,
-  from what the counts say was sold, and not from the takings, so a short till is the band's loss.
-- **Sales tax, card fees and second currencies** aren't in the spec, and aren't handled. A tour has
-  one currency, and the cut is taken from prices as they're entered.
-- **How long does a reprint take?** The spec doesn't say where that comes from. The manager enters
-  the printer's days for each item and the carrier's days for each stop. They're whole 24-hour days
-  from the order, and know nothing of weekends or holidays.
-- **May a seller set a night's price?** A count in can give any price, even 0, which lowers the sales
-  and the cut. Rule 7's deals are taken to be the venues' rates and the price list.
-- **Should an account's writes be limited?** Each one with an `Idempotency-Key` keeps its reply for a
-  day, and no quota counts those. One manager with a 500-size item can store about 75 MB a second.
-  Only staff add accounts, so there's no limit.
-- **Are the limits on reprints and van changes high enough?** A stadium tour's plan can ask for over
-  100,000 of a size. And a seller can use up a tour's 20,000 van changes for good, even with lines of
-  0 units, after which no load can be recorded.
+- **Can a night have sold a reprint whose order was only entered after the band left?** If more left
+  than the van is known to have had, that looks just like a load that wasn't recorded, and it's taken
+  for one. So the next show is forecast to have all of those boxes, until settling the night takes the
+  difference from the van's list. Rule 8 holds once loads and receipts are entered, and if a reprint's
+  order is entered before its boxes are sold.
 
 ## What must always hold
 1. What we sold is the count in, plus additions, less the count out, giveaways and damage. A night
@@ -31,7 +18,8 @@
 6. The reprint that we're told to order covers the rest of the tour from where it catches up, and
    doesn't repeat what's already on its way.
 7. Nobody outside our crew sees or changes our tour, and a seller can't change its deals or order
-   reprints.
+   reprints. The one exception is staff, who run the service. Their own tokens open no tour, but they
+   may replace a member's token, which signs that member out, and could then use it.
 8. Once a size has been counted out at every night played so far, the next show is forecast to start
    with what's really in the van, whichever of those nights are settled.
 
@@ -42,6 +30,9 @@
 - A SKU that's added to or counted out needs a count in, even if that's 0, and one that was in the
   venue needs a count out. One that's in neither count is taken to have stayed in the van.
 - A night keeps each price from when it first mentioned that SKU, unless its count in gives another.
+- A seller may set a night's price, even to 0. Rule 7's deals are the venues' rates and the price list.
+- The venue's cut is taken after discounts, from what the counts say was sold and not from the
+  takings, so a short till is the band's loss.
 - Deleting a stop deletes its sheet. A settled stop can't be deleted.
 - A night is settled with the venue's rates and the items' kinds as they are then.
 - The van's stock only drops when a night is settled. If the van never had what's gone, the night
@@ -56,6 +47,7 @@
   more left than the van is known to have had, `left` is 0. Counts teach no rate until they're settled.
 - Counts at a show whose doors haven't opened are believed too, but they use up no boxes that are
   still on their way.
+- Printing and transit take whole 24-hour days from the order, with no regard to weekends or holidays.
 - A parcel that would arrive at the very moment that the band leaves is too late.
 - While a reprint is on its way, its stop can't be changed so that it would miss. A reprint that's
   redirected after it has shipped takes the new stop's whole transit time from then.

@@ -91,6 +91,10 @@ A tour may have 500 stops, 500 SKUs and 2,000 entries a night, and a count, an e
 hand may have 100,000 units of each. A reprint may have 10,000,000 of a size. src/quota.stet and
 src/terms.stet have the other limits, and NOTES.md has the finer rules.
 
+A tour has one currency, and no sales tax or card fees. It may have 20,000 lines of van changes by
+hand, counting those of 0 units, and no more can be recorded after that. There's no limit on how often
+an account writes, though each write with an `Idempotency-Key` keeps its reply for a day.
+
 ## What's proved, and what isn't
 ### Proved
 These hold of the calculations, for every input on which they return. Reading those inputs from the
