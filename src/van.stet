@@ -69,13 +69,17 @@ pub fn moves_after(crew: Crew, edit tx: Tx, skus: [Uuid], from: Moment) -> Map<U
 // left out, since they may always have been there.
 pub fn moves_at_fullest(crew: Crew, edit tx: Tx, skus: [Uuid]) -> Map<Uuid, List<Move>> {
   by_sku(tx.all<MovesRow>("""
-    select van_change.sku_id, array_agg(van_change.units) as units,
-      array_agg(coalesce(reprint.ordered_at, stop.leaves_at, van_change.at)) as times
-    from {crew.van_changes()}
-    left join {crew.reprints()} on reprint.id = van_change.reprint_id
-    left join {crew.stops()} on stop.id = van_change.stop_id
-    where van_change.sku_id = any({skus}) and (reprint.id is not null or van_change.units < 0)
-    group by van_change.sku_id
+    select moved.sku_id, array_agg(moved.at) as times, array_agg(moved.units) as units
+    from (
+      select van_change.sku_id, van_change.units, stop.leaves_at as at
+      from {crew.van_changes()} join {crew.stops()} on stop.id = van_change.stop_id
+      union all
+      select van_change.sku_id, van_change.units, reprint.ordered_at
+      from {crew.van_changes()} join {crew.reprints()} on reprint.id = van_change.reprint_id
+      union all
+      select sku_id, units, at from {crew.van_changes()} where stop_id is null and units < 0
+    ) moved
+    where moved.sku_id = any({skus}) group by moved.sku_id
     """))
 }
 
