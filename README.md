@@ -127,8 +127,8 @@ don't overflow.
   one's is less than one unit from its own crowd's share.
 - If a size is counted at every unsettled night that's been played, the next show starts with the
   van's stock less all that's gone, besides parcels. That supposes that the van can have had what's
-  gone, and that no parcel is still waiting at one of those nights. Finding what the van can have had
-  is only tested.
+  gone, that none of its stock is dated after that show, and that no parcel is still waiting at one of
+  those nights. Finding what the van can have had is only tested.
 - A reprint that's on its way is counted once, at the first show that can sell it, unless the band
   has left its stop. Then it's listed as overdue.
 - The unsettled shows up to any one share only the least that the van has held since its doors, so
@@ -170,6 +170,8 @@ The server checks that the stops ahead are in order each time that it reads them
   another tour away.
 - Invitations, quotas, that a tour keeps a manager, a reprint's shipping time, retries, and callers
   who act at once.
+- That a receipt can be undone whenever the rules allow it, and that the plan's order is accepted at
+  any size up to the limit.
 - That no run of requests gets a 500.
 
 src/plans.tests plays small tours an hour at a time, and compares them with the plan. test/tours.py
