@@ -53,10 +53,6 @@ pub proof fn sells_after_shipping(ahead: InOrder, stop: Details, ships_at: Momen
   claim if ahead.get(at) is some(show) and show.details.doors_at < ships_at {
     at < first_to_sell(ahead, stop, ships_at)
   }
-
-  if ahead.get(at) is some(show) and show.details.doors_at < ships_at {
-    prove first_to_sell(ahead[..at + 1], stop, ships_at) == at + 1
-  }
 }
 
 // How many of these shows open before a parcel's goods are on sale.

@@ -87,9 +87,7 @@ proof fn parcel_is_unknown(
 
   if shows > 0 {
     parcel_is_unknown(before, parcel, after, sku_id, shows - 1)
-    prove after.used_over(sku_id, shows) == before.used_over(sku_id, shows)
     prove after.received(sku_id, shows - 1) == before.received(sku_id, shows - 1)
-    prove after.wanted(sku_id, shows - 1) == before.wanted(sku_id, shows - 1)
     shipping.sells_after_shipping(before.ahead, parcel.to.details, parcel.ships_at, shows - 1)
     prove after.known_to_come(sku_id, shows - 1) == before.known_to_come(sku_id, shows - 1)
   }
