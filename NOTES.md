@@ -1,11 +1,7 @@
 # Notes
 
 ## Open questions
-- **Can a night have sold a reprint whose order was only entered after the band left?** If more left
-  than the van is known to have had, that looks just like a load that wasn't recorded, and it's taken
-  for one. So the next show is forecast to have all of those boxes, until settling the night takes the
-  difference from the van's list. Rule 8 holds once loads and receipts are entered, and if a reprint's
-  order is entered before its boxes are sold.
+None.
 
 ## What must always hold
 1. What we sold is the count in, plus additions, less the count out, giveaways and damage. A night
@@ -21,7 +17,13 @@
    reprints. The one exception is staff, who run the service. Their own tokens open no tour, but they
    may replace a member's token, which signs that member out, and could then use it.
 8. Once a size has been counted out at every night played so far, the next show is forecast to start
-   with what's really in the van, whichever of those nights are settled.
+   with what's really in the van, whichever of those nights are settled. That's so long as loads and
+   receipts are entered, and a reprint's order is entered before its boxes are sold: no night is taken
+   to have sold a reprint that was ordered after the band left it.
+9. If the forecast stays the same, an order that's placed any time before the last call, to its stop,
+   saves every sale that ordering now would. One that's placed after it, to any stop, doesn't.
+10. The plan's order is in whole packs, meets the minimum, and covers the rest of the tour from where
+    it catches up. Take away any one pack, and one of those fails.
 
 ## Other rules
 - A tour always has a manager. An invitation works once, for a week, and only while its sender is
@@ -64,11 +66,26 @@
   `delivered` at the first show that can, less what later settled nights took. A change by hand has
   no such date, and counts from the first unsettled night.
 - If counted nights took more than those dates allow, that much came sooner and is `delivered` there,
-  as when boxes are opened mid-show. But a night can't have sold a reprint that was ordered after the
-  band left it. What's still lacking is put down to a load that wasn't recorded.
+  as when boxes are opened mid-show. What's still lacking is put down to a load that wasn't recorded,
+  so the next show is forecast to have all of a reprint that was ordered after the band left, until
+  settling the night takes the difference from the van's list.
 - Once the band has left a stop, a reprint that was sent there and not received is listed as
   overdue, and isn't counted on until it's received or redirected.
-- The plan names the first stop that the boxes can reach, even if the shortage is weeks off. It adds
-  no safety margin, and knows nothing of a printer's minimum order.
+- The plan's order is to the first stop that the boxes can reach, even if the shortage is weeks off
+  and the last call names a later stop. It adds no safety margin.
+- The order rounds each size's `need.reprint` up to whole packs. While the total is under `min_run`, a
+  pack (or one unit, with no `pack`) goes to the size with the least cover. That's what it would have
+  left after the last show, with the order so far, over its rate. The size that's listed first wins a
+  tie, and one with no rate or a rate of 0 gets none.
+- `saves` values each show's saved sales at the price list, and takes off that stop's cut for the
+  item's kind, rounded down to the cent once for the show. Spare units and `missed_anyway` earn nothing.
+- The last call is the latest deadline that any stop gives for having the boxes on sale at the first
+  show where they save a sale. They must reach that stop by its doors, or an earlier one before the
+  band leaves, even if that one is settled. The earlier stop wins a tie, so long as an order that's
+  placed now would still reach it.
+- An item with an order is `not_worth_it` if `cost` is more than `saves`. Otherwise it's `wait` if the
+  last call is more than `notice_days` 24-hour days away, and otherwise `reprint`.
+- A manager may record an order that's off the item's terms, and changing the terms alters no reprint
+  that's been ordered.
 - If the plan asks for more than a reprint's 10,000,000 of a size, its order is refused as it stands,
   and has to be placed as several.
