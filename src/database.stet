@@ -273,6 +273,16 @@ pub Migrations is db.Schema {
     // The admin's token is a setting, and changing that wouldn't end one that's stored.
     db.step("end_stored_admin_token", "update account set token_hash = null where id = 1"),
     db_rules.always("admin_has_no_stored_token", "account", "id <> 1 or token_hash is null"),
+    db.step(
+      "add_item_terms",
+      """
+        alter table item
+          add column pack int,
+          add column min_run int,
+          add column unit_cost numeric(9, 2),
+          add column notice_days int
+        """,
+    ),
   ]
 }
 

@@ -11,7 +11,7 @@ import server/row_ids { Id }
 import server/verbs { Verbs }
 import ./access { Crew, Items, Manager, Skus }
 import ./quota { Quota }
-import ./terms { Days, Kind, Name, Price }
+import ./terms { Days, Kind, MinRun, Name, NoticeDays, Pack, Price }
 
 pub fn add_routes(edit router: http.Router<Text>) {
   router.change("POST /tours/:tour/items", add_item)
@@ -21,8 +21,17 @@ pub fn add_routes(edit router: http.Router<Text>) {
   router.change("PATCH /tours/:tour/skus/:id", change_sku)
 }
 
-// An item with no `print_days` can't be reprinted.
-data ItemDetails is Json { name: Name, kind: Kind, print_days: Days? }
+// An item with no `print_days` can't be reprinted. It needn't have any of the terms after that.
+data ItemDetails is Json {
+  name: Name,
+  kind: Kind,
+  print_days: Days?,
+  pack: Pack?,       // Each size is printed in multiples of this.
+  min_run: MinRun?,  // the fewest units in an order, over all its sizes
+  unit_cost: Price?,
+  notice_days: NoticeDays?,
+}
+
 data SkuDetails is Json { size: Name, price: Price }
 
 data ItemRow is Row { id: Uuid, details: ItemDetails }
@@ -30,7 +39,19 @@ data SkuRow is Row { id: Uuid, details: SkuDetails }
 data SkuOfItem is Row { item_id: Uuid, sku: Sku }
 
 pub data Sku is Json, Row { id: Id<Skus>, size: Text, price: Price }
-pub data Item { id: Id<Items>, name: Text, kind: Kind, print_days: Days?, skus: List<Sku> }
+
+pub data Item {
+  id: Id<Items>,
+  name: Text,
+  kind: Kind,
+  print_days: Days?,
+  pack: Pack?,
+  min_run: MinRun?,
+  unit_cost: Price?,
+  notice_days: NoticeDays?,
+  skus: List<Sku>,
+}
+
 pub Item is Json { writes_null = true }
 
 pub fn all(crew: Crew, edit tx: Tx) -> List<Item> {
@@ -53,17 +74,29 @@ pub fn check_skus(crew: Crew, edit tx: Tx, ids: [Uuid]) {
 }
 
 fn ItemRow.with_skus(self, take skus: List<Sku>) -> Item {
-  ItemDetails { name, kind, print_days } = @details
-  Item { id: Id<Items>(@id), name, kind, print_days, skus }
+  ItemDetails { name, kind, print_days, pack, min_run, unit_cost, notice_days } = @details
+  Item { id: Id<Items>(@id), name, kind, print_days, pack, min_run, unit_cost, notice_days, skus }
 }
 
-data NewItem is Json { name: Name, kind: Kind, print_days: Days?, skus: NewSkus }
+data NewItem is Json {
+  name: Name,
+  kind: Kind,
+  print_days: Days?,
+  pack: Pack?,
+  min_run: MinRun?,
+  unit_cost: Price?,
+  notice_days: NoticeDays?,
+  skus: NewSkus,
+}
+
 type NewSkus = List<SkuDetails> where not it.is_empty(), "needs at least one size"
 
 fn add_item(manager: Manager, edit tx: Tx, new: NewItem) -> Created<Item> {
   id = row.required(tx.execute_one<Uuid>("""
-    insert into {manager.items()} (name, kind, print_days)
-    values ({new.name}, {new.kind}, {new.print_days}) returning id
+    insert into {manager.items()} (name, kind, print_days, pack, min_run, unit_cost, notice_days)
+    values ({new.name}, {new.kind}, {new.print_days}, {new.pack}, {new.min_run}, {new.unit_cost},
+      {new.notice_days})
+    returning id
     """))
 
   insert_skus(manager, edit tx, id, new.skus)

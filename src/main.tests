@@ -163,6 +163,71 @@ test "a manager keeps the list of items, and each size is on it once" {
   })
 }
 
+// `at` is the start of the item's path in the reply.
+fn terms_in(reply: Reply, at: Str = "") -> List<Text> {
+  ["pack", "min_run", "unit_cost", "notice_days"].map(term => reply.json_at("{at}{term}"))
+}
+
+test "an item shows its terms, and each can be changed or cleared by itself" {
+  with_server(() => {
+    band = new_band()
+    added = band.manager.post(
+      "{band.path}/items",
+      `
+        {"name":"Cap","kind":"apparel","skus":[{"size":"One","price":15}],
+         "pack":1000,"min_run":10000,"unit_cost":1000000,"notice_days":365}
+        `,
+    )
+    expect terms_in(added) == ["1000", "10000", "1000000.00", "365"]
+
+    cap = "{band.path}/items/{added.text_at("id")}"
+    expect terms_in(band.manager.patch(cap, `{"pack":1,"notice_days":null}`))
+      == ["1", "10000", "1000000.00", "null"]
+    _ = band.manager.patch(cap, `{"min_run":1,"unit_cost":0,"notice_days":1}`)
+    _ = band.add_merch()
+    listed = band.seller.get("{band.path}/items")
+    expect terms_in(listed, "items.0.") == ["1", "1", "0.00", "1"]
+    expect terms_in(listed, "items.1.") == ["null", "null", "null", "null"]
+  })
+}
+
+test "a term that's bad, or is a seller's, is refused and changes nothing" {
+  with_server(() => {
+    band = new_band()
+    (list, shirt) = ("{band.path}/items", band.add_merch().shirt)
+    before = band.manager.get(list).body
+    for term in [
+      `"pack":0`,
+      `"pack":1001`,
+      `"pack":1.5`,
+      `"min_run":0`,
+      `"min_run":10001`,
+      `"unit_cost":-1`,
+      `"unit_cost":1.005`,
+      `"unit_cost":1000000.01`,
+      `"notice_days":0`,
+      `"notice_days":366`,
+    ] {
+      expect band.manager.patch("{list}/{shirt}", `{"name":"Cap",` + term + "}").status() == 400
+      cap = `{"name":"Cap","kind":"apparel","skus":[{"size":"One","price":15}],` + term + "}"
+      expect band.manager.post(list, cap).status() == 400
+    }
+
+    expect band.seller.patch("{list}/{shirt}", `{"pack":12}`).status() == 403
+    expect band.manager.get(list).body == before
+  })
+}
+
+test "an item from before there were terms has none" {
+  before_terms = database.Migrations.steps[..32]
+  tour: Sql = "insert into tour values ('old', 'Spring')"
+  item: Sql = "insert into item (tour_id, name, kind) values ('old', 'Cap', 'apparel')"
+  test_db.run(main, before_terms, inserts: [tour, item], () => {
+    expect test_db.rows("select name, pack, min_run, unit_cost, notice_days from item")
+      == [["Cap", none, none, none, none]]
+  })
+}
+
 // ## The van
 
 data SkuUnits is Json { sku_id: Text, units: Int }

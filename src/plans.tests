@@ -30,7 +30,17 @@ fn route_of(shows: Shows) -> InOrder {
 
 fn shirt(print_days: Days) -> Item {
   skus: List<Sku> = [Sku { id: Id<Skus>(medium), size: "M", price: 25 }]
-  Item { id: Id<Items>(uuid.v4([0; 16])), name: "Shirt", kind: :apparel, print_days, skus }
+  Item {
+    id: Id<Items>(uuid.v4([0; 16])),
+    name: "Shirt",
+    kind: :apparel,
+    print_days,
+    pack: none,
+    min_run: none,
+    unit_cost: none,
+    notice_days: none,
+    skus,
+  }
 }
 
 // One fan in ten wants a shirt.

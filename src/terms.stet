@@ -31,6 +31,11 @@ pub type Amount = Money where 0 <= it <= 1_000_000_000
 // Whole days of 24 hours, at the printer or with the carrier.
 pub type Days = Int where 0 <= it <= 365
 
+// A printer's terms for an item, and how long before its deadline the band wants to be told.
+pub type Pack = Int where 1 <= it <= 1000
+pub type MinRun = Int where 1 <= it <= 10_000
+pub type NoticeDays = Days where it >= 1
+
 pub type Attendance = Int where 0 <= it <= 1_000_000
 
 // The share of each kind's sales that a venue takes.
