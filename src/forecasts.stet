@@ -331,7 +331,7 @@ fn Outlook.on_hand(self, sku: Sku, show: Size) -> Size {
 }
 
 // None until the SKU has been on sale on a settled night.
-fn Outlook.rate(self, sku: Sku) -> Rate? { @rates.get(sku.id.value) }
+pub fn Outlook.rate(self, sku: Sku) -> Rate? { @rates.get(sku.id.value) }
 
 fn Outlook.count(self, sku: Sku, stop: Stop) -> Count? { @counts.get((sku.id.value, stop.id)) }
 

@@ -4,6 +4,7 @@ import json { Json }
 import keys { FakeKeys }
 import sql
 import tasks
+import time
 import server/access_test { Customer }
 import server/db { Schema }
 import server/request_search
@@ -1358,6 +1359,130 @@ test "the plan's order can be placed, received and undone, whatever the crowd" (
     expect band.undo_receipt(id).status() == 204 and band.van() == [0]
     expect along_tour(band.forecast(item), 0, "delivered") == [crowd * 10]
     expect band.seller.get("{band.path}/reprints").int_at("items.0.lines.0.units") == crowd * 10
+  })
+}
+
+// ## The printer's terms
+
+// The start of a day that's counted from when the scene began, or some hours into it.
+fn day_at(days: Int, hours: Int = 0) -> Moment {
+  (time.parse("2027-03-01T09:00:00Z") else panic("that's a time")) + day * days + 1h * hours
+}
+
+// Its doors open as that day starts, and the band leaves 5 hours later. It expects 500 people.
+fn Band.add_show(self, venue: Str, on_day: Int) -> TestStop {
+  body = json.object()
+    .put("venue", venue)
+    .put("doors_at", day_at(on_day))
+    .put("leaves_at", day_at(on_day, hours: 5))
+    .put("expected_attendance", 500)
+    .object("cut_percent", json.object().put("apparel", 20).put("music", 10).put("other", 0))
+    .put("accepts_parcels", true)
+    .put("transit_days", 2)
+  id = @manager.post("{@path}/stops", body.finish()).text_at("id")
+  TestStop { id, path: "{@path}/stops/{id}" }
+}
+
+// Yesterday 1,000 people bought 10 S, 40 M and 30 L, and the van now has 30, 50 and 53. The shows
+// are on days 6, 10, 14 and 18. So M misses 10 at D and 20 at E, and L misses 7 at E.
+data ShortTour {
+  band: Band,
+  shirt: Text,
+  sizes: List<Text>,
+  b: TestStop,
+  c: TestStop,
+  d: TestStop,
+  e: TestStop,
+}
+
+fn short_tour() -> ShortTour {
+  band = new_band()
+  shirt = band.manager.post(
+    "{band.path}/items",
+    `
+      {"name":"Shirt","kind":"apparel","print_days":3,
+       "skus":[{"size":"S","price":20},{"size":"M","price":25},{"size":"L","price":25}]}
+      `,
+  )
+
+  sizes = List.filled_by(3, at => shirt.text_at("skus.{at}.id"))
+  loaded = [(sizes[0], 40), (sizes[1], 90), (sizes[2], 83)]
+  yesterday = band.add_show("A", -1)
+  _ = [band.load(loaded), band.count_in(yesterday, loaded)]
+  _ = band.count_out(yesterday, [(sizes[0], 30), (sizes[1], 50), (sizes[2], 53)])
+  _ = band.set_takings(yesterday, 1000, 1950)
+  expect band.settle(yesterday).status() == 201
+  ShortTour {
+    band,
+    shirt: shirt.text_at("id"),
+    sizes,
+    b: band.add_show("B", 6),
+    c: band.add_show("C", 10),
+    d: band.add_show("D", 14),
+    e: band.add_show("E", 18),
+  }
+}
+
+fn ShortTour.change_shirt(self, fields: Str) {
+  expect @band.manager.patch("{@band.path}/items/{@shirt}", fields).status() == 200
+}
+
+// A field of the shirt's plan, as JSON.
+fn ShortTour.planned(self, field: Str) -> Text { @band.plan().json_at("items.0.{field}") }
+
+fn ShortTour.verdict(self) -> Text { @band.plan().text_at("items.0.verdict") }
+
+// The plan's stop, and its units of S, M and L.
+fn ShortTour.order(self) -> (Text, List<Int>) {
+  lines = json.decode<List<SkuUnits>>(@planned("order.lines"))
+  expect lines.all(line => line.units > 0)
+  units = @sizes.map(size => lines.sum(line => if line.sku_id == size { line.units } else { 0 }))
+  (@band.plan().text_at("items.0.order.stop_id"), units)
+}
+
+test "the order is in whole packs, and is made up to the minimum with the least covered sizes" {
+  with_server(() => {
+    tour = short_tour()
+    expect tour.verdict() == "reprint" and tour.order() == (tour.b.id, [0, 30, 7])
+    (needs, forecast) = (tour.planned("skus"), tour.band.forecast(tour.shirt).body)
+    expect [0, 1, 2].map(at => tour.planned("skus.{at}.need.reprint")).join(" ") == "0 30 7"
+    for (terms, units) in [
+      (`{"pack":12}`, [0, 36, 12]),
+      (`{"min_run":72}`, [0, 48, 24]),
+      (`{"min_run":130}`, [12, 72, 48]),
+    ] {
+      tour.change_shirt(terms)
+      expect tour.order() == (tour.b.id, copy units[..])
+      expect tour.planned("skus") == needs and tour.band.forecast(tour.shirt).body == forecast
+    }
+
+    expect tour.band.follow_plan().status() == 201
+    expect tour.verdict() == "enough" and tour.planned("order") == "null"
+  })
+}
+
+test "with no pack, the minimum is made up a unit at a time, and the first size wins a tie" {
+  with_server(() => {
+    tour = short_tour()
+    tour.change_shirt(`{"min_run":38}`)
+    expect tour.order().1 == [0, 31, 7]
+    tour.change_shirt(`{"min_run":39}`)
+    expect tour.order().1 == [0, 31, 8]
+    tour.change_shirt(`{"min_run":null}`)
+    expect tour.order().1 == [0, 30, 7]
+  })
+}
+
+test "an order that's off the terms is recorded and counted on, and new terms leave it alone" {
+  with_server(() => {
+    tour = short_tour()
+    tour.change_shirt(`{"pack":12,"min_run":72}`)
+    expect tour.band.order(tour.shirt, tour.b, [(tour.sizes[1], 5)]).status() == 201
+    expect tour.order() == (tour.b.id, [0, 48, 24])
+
+    reprints = tour.band.seller.get("{tour.band.path}/reprints").body
+    tour.change_shirt(`{"pack":50,"min_run":500,"unit_cost":9,"notice_days":2}`)
+    expect tour.band.seller.get("{tour.band.path}/reprints").body == reprints
   })
 }
 

@@ -5,8 +5,10 @@ import server/db { Tx }
 import server/http
 import server/verbs { Verbs }
 import ./access { Crew }
+import ./demand { Rate }
 import ./forecasts { Outlook }
 import ./items { Item, Sku }
+import ./printing { Want }
 import ./projection { Shortfall }
 import ./reprints { Parcel }
 import ./shipping
@@ -167,11 +169,8 @@ fn plan_item(item: Item, outlook: Outlook, route: [Stop]) -> ItemPlan {
 
   catching_up = catch_up(item, outlook, route)
   first_show = catching_up?.first_show else outlook.ahead.size
-  skus = item.skus.map(sku => SkuPlan {
-    sku_id: sku.id.value,
-    size: sku.size,
-    need: need_of(sku, outlook, first_show),
-  })
+  prospects = item.skus.map(sku => prospect_of(sku, outlook, first_show))
+  skus = prospects.map(prospect => prospect.plan())
 
   prove are_plans_of(skus, item, outlook, first_show)
 
@@ -181,23 +180,23 @@ fn plan_item(item: Item, outlook: Outlook, route: [Stop]) -> ItemPlan {
   // With no stop to send it to, no show can sell a reprint.
   prove catching_up is not none
   CatchUp { stop, ship_to, .. } = catching_up else never
-  order = Order { item_id: plan.item_id, stop_id: stop.id, lines: order_lines(plan.skus) }
+  order = Order { item_id: plan.item_id, stop_id: stop.id, lines: order_lines(item, prospects) }
 
   prove is_order_for(order, item, outlook, first_show)
   ItemPlan { ..plan, ship_to, order }
 }
 
-fn order_lines(skus: [SkuPlan]) -> List<OrderLine> {
-  claim every line in result { line.units > 0 }
-  claim every sku_id: Uuid {
-    units_in(result, sku_id)
-      == skus.sum(sku => if sku.sku_id == sku_id { max(sku.need?.reprint else 0, 0) } else { 0 })
+fn order_lines(item: Item, prospects: [Prospect]) -> List<OrderLine> {
+  wants = prospects.map(prospect => prospect.want())
+  run = printing.run(wants, item.pack else 1, item.min_run else 0)
+  var lines = List<OrderLine>()
+  for at, units in run {
+    if units > 0 {
+      lines.push(OrderLine { sku_id: prospects[at].sku.id.value, units })
+    }
   }
 
-  skus.filter_map(sku => {
-    units = (try sku.need).reprint
-    if units > 0 { OrderLine { sku_id: sku.sku_id, units } } else { none }
-  })
+  lines
 }
 
 // `first_show` is the position in the outlook of the first show that can sell the reprint.
@@ -226,11 +225,30 @@ fn catch_up(item: Item, outlook: Outlook, route: [Stop]) -> CatchUp? {
   }
 }
 
-fn need_of(sku: Sku, outlook: Outlook, first_show: Size) -> Need? {
-  claim is_need_of(result, sku.id.value, outlook, first_show)
+// How a size fares over the rest of the tour. It has a `lack` if it has a rate.
+data Prospect { sku: Sku, rate: Rate?, lack: Shortfall? }
 
-  Shortfall { missed_anyway, reprint } = try outlook.shortfall(sku, first_show)
-  Need { short: missed_anyway + reprint, reprint, missed_anyway }
+fn prospect_of(sku: Sku, outlook: Outlook, first_show: Size) -> Prospect {
+  Prospect { sku, rate: outlook.rate(sku), lack: outlook.shortfall(sku, first_show) }
+}
+
+fn Prospect.plan(self) -> SkuPlan {
+  need = @lack.map(lack => Need {
+    short: lack.missed_anyway + lack.reprint,
+    reprint: lack.reprint,
+    missed_anyway: lack.missed_anyway,
+  })
+
+  SkuPlan { sku_id: @sku.id.value, size: @sku.size, need }
+}
+
+// A size with no rate is printed as one that doesn't sell is, which is not at all.
+fn Prospect.want(self) -> Want {
+  Want {
+    need: @lack?.reprint else 0,
+    left: @lack?.left else 0,
+    rate: @rate else Rate { sold: 0, attendees: 1 },
+  }
 }
 
 fn verdict_on(item: Item, skus: [SkuPlan]) -> Verdict {

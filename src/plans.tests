@@ -2,7 +2,7 @@ import server/row_ids { Id }
 import ./access { Items, Skus }
 import ./demand { Rate }
 import ./stops { Details, InOrder }
-import ./terms { CutRates, Days }
+import ./terms { CutRates, Days, Pack }
 
 fn hour(count: Int) -> Moment { Moment.epoch() + 1h * count }
 
@@ -49,28 +49,38 @@ fn outlook_on(route: InOrder, stock: Size, parcels: List<Parcel>, now: Moment) -
   Outlook(route, Map.of_pairs([(medium, stock)]), Map(), Map(), rates, parcels, now)
 }
 
-// Plays the tour an hour at a time, and counts the fans who are turned away. The band picks a
+// The fans who were turned away at each show, and the stock at the end.
+data Played { missed: List<Int>, left: Int }
+
+// Plays the tour an hour at a time, for a size that so many fans in ten want. The band picks a
 // parcel up if they're both at its stop.
-fn turned_away(route: [Stop], stock: Int, parcels: [Parcel]) -> Int {
-  var in_van = stock, missed = 0, picked_up = Set<Int>()
+fn play(route: [Stop], sku_id: Uuid, in_ten: Int, stock: Int, parcels: [Parcel]) -> Played {
+  var in_van = stock, missed = List.filled(route.size, 0), picked_up = Set<Int>(), left = stock
   for now in List.filled_by(10 * 24, at => hour(at)) {
-    here =
-      route.first_where(stop => stop.details.doors_at <= now < stop.details.leaves_at) else continue
+    show =
+      route.find_where(stop => stop.details.doors_at <= now < stop.details.leaves_at) else continue
+    here = route[show]
     for at, parcel in parcels {
       has_come = parcel.to == here and parcel.ships_at + 24h * here.details.transit_days <= now
       if has_come and here.details.accepts_parcels and not picked_up.has(at) {
         picked_up.add(at)
-        in_van += parcel.lines[0].units
+        in_van += parcel.lines.first_where(line => line.sku_id == sku_id)?.units else 0
       }
     }
 
     if now != here.details.doors_at { continue }
-    for _ in 0..here.details.expected_attendance / 10 {
-      if in_van > 0 { in_van -= 1 } else { missed += 1 }
+    for _ in 0..here.details.expected_attendance / 10 * in_ten {
+      if in_van > 0 { in_van -= 1 } else { missed[show] += 1 }
     }
+
+    left = in_van
   }
 
-  missed
+  Played { missed, left }
+}
+
+fn turned_away(route: [Stop], stock: Int, parcels: [Parcel]) -> Int {
+  play(route, medium, 1, stock, parcels).missed.sum()
 }
 
 fn parcel_to(to: Stop, ships_at: Moment, units: Int) -> Parcel {
@@ -108,4 +118,118 @@ test "the plan turns away as few fans as any reprint could, and with one unit fe
     skimped = parcels + [parcel_to(to, ships_at, units - 1)]
     expect turned_away(route, stock, skimped) == need.missed_anyway + 1
   }
+}
+
+// ## Several sizes, on a printer's terms
+
+// So many fans in ten want it, if it has a rate. `coming` is on its way to the last stop.
+data Stocked { in_ten: Few?, stock: Few, coming: Few }
+type Dozens = Int where 1 <= it <= 48
+
+data Drawn {
+  shows: [Show; 6],
+  sizes: [Stocked; 3],
+  print_days: Few,
+  pack: Few,  // 0 for none
+  min_run: Dozens?,
+}
+
+data Tour { item: Item, sizes: List<Stocked>, route: InOrder, parcels: List<Parcel>, now: Moment }
+
+fn size_id(at: Int) -> Uuid { uuid.v4([u8(100 + at); 16]) }
+
+fn parcel_of(to: Stop, ships_at: Moment, units: [Int]) -> Parcel {
+  var lines = List<reprints.OrderLine>()
+  for at, count in units {
+    if count > 0 {
+      lines.push(reprints.OrderLine { sku_id: size_id(at), units: count })
+    }
+  }
+
+  Parcel { reprint_id: to.id, to, ships_at, lines }
+}
+
+// The hours are again those around the doors and the departure.
+fn Drawn.tour(self) -> Tour {
+  (route, now) = (route_of(copy @shows[..]), hour(each(18, 19, 20, 23)))
+  item = Item {
+    ..shirt(@print_days),
+    pack: Pack.of(@pack * 2),
+    min_run: @min_run,
+    skus: List.filled_by(3, at => Sku { id: Id<Skus>(size_id(at)), size: "{at}", price: 25 }),
+  }
+
+  parcels = route.last_items(1)
+    .filter(stop => stop.details.accepts_parcels)
+    .map(stop => parcel_of(stop, now, @sizes.map(size => Int(size.coming))))
+  Tour { item, sizes: copy @sizes[..], route, parcels, now }
+}
+
+fn Tour.plan(self) -> ItemPlan {
+  var stock = Map<Uuid, Size>(), rates = Map<Uuid, Rate>()
+  for at, size in @sizes {
+    stock[size_id(at)] = size.stock
+    if size.in_ten is some(sold) { rates[size_id(at)] = Rate { sold, attendees: 10 } }
+  }
+
+  plan_item(@item, Outlook(@route, stock, Map(), Map(), rates, @parcels, @now), @route)
+}
+
+fn Tour.stop(self, id: Uuid) -> Stop {
+  @route.first_where(stop => stop.id == id) else panic("it's on the route")
+}
+
+// How each size fares if these units of each are ordered at that time.
+fn Tour.play_order(self, to: Stop, ordered_at: Moment, units: [Int]) -> List<Played> {
+  parcels = @parcels + [parcel_of(to, ordered_at + 24h * (@item.print_days else 0), units)]
+  List.filled_by(3, at => {
+    play(@route, size_id(at), @sizes[at].in_ten else 0, @sizes[at].stock, parcels)
+  })
+}
+
+fn all_missed(sizes: [Played]) -> Int { sizes.sum(size => size.missed.sum()) }
+
+fn units_of(order: Order) -> List<Int> {
+  List.filled_by(3, at => order.lines.first_where(line => line.sku_id == size_id(at))?.units else 0)
+}
+
+test "the order is one that the printer takes, and does all that any could, with no pack to spare" (
+  drawn: Drawn,
+) {
+  tour = drawn.tour()
+  order = tour.plan().order else return
+  (to, units, pack) = (tour.stop(order.stop_id), units_of(order), tour.item.pack else 1)
+  fewest_missed = all_missed(tour.play_order(to, tour.now, [100, 100, 100]))
+  expect units.all(count => count % pack == 0) and units.sum() >= (tour.item.min_run else 0)
+  expect all_missed(tour.play_order(to, tour.now, units)) == fewest_missed
+  for at in 0..3 {
+    if units[at] == 0 { continue }
+    var fewer = copy units
+    fewer[at] -= pack
+    expect fewer.sum() < (tour.item.min_run else 0)
+      or all_missed(tour.play_order(to, tour.now, fewer)) > fewest_missed
+  }
+}
+
+test "the order is what comes of adding one pack at a time, and playing the tour after each" (
+  drawn: Drawn,
+) {
+  tour = drawn.tour()
+  plan = tour.plan()
+  order = plan.order else return
+  pack = tour.item.pack else 1
+  var units: List<Int> = [0, 0, 0]
+  for at, sku in plan.skus {
+    while units[at] < (sku.need?.reprint else 0) { units[at] += pack }
+  }
+
+  // Each rate above 0 divides 6, so the covers are whole numbers.
+  selling = [0, 1, 2].filter(at => (tour.sizes[at].in_ten else 0) > 0)
+  while units.sum() < (tour.item.min_run else 0) {
+    played = tour.play_order(tour.stop(order.stop_id), tour.now, units)
+    by_cover = selling.sorted_by(at => played[at].left * 6 / (tour.sizes[at].in_ten else 0))
+    units[by_cover[0]] += pack
+  }
+
+  expect units_of(order) == units
 }

@@ -43,7 +43,8 @@ pub fn project(stock: Count, nights: [Night]) -> List<Outcome> {
   outcomes
 }
 
-pub data Shortfall { missed_anyway: Int, reprint: Int }
+// `left` is the stock after the last night, which a reprint of just that many doesn't change.
+pub data Shortfall { missed_anyway: Int, reprint: Int, left: Count }
 
 // The units to reprint, if they'll be on sale from `nights[first]` on.
 pub fn shortfall(stock: Count, nights: [Night], first: Size) -> Shortfall {
@@ -77,6 +78,7 @@ pub fn shortfall(stock: Count, nights: [Night], first: Size) -> Shortfall {
   Shortfall {
     missed_anyway: before.sum(outcome => outcome.missed),
     reprint: after.sum(outcome => outcome.missed),
+    left: after.last()?.left else left,
   }
 }
 
