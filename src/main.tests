@@ -1440,10 +1440,19 @@ fn ShortTour.order(self) -> (Text, List<Int>) {
   (@band.plan().text_at("items.0.order.stop_id"), units)
 }
 
+// The boxes would come on day 5, so the order has until day 1 to make B's doors.
+fn ShortTour.ships_to_b(self) -> Bool {
+  plan = @band.plan()
+  plan.text_at("items.0.ship_to.stop_id") == @b.id
+    and plan.text_at("items.0.ship_to.arrives_at").starts_with("2027-03-06T09:00")
+    and time.parse(plan.text_at("items.0.ship_to.order_before")) == day_at(1)
+}
+
 test "the order is in whole packs, and is made up to the minimum with the least covered sizes" {
   with_server(() => {
     tour = short_tour()
     expect tour.verdict() == "reprint" and tour.order() == (tour.b.id, [0, 30, 7])
+    expect tour.planned("cost") == "null" and tour.planned("saves") == "740.00"
     (needs, forecast) = (tour.planned("skus"), tour.band.forecast(tour.shirt).body)
     expect [0, 1, 2].map(at => tour.planned("skus.{at}.need.reprint")).join(" ") == "0 30 7"
     for (terms, units) in [
@@ -1452,12 +1461,13 @@ test "the order is in whole packs, and is made up to the minimum with the least 
       (`{"min_run":130}`, [12, 72, 48]),
     ] {
       tour.change_shirt(terms)
-      expect tour.order() == (tour.b.id, copy units[..])
+      expect tour.order() == (tour.b.id, copy units[..]) and tour.planned("saves") == "740.00"
       expect tour.planned("skus") == needs and tour.band.forecast(tour.shirt).body == forecast
     }
 
-    expect tour.band.follow_plan().status() == 201
-    expect tour.verdict() == "enough" and tour.planned("order") == "null"
+    tour.change_shirt(`{"unit_cost":5}`)
+    expect tour.band.follow_plan().status() == 201 and tour.verdict() == "enough"
+    for field in ["order", "cost", "saves"] { expect tour.planned(field) == "null" }
   })
 }
 
@@ -1478,11 +1488,42 @@ test "an order that's off the terms is recorded and counted on, and new terms le
     tour = short_tour()
     tour.change_shirt(`{"pack":12,"min_run":72}`)
     expect tour.band.order(tour.shirt, tour.b, [(tour.sizes[1], 5)]).status() == 201
-    expect tour.order() == (tour.b.id, [0, 48, 24])
+    expect tour.order() == (tour.b.id, [0, 48, 24]) and tour.planned("saves") == "640.00"
 
     reprints = tour.band.seller.get("{tour.band.path}/reprints").body
     tour.change_shirt(`{"pack":50,"min_run":500,"unit_cost":9,"notice_days":2}`)
     expect tour.band.seller.get("{tour.band.path}/reprints").body == reprints
+  })
+}
+
+test "an order isn't worth it once it costs more than it saves, but is still shown" {
+  with_server(() => {
+    tour = short_tour()
+    tour.change_shirt(`{"unit_cost":20}`)
+    expect tour.planned("cost") == "740.00" and tour.verdict() == "reprint"
+    tour.change_shirt(`{"pack":12,"min_run":72,"unit_cost":10.27}`)
+    expect tour.planned("cost") == "739.44" and tour.verdict() == "reprint"
+    for terms in [`{"unit_cost":10.28}`, `{"notice_days":8}`] {
+      tour.change_shirt(terms)
+      expect tour.planned("cost") == "740.16" and tour.verdict() == "not_worth_it"
+      expect tour.order() == (tour.b.id, [0, 48, 24]) and tour.ships_to_b()
+    }
+  })
+}
+
+test "each show's saved sales are worth their price less its cut, and those missed anyway nothing" {
+  with_server(() => {
+    tour = short_tour()
+    (manager, medium) = (tour.band.manager, "{tour.band.path}/skus/{tour.sizes[1]}")
+    _ = manager.patch(medium, `{"price":19.99}`)
+    _ = manager.patch(tour.d.path, `{"cut_percent":{"apparel":12.5}}`)
+    expect tour.planned("saves") == "634.76"
+
+    _ = manager.patch(medium, `{"price":25}`)
+    _ = manager.patch(tour.d.path, `{"cut_percent":{"apparel":20}}`)
+    tour.change_shirt(`{"print_days":13}`)
+    expect tour.order() == (tour.e.id, [0, 20, 7]) and tour.planned("saves") == "540.00"
+    expect tour.planned("skus.1.need.missed_anyway") == "10"
   })
 }
 

@@ -9,10 +9,12 @@ import ./demand { Rate }
 import ./forecasts { Outlook }
 import ./items { Item, Sku }
 import ./printing { Want }
-import ./projection { Shortfall }
+import ./projection { Count, Shortfall }
 import ./reprints { Parcel }
 import ./shipping
 import ./stops { Stop }
+import ./terms { Kind }
+import ./worth { Worth }
 
 pub fn add_routes(edit router: http.Router<Text>) {
   router.query("GET /tours/:tour/reprint-plan", show_plan)
@@ -21,6 +23,7 @@ pub fn add_routes(edit router: http.Router<Text>) {
 type Verdict =
   | enough
   | reprint
+  | not_worth_it     // A reprint would cost more than it saves.
   | out_of_reach     // It will run short, but no reprint can catch up in time to help.
   | not_reprintable  // It will run short, and has no print_days.
   | unknown          // No size is known to run short, but some have no sales to go by.
@@ -44,6 +47,8 @@ data ItemPlan {
   skus: List<SkuPlan>,
   ship_to: ShipTo? = none,
   order: Order? = none,
+  cost: Worth? = none,
+  saves: Worth? = none,
 }
 
 SkuPlan is Json { writes_null = true }
@@ -136,7 +141,7 @@ spec fn is_verdict_on(verdict: Verdict, item: Item, outlook: Outlook, can_help: 
   is_short = runs_short(item, outlook, 0)
   is_known = every sku in item.skus { outlook.has_rate(sku.id.value) }
   match verdict {
-    :reprint => can_help
+    :reprint | :not_worth_it => can_help
     :out_of_reach => is_short and not can_help and item.print_days is not none
     :not_reprintable => is_short and not can_help and item.print_days is none
     :unknown => not is_short and not can_help and not is_known
@@ -180,20 +185,35 @@ fn plan_item(item: Item, outlook: Outlook, route: [Stop]) -> ItemPlan {
   // With no stop to send it to, no show can sell a reprint.
   prove catching_up is not none
   CatchUp { stop, ship_to, .. } = catching_up else never
-  order = Order { item_id: plan.item_id, stop_id: stop.id, lines: order_lines(item, prospects) }
+  run = printing.run(prospects.map(each => each.want()), item.pack else 1, item.min_run else 0)
+  order = Order { item_id: plan.item_id, stop_id: stop.id, lines: order_lines(item.skus, run) }
+  cost = item.unit_cost.map(unit_cost => worth.cost(run, unit_cost))
+  saves = saved_over(outlook.ahead, item.kind, prospects)
 
   prove is_order_for(order, item, outlook, first_show)
-  ItemPlan { ..plan, ship_to, order }
+  ItemPlan { ..plan, verdict: advice(cost, saves), ship_to, order, cost, saves }
 }
 
-fn order_lines(item: Item, prospects: [Prospect]) -> List<OrderLine> {
-  wants = prospects.map(prospect => prospect.want())
-  run = printing.run(wants, item.pack else 1, item.min_run else 0)
+// The verdict on an item that has an order.
+fn advice(cost: Worth?, saves: Worth) -> Verdict {
+  if cost is some(price) and price.cents > saves.cents { :not_worth_it } else { :reprint }
+}
+
+// The cut is rounded once for each show, as it will be when that night is settled.
+fn saved_over(shows: [Stop], kind: Kind, prospects: [Prospect]) -> Worth {
+  var cents: i128 = 0
+  for at, show in shows {
+    sales = Worth { cents: prospects.sum(each => i128(each.saved_at(at)) * each.sku.price.units) }
+    cents += worth.kept(sales, show.details.cut_percent, kind).cents
+  }
+
+  Worth { cents }
+}
+
+fn order_lines(skus: [Sku], run: [Int]) -> List<OrderLine> {
   var lines = List<OrderLine>()
   for at, units in run {
-    if units > 0 {
-      lines.push(OrderLine { sku_id: prospects[at].sku.id.value, units })
-    }
+    if units > 0 { lines.push(OrderLine { sku_id: skus[at].id.value, units }) }
   }
 
   lines
@@ -241,6 +261,8 @@ fn Prospect.plan(self) -> SkuPlan {
 
   SkuPlan { sku_id: @sku.id.value, size: @sku.size, need }
 }
+
+fn Prospect.saved_at(self, show: Size) -> Count { (@lack else return 0).saved[show] }
 
 // A size with no rate is printed as one that doesn't sell is, which is not at all.
 fn Prospect.want(self) -> Want {

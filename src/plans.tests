@@ -1,15 +1,16 @@
 import server/row_ids { Id }
 import ./access { Items, Skus }
 import ./demand { Rate }
+import ./sales
 import ./stops { Details, InOrder }
-import ./terms { CutRates, Days, Pack }
+import ./terms { CutRates, Days, Money, Pack, Price, Units }
 
 fn hour(count: Int) -> Moment { Moment.epoch() + 1h * count }
 
 const medium = uuid.v4([255; 16])
 
 type Few = Int where 0 <= it <= 3
-data Show { crowd: Few, transit_days: Few, accepts_parcels: Bool, stays_on: Bool }
+data Show { crowd: Few, transit_days: Few, accepts_parcels: Bool, stays_on: Bool, cuts: CutRates }
 type Shows = List<Show> where it.size <= 8
 
 // A show each day at 19:00. The band leaves at 23:00, or stays on until the next doors open.
@@ -21,7 +22,7 @@ fn route_of(shows: Shows) -> InOrder {
       doors_at: hour(day * 24 + 19),
       leaves_at: hour(day * 24 + if shows[day].stays_on { 43 } else { 23 }),
       expected_attendance: shows[day].crowd * 10,
-      cut_percent: CutRates { apparel: 0, music: 0, other: 0 },
+      cut_percent: shows[day].cuts,
       accepts_parcels: shows[day].accepts_parcels,
       transit_days: shows[day].transit_days,
     },
@@ -123,7 +124,7 @@ test "the plan turns away as few fans as any reprint could, and with one unit fe
 // ## Several sizes, on a printer's terms
 
 // So many fans in ten want it, if it has a rate. `coming` is on its way to the last stop.
-data Stocked { in_ten: Few?, stock: Few, coming: Few }
+data Stocked { in_ten: Few?, stock: Few, coming: Few, price: Price }
 type Dozens = Int where 1 <= it <= 48
 
 data Drawn {
@@ -132,6 +133,8 @@ data Drawn {
   print_days: Few,
   pack: Few,  // 0 for none
   min_run: Dozens?,
+  unit_cost: Price?,
+  kind: Kind,
 }
 
 data Tour { item: Item, sizes: List<Stocked>, route: InOrder, parcels: List<Parcel>, now: Moment }
@@ -156,7 +159,13 @@ fn Drawn.tour(self) -> Tour {
     ..shirt(@print_days),
     pack: Pack.of(@pack * 2),
     min_run: @min_run,
-    skus: List.filled_by(3, at => Sku { id: Id<Skus>(size_id(at)), size: "{at}", price: 25 }),
+    unit_cost: @unit_cost,
+    kind: @kind,
+    skus: List.filled_by(3, at => Sku {
+      id: Id<Skus>(size_id(at)),
+      size: "{at}",
+      price: @sizes[at].price,
+    }),
   }
 
   parcels = route.last_items(1)
@@ -232,4 +241,47 @@ test "the order is what comes of adding one pack at a time, and playing the tour
   }
 
   expect units_of(order) == units
+}
+
+// What the band keeps, if each show is settled for so many sales of each size.
+fn Tour.settle(self, sold: fn(Int, Int) -> Int) -> Money {
+  var kept: Money = 0
+  for show, stop in @route {
+    lines = List.filled_by(3, at => sales.Line {
+      sku_id: size_id(at),
+      kind: @item.kind,
+      price: @sizes[at].price,
+      count_in: Units.of(sold(at, show)),
+      added: 0,
+      count_out: 0,
+      given_away: 0,
+      damaged: 0,
+      discount: 0,
+    })
+
+    statement = sales.settle(lines, stop.details.cut_percent, 0)
+    kept += statement.sales - statement.venue_cut
+  }
+
+  kept
+}
+
+test "an order saves what settling its sales would leave, and isn't worth it if it costs more" (
+  drawn: Drawn,
+) {
+  tour = drawn.tour()
+  plan = tour.plan()
+  order = plan.order else {
+    expect plan.cost is none and plan.saves is none
+    return
+  }
+
+  (to, units) = (tour.stop(order.stop_id), units_of(order))
+  without = tour.play_order(to, tour.now, [0, 0, 0])
+  followed = tour.play_order(to, tour.now, units)
+  saves = tour.settle((at, show) => without[at].missed[show] - followed[at].missed[show])
+  cost = drawn.unit_cost.map(price => Money(price) * units.sum())
+  expect json.encode(plan.saves) == json.encode(saves)
+  expect json.encode(plan.cost) == json.encode(cost)
+  expect (plan.verdict is :not_worth_it) == ((cost else 0) > saves)
 }

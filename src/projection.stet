@@ -43,8 +43,12 @@ pub fn project(stock: Count, nights: [Night]) -> List<Outcome> {
   outcomes
 }
 
-// `left` is the stock after the last night, which a reprint of just that many doesn't change.
-pub data Shortfall { missed_anyway: Int, reprint: Int, left: Count }
+pub data Shortfall {
+  missed_anyway: Int,
+  reprint: Int,
+  left: Count,         // after the last night, which a reprint of just that many doesn't change
+  saved: List<Count>,  // the sales that it saves on each night
+}
 
 // The units to reprint, if they'll be on sale from `nights[first]` on.
 pub fn shortfall(stock: Count, nights: [Night], first: Size) -> Shortfall {
@@ -63,9 +67,8 @@ pub fn shortfall(stock: Count, nights: [Night], first: Size) -> Shortfall {
     }
   }
 
-  before = project(stock, nights[..first])
-  left = before.last()?.left else stock
-  after = project(left, nights[first..])
+  outcomes = project(stock, nights)
+  spec left = left_after(stock, nights[..first])
   prove every extra: Int {
     if extra >= 0 {
       missed_over(left + extra, nights[first..])
@@ -76,9 +79,10 @@ pub fn shortfall(stock: Count, nights: [Night], first: Size) -> Shortfall {
   }
 
   Shortfall {
-    missed_anyway: before.sum(outcome => outcome.missed),
-    reprint: after.sum(outcome => outcome.missed),
-    left: after.last()?.left else left,
+    missed_anyway: outcomes[..first].sum(outcome => outcome.missed),
+    reprint: outcomes[first..].sum(outcome => outcome.missed),
+    left: outcomes.last()?.left else stock,
+    saved: List.filled_by(nights.size, at => if at < first { 0 } else { outcomes[at].missed }),
   }
 }
 

@@ -10,7 +10,10 @@ test "a sale that's missed isn't made up after a delivery" {
 test "a reprint leaves out sales that it's too late for, and bridges the wait for another" {
   nights =
     [(0, 6), (0, 6), (0, 6), (50, 6)].map(((delivered, demand)) => Night { delivered, demand })
-  expect shortfall(10, nights, 0) == Shortfall { missed_anyway: 0, reprint: 8, left: 44 }
-  expect shortfall(10, nights, 2) == Shortfall { missed_anyway: 2, reprint: 6, left: 44 }
-  expect shortfall(10, nights, 4) == Shortfall { missed_anyway: 8, reprint: 0, left: 44 }
+  expect shortfall(10, nights, 0)
+    == Shortfall { missed_anyway: 0, reprint: 8, left: 44, saved: [0, 2, 6, 0] }
+  expect shortfall(10, nights, 2)
+    == Shortfall { missed_anyway: 2, reprint: 6, left: 44, saved: [0, 0, 6, 0] }
+  expect shortfall(10, nights, 4)
+    == Shortfall { missed_anyway: 8, reprint: 0, left: 44, saved: [0, 0, 0, 0] }
 }

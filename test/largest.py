@@ -7,6 +7,7 @@ from service import Server, new_tour, stop_on
 
 SKUS, STOPS, ENTRIES, REPRINTS, VAN_CHANGES = 500, 500, 2000, 1000, 20_000
 UNITS, ORDERED, PRICE, CROWD = 100_000, 10_000_000, 1_000_000, 1_000_000
+PACK, MIN_RUN = 1000, 10_000
 
 
 def run(nights, reprints):
@@ -72,6 +73,14 @@ def run(nights, reprints):
     planned = call("GET", "/reprint-plan")["items"][0]["order"]
     assert len(planned["lines"]) == SKUS
 
+    # The plan's amounts are exact, though they're far beyond 64 bits. Just one venue takes nothing.
+    terms = {"pack": PACK, "min_run": MIN_RUN, "unit_cost": PRICE, "notice_days": 365}
+    call("PATCH", f"/items/{item['id']}", terms)
+    call("PATCH", f"/stops/{stops[-1]}", {"cut_percent": {"apparel": 0}})
+    plan = call("GET", "/reprint-plan")["items"][0]
+    assert plan["cost"] == sum(line["units"] for line in plan["order"]["lines"]) * PRICE
+    assert plan["saves"] == sum(sku["stops"][-1]["missed"] for sku in forecast) * PRICE > 2**64
+
     # The plan isn't cut down to what one reprint may have.
     assert planned["lines"][0]["units"] > ORDERED and tour.send("POST", "/reprints", planned)[0] == 400
 
@@ -105,6 +114,33 @@ def run(nights, reprints):
         print(f"{seconds:6.2f} s  {route}")
 
 
+def top_up():
+    """Every size is one short, so the largest minimum is made up a unit at a time among them all."""
+    tour = new_tour()
+    sizes = [{"size": f"{n}", "price": 1} for n in range(SKUS)]
+    shirt = {"name": "Shirt", "kind": "apparel", "print_days": 0, "min_run": MIN_RUN, "skus": sizes}
+    one_each = {"lines": [{"sku_id": sku["id"], "units": 1} for sku in tour("POST", "/items", shirt)["skus"]]}
+    deal = {
+        "expected_attendance": 1,
+        "cut_percent": {"apparel": 0, "music": 0, "other": 0},
+        "accepts_parcels": True,
+        "transit_days": 0,
+    }
+    first, _ = [f"/stops/{tour('POST', '/stops', stop_on(day, **deal))['id']}" for day in (-2, 0)]
+    tour("POST", "/van/changes", one_each)
+    tour("PATCH", f"{first}/count-in", one_each)
+    tour("PATCH", f"{first}/count-out", {"lines": [{**line, "units": 0} for line in one_each["lines"]]})
+    tour("PUT", f"{first}/takings", {"attendance": 1, "cash": SKUS, "card": 0})
+    tour("POST", f"{first}/settlement")
+
+    began = time.monotonic()
+    order = tour("GET", "/reprint-plan")["items"][0]["order"]
+    print(f"{time.monotonic() - began:6.2f} s  GET reprint-plan, with the largest minimum")
+    assert [line["units"] for line in order["lines"]] == [MIN_RUN // SKUS] * SKUS
+    tour("POST", "/reprints", order)
+
+
 if __name__ == "__main__":
     with Server():
         run(nights=3, reprints=50)
+        top_up()
