@@ -797,6 +797,8 @@ test "boxes can catch up where the band stays on after a show that's been settle
     expect plan.text_at("items.0.order.stop_id") == first.id
     expect plan.int_at("items.0.order.lines.0.units") == 23
     expect plan.text_at("items.0.ship_to.order_before") == "2027-03-01T12:00:00.000Z"
+    expect plan.text_at("items.0.last_call.stop_id") == first.id
+    expect plan.text_at("items.0.last_call.order_before") == "2027-03-01T12:00:00.000Z"
     move_clock(3h)
     expect band.plan().text_at("items.0.verdict") == "out_of_reach"
   })
@@ -1448,6 +1450,16 @@ fn ShortTour.ships_to_b(self) -> Bool {
     and time.parse(plan.text_at("items.0.ship_to.order_before")) == day_at(1)
 }
 
+// The stop that it's needed at, the stop that it's for, and its deadline.
+fn ShortTour.last_call(self) -> (Text, Text, Moment?) {
+  plan = @band.plan()
+  (
+    plan.text_at("items.0.last_call.needed_at"),
+    plan.text_at("items.0.last_call.stop_id"),
+    time.parse(plan.text_at("items.0.last_call.order_before")),
+  )
+}
+
 test "the order is in whole packs, and is made up to the minimum with the least covered sizes" {
   with_server(() => {
     tour = short_tour()
@@ -1467,7 +1479,7 @@ test "the order is in whole packs, and is made up to the minimum with the least 
 
     tour.change_shirt(`{"unit_cost":5}`)
     expect tour.band.follow_plan().status() == 201 and tour.verdict() == "enough"
-    for field in ["order", "cost", "saves"] { expect tour.planned(field) == "null" }
+    for field in ["order", "cost", "saves", "last_call"] { expect tour.planned(field) == "null" }
   })
 }
 
@@ -1524,6 +1536,52 @@ test "each show's saved sales are worth their price less its cut, and those miss
     tour.change_shirt(`{"print_days":13}`)
     expect tour.order() == (tour.e.id, [0, 20, 7]) and tour.planned("saves") == "540.00"
     expect tour.planned("skus.1.need.missed_anyway") == "10"
+    expect tour.last_call() == (tour.e.id, tour.e.id, day_at(3))
+  })
+}
+
+test "the last call is the latest deadline at any stop that takes parcels, and the earlier of a tie" {
+  with_server(() => {
+    tour = short_tour()
+    expect tour.last_call() == (tour.d.id, tour.d.id, day_at(9))
+    _ = tour.band.manager.patch(tour.d.path, `{"accepts_parcels":false}`)
+    expect tour.last_call() == (tour.d.id, tour.c.id, day_at(5, hours: 5))
+    expect tour.planned("last_call.venue") == `"C"`
+    _ = tour.band.manager.patch(tour.c.path, `{"transit_days":6}`)
+    expect tour.last_call() == (tour.d.id, tour.b.id, day_at(1, hours: 5))
+    expect tour.order() == (tour.b.id, [0, 30, 7])
+  })
+}
+
+test "the plan says to wait until the last call is within the item's notice" {
+  with_server(() => {
+    tour = short_tour()
+    tour.change_shirt(`{"notice_days":9}`)
+    expect tour.verdict() == "reprint"
+    tour.change_shirt(`{"notice_days":8}`)
+    expect tour.verdict() == "wait"
+      and tour.order() == (tour.b.id, [0, 30, 7])
+      and tour.ships_to_b()
+
+    _ = tour.band.load([(tour.sizes[1], -11)])
+    expect tour.verdict() == "reprint" and tour.order() == (tour.b.id, [0, 41, 7])
+    expect tour.planned("saves") == "960.00"
+    expect tour.last_call() == (tour.c.id, tour.c.id, day_at(5))
+  })
+}
+
+// Once D's last call has passed, the plan gives up on its sales and goes by E's.
+test "an order just before the last call saves every sale, and one just after it doesn't" {
+  (delay, verdict, next_call, missed) =
+    each((-1m, "reprint", day_at(9), [0, 0, 0, 0]), (1m, "wait", day_at(13), [0, 0, 10, 0]))
+  with_server(() => {
+    tour = short_tour()
+    tour.change_shirt(`{"notice_days":1}`)
+    expect tour.verdict() == "wait"
+    move_clock(day * 9 + delay)
+    expect tour.verdict() == verdict and tour.last_call().2 == next_call
+    expect tour.band.order(tour.shirt, tour.d, [(tour.sizes[1], 30)]).status() == 201
+    expect along_tour(tour.band.forecast(tour.shirt), 1, "missed") == missed
   })
 }
 

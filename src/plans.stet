@@ -13,7 +13,7 @@ import ./projection { Count, Shortfall }
 import ./reprints { Parcel }
 import ./shipping
 import ./stops { Stop }
-import ./terms { Kind }
+import ./terms { Kind, NoticeDays }
 import ./worth { Worth }
 
 pub fn add_routes(edit router: http.Router<Text>) {
@@ -23,6 +23,7 @@ pub fn add_routes(edit router: http.Router<Text>) {
 type Verdict =
   | enough
   | reprint
+  | wait             // A reprint is needed, but its last call is more than notice_days away.
   | not_worth_it     // A reprint would cost more than it saves.
   | out_of_reach     // It will run short, but no reprint can catch up in time to help.
   | not_reprintable  // It will run short, and has no print_days.
@@ -35,6 +36,10 @@ data SkuPlan { sku_id: Uuid, size: Text, need: Need? }
 
 // The plan's stop holds for an order that's placed before `order_before`.
 data ShipTo { stop_id: Uuid, venue: Text, arrives_at: Moment, order_before: Moment }
+
+// The latest deadline for ordering, to any stop, and still saving the first sale that the order
+// saves, which is at the stop `needed_at`.
+data LastCall { needed_at: Uuid, order_before: Moment, stop_id: Uuid, venue: Text }
 
 // The body to send to POST /reprints.
 data Order { item_id: Uuid, stop_id: Uuid, lines: List<OrderLine> }
@@ -49,6 +54,7 @@ data ItemPlan {
   order: Order? = none,
   cost: Worth? = none,
   saves: Worth? = none,
+  last_call: LastCall? = none,
 }
 
 SkuPlan is Json { writes_null = true }
@@ -141,7 +147,7 @@ spec fn is_verdict_on(verdict: Verdict, item: Item, outlook: Outlook, can_help: 
   is_short = runs_short(item, outlook, 0)
   is_known = every sku in item.skus { outlook.has_rate(sku.id.value) }
   match verdict {
-    :reprint | :not_worth_it => can_help
+    :reprint | :wait | :not_worth_it => can_help
     :out_of_reach => is_short and not can_help and item.print_days is not none
     :not_reprintable => is_short and not can_help and item.print_days is none
     :unknown => not is_short and not can_help and not is_known
@@ -189,14 +195,37 @@ fn plan_item(item: Item, outlook: Outlook, route: [Stop]) -> ItemPlan {
   order = Order { item_id: plan.item_id, stop_id: stop.id, lines: order_lines(item.skus, run) }
   cost = item.unit_cost.map(unit_cost => worth.cost(run, unit_cost))
   saves = saved_over(outlook.ahead, item.kind, prospects)
+  needed_at = first_saved(outlook.ahead, prospects)
+  last_call = last_call_for(needed_at, item, outlook, route)
+  verdict = advice(cost, saves, item.notice_days, last_call.order_before - outlook.now)
 
   prove is_order_for(order, item, outlook, first_show)
-  ItemPlan { ..plan, verdict: advice(cost, saves), ship_to, order, cost, saves }
+  ItemPlan { ..plan, verdict, ship_to, order, cost, saves, last_call }
 }
 
 // The verdict on an item that has an order.
-fn advice(cost: Worth?, saves: Worth) -> Verdict {
-  if cost is some(price) and price.cents > saves.cents { :not_worth_it } else { :reprint }
+fn advice(cost: Worth?, saves: Worth, notice_days: NoticeDays?, time_left: Duration) -> Verdict {
+  if cost is some(price) and price.cents > saves.cents { return :not_worth_it }
+  if notice_days is some(notice) and time_left > shipping.days(notice) { return :wait }
+  :reprint
+}
+
+// The position of the first show at which a sale is saved.
+fn first_saved(shows: [Stop], prospects: [Prospect]) -> Size {
+  for at in 0..shows.size {
+    if prospects.any(each => each.saved_at(at) > 0) { return at }
+  }
+
+  panic("an order saves a sale")
+}
+
+fn last_call_for(show: Size, item: Item, outlook: Outlook, route: [Stop]) -> LastCall {
+  (needed_at, doors_at) = (outlook.ahead[show].id, outlook.ahead[show].details.doors_at)
+  at_printer = shipping.days(item.print_days else panic("it has an order"))
+  Stop { id, details } = shipping.last_chance(route, doors_at, outlook.now + at_printer)
+    else panic("the order's own stop is in time")
+  order_before = shipping.ship_by(details, doors_at) - at_printer
+  LastCall { needed_at, order_before, stop_id: id, venue: details.venue }
 }
 
 // The cut is rounded once for each show, as it will be when that night is settled.

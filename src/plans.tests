@@ -285,3 +285,37 @@ test "an order saves what settling its sales would leave, and isn't worth it if 
   expect json.encode(plan.cost) == json.encode(cost)
   expect (plan.verdict is :not_worth_it) == ((cost else 0) > saves)
 }
+
+test "an order saves as much up to the last call, and after it saves less wherever it's sent" (
+  drawn: Drawn,
+) {
+  tour = drawn.tour()
+  plan = tour.plan()
+  expect (plan.last_call is none) == (plan.order is none)
+  (order, call) = (plan.order else return, plan.last_call else return)
+  units = units_of(order)
+  ordered_now = tour.play_order(tour.stop(order.stop_id), tour.now, units)
+  without = tour.play_order(tour.stop(order.stop_id), tour.now, [0, 0, 0])
+  first_saved = List.filled_by(6, show => show).first_where(show => {
+    [0, 1, 2].any(at => ordered_now[at].missed[show] < without[at].missed[show])
+  })
+
+  expect first_saved.map(show => tour.route[show].id) == call.needed_at
+
+  // Tours are played by the hour, so these are the closest times.
+  (before, after) = (max(call.order_before - 1h, tour.now), call.order_before + 1h)
+  expect call.order_before >= tour.now
+  for ordered_at in [tour.now, before] {
+    expect all_missed(tour.play_order(tour.stop(call.stop_id), ordered_at, units))
+      == all_missed(ordered_now)
+  }
+
+  for stop in tour.route {
+    expect all_missed(tour.play_order(stop, after, [100, 100, 100])) > all_missed(ordered_now)
+  }
+}
+
+test "a last call that's exactly the notice away isn't waited for" {
+  saves = Worth { cents: 0 }
+  expect advice(none, saves, 2, 48h) == :reprint and advice(none, saves, 2, 48h + 1us) == :wait
+}

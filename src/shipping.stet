@@ -114,3 +114,19 @@ pub fn catch_up(route: [Stop], ships_at: Moment) -> Stop? {
     .filter(stop => refusal(stop.details, ships_at) is none)
     .min_by(stop => on_sale_from(stop.details, ships_at))
 }
+
+// The deadline for a parcel to leave the printer for this stop, and be on sale when those doors
+// open. At that show's own stop it must come by the doors, and at an earlier one before the band
+// leaves.
+pub fn ship_by(stop: Details, doors_at: Moment) -> Moment {
+  min(doors_at, stop.leaves_at) - days(stop.transit_days)
+}
+
+// Of the stops that would have a parcel on sale when those doors open, the one with the latest
+// deadline. The earlier stop wins a tie.
+pub fn last_chance(route: [Stop], doors_at: Moment, ships_at: Moment) -> Stop? {
+  route
+    .filter(stop => refusal(stop.details, ships_at) is none)
+    .filter(stop => on_sale_from(stop.details, ships_at) <= doors_at)
+    .min_by(stop => (doors_at - ship_by(stop.details, doors_at), stop.details.doors_at))
+}

@@ -49,3 +49,22 @@ test "a parcel has until the doors, or if it's too late for those, until the ban
   expect time_to_spare(stop(2, 2).details, hour(19)) == 0s
   expect time_to_spare(stop(2, 2).details, hour(20)) == 3h
 }
+
+test "the last chance is at the stop with the latest deadline, which needn't be the last stop" {
+  (doors_at, closed) = (hour(9 * 24 + 19), stop(8, 0, accepts_parcels: false))
+  expect last_chance([stop(9, 2), stop(6, 0), closed, stop(10, 0)], doors_at, hour(0)) == stop(9, 2)
+  expect last_chance([stop(9, 3), stop(6, 0), closed], doors_at, hour(0)) == stop(6, 0)
+  expect last_chance([stop(7, 1), stop(6, 0), stop(8, 2)], doors_at, hour(0)) == stop(6, 0)
+  expect last_chance([closed, stop(10, 0)], doors_at, hour(0)) is none
+}
+
+test "at the very deadline, a tie isn't won by a stop that the band would just be leaving" {
+  (show, deadline) = (stop(3, 2), hour(24 + 19))
+  earlier = Stop {
+    ..stop(1, 0),
+    details: Details { ..stop(1, 0).details, doors_at: hour(24), leaves_at: deadline },
+  }
+
+  expect last_chance([earlier, show], show.details.doors_at, deadline - 1us) == earlier
+  expect last_chance([earlier, show], show.details.doors_at, deadline) == show
+}
