@@ -152,7 +152,7 @@ spec fn Outlook.asked(self, sku_id: Uuid, show: Int) -> Int {
   min(count.gone, @known_after(sku_id, show) + @known_to_come(sku_id, show))
 }
 
-spec fn Outlook.left_after(self, sku_id: Uuid, shows: Int) -> Int {
+pub spec fn Outlook.left_after(self, sku_id: Uuid, shows: Int) -> Int {
   claim result >= @known_after(sku_id, shows)
 
   if shows <= 0 { return @held_by(sku_id, 0) }
@@ -174,6 +174,22 @@ pub spec fn Outlook.missed_over(self, sku_id: Uuid, shows: Int) -> Int {
 // The sales that are missed at this show and all that follow it.
 pub spec fn Outlook.missed_from(self, sku_id: Uuid, show: Int) -> Int {
   @missed_over(sku_id, @ahead.size) - @missed_over(sku_id, show)
+}
+
+// The sales at one show that are saved by a reprint that's on sale from `first_show` on.
+pub spec fn Outlook.saved_at(self, sku_id: Uuid, first_show: Int, show: Int) -> Int {
+  claim result >= 0
+
+  if show < first_show { 0 } else { @missed_over(sku_id, show + 1) - @missed_over(sku_id, show) }
+}
+
+pub spec fn Outlook.is_shortfall(self, lack: Shortfall, sku_id: Uuid, first_show: Int) -> Bool {
+  lack.missed_anyway == @missed_over(sku_id, first_show)
+    and lack.reprint == @missed_from(sku_id, first_show)
+    and lack.reprint >= 0
+    and lack.left == @left_after(sku_id, @ahead.size)
+    and lack.saved.size == @ahead.size
+    and every show, saved in lack.saved { saved == @saved_at(sku_id, first_show, show) }
 }
 
 // All that the counts at this many shows say is gone.
@@ -406,15 +422,17 @@ fn Outlook.nights(self, sku: Sku, rate: Rate) -> List<Night> {
 pub fn Outlook.shortfall(self, sku: Sku, first_show: Size) -> Shortfall? {
   require first_show <= @ahead.size
   claim (result is not none) == @has_rate(sku.id.value)
-  claim if result is some(lack) {
-    lack.missed_anyway == @missed_over(sku.id.value, first_show)
-      and lack.reprint == @missed_from(sku.id.value, first_show)
-      and lack.reprint >= 0
-  }
+  claim if result is some(lack) { @is_shortfall(lack, sku.id.value, first_show) }
 
   nights = @nights(sku, try @rate(sku))
-  proof follows_projection(self, sku.id.value, nights, first_show)
-  proof follows_projection(self, sku.id.value, nights, nights.size)
+  spec stock = @held_by(sku.id.value, 0)
+  prove every shows in 0..=nights.size {
+    projection.left_after(stock, nights[..shows]) == @left_after(sku.id.value, shows)
+      and projection.missed_over(stock, nights[..shows]) == @missed_over(sku.id.value, shows)
+  } by {
+    follows_projection(self, sku.id.value, nights, shows)
+  }
+
   projection.shortfall(@on_hand(sku, 0), nights, first_show)
 }
 

@@ -128,15 +128,54 @@ spec fn units_in(lines: [OrderLine], sku_id: Uuid) -> Int {
   lines.sum(line => if line.sku_id == sku_id { line.units } else { 0 })
 }
 
-// It has a unit for each sale of this item that would be missed from that show on, and no others.
+spec fn total_of(lines: [OrderLine]) -> Int { lines.sum(line => line.units) }
+
+// It's in whole packs, meets the minimum, and has a unit for each sale of this item that would be
+// missed from that show on. Take away any one pack, and one of those fails.
 spec fn is_order_for(order: Order, item: Item, outlook: Outlook, first_show: Int) -> Bool {
+  (pack, min_run) = (item.pack else 1, item.min_run else 0)
   order.item_id == item.id.value
-    and (every line in order.lines { line.units > 0 })
-    and every sku_id: Uuid {
-      units_in(order.lines, sku_id) == item.skus.sum(sku => {
-        if sku.id.value == sku_id { outlook.missed_from(sku_id, first_show) } else { 0 }
-      })
+    and total_of(order.lines) >= min_run
+    and (every sku in item.skus {
+      units_in(order.lines, sku.id.value) >= outlook.missed_from(sku.id.value, first_show)
+    })
+    and every line in order.lines {
+      line.units > 0
+        and line.units % pack == 0
+        and (any sku in item.skus { sku.id.value == line.sku_id })
+        and (line.units - pack < outlook.missed_from(line.sku_id, first_show)
+          or total_of(order.lines) - pack < min_run)
     }
+}
+
+// The lines have the run's units of each size, and no others.
+spec fn are_lines_of(lines: [OrderLine], skus: [Sku], run: [Int]) -> Bool {
+  run.size == skus.size and every sku_id: Uuid {
+    units_in(lines, sku_id)
+      == range_list(0, run.size).sum(at => if skus[at].id.value == sku_id { run[at] } else { 0 })
+  }
+}
+
+spec fn are_wants_of(wants: [Want], item: Item, outlook: Outlook, first_show: Int) -> Bool {
+  wants.size == item.skus.size and every at, sku in item.skus {
+    wants[at].need == outlook.missed_from(sku.id.value, first_show) and match outlook.rate(sku) {
+      none => wants[at].rate.sold == 0
+      some(rate) => wants[at].rate == rate
+        and wants[at].left == outlook.left_after(sku.id.value, outlook.ahead.size)
+    }
+  }
+}
+
+// Each size is printed by printing's rules, going by the forecast.
+spec fn is_run_for(lines: [OrderLine], item: Item, outlook: Outlook, first_show: Int) -> Bool {
+  opaque
+  any wants: List<Want> {
+    are_wants_of(wants, item, outlook, first_show) and any run: List<Int> {
+      are_lines_of(lines, item.skus, run)
+        and printing.is_least_run(run, wants, item.pack else 1, item.min_run else 0)
+        and printing.has_fair_spares(run, wants, item.pack else 1)
+    }
+  }
 }
 
 spec fn runs_short(item: Item, outlook: Outlook, from_show: Int) -> Bool {
@@ -172,6 +211,7 @@ fn plan_item(item: Item, outlook: Outlook, route: [Stop]) -> ItemPlan {
         and order.stop_id == stop.id
         and is_ship_to(ship_to, stop, item, outlook)
         and is_order_for(order, item, outlook, first_to_sell(item, outlook, stop))
+        and is_run_for(order.lines, item, outlook, first_to_sell(item, outlook, stop))
         and are_plans_of(result.skus, item, outlook, first_to_sell(item, outlook, stop))
     }
   }
@@ -191,7 +231,8 @@ fn plan_item(item: Item, outlook: Outlook, route: [Stop]) -> ItemPlan {
   // With no stop to send it to, no show can sell a reprint.
   prove catching_up is not none
   CatchUp { stop, ship_to, .. } = catching_up else never
-  run = printing.run(prospects.map(each => each.want()), item.pack else 1, item.min_run else 0)
+  wants = prospects.map(each => each.want())
+  run = printing.run(wants, item.pack else 1, item.min_run else 0)
   order = Order { item_id: plan.item_id, stop_id: stop.id, lines: order_lines(item.skus, run) }
   cost = item.unit_cost.map(unit_cost => worth.cost(run, unit_cost))
   saves = saved_over(outlook.ahead, item.kind, prospects)
@@ -199,7 +240,9 @@ fn plan_item(item: Item, outlook: Outlook, route: [Stop]) -> ItemPlan {
   last_call = last_call_for(needed_at, item, outlook, route)
   verdict = advice(cost, saves, item.notice_days, last_call.order_before - outlook.now)
 
+  prove are_wants_of(wants, item, outlook, first_show)
   prove is_order_for(order, item, outlook, first_show)
+  prove is_run_for(order.lines, item, outlook, first_show)
   ItemPlan { ..plan, verdict, ship_to, order, cost, saves, last_call }
 }
 
@@ -240,8 +283,25 @@ fn saved_over(shows: [Stop], kind: Kind, prospects: [Prospect]) -> Worth {
 }
 
 fn order_lines(skus: [Sku], run: [Int]) -> List<OrderLine> {
+  require run.size == skus.size
+  proved require every units in run { units >= 0 }
+  claim are_lines_of(result, skus, run) and total_of(result) == run.sum()
+  claim every at, sku in skus { units_in(result, sku.id.value) >= run[at] }
+  claim every line in result {
+    line.units > 0
+      and any at in 0..run.size { line.sku_id == skus[at].id.value and line.units == run[at] }
+  }
+
   var lines = List<OrderLine>()
   for at, units in run {
+    invariant are_lines_of(lines, skus[..at], run[..at]) and total_of(lines) == run[..at].sum()
+    invariant every done in 0..at { units_in(lines, skus[done].id.value) >= run[done] }
+    invariant every line in lines {
+      line.units > 0 and any done in 0..at {
+        line.sku_id == skus[done].id.value and line.units == run[done]
+      }
+    }
+
     if units > 0 { lines.push(OrderLine { sku_id: skus[at].id.value, units }) }
   }
 
@@ -277,7 +337,18 @@ fn catch_up(item: Item, outlook: Outlook, route: [Stop]) -> CatchUp? {
 // How a size fares over the rest of the tour. It has a `lack` if it has a rate.
 data Prospect { sku: Sku, rate: Rate?, lack: Shortfall? }
 
+spec fn is_prospect(prospect: Prospect, sku: Sku, outlook: Outlook, first_show: Int) -> Bool {
+  prospect.sku == sku and prospect.rate == outlook.rate(sku) and match prospect.lack {
+    none => not outlook.has_rate(sku.id.value)
+    some(lack) =>
+      outlook.has_rate(sku.id.value) and outlook.is_shortfall(lack, sku.id.value, first_show)
+  }
+}
+
 fn prospect_of(sku: Sku, outlook: Outlook, first_show: Size) -> Prospect {
+  require first_show <= outlook.ahead.size
+  claim is_prospect(result, sku, outlook, first_show)
+
   Prospect { sku, rate: outlook.rate(sku), lack: outlook.shortfall(sku, first_show) }
 }
 

@@ -26,6 +26,10 @@ pub fn project(stock: Count, nights: [Night]) -> List<Outcome> {
   claim result.size == nights.size
   claim every at, outcome in result { outcome.left == left_after(stock, nights[..at + 1]) }
   claim result.sum(outcome => outcome.missed) == missed_over(stock, nights)
+  claim every shows in 0..=nights.size {
+    result[..shows].sum(outcome => outcome.missed) == missed_over(stock, nights[..shows])
+  }
+
   claim every at, outcome in result {
     outcome.missed == missed_over(stock, nights[..at + 1]) - missed_over(stock, nights[..at])
   }
@@ -55,8 +59,15 @@ pub fn shortfall(stock: Count, nights: [Night], first: Size) -> Shortfall {
   require first <= nights.size
   claim result.missed_anyway == missed_over(stock, nights[..first])
   claim result.reprint >= 0
-  claim result.missed_anyway + result.reprint == missed_over(stock, nights) by {
-    splits_at(stock, nights, first)
+  claim result.missed_anyway + result.reprint == missed_over(stock, nights)
+  claim result.left == left_after(stock, nights) and result.saved.size == nights.size
+  claim every at, saved in result.saved {
+    saved
+      == if at < first {
+        0
+      } else {
+        missed_over(stock, nights[..at + 1]) - missed_over(stock, nights[..at])
+      }
   }
 
   // With that many more, no sale is missed from then on. With any fewer, some are.
@@ -69,6 +80,7 @@ pub fn shortfall(stock: Count, nights: [Night], first: Size) -> Shortfall {
 
   outcomes = project(stock, nights)
   spec left = left_after(stock, nights[..first])
+  proof splits_at(stock, nights, first)
   prove every extra: Int {
     if extra >= 0 {
       missed_over(left + extra, nights[first..])
