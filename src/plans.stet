@@ -16,6 +16,8 @@ import ./stops { Stop }
 import ./terms { Kind, NoticeDays }
 import ./worth { Worth }
 
+part proofs/plans
+
 pub fn add_routes(edit router: http.Router<Text>) {
   router.query("GET /tours/:tour/reprint-plan", show_plan)
 }
@@ -178,6 +180,73 @@ spec fn is_run_for(lines: [OrderLine], item: Item, outlook: Outlook, first_show:
   }
 }
 
+// The saved sales at one show, at the price list and in cents.
+spec fn sales_saved(item: Item, outlook: Outlook, first_show: Int, show: Int) -> Int {
+  item.skus.sum(sku => outlook.saved_at(sku.id.value, first_show, show) * sku.price.units)
+}
+
+// What the band keeps of those, over this many shows.
+spec fn kept_over(item: Item, outlook: Outlook, first_show: Int, shows: Int) -> Int {
+  last = outlook.ahead.get(shows - 1) else return 0
+  kept_over(item, outlook, first_show, shows - 1) + worth.after_cut(
+    sales_saved(item, outlook, first_show, shows - 1),
+    last.details.cut_percent,
+    item.kind,
+  )
+}
+
+spec fn saves_a_sale(item: Item, outlook: Outlook, first_show: Int, show: Int) -> Bool {
+  any sku in item.skus { outlook.saved_at(sku.id.value, first_show, show) > 0 }
+}
+
+spec fn is_first_saved(show: Int, item: Item, outlook: Outlook, first_show: Int) -> Bool {
+  0 <= show < outlook.ahead.size
+    and saves_a_sale(item, outlook, first_show, show)
+    and every earlier in 0..show { not saves_a_sale(item, outlook, first_show, earlier) }
+}
+
+spec fn is_last_call_for(
+  call: LastCall,
+  show: Stop,
+  item: Item,
+  outlook: Outlook,
+  route: [Stop],
+) -> Bool {
+  call.needed_at == show.id and call.order_before >= outlook.now and any stop in route {
+    shipping.is_last_chance(stop, route, show.details.doors_at, shipping_time(item, outlook))
+      and call.stop_id == stop.id
+      and call.venue == stop.details.venue
+      and call.order_before + 24h * (item.print_days else 0)
+        == shipping.ship_by(stop.details, show.details.doors_at)
+  }
+}
+
+spec fn is_advice_in(
+  plan: ItemPlan,
+  item: Item,
+  outlook: Outlook,
+  route: [Stop],
+  first_show: Int,
+) -> Bool {
+  order = plan.order else return false
+  saves = plan.saves else return false
+  call = plan.last_call else return false
+  costs_more = plan.cost is some(cost) and cost.cents > saves.cents
+  can_wait = item.notice_days is some(notice) and call.order_before - outlook.now > 24h * notice
+
+  (plan.cost is none) == (item.unit_cost is none)
+    and (if plan.cost is some(cost) and item.unit_cost is some(unit_cost) {
+      cost.cents == total_of(order.lines) * unit_cost.units
+    })
+    and saves.cents == kept_over(item, outlook, first_show, outlook.ahead.size)
+    and (any at, show in outlook.ahead {
+      is_first_saved(at, item, outlook, first_show)
+        and is_last_call_for(call, show, item, outlook, route)
+    })
+    and (plan.verdict is :not_worth_it) == costs_more
+    and (plan.verdict is :wait) == (can_wait and not costs_more)
+}
+
 spec fn runs_short(item: Item, outlook: Outlook, from_show: Int) -> Bool {
   any sku in item.skus { outlook.missed_from(sku.id.value, from_show) > 0 }
 }
@@ -212,11 +281,15 @@ fn plan_item(item: Item, outlook: Outlook, route: [Stop]) -> ItemPlan {
         and is_ship_to(ship_to, stop, item, outlook)
         and is_order_for(order, item, outlook, first_to_sell(item, outlook, stop))
         and is_run_for(order.lines, item, outlook, first_to_sell(item, outlook, stop))
+        and is_advice_in(result, item, outlook, route, first_to_sell(item, outlook, stop))
         and are_plans_of(result.skus, item, outlook, first_to_sell(item, outlook, stop))
     }
   }
 
   claim if not can_help { are_plans_of(result.skus, item, outlook, outlook.ahead.size) }
+  claim if not can_help {
+    result.cost is none and result.saves is none and result.last_call is none
+  }
 
   catching_up = catch_up(item, outlook, route)
   first_show = catching_up?.first_show else outlook.ahead.size
@@ -243,6 +316,11 @@ fn plan_item(item: Item, outlook: Outlook, route: [Stop]) -> ItemPlan {
   prove are_wants_of(wants, item, outlook, first_show)
   prove is_order_for(order, item, outlook, first_show)
   prove is_run_for(order.lines, item, outlook, first_show)
+  prove is_first_saved(needed_at, item, outlook, first_show)
+  prove saves.cents == kept_over(item, outlook, first_show, outlook.ahead.size) by {
+    prospects_are_kept(prospects, item, outlook, first_show, outlook.ahead.size)
+  }
+
   ItemPlan { ..plan, verdict, ship_to, order, cost, saves, last_call }
 }
 
@@ -255,7 +333,16 @@ fn advice(cost: Worth?, saves: Worth, notice_days: NoticeDays?, time_left: Durat
 
 // The position of the first show at which a sale is saved.
 fn first_saved(shows: [Stop], prospects: [Prospect]) -> Size {
+  claim result < shows.size and any each in prospects { each.saves_on(result) > 0 }
+  claim every earlier in 0..result {
+    every each in prospects { each.saves_on(earlier) == 0 }
+  }
+
   for at in 0..shows.size {
+    invariant every earlier in 0..at {
+      every each in prospects { each.saves_on(earlier) == 0 }
+    }
+
     if prospects.any(each => each.saved_at(at) > 0) { return at }
   }
 
@@ -263,6 +350,9 @@ fn first_saved(shows: [Stop], prospects: [Prospect]) -> Size {
 }
 
 fn last_call_for(show: Size, item: Item, outlook: Outlook, route: [Stop]) -> LastCall {
+  require show < outlook.ahead.size
+  claim is_last_call_for(result, outlook.ahead[show], item, outlook, route)
+
   (needed_at, doors_at) = (outlook.ahead[show].id, outlook.ahead[show].details.doors_at)
   at_printer = shipping.days(item.print_days else panic("it has an order"))
   Stop { id, details } = shipping.last_chance(route, doors_at, outlook.now + at_printer)
@@ -273,8 +363,12 @@ fn last_call_for(show: Size, item: Item, outlook: Outlook, route: [Stop]) -> Las
 
 // The cut is rounded once for each show, as it will be when that night is settled.
 fn saved_over(shows: [Stop], kind: Kind, prospects: [Prospect]) -> Worth {
+  claim result.cents == kept_from(prospects, kind, shows, shows.size)
+
   var cents: i128 = 0
   for at, show in shows {
+    invariant cents == kept_from(prospects, kind, shows, at)
+
     sales = Worth { cents: prospects.sum(each => i128(each.saved_at(at)) * each.sku.price.units) }
     cents += worth.kept(sales, show.details.cut_percent, kind).cents
   }
@@ -362,7 +456,11 @@ fn Prospect.plan(self) -> SkuPlan {
   SkuPlan { sku_id: @sku.id.value, size: @sku.size, need }
 }
 
-fn Prospect.saved_at(self, show: Size) -> Count { (@lack else return 0).saved[show] }
+fn Prospect.saved_at(self, show: Size) -> Count {
+  claim result == @saves_on(show)
+
+  (@lack else return 0).saved[show]
+}
 
 // A size with no rate is printed as one that doesn't sell is, which is not at all.
 fn Prospect.want(self) -> Want {

@@ -115,16 +115,52 @@ pub fn catch_up(route: [Stop], ships_at: Moment) -> Stop? {
     .min_by(stop => on_sale_from(stop.details, ships_at))
 }
 
+// A parcel that's sent to this stop is on sale when those doors open.
+pub spec fn is_in_time(doors_at: Moment, stop: Details, ships_at: Moment) -> Bool {
+  reaches(stop, ships_at) and can_sell(doors_at, stop, ships_at)
+}
+
+// A parcel that ships any sooner than the deadline is in time, and one that ships any later isn't.
+pub spec fn is_deadline(deadline: Moment, doors_at: Moment, stop: Details) -> Bool {
+  every ships_at: Moment {
+    (if ships_at < deadline { is_in_time(doors_at, stop, ships_at) })
+      and if ships_at > deadline { not is_in_time(doors_at, stop, ships_at) }
+  }
+}
+
 // The deadline for a parcel to leave the printer for this stop, and be on sale when those doors
 // open. At that show's own stop it must come by the doors, and at an earlier one before the band
 // leaves.
 pub fn ship_by(stop: Details, doors_at: Moment) -> Moment {
+  claim if stop.accepts_parcels and stop.doors_at <= doors_at {
+    is_deadline(result, doors_at, stop)
+  }
+
   min(doors_at, stop.leaves_at) - days(stop.transit_days)
+}
+
+pub spec fn is_last_chance(
+  chosen: Stop,
+  route: [Stop],
+  doors_at: Moment,
+  ships_at: Moment,
+) -> Bool {
+  deadline = ship_by(chosen.details, doors_at)
+  route.has(chosen) and is_in_time(doors_at, chosen.details, ships_at) and every stop in route {
+    if is_in_time(doors_at, stop.details, ships_at) {
+      ship_by(stop.details, doors_at) < deadline
+        or (ship_by(stop.details, doors_at) == deadline
+          and chosen.details.doors_at <= stop.details.doors_at)
+    }
+  }
 }
 
 // Of the stops that would have a parcel on sale when those doors open, the one with the latest
 // deadline. The earlier stop wins a tie.
 pub fn last_chance(route: [Stop], doors_at: Moment, ships_at: Moment) -> Stop? {
+  claim (result is none) == every stop in route { not is_in_time(doors_at, stop.details, ships_at) }
+  claim if result is some(chosen) { is_last_chance(chosen, route, doors_at, ships_at) }
+
   route
     .filter(stop => refusal(stop.details, ships_at) is none)
     .filter(stop => on_sale_from(stop.details, ships_at) <= doors_at)

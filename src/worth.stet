@@ -20,11 +20,27 @@ pub Worth is StandIn {
 }
 
 pub fn cost(run: [Int], unit_cost: Price) -> Worth {
+  claim result.cents == run.sum() * unit_cost.units
+
   Worth { cents: run.sum(units => i128(units)) * unit_cost.units }
+}
+
+// The cut is rounded down to the cent. Rates are in hundredths of a percent.
+pub spec fn after_cut(cents: Int, rates: CutRates, kind: Kind) -> Int {
+  match kind {
+    :apparel => cents - cents * rates.apparel.units / 10_000
+    :music => cents - cents * rates.music.units / 10_000
+    :other => cents - cents * rates.other.units / 10_000
+  }
 }
 
 // What's left of one show's sales of an item, after the venue's cut.
 pub fn kept(sales: Worth, rates: CutRates, kind: Kind) -> Worth {
+  claim result.cents == after_cut(sales.cents, rates, kind)
+
+  // The band is never promised more than the fans would pay.
+  claim result.cents <= sales.cents
+
   Worth { cents: sales.cents - sales.cents * rate_for(rates, kind).units / 10_000 }
 }
 

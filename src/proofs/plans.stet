@@ -1,0 +1,31 @@
+// The terms and lemmas that only the plans' proofs use.
+part of plans
+
+spec fn Prospect.saves_on(self, show: Int) -> Int {
+  lack = @lack else return 0
+  lack.saved.get(show) else 0
+}
+
+spec fn kept_from(prospects: [Prospect], kind: Kind, ahead: [Stop], shows: Int) -> Int {
+  last = ahead.get(shows - 1) else return 0
+  sales = prospects.sum(each => each.saves_on(shows - 1) * each.sku.price.units)
+  kept_from(prospects, kind, ahead, shows - 1)
+    + worth.after_cut(sales, last.details.cut_percent, kind)
+}
+
+proof fn prospects_are_kept(
+  prospects: [Prospect],
+  item: Item,
+  outlook: Outlook,
+  first_show: Int,
+  shows: Int,
+) {
+  require prospects.size == item.skus.size and 0 <= shows <= outlook.ahead.size
+  require every at, sku in item.skus { is_prospect(prospects[at], sku, outlook, first_show) }
+  claim kept_from(prospects, item.kind, outlook.ahead, shows)
+    == kept_over(item, outlook, first_show, shows)
+
+  if shows > 0 {
+    prospects_are_kept(prospects, item, outlook, first_show, shows - 1)
+  }
+}
