@@ -55,6 +55,17 @@ pub proof fn sells_after_shipping(ahead: InOrder, stop: Details, ships_at: Momen
   }
 }
 
+pub proof fn sells_from_first(ahead: InOrder, stop: Details, ships_at: Moment, at: Int) {
+  claim if ahead.get(at) is some(show) {
+    (at >= first_to_sell(ahead, stop, ships_at)) == can_sell(show.details.doors_at, stop, ships_at)
+  }
+}
+
+pub proof fn later_never_sells_sooner(ahead: [Stop], stop: Details, sooner: Moment, later: Moment) {
+  require sooner <= later
+  claim first_to_sell(ahead, stop, sooner) <= first_to_sell(ahead, stop, later)
+}
+
 // How many of these shows open before a parcel's goods are on sale.
 pub fn shows_before(ahead: InOrder, stop: Details, ships_at: Moment) -> Size {
   claim result == first_to_sell(ahead, stop, ships_at)

@@ -29,3 +29,11 @@ proof fn prospects_are_kept(
     prospects_are_kept(prospects, item, outlook, first_show, shows - 1)
   }
 }
+
+proof fn none_missed_between(outlook: Outlook, sku_id: Uuid, first_show: Int, shows: Int) {
+  require 0 <= first_show <= shows
+  require every show in 0..shows { outlook.saved_at(sku_id, first_show, show) == 0 }
+  claim outlook.missed_over(sku_id, shows) == outlook.missed_over(sku_id, first_show)
+
+  if shows > first_show { none_missed_between(outlook, sku_id, first_show, shows - 1) }
+}
