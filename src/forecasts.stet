@@ -163,7 +163,7 @@ pub spec fn Outlook.left_after(self, sku_id: Uuid, shows: Int) -> Int {
 // The sales that are missed over this many shows.
 pub spec fn Outlook.missed_over(self, sku_id: Uuid, shows: Int) -> Int {
   claim result >= 0
-  claim if not @has_rate(sku_id) { result == 0 }
+  claim if (@rates.get(sku_id)?.sold else 0) == 0 { result == 0 }
 
   if shows <= 0 { return 0 }
   last = shows - 1

@@ -309,7 +309,17 @@ fn plan_item(item: Item, outlook: Outlook, route: [Stop]) -> ItemPlan {
   order = Order { item_id: plan.item_id, stop_id: stop.id, lines: order_lines(item.skus, run) }
   cost = item.unit_cost.map(unit_cost => worth.cost(run, unit_cost))
   saves = saved_over(outlook.ahead, item.kind, prospects)
+  prove any show in 0..outlook.ahead.size { saves_a_sale(item, outlook, first_show, show) } by {
+    short_item_has_a_sale_to_save(item, outlook, first_show)
+  }
+
   needed_at = first_saved(outlook.ahead, prospects)
+  proof shipping.sells_from_first(
+    outlook.ahead,
+    stop.details,
+    shipping_time(item, outlook),
+    needed_at,
+  )
   last_call = last_call_for(needed_at, item, outlook, route)
   verdict = advice(cost, saves, item.notice_days, last_call.order_before - outlook.now)
 
@@ -333,6 +343,10 @@ fn advice(cost: Worth?, saves: Worth, notice_days: NoticeDays?, time_left: Durat
 
 // The position of the first show at which a sale is saved.
 fn first_saved(shows: [Stop], prospects: [Prospect]) -> Size {
+  proved require any at in 0..shows.size {
+    any each in prospects { each.saves_on(at) > 0 }
+  }
+
   claim result < shows.size and any each in prospects { each.saves_on(result) > 0 }
   claim every earlier in 0..result {
     every each in prospects { each.saves_on(earlier) == 0 }
@@ -346,17 +360,24 @@ fn first_saved(shows: [Stop], prospects: [Prospect]) -> Size {
     if prospects.any(each => each.saved_at(at) > 0) { return at }
   }
 
-  panic("an order saves a sale")
+  never
 }
 
 fn last_call_for(show: Size, item: Item, outlook: Outlook, route: [Stop]) -> LastCall {
-  require show < outlook.ahead.size
+  proved require show < outlook.ahead.size and item.print_days is not none
+  proved require any stop in route {
+    shipping.is_in_time(
+      outlook.ahead[show].details.doors_at,
+      stop.details,
+      shipping_time(item, outlook),
+    )
+  }
+
   claim is_last_call_for(result, outlook.ahead[show], item, outlook, route)
 
   (needed_at, doors_at) = (outlook.ahead[show].id, outlook.ahead[show].details.doors_at)
-  at_printer = shipping.days(item.print_days else panic("it has an order"))
-  Stop { id, details } = shipping.last_chance(route, doors_at, outlook.now + at_printer)
-    else panic("the order's own stop is in time")
+  at_printer = shipping.days(item.print_days else never)
+  Stop { id, details } = shipping.last_chance(route, doors_at, outlook.now + at_printer) else never
   order_before = shipping.ship_by(details, doors_at) - at_printer
   LastCall { needed_at, order_before, stop_id: id, venue: details.venue }
 }

@@ -43,6 +43,7 @@ pub spec fn has_fair_spares(units: [Int], wants: [Want], pack: Pack) -> Bool {
 
 // The units to print of each size.
 pub fn run(wants: [Want], pack: Pack, min_run: Int) -> List<Int> {
+  proved require any want in wants { want.rate.sold > 0 }
   claim is_least_run(result, wants, pack, min_run) and has_fair_spares(result, wants, pack)
 
   var units = wants.map(want => want.need.round_up(pack))
@@ -57,7 +58,7 @@ pub fn run(wants: [Want], pack: Pack, min_run: Int) -> List<Int> {
 
     invariant has_fair_spares(units, wants, pack)
 
-    at = least_covered(wants, units) else panic("a size that runs short has a rate above 0")
+    at = least_covered(wants, units) else never
     units[at] += pack
     total += pack
   }

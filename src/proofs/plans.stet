@@ -37,3 +37,17 @@ proof fn none_missed_between(outlook: Outlook, sku_id: Uuid, first_show: Int, sh
 
   if shows > first_show { none_missed_between(outlook, sku_id, first_show, shows - 1) }
 }
+
+proof fn short_item_has_a_sale_to_save(item: Item, outlook: Outlook, first_show: Int) {
+  spec all_shows = outlook.ahead.size
+
+  require 0 <= first_show <= all_shows and runs_short(item, outlook, first_show)
+
+  claim any show in 0..all_shows { saves_a_sale(item, outlook, first_show, show) }
+
+  if every show in 0..all_shows { not saves_a_sale(item, outlook, first_show, show) } {
+    prove every sku in item.skus { outlook.missed_from(sku.id.value, first_show) == 0 } by {
+      none_missed_between(outlook, sku.id.value, first_show, all_shows)
+    }
+  }
+}
