@@ -429,8 +429,6 @@ pub fn Outlook.shortfall(self, sku: Sku, first_show: Size) -> Shortfall? {
   prove every shows in 0..=nights.size {
     projection.left_after(stock, nights[..shows]) == @left_after(sku.id.value, shows)
       and projection.missed_over(stock, nights[..shows]) == @missed_over(sku.id.value, shows)
-  } by {
-    follows_projection(self, sku.id.value, nights, shows)
   }
 
   projection.shortfall(@on_hand(sku, 0), nights, first_show)

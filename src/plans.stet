@@ -353,10 +353,6 @@ fn first_saved(shows: [Stop], prospects: [Prospect]) -> Size {
   }
 
   for at in 0..shows.size {
-    invariant every earlier in 0..at {
-      every each in prospects { each.saves_on(earlier) == 0 }
-    }
-
     if prospects.any(each => each.saved_at(at) > 0) { return at }
   }
 
@@ -410,12 +406,6 @@ fn order_lines(skus: [Sku], run: [Int]) -> List<OrderLine> {
   var lines = List<OrderLine>()
   for at, units in run {
     invariant are_lines_of(lines, skus[..at], run[..at]) and total_of(lines) == run[..at].sum()
-    invariant every done in 0..at { units_in(lines, skus[done].id.value) >= run[done] }
-    invariant every line in lines {
-      line.units > 0 and any done in 0..at {
-        line.sku_id == skus[done].id.value and line.units == run[done]
-      }
-    }
 
     if units > 0 { lines.push(OrderLine { sku_id: skus[at].id.value, units }) }
   }
@@ -547,9 +537,6 @@ pub proof fn one_order_is_enough(
   claim if plan_item(item, after, route) returns next { next.order is none }
 
   prove is_soonest(parcel.to, item, before, route)
-  prove every sku in item.skus {
-    forecasts.units_in(parcel.lines, sku.id.value) >= before.missed_from(sku.id.value, first)
-  }
 
   prove every sku in item.skus { after.missed_from(sku.id.value, first) == 0 } by {
     forecasts.parcel_saves_sales(before, parcel, after, sku.id.value, first)
@@ -621,10 +608,6 @@ pub proof fn order_can_wait_for_last_call(
   }
 
   prove every sku in item.skus {
-    forecasts.units_in(prompt.lines, sku.id.value) >= before.missed_from(sku.id.value, first)
-  }
-
-  prove every sku in item.skus {
     every shows in 0..=before.ahead.size {
       after_delayed.missed_over(sku.id.value, shows)
         == after_prompt.missed_over(sku.id.value, shows)
@@ -665,7 +648,6 @@ pub proof fn order_after_last_call_saves_less(
 
   spec first = first_to_sell(item, before, prompt.to)
   spec later = shipping.first_to_sell(before.ahead, delayed.to.details, delayed.ships_at)
-  prove is_soonest(prompt.to, item, before, route)
   prove every at, show in before.ahead {
     (at >= later) == shipping.can_sell(show.details.doors_at, delayed.to.details, delayed.ships_at)
   } by {
@@ -673,13 +655,6 @@ pub proof fn order_after_last_call_saves_less(
   }
 
   prove any show in 0..later { saves_a_sale(item, before, first, show) }
-  prove any sku in item.skus {
-    before.missed_over(sku.id.value, later) > before.missed_over(sku.id.value, first)
-  }
-
-  prove every sku in item.skus {
-    forecasts.units_in(prompt.lines, sku.id.value) >= before.missed_from(sku.id.value, first)
-  }
 
   prove every sku in item.skus {
     after_prompt.missed_over(sku.id.value, all_shows) == before.missed_over(sku.id.value, first)

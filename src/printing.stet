@@ -50,6 +50,8 @@ pub fn run(wants: [Want], pack: Pack, min_run: Int) -> List<Int> {
   var total = units.sum(each => i128(each))
   while total < min_run {
     invariant units.size == wants.size and total == units.sum()
+
+    // A pack is only added while the total is short, so none of them can be spared.
     invariant every at, want in wants {
       units[at] % pack == 0
         and units[at] >= want.need

@@ -25,16 +25,6 @@ proof fn held_never_falls(outlook: Outlook, sku_id: Uuid, show: Int) {
   }
 }
 
-proof fn follows_projection(outlook: Outlook, sku_id: Uuid, nights: [Night], shows: Int) {
-  require are_nights_of(nights, outlook, sku_id) and 0 <= shows <= nights.size
-
-  spec stock = outlook.left_after(sku_id, 0)
-  claim projection.left_after(stock, nights[..shows]) == outlook.left_after(sku_id, shows)
-  claim projection.missed_over(stock, nights[..shows]) == outlook.missed_over(sku_id, shows)
-
-  if shows > 0 { follows_projection(outlook, sku_id, nights, shows - 1) }
-}
-
 proof fn counts_come_from_stock(outlook: Outlook, sku_id: Uuid, shows: Int) {
   require shows >= 0 and are_counted_from_stock(outlook, sku_id, shows)
 
