@@ -66,7 +66,7 @@ The rest are under `/tours/:tour`, for that tour's crew. Those in **bold** are f
 |-|-|
 | **`POST /invitations`**, **`PUT /crew/:account`** | `job`, which is `seller` or `manager` |
 | `GET /crew`, **`DELETE /crew/:account`** | |
-| `GET /items`, **`POST /items`**, **`PATCH /items/:id`** | `name`, `kind` (`apparel`, `music` or `other`), `print_days` if it can be reprinted, and for a new one, `skus` |
+| `GET /items`, **`POST /items`**, **`PATCH /items/:id`** | `name`, `kind` (`apparel`, `music` or `other`), `print_days` if it can be reprinted, any of its terms (below), and for a new one, `skus` |
 | **`POST /items/:id/skus`**, **`PATCH /skus/:id`** | `size` and `price`. A SKU is one size of an item |
 | `GET /van`, `GET /van/changes`, `POST /van/changes` | `lines` of `sku_id` and `units`, which are negative to take stock off, and a `note` |
 | `GET /stops`, **`POST /stops`**, **`PATCH /stops/:id`**, **`DELETE /stops/:id`** | As in the example. `transit_days` is from the printer to that stop |
@@ -77,15 +77,27 @@ The rest are under `/tours/:tour`, for that tour's crew. Those in **bold** are f
 | `GET /stops/:id/settlement` | The settlement, or a draft if `settled_at` is null |
 | `POST /stops/:id/settlement`, **`DELETE /stops/:id/settlement`** | Settles the night, or reopens it |
 | `GET /items/:id/forecast` | For each size, its sales per attendee, and what's wanted, missed and left at each stop |
-| `GET /reprint-plan` | For each item, a `verdict`, each size's `need`, and any `ship_to` and `order` |
+| `GET /reprint-plan` | For each item, a `verdict`, each size's `need`, and any `order`, with its `ship_to`, `cost`, `saves` and `last_call` |
 | `GET /reprints`, **`POST /reprints`**, **`DELETE /reprints/:id`** | `item_id`, `stop_id` and `lines`, as in the plan's `order`. This records an order, and doesn't contact the printer |
 | **`PUT /reprints/:id/stop`** | `stop_id`, to redirect it |
 | `POST /reprints/:id/receipt`, **`DELETE /reprints/:id/receipt`** | Puts its boxes in the van, or takes them out again and leaves it on its way |
 
-A verdict is `reprint`, `enough`, `out_of_reach` (it will run short, and no reprint can arrive in
-time to help), `not_reprintable` (it will run short, and has no `print_days`) or `unknown` (a size
-has no sales to go by). A `need` has the sales that would be missed (`short`), and splits them into
-those that a `reprint` saves and those that are `missed_anyway`.
+An item's terms are `pack` (1 to 1,000: each size is printed in multiples of this), `min_run` (1 to
+10,000: the fewest units in an order), `unit_cost`, and `notice_days` (1 to 365: how long before the
+deadline to be told to order). Each is null if there's no such term. The plan's order keeps to them,
+but a manager's own needn't.
+
+An item with an order is `not_worth_it` (its `cost` is more than it `saves`), or else `wait` (its last
+call is more than `notice_days` away), or else `reprint`. One with no order is `enough`,
+`out_of_reach` (it will run short, and no reprint can arrive in time to help), `not_reprintable` (it
+will run short, and has no `print_days`) or `unknown` (a size has no sales to go by). A `need` has the
+sales that would be missed (`short`), and splits them into those that a `reprint` saves and those that
+are `missed_anyway`.
+
+`cost` is the order's units at `unit_cost`, or null without one, and `saves` is what the band would
+keep from the sales that it saves. A `last_call` has the first stop where it saves one (`needed_at`),
+the latest deadline for that (`order_before`), and the `stop_id` and `venue` to send it to by then.
+That may not be the stop in the `order`, which is the one for ordering now.
 
 A tour may have 500 stops, 500 SKUs and 2,000 entries a night, and a count, an entry or a change by
 hand may have 100,000 units of each. A reprint may have 10,000,000 of a size. src/quota.stet and
@@ -137,18 +149,30 @@ don't overflow.
 - What's missed and left at each stop, and where a size first runs out, follow from those. The
   `learned` figures in the reply are only tested.
 
-**The plan** (src/plans.stet, src/shipping.stet)
+**The plan** (src/plans.stet, src/printing.stet, src/worth.stet, src/shipping.stet)
 - An item has an order exactly when a reprint to some stop would save a sale. Its verdict and each
   size's `need` are as described above.
 - The order's stop accepts parcels and is reached before the band leaves, and no other stop would
   get the goods on sale at an earlier show.
-- The order has one unit for each sale that would be missed from that show on, and no others. A size
-  with no rate is taken to miss none.
+- The order is in whole packs, meets the minimum, and has a unit for each sale that would be missed
+  from that show on. Take away any one pack, and one of those fails. A size with no rate is taken to
+  miss none.
+- A size has a spare pack only if its rate is above 0, and without that pack it would have the least
+  cover, and be the first of any that tie.
+- `cost` is the order's units at `unit_cost`. `saves` is each show's saved sales at the price list, less
+  that stop's cut for the item's kind, which is rounded down to the cent. That this agrees with
+  settling those sales is only tested.
+- `needed_at` is the first show at which the order saves a sale. Of the stops that an order placed now
+  could reach in time for it, the last call names the one with the latest deadline, and the earlier of
+  a tie. That deadline is never in the past.
+- If nothing else changes, the same order placed any time before the last call, to its stop, reaches
+  that stop and saves the very sales that ordering now would. Any order that's placed after it, to any
+  stop that it may be sent to, leaves some size missing more.
 - Once that order is on its way, and if nothing else has changed, no size runs short from that show
   on, and the plan has no further order for the item. That `POST /reprints` saves the order with the
   plan's shipping time is only tested.
-- An order that's placed before `order_before` still reaches the stop, and the same shows can sell
-  it, given that stops don't overlap. A later one misses the band, or that stop's show.
+- An order that's placed before `ship_to`'s `order_before` still reaches that stop, and the same shows
+  can sell it, given that stops don't overlap. A later one misses the band, or that stop's show.
 
 ### Checked as it runs
 The database refuses any commit that breaks one of these, whichever route makes it. Tests try to
@@ -172,7 +196,8 @@ The server checks that the stops ahead are in order each time that it reads them
   who act at once.
 - That a receipt can be undone whenever the rules allow it, and that the plan's order is accepted at
   any size up to the limit.
+- The limits on an item's terms, and that they bind no order that a manager records.
 - That no run of requests gets a 500.
 
 src/plans.tests plays small tours an hour at a time, and compares them with the plan. test/tours.py
-plays random tours through two copies of the built server.
+plays random tours, on random terms, through two copies of the built server.
