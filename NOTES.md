@@ -79,10 +79,13 @@ None.
   tie, and one with no rate or a rate of 0 gets none.
 - `saves` values each show's saved sales at the price list, and takes off that stop's cut for the
   item's kind, rounded down to the cent once for the show. Spare units and `missed_anyway` earn nothing.
+  It and `cost` are exact however large they are.
 - The last call is the latest deadline that any stop gives for having the boxes on sale at the first
   show where they save a sale. They must reach that stop by its doors, or an earlier one before the
   band leaves, even if that one is settled. The earlier stop wins a tie, so long as an order that's
   placed now would still reach it.
+- Once a last call has passed, that show's sales are `missed_anyway`, and the plan goes by the next
+  show where it can save one. So a verdict can go from `reprint` back to `wait`.
 - An item with an order is `not_worth_it` if `cost` is more than `saves`. Otherwise it's `wait` if the
   last call is more than `notice_days` 24-hour days away, and otherwise `reprint`.
 - A manager may record an order that's off the item's terms, and changing the terms alters no reprint
