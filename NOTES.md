@@ -1,7 +1,12 @@
 # Notes
 
 ## Open questions
-None.
+- May a count of the van be refused? The ticket doesn't say so, but while a show's own counts are
+  missing, its sales would be taken for losses, and leave the van again when it's settled. Rules 5 and
+  8 forbid that, so such a count is 409 until they're entered. The cases are under Other rules.
+- Should a count of the van outrank what's entered later about the time before it? Today it doesn't.
+  If an earlier night's counts are then changed, or boxes that it counted are then received, the stock
+  moves again, and is wrong until the van is counted again.
 
 ## What must always hold
 1. What we sold is the count in, plus additions, less the count out, giveaways and damage. A night
@@ -24,6 +29,9 @@ None.
    saves every sale that ordering now would. One that's placed after it, to any stop, doesn't.
 10. The plan's order is in whole packs, meets the minimum, and covers the rest of the tour from where
     it catches up. Take away any one pack, and one of those fails.
+11. The same count of the van, sent again straight away, finds no difference.
+12. A count of the van changes no settlement, no size's sales per attendee, and no size that it
+    doesn't list.
 
 ## Other rules
 - A tour always has a manager. An invitation works once, for a week, and only while its sender is
@@ -39,6 +47,14 @@ None.
 - A night is settled with the venue's rates and the items' kinds as they are then.
 - The van's stock only drops when a night is settled. If the van never had what's gone, the night
   can't be settled until the missing load is recorded, though its draft can still be read.
+- A count of the van expects the van's list, less what went into a venue on an unsettled night and
+  hasn't come back out. So `GET /van` only comes down to the count once those nights are settled. If
+  they took more than the list has, `expected` is negative, and the difference makes up the missing load.
+- A size can't be counted in the van while an unsettled night lacks a count of it that settling would
+  need, or has more of it going out than came in. But until that show's doors open, what's been
+  counted in and not out is taken to be in the venue.
+- A count of the van that finds a difference is refused while an unsettled show whose doors have opened
+  has nothing counted in at all, unless its expected attendance is 0.
 - A SKU's rate is its units sold over the attendance, on the settled nights when it was on sale. A
   night that it sold out counts only if that raises the rate, so if it has always sold out, its best
   night sets the rate. With no such nights, it has no forecast and no reprint is suggested.
