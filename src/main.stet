@@ -18,6 +18,7 @@ import ./plans
 import ./reprints
 import ./settlements
 import ./sheets
+import ./stocktake
 import ./stops
 import ./tours
 import ./van
@@ -27,6 +28,7 @@ fn add_routes(edit router: http.Router<Text>) {
   tours.add_routes(edit router)
   items.add_routes(edit router)
   van.add_routes(edit router)
+  stocktake.add_routes(edit router)
   stops.add_routes(edit router)
   sheets.add_routes(edit router)
   settlements.add_routes(edit router)

@@ -1585,6 +1585,153 @@ test "an order just before the last call saves every sale, and one just after it
   })
 }
 
+// ## Counting the van
+
+fn Band.count_van(self, pairs: [(Text, Int)], note: Str? = none) -> Reply {
+  body = if note is some(text) { lines(pairs).put("note", text) } else { lines(pairs) }
+  @seller.post("{@path}/van/count", body.finish())
+}
+
+// Each line's expected, counted and difference.
+fn findings(reply: Reply) -> List<(Int, Int, Int)> {
+  expect reply.status() == 200
+  List.filled_by(
+    reply.int_at("lines.size"),
+    at => (
+      reply.int_at("lines.{at}.expected"),
+      reply.int_at("lines.{at}.counted"),
+      reply.int_at("lines.{at}.difference"),
+    ),
+  )
+}
+
+data ListedChange is Json {
+  id: Text,
+  sku_id: Text,
+  units: Int,
+  note: Text,
+  stop_id: Text?,
+  reprint_id: Text?,
+}
+
+fn Band.changes(self) -> List<ListedChange> {
+  json.decode<List<ListedChange>>(@seller.get("{@path}/van/changes").json_at("items"))
+}
+
+fn ShortTour.s_m_l(self) -> (Text, Text, Text) { (@sizes[0], @sizes[1], @sizes[2]) }
+
+test "a count corrects each size that differs, and finds nothing when it's sent again" {
+  with_server(() => {
+    tour = short_tour()
+    (band, (small, medium, large)) = (tour.band, tour.s_m_l())
+    (before, count) = (band.changes(), [(large, 55), (small, 28), (medium, 50)])
+    reply = band.count_van(count, note: "day off")
+    expect findings(reply) == [(53, 55, 2), (30, 28, -2), (50, 50, 0)]
+    expect List.filled_by(3, at => reply.text_at("lines.{at}.sku_id")) == [large, small, medium]
+    expect band.van() == [28, 50, 55]
+
+    after = band.changes()
+    added = after.filter(change => not before.has(change)).sorted_by(change => change.units)
+    expect added.map(change => (change.sku_id, change.units)) == [(small, -2), (large, 2)]
+    for change in added {
+      expect change.note == "day off" and change.stop_id is none and change.reprint_id is none
+    }
+
+    expect findings(band.count_van(count, note: "day off"))
+      == [(55, 55, 0), (28, 28, 0), (50, 50, 0)]
+    expect band.changes() == after
+  })
+}
+
+test "a count changes the plan, but not other sizes, a settlement or what's been learned" {
+  with_server(() => {
+    tour = short_tour()
+    (band, (_, medium, _)) = (tour.band, tour.s_m_l())
+    yesterday = band.seller.get("{band.path}/stops").text_at("items.0.id")
+    settlement = band.seller.get("{band.path}/stops/{yesterday}/settlement").body
+    expect tour.order() == (tour.b.id, [0, 30, 7])
+
+    expect findings(band.count_van([(medium, 39)])) == [(50, 39, -11)]
+    expect band.van() == [30, 39, 53] and tour.order() == (tour.b.id, [0, 41, 7])
+    expect band.seller.get("{band.path}/stops/{yesterday}/settlement").body == settlement
+    forecast = band.forecast(tour.shirt)
+    for at, sold in [10, 40, 30] {
+      expect forecast.int_at("skus.{at}.learned.sold") == sold
+      expect forecast.int_at("skus.{at}.learned.attendees") == 1000
+    }
+  })
+}
+
+test "a count may find none of a size, or have no lines" {
+  with_server(() => {
+    tour = short_tour()
+    (band, (_, _, large)) = (tour.band, tour.s_m_l())
+    expect findings(band.count_van([(large, 0)])) == [(53, 0, -53)]
+    expect band.van() == [30, 50, 0] and tour.order() == (tour.b.id, [0, 30, 60])
+
+    before = band.changes()
+    expect findings(band.count_van([])).is_empty() and band.changes() == before
+  })
+}
+
+test "a count's difference may be more than a change by hand may have" {
+  with_server(() => {
+    tour = short_tour()
+    (band, (_, medium, _)) = (tour.band, tour.s_m_l())
+    _ = band.receive(band.order(tour.shirt, tour.b, [(medium, 119_000)]).text_at("id"))
+    expect findings(band.count_van([(medium, 100)])) == [(119_050, 100, -118_950)]
+    expect band.van() == [30, 100, 53]
+    expect findings(band.count_van([(medium, 100_000)])) == [(100, 100_000, 99_900)]
+  })
+}
+
+test "a count that's refused changes nothing, even for its good lines" {
+  with_server(() => {
+    (tour, rival) = (short_tour(), new_band("bo"))
+    (band, (small, medium, _)) = (tour.band, tour.s_m_l())
+    before = band.changes()
+    for bad in [(medium, -1), (medium, 100_001), (small, 28), (rival.add_merch().medium, 1)] {
+      expect band.count_van([(small, 28), bad]).status() == 400
+    }
+
+    fraction = lines([(small, 28), (medium, 15)]).finish().replace(`"units":15`, `"units":1.5`)
+    expect band.seller.post("{band.path}/van/count", fraction).status() == 400
+    expect band.count_van([(small, 28)], note: "n".repeat(201)).status() == 400
+    expect Band { ..band, seller: rival.manager }.count_van([(small, 28)]).status() == 404
+    expect band.van() == [30, 50, 53] and band.changes() == before
+  })
+}
+
+test "only a count's differences use up the tour's lines" {
+  with_server(() => {
+    band = new_band()
+    Merch { medium, large, lp, .. } = band.add_merch()
+    with db.Pool = db.new_pool(), db.Db = test_db.of_scene() {
+      db.transaction(tx => tx.execute("""
+        insert into van_change (tour_id, sku_id, units)
+        select tour_id, id, 0 from sku, generate_series(1, 19999) where size = 'LP'
+        """))
+    }
+
+    expect band.count_van([(medium, 1), (large, 1)]).text_at("code") == "over_quota"
+    expect band.van() == [0, 0, 0]
+    expect band.count_van([(medium, 1), (large, 0), (lp, 0)]).status() == 200
+    expect band.count_van([(medium, 1), (large, 0), (lp, 0)]).status() == 200
+    expect band.count_van([(medium, 2)]).text_at("code") == "over_quota"
+    expect band.load([(medium, 1)]).text_at("code") == "over_quota" and band.van() == [1, 0, 0]
+  })
+}
+
+test "a count that's sent again after a lost reply still says what was missing" {
+  with_server(() => {
+    band = new_band()
+    Shirt { medium, .. } = band.add_shirt(loaded: 50)
+    phone = Band { ..band, seller: band.seller.with_header("idempotency-key", "k") }
+    _ = simulate(only: [:lost_reply], () => phone.count_van([(medium, 39)]))
+    expect findings(phone.count_van([(medium, 39)])) == [(50, 39, -11)] and band.van() == [39]
+  })
+}
+
 // ## What the database refuses
 // These send statements that no route does, as a new handler might if it forgot a check.
 
@@ -1757,6 +1904,7 @@ fn set_up_band(name: Str) -> Customer {
   )
   _ = band.manager.post("{band.path}/items/{merch.shirt}/skus", `{"size":"S","price":25}`)
   _ = band.load([(merch.medium, 50), (merch.large, 50), (merch.lp, 50)])
+  _ = band.count_van([(merch.medium, 50), (merch.large, 48)])
   changes = "{band.path}/van/changes"
   _ = band.seller.get("{changes}?after={band.seller.get("{changes}?limit=1").text_at("next")}")
 
@@ -1770,8 +1918,11 @@ fn set_up_band(name: Str) -> Customer {
     _ = band.enter(tonight, entry_type, merch.medium, 1)
   }
 
+  mistake = band.enter(tonight, "damage", merch.medium, 2).text_at("id")
+  _ = band.seller.delete("{tonight.path}/entries/{mistake}")
   _ = band.count_out(tonight, [(merch.medium, 10)])
   _ = band.set_takings(tonight, 100, 224)
+  _ = band.manager.delete(band.add_stop(3).path)
 
   reprint = band.order(merch.shirt, band.add_stop(20), [(merch.medium, 10)]).text_at("id")
   _ = band.redirect(reprint, band.add_stop(21))
@@ -1830,14 +1981,20 @@ test "each route keeps bands apart" {
   )
 }
 
-// The test above can't run its queries around these two routes.
-test "a seller can't add a stop, and a discount leaves the prices and the deals alone" {
+// The test above can't run its queries around these routes.
+test "a seller can't add a stop, and entries and settling leave the prices and the deals alone" {
   with_server(() => {
     band = new_band()
     (merch, stop) = (band.add_merch(), band.add_stop(1))
     before = ["items", "stops"].map(list => band.manager.get("{band.path}/{list}").body)
     expect band.seller.post("{band.path}/stops", stop_json(2)).status() == 403
-    expect band.enter(stop, "discount", merch.lp, 5).status() == 201
+    discount = band.enter(stop, "discount", merch.lp, 5)
+    expect discount.status() == 201
+    expect ["items", "stops"].map(list => band.manager.get("{band.path}/{list}").body) == before
+
+    expect band.seller.delete("{stop.path}/entries/{discount.text_at("id")}").status() == 204
+    band.play_usual_night(merch, stop)
+    expect band.settle(stop).status() == 201
     expect ["items", "stops"].map(list => band.manager.get("{band.path}/{list}").body) == before
   })
 }

@@ -147,21 +147,25 @@ type Difference = Int where -max_units <= it <= max_units
 
 data ChangeLine is Json { sku_id: Uuid, units: Difference }
 data NewChanges is Json { lines: List<ChangeLine>, note: Note = "" }
-data ChangeByHand is Row { line: ChangeLine, note: Text }
 
-// The database refuses a change that would leave less than none.
 fn add_changes(crew: Crew, edit tx: Tx, new: NewChanges) {
   items.check_skus(crew, edit tx, new.lines.map(line => line.sku_id))
+  lines = new.lines.map(line => Adjustment { sku_id: line.sku_id, units: line.units })
+  change_by_hand(crew, edit tx, lines, new.note)
+}
+
+pub data Adjustment { sku_id: Uuid, units: Int }
+data ChangeByHand is Row { line: Adjustment, note: Text }
+
+// The database refuses a change that would leave less than none.
+pub fn change_by_hand(crew: Crew, edit tx: Tx, lines: [Adjustment], note: Note) {
   by_hand = row.required(
     tx.one<Int>(
       "select count(*) from {crew.van_changes()} where stop_id is null and reprint_id is null"
     )
   )
-  Quota.van_changes.check(by_hand + new.lines.size)
-  _ = tx.insert_all(
-    crew.van_changes(),
-    new.lines.map(line => ChangeByHand { line, note: new.note }),
-  )
+  Quota.van_changes.check(by_hand + lines.size)
+  _ = tx.insert_all(crew.van_changes(), lines.map(line => ChangeByHand { line, note }))
 }
 
 // One that came of settling a night has that `stop_id`, and one that came of a reprint has its id.
