@@ -13,6 +13,9 @@ database.
     export ADMIN_TOKEN=$(openssl rand -hex 16)
     DATABASE_URL=postgres://merch:secret@localhost/merch out/main
 
+When you upgrade from a build that has no `POST /van/count`, stop every copy first, since the new one
+rewrites the table of van changes.
+
 ## A first night
 This uses curl, jq and GNU date, in a shell that has the same ADMIN_TOKEN.
 

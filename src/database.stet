@@ -232,39 +232,8 @@ pub Migrations is db.Schema {
 
     // The unique keys stop a night or a reprint from changing the van twice. These make it do so
     // once, and by the right number.
-    db_rules.always(
-      "settled_night_leaves_the_van",
-      "settlement",
-      """
-        not exists (
-          select 1 from (
-            select l.sku_id, l.count_in - coalesce(l.count_out, 0) as units from line l
-            where l.tour_id = settlement.tour_id and l.stop_id = settlement.stop_id
-            union all
-            select e.sku_id, e.units from entry e
-            where e.tour_id = settlement.tour_id and e.stop_id = settlement.stop_id
-              and e.type = 'addition'
-            union all
-            select v.sku_id, v.units from van_change v
-            where v.tour_id = settlement.tour_id and v.stop_id = settlement.stop_id
-          ) moved group by moved.sku_id having sum(moved.units) <> 0)
-        """,
-    ),
-    db_rules.always(
-      "received_reprint_joins_the_van",
-      "reprint",
-      """
-        not exists (
-          select 1 from (
-            select l.sku_id, -l.units as units from reprint_line l
-            where l.tour_id = reprint.tour_id and l.reprint_id = reprint.id
-              and reprint.received_at is not null
-            union all
-            select v.sku_id, v.units from van_change v
-            where v.tour_id = reprint.tour_id and v.reprint_id = reprint.id
-          ) moved group by moved.sku_id having sum(moved.units) <> 0)
-        """,
-    ),
+    db_rules.always("settled_night_leaves_the_van", "settlement", night_has_left_the_van),
+    db_rules.always("received_reprint_joins_the_van", "reprint", receipt_has_joined_the_van),
     db.step(
       "count_in_may_be_missing",
       "alter table line alter column count_in drop default, alter column count_in drop not null",
@@ -283,6 +252,21 @@ pub Migrations is db.Schema {
           add column notice_days int
         """,
     ),
+
+    // A count's difference can be all that a tour's reprints have brought. A column's type can't
+    // change under the rules that read it, so those are dropped, and added again as they were.
+    db_rules.drop("van_is_never_below_zero"),
+    db_rules.drop("settled_night_leaves_the_van"),
+    db_rules.drop("received_reprint_joins_the_van"),
+    db.step("widen_van_change_units", "alter table van_change alter column units type bigint"),
+    db_rules.always(
+      "van_is_never_below_zero_2",
+      "sku",
+      "(select coalesce(sum(units), 0) from van_change where sku_id = sku.id) >= 0",
+      message: "That takes more from the van than it has. Record what was loaded first.",
+    ),
+    db_rules.always("settled_night_leaves_the_van_2", "settlement", night_has_left_the_van),
+    db_rules.always("received_reprint_joins_the_van_2", "reprint", receipt_has_joined_the_van),
   ]
 }
 
@@ -306,4 +290,31 @@ const overlaps_no_stop: Literal = """
   not exists (
     select 1 from stop other where other.tour_id = new.tour_id and other.id <> new.id
       and other.doors_at < new.leaves_at and new.doors_at < other.leaves_at)
+  """
+
+const night_has_left_the_van: Literal = """
+  not exists (
+    select 1 from (
+      select l.sku_id, l.count_in - coalesce(l.count_out, 0) as units from line l
+      where l.tour_id = settlement.tour_id and l.stop_id = settlement.stop_id
+      union all
+      select e.sku_id, e.units from entry e
+      where e.tour_id = settlement.tour_id and e.stop_id = settlement.stop_id
+        and e.type = 'addition'
+      union all
+      select v.sku_id, v.units from van_change v
+      where v.tour_id = settlement.tour_id and v.stop_id = settlement.stop_id
+    ) moved group by moved.sku_id having sum(moved.units) <> 0)
+  """
+
+const receipt_has_joined_the_van: Literal = """
+  not exists (
+    select 1 from (
+      select l.sku_id, -l.units as units from reprint_line l
+      where l.tour_id = reprint.tour_id and l.reprint_id = reprint.id
+        and reprint.received_at is not null
+      union all
+      select v.sku_id, v.units from van_change v
+      where v.tour_id = reprint.tour_id and v.reprint_id = reprint.id
+    ) moved group by moved.sku_id having sum(moved.units) <> 0)
   """

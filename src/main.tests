@@ -1732,6 +1732,32 @@ test "a count that's sent again after a lost reply still says what was missing" 
   })
 }
 
+test "a difference that's beyond 32 bits is one change" {
+  set_time_limit(120s)
+  with_server(() => {
+    band = new_band()
+    (Shirt { item, medium }, stop) = (band.add_shirt(loaded: 0), band.add_stop(9))
+    for _ in 0..215 {
+      _ = band.receive(band.order(item, stop, [(medium, 10_000_000)]).text_at("id"))
+    }
+
+    expect findings(band.count_van([(medium, 7)])) == [(2_150_000_000, 7, -2_149_999_993)]
+    expect band.van() == [7] and band.changes().any(change => change.units == -2_149_999_993)
+  })
+}
+
+test "changes from before they had 64 bits are kept, and still can't go below zero" {
+  before_counts = database.Migrations.steps[..33]
+  tour: Sql = "insert into tour values ('old', 'Spring')"
+  item: Sql = "insert into item (tour_id, name, kind) values ('old', 'Cap', 'apparel')"
+  sku: Sql = "insert into sku (tour_id, item_id, size, price) select 'old', id, 'M', 9 from item"
+  load: Sql = "insert into van_change (tour_id, sku_id, units) select 'old', id, 40 from sku"
+  test_db.run(main, before_counts, inserts: [tour, item, sku, load], () => {
+    expect test_db.rows("select units, pg_typeof(units) from van_change") == [["40", "bigint"]]
+    expect breaks("more from the van than it has", "update van_change set units = -1")
+  })
+}
+
 // ## What the database refuses
 // These send statements that no route does, as a new handler might if it forgot a check.
 
