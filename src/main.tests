@@ -1758,6 +1758,117 @@ test "changes from before they had 64 bits are kept, and still can't go below ze
   })
 }
 
+test "a count doesn't find an unsettled night's sales missing, so they leave the van once" {
+  with_server(() => {
+    MidTour { band, shirt, last_night, next } = mid_tour()
+    band.count(last_night, shirt.medium, went_in: 60, came_out: 30)
+    for (entry_type, units) in [("addition", 20), ("giveaway", 4), ("damage", 1)] {
+      _ = band.enter(last_night, entry_type, shirt.medium, units)
+    }
+
+    expect findings(band.count_van([(shirt.medium, 50)])) == [(50, 50, 0)]
+    expect findings(band.count_van([(shirt.medium, 47)])) == [(50, 47, -3)]
+    expect findings(band.count_van([(shirt.medium, 47)])) == [(47, 47, 0)]
+    expect band.van() == [97] and band.planned_order() == (next.id, 13)
+
+    _ = band.set_takings(last_night, 450, 1125)
+    expect band.settle(last_night).status() == 201
+    expect band.van() == [47] and band.planned_order() == (next.id, 13)
+    expect findings(band.count_van([(shirt.medium, 47)])) == [(47, 47, 0)]
+
+    expect band.manager.delete("{last_night.path}/settlement").status() == 204
+    expect findings(band.count_van([(shirt.medium, 47)])) == [(47, 47, 0)]
+  })
+}
+
+test "a count makes up a load that an unsettled night sold, and that was never recorded" {
+  with_server(() => {
+    MidTour { band, shirt, last_night, .. } = mid_tour()
+    band.count(last_night, shirt.medium, went_in: 130, came_out: 10)
+    expect findings(band.count_van([(shirt.medium, 10)])) == [(-20, 10, 30)]
+    expect findings(band.count_van([(shirt.medium, 10)])) == [(10, 10, 0)]
+    _ = band.set_takings(last_night, 1200, 3000)
+    expect band.settle(last_night).status() == 201 and band.van() == [10]
+  })
+}
+
+test "what's been carried in for tonight isn't expected in the van" {
+  with_server(() => {
+    tour = short_tour()
+    (band, (small, medium, _)) = (tour.band, tour.s_m_l())
+    move_clock(day * 6 - 2h)
+    _ = [band.count_in(tour.b, [(medium, 20)]), band.enter(tour.b, "addition", medium, 5)]
+    expect findings(band.count_van([(small, 30), (medium, 24)])) == [(30, 30, 0), (25, 24, -1)]
+    expect band.van() == [30, 49, 53]
+  })
+}
+
+test "when two people count the van as a night is settled, what's missing is taken off once" {
+  set_time_limit(120s)
+  with_server(() => {
+    MidTour { band, shirt, last_night, .. } = mid_tour()
+    band.count(last_night, shirt.medium, went_in: 60, came_out: 30)
+    _ = band.set_takings(last_night, 300, 750)
+    (first, second, settled) = simulate(
+      only: [],
+      () => tasks.all(
+        () => findings(band.count_van([(shirt.medium, 65)])),
+        () => findings(band.count_van([(shirt.medium, 65)])),
+        () => band.settle(last_night).status(),
+      ),
+    )
+
+    expect (first + second).sorted() == [(65, 65, 0), (70, 65, -5)]
+    expect settled == 201 and band.van() == [65]
+  })
+}
+
+// After a show, some units go astray, or turn up if it's negative. The van is then counted.
+data AstrayNight { wanted: Few, gifts: Few, boxes: Few, astray: ByHand, is_settled: Bool }
+
+test "a count finds just what went astray, whichever nights are settled before or after it" (
+  stock: Few,
+  nights: [AstrayNight; 3],
+) {
+  set_time_limit(5m)
+  with_server(() => {
+    band = new_band()
+    (Shirt { item, medium }, first) = (band.add_shirt(loaded: stock + 1), band.add_stop(1))
+    band.play(first, medium, on_table: stock + 1, crowd: 10)
+    _ = band.settle(first)
+    played = List.filled_by(3, at => band.add_stop(7 + at))
+    next = band.add_stop(20, attendance: 0)
+
+    var in_van: Int = stock
+    move_clock(day * 6)
+    for at, night in nights {
+      gifts = min(in_van, night.gifts)
+      if gifts > 0 { _ = band.enter(played[at], "giveaway", medium, gifts) }
+      came_out = max(in_van - gifts - night.wanted, 0)
+      band.count(played[at], medium, went_in: in_van, came_out)
+      _ = band.set_takings(played[at], 200, 0)
+      move_clock(day)
+      if night.is_settled { expect band.settle(played[at]).status() == 201 }
+      if night.boxes > 0 {
+        _ = band.receive(band.order(item, next, [(medium, night.boxes)]).text_at("id"))
+      }
+
+      should_hold = came_out + night.boxes
+      lost = min(night.astray, should_hold)
+      in_van = should_hold - lost
+      expect findings(band.count_van([(medium, in_van)])) == [(should_hold, in_van, -lost)]
+      expect findings(band.count_van([(medium, in_van)])) == [(in_van, in_van, 0)]
+    }
+
+    expect along_tour(band.forecast(item), 0, "left").last() == in_van
+    for at, night in nights {
+      if not night.is_settled { expect band.settle(played[at]).status() == 201 }
+    }
+
+    expect band.van() == [in_van]
+  })
+}
+
 // ## What the database refuses
 // These send statements that no route does, as a new handler might if it forgot a check.
 
