@@ -1869,6 +1869,57 @@ test "a count finds just what went astray, whichever nights are settled before o
   })
 }
 
+test "a size isn't counted in the van while a night's counts of it are missing or impossible" {
+  with_server(() => {
+    tour = short_tour()
+    (band, (small, medium, large)) = (tour.band, tour.s_m_l())
+    move_clock(day * 6 + each(1h, day))
+    band.count(tour.b, small, went_in: 10, came_out: 4)
+    code = each("not_counted_in", "not_counted_out", "more_out_than_in")
+    if code != "not_counted_in" { _ = band.count_in(tour.b, [(medium, 20)]) }
+    if code != "not_counted_out" { _ = band.count_out(tour.b, [(medium, 21)]) }
+
+    refused = band.count_van([(small, 23), (medium, 35)])
+    expect refused.status() == 409 and refused.text_at("code") == code
+    expect refused.contains(medium) and refused.contains("2027-03-07T09:00")
+    expect band.van() == [30, 50, 53]
+
+    // L is in neither count, so it stayed in the van.
+    expect findings(band.count_van([(small, 23), (large, 52)])) == [(24, 23, -1), (53, 52, -1)]
+    band.count(tour.b, medium, went_in: 20, came_out: 5)
+    expect findings(band.count_van([(medium, 35)])) == [(35, 35, 0)]
+  })
+}
+
+test "a show that has no counts yet doesn't have its sales taken for losses" {
+  with_server(() => {
+    MidTour { band, shirt, last_night, .. } = mid_tour()
+    refused = band.count_van([(shirt.medium, 90)])
+    expect refused.status() == 409 and refused.text_at("code") == "not_counted_in"
+    expect refused.contains("2027-03-03T19:00") and band.van() == [100]
+    expect findings(band.count_van([(shirt.medium, 100)])) == [(100, 100, 0)]
+    expect findings(band.count_van([])).is_empty()
+
+    // It's entered, or it was canceled, or it's settled with nothing sold.
+    sold = match each(0..3) {
+      0 => {
+        band.count(last_night, shirt.medium, went_in: 50, came_out: 41)
+        9
+      }
+      1 => {
+        _ = band.manager.patch(last_night.path, `{"expected_attendance":0}`)
+        0
+      }
+      else => {
+        _ = [band.set_takings(last_night, 100, 0), band.settle(last_night)]
+        0
+      }
+    }
+
+    expect findings(band.count_van([(shirt.medium, 90)])) == [(100 - sold, 90, sold - 10)]
+  })
+}
+
 // ## What the database refuses
 // These send statements that no route does, as a new handler might if it forgot a check.
 

@@ -193,6 +193,15 @@ pub fn settle(lines: [Line], rates: CutRates, takings: Money) -> Statement {
 
 fn sale_of(line: Line) -> Sale {
   Line { sku_id, discount, .. } = line
+  sold = sold_by_counts(line)
+  gross = line.price * sold
+  if discount > gross { fail BadLine { sku_id, fault: :discount_over_sales } }
+  Sale { sku_id, sold, gross, discount, net: gross - discount }
+}
+
+// Fails if the line's counts are missing or impossible.
+pub fn sold_by_counts(line: Line) -> Size {
+  sku_id = line.sku_id
   brought = (line.count_in else 0) + line.added
 
   // Taking a missing count for 0 would hide sales, or charge the band for all that it carried out.
@@ -202,11 +211,8 @@ fn sale_of(line: Line) -> Sale {
 
   if line.count_out is none and brought > 0 { fail BadLine { sku_id, fault: :not_counted_out } }
 
-  sold = Size.of(brought - (line.count_out else 0) - line.given_away - line.damaged)
+  Size.of(brought - (line.count_out else 0) - line.given_away - line.damaged)
     else fail BadLine { sku_id, fault: :more_out_than_in }
-  gross = line.price * sold
-  if discount > gross { fail BadLine { sku_id, fault: :discount_over_sales } }
-  Sale { sku_id, sold, gross, discount, net: gross - discount }
 }
 
 // Rounds down, so that the venue never gets more than its rate.
