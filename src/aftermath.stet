@@ -17,7 +17,7 @@ spec fn are_sales_of(sold: [Sale], lines: [Line]) -> Bool {
 
 // ## The van
 
-spec fn not_carried_back(line: Line) -> Int { brought_in(line) - (line.count_out else 0) }
+pub spec fn not_carried_back(line: Line) -> Int { brought_in(line) - (line.count_out else 0) }
 
 pub fn gone(stop_id: Uuid, lines: [Line], sold: [Sale]) -> List<Gone> {
   proved require are_sales_of(sold, lines)

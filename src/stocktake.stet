@@ -6,6 +6,7 @@ import server/db { Tx }
 import server/http
 import server/verbs { Verbs }
 import ./access { Crew }
+import ./aftermath { not_carried_back }
 import ./items
 import ./sales { BadLine, Line }
 import ./sheets
@@ -74,13 +75,41 @@ fn check_no_blank_sheet(crew: Crew, edit tx: Tx, now: Moment) {
 }
 
 fn allow_for_night(edit should_hold: Map<Uuid, Int>, sheet: [Line], has_begun: Bool) {
+  claim fails == any line in sheet {
+    (old should_hold).has(line.sku_id) and not is_known(line, has_begun)
+  }
+
+  // It allows for just what `aftermath.gone` takes from the van when that sheet is settled.
+  claim every sku_id: Uuid {
+    if succeeds and (old should_hold).get(sku_id) is some(before) {
+      should_hold.get(sku_id) is some(after)
+        and before - after
+          == sheet.sum(line => if line.sku_id == sku_id { not_carried_back(line) } else { 0 })
+    }
+  }
+
+  // A sheet that can be settled never stands in the way of a count.
+  claim if every line in sheet { sales.is_sound(line) } { succeeds }
+
   for line in sheet {
     if edit should_hold.get(line.sku_id) is some(units) { units -= out_of_van(line, has_begun) }
   }
 }
 
 // Once the doors have opened, only a count out says how much is back in the van.
+spec fn is_known(line: Line, has_begun: Bool) -> Bool {
+  match (line.count_in, line.count_out) {
+    (some(_), some(_)) => sales.units_sold(line) >= 0
+    (some(_), none) => not has_begun or sales.brought_in(line) + line.given_away + line.damaged == 0
+    (none, some(_)) => false
+    (none, none) => line.added + line.given_away + line.damaged == 0
+  }
+}
+
 fn out_of_van(line: Line, has_begun: Bool) -> Int {
+  claim succeeds == is_known(line, has_begun)
+  claim if succeeds { result == not_carried_back(line) and result >= 0 }
+
   if not has_begun and line.count_out is none and line.count_in is some(went_in) {
     return went_in + line.added
   }
@@ -89,6 +118,14 @@ fn out_of_van(line: Line, has_begun: Bool) -> Int {
 }
 
 fn compare(lines: [Counted], should_hold: Map<Uuid, Int>) -> List<Finding> {
+  claim result.size == lines.size
+  claim every at, found in result {
+    found.sku_id == lines[at].sku_id
+      and found.counted == lines[at].units
+      and should_hold.get(found.sku_id) == some(found.expected)
+      and found.difference == found.counted - found.expected
+  }
+
   lines.map(line => {
     expected = should_hold[line.sku_id]
     Finding {
@@ -100,8 +137,59 @@ fn compare(lines: [Counted], should_hold: Map<Uuid, Int>) -> List<Finding> {
   })
 }
 
+spec fn difference_in(sku_id: Uuid, findings: [Finding]) -> Int {
+  findings.sum(found => if found.sku_id == sku_id { found.difference } else { 0 })
+}
+
+spec fn change_to(sku_id: Uuid, changes: [Adjustment]) -> Int {
+  changes.sum(change => if change.sku_id == sku_id { change.units } else { 0 })
+}
+
 fn corrections(findings: [Finding]) -> List<Adjustment> {
+  claim result.size == findings.count(found => found.difference != 0)
+  claim every change in result {
+    change.units != 0 and any found in findings { found.sku_id == change.sku_id }
+  }
+
+  claim every sku_id: Uuid { change_to(sku_id, result) == difference_in(sku_id, findings) }
+
   findings
     .filter(found => found.difference != 0)
     .map(found => Adjustment { sku_id: found.sku_id, units: found.difference })
+}
+
+// Once a count's corrections are made, the same count finds no difference.
+pub proof fn same_count_agrees(
+  lines: [Counted],
+  before: Map<Uuid, Int>,
+  findings: [Finding],
+  after: Map<Uuid, Int>,
+) {
+  require every at, line in lines {
+    every other in lines[..at] { other.sku_id != line.sku_id }
+  }
+
+  require findings == compare(lines, before)
+  require every line in lines {
+    before.get(line.sku_id) is some(was)
+      and after.get(line.sku_id) is some(now)
+      and now == was + change_to(line.sku_id, corrections(findings))
+  }
+
+  claim every found in compare(lines, after) { found.difference == 0 }
+  claim corrections(compare(lines, after)).is_empty()
+
+  prove every at in 0..lines.size {
+    difference_in(lines[at].sku_id, findings) == findings[at].difference
+  } by {
+    is_the_only_one(findings, at)
+  }
+}
+
+proof fn is_the_only_one(findings: [Finding], at: Int) {
+  require 0 <= at < findings.size
+  require every other, found in findings { other == at or found.sku_id != findings[at].sku_id }
+  claim difference_in(findings[at].sku_id, findings) == findings[at].difference
+
+  if at < findings.size - 1 { is_the_only_one(findings[..findings.size - 1], at) }
 }
