@@ -181,15 +181,5 @@ pub proof fn same_count_agrees(
 
   prove every at in 0..lines.size {
     difference_in(lines[at].sku_id, findings) == findings[at].difference
-  } by {
-    is_the_only_one(findings, at)
   }
-}
-
-proof fn is_the_only_one(findings: [Finding], at: Int) {
-  require 0 <= at < findings.size
-  require every other, found in findings { other == at or found.sku_id != findings[at].sku_id }
-  claim difference_in(findings[at].sku_id, findings) == findings[at].difference
-
-  if at < findings.size - 1 { is_the_only_one(findings[..findings.size - 1], at) }
 }
