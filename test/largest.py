@@ -32,9 +32,10 @@ def run(nights, reprints):
     def lines(units):
         return {"lines": [{"sku_id": sku["id"], "units": units} for sku in item["skus"]]}
 
-    for _ in range(VAN_CHANGES // SKUS):
+    # This leaves room for one count of every size.
+    loads = VAN_CHANGES // SKUS - 1
+    for _ in range(loads):
         call("POST", "/van/changes", {**lines(UNITS), "note": "n" * 200})
-    check_full("/van/changes", lines(1))
 
     deal = {
         "expected_attendance": CROWD,
@@ -106,8 +107,16 @@ def run(nights, reprints):
     assert call("GET", "/reprint-plan")["items"]
 
     call("DELETE", f"/reprints/{ordered[0]}/receipt")
-    loaded = VAN_CHANGES // SKUS * UNITS
-    assert call("GET", "/van")["items"][0]["units"] == loaded + (reprints - 1) * ORDERED - 2
+    listed = loads * UNITS + (reprints - 1) * ORDERED - 2
+    assert call("GET", "/van")["items"][0]["units"] == listed
+
+    # A count allows for all of those open nights, and its differences fill the quota.
+    expected = listed - sold // SKUS - sum(range(3, nights + 1))
+    for difference in (UNITS - expected, 0):
+        found = call("POST", "/van/count", {**lines(UNITS), "note": "n" * 200})["lines"]
+        assert [line["difference"] for line in found] == [difference] * SKUS
+    check_full("/van/changes", lines(1))
+    check_full("/van/count", lines(1))
     call("DELETE", first)
 
     for route, seconds in slowest.items():
