@@ -72,6 +72,7 @@ The rest are under `/tours/:tour`, for that tour's crew. Those in **bold** are f
 | `GET /items`, **`POST /items`**, **`PATCH /items/:id`** | `name`, `kind` (`apparel`, `music` or `other`), `print_days` if it can be reprinted, any of its terms (below), and for a new one, `skus` |
 | **`POST /items/:id/skus`**, **`PATCH /skus/:id`** | `size` and `price`. A SKU is one size of an item |
 | `GET /van`, `GET /van/changes`, `POST /van/changes` | `lines` of `sku_id` and `units`, which are negative to take stock off, and a `note` |
+| `POST /van/count` | `lines` of `sku_id` and the `units` that are really in the van, and a `note`. It gives each line's `expected`, `counted` and `difference` |
 | `GET /stops`, **`POST /stops`**, **`PATCH /stops/:id`**, **`DELETE /stops/:id`** | As in the example. `transit_days` is from the printer to that stop |
 | `PATCH /stops/:id/count-in`, `PATCH /stops/:id/count-out` | `lines`, which set just the SKUs that they list. In a count in, a line may have that night's `price` |
 | `POST /stops/:id/entries`, `DELETE /stops/:id/entries/:entry` | `sku_id`, a `note`, and a `type` of `addition`, `giveaway` or `damage` with `units`, or `discount` with the whole `amount` taken off. Leave damaged units out of the count out |
@@ -84,6 +85,11 @@ The rest are under `/tours/:tour`, for that tour's crew. Those in **bold** are f
 | `GET /reprints`, **`POST /reprints`**, **`DELETE /reprints/:id`** | `item_id`, `stop_id` and `lines`, as in the plan's `order`. This records an order, and doesn't contact the printer |
 | **`PUT /reprints/:id/stop`** | `stop_id`, to redirect it |
 | `POST /reprints/:id/receipt`, **`DELETE /reprints/:id/receipt`** | Puts its boxes in the van, or takes them out again and leaves it on its way |
+
+A count of the van records each `difference` that isn't 0 as a change by hand. It's negative when
+some are missing. `expected` is the van's list, less what nights that aren't settled have taken. So
+enter those nights' counts first: while they're missing, a count can be refused with 409. Mark any
+boxes that have come as received first, too.
 
 An item's terms are `pack` (1 to 1,000: each size is printed in multiples of this), `min_run` (1 to
 10,000: the fewest units in an order), `unit_cost`, and `notice_days` (1 to 365: how long before the
@@ -103,12 +109,14 @@ the latest deadline for that (`order_before`), and the `stop_id` and `venue` to 
 That may not be the stop in the `order`, which is the one for ordering now.
 
 A tour may have 500 stops, 500 SKUs and 2,000 entries a night, and a count, an entry or a change by
-hand may have 100,000 units of each. A reprint may have 10,000,000 of a size. src/quota.stet and
-src/terms.stet have the other limits, and NOTES.md has the finer rules.
+hand may have 100,000 units of each, though a count's difference may be more. A reprint may have
+10,000,000 of a size. src/quota.stet and src/terms.stet have the other limits, and NOTES.md has the
+finer rules.
 
 A tour has one currency, and no sales tax or card fees. It may have 20,000 lines of van changes by
-hand, counting those of 0 units, and no more can be recorded after that. There's no limit on how often
-an account writes, though each write with an `Idempotency-Key` keeps its reply for a day.
+hand, counting those of 0 units, and no more can be recorded after that. A count of the van only uses
+one for each size that differs. There's no limit on how often an account writes, though each write
+with an `Idempotency-Key` keeps its reply for a day.
 
 ## What's proved, and what isn't
 ### Proved
@@ -131,6 +139,16 @@ don't overflow.
 - The van loses just what went into the venue and didn't come back out.
 - The forecast learns from just the lines that sold some or had some left. It takes each one's units
   sold, without giveaways or damage, and counts it as sold out if none were left.
+
+**A count of the van** (src/stocktake.stet)
+- Allowing for an unsettled night takes off just what settling its sheet would. It's refused exactly
+  when a listed size's counts there are missing or impossible, except that before the doors open a
+  count in is enough. Going through those nights, and refusing a count because a show has no counts
+  at all, are only tested.
+- The reply's lines are in the order sent, and each `difference` is `counted` less `expected`.
+- Each size is corrected by its difference. There's no change for one that agrees, or isn't listed.
+- Once the van's expected stock has moved by those corrections, the same count finds no difference.
+  That saving them moves it so is only tested.
 
 **The forecast** (src/demand.stet, src/forecasts.stet)
 - A size's rate is its units over the attendance, on the nights that didn't sell out and on just the
@@ -200,6 +218,8 @@ The server checks that the stops ahead are in order each time that it reads them
 - That a receipt can be undone whenever the rules allow it, and that the plan's order is accepted at
   any size up to the limit.
 - The limits on an item's terms, and that they bind no order that a manager records.
+- That a count of the van changes no settlement and no size's sales per attendee, and that one that's
+  refused changes nothing.
 - That no run of requests gets a 500.
 
 src/plans.tests plays small tours an hour at a time, and compares them with the plan. test/tours.py
