@@ -8,7 +8,7 @@ import server/verbs { Verbs }
 import ./access { Crew }
 import ./aftermath { not_carried_back }
 import ./items
-import ./sales { BadLine, Line }
+import ./sales { Line }
 import ./sheets
 import ./stops
 import ./terms { Note, Units }
