@@ -6,7 +6,7 @@
   8 forbid that, so such a count is 409 until they're entered. The cases are under Other rules.
 - Should a count of the van outrank what's entered later about the time before it? Today it doesn't.
   If an earlier night's counts are then changed, or boxes that it counted are then received, the stock
-  moves again, and is wrong until the van is counted again.
+  moves again, and it and the forecast (rule 8) are wrong until the van is counted again.
 
 ## What must always hold
 1. What we sold is the count in, plus additions, less the count out, giveaways and damage. A night
