@@ -120,16 +120,18 @@ with an `Idempotency-Key` keeps its reply for a day.
 
 ## What's proved, and what isn't
 ### Proved
-These hold of the calculations, for every input on which they return. Reading those inputs from the
-database, and saving and sending the results, is only tested, as is that the largest numbers allowed
-don't overflow.
+These hold of the calculations, whenever they give an answer. Reading their inputs from the database,
+and saving and sending the results, is only tested, as is that the largest numbers allowed don't
+overflow. They go by what's been entered, and can't tell if that's wrong.
 
 **A night's statement** (src/sales.stet)
 - Units sold are the count in, plus additions, less the count out, giveaways and damage. A line's
   gross is those units at its price, and its net is that less its discount.
-- A sheet is refused exactly when a SKU lacks a count that it needs, more went out than came in, a
-  discount is more than its sales, or there are takings and nothing was counted in. If a SKU is at
-  fault, the refusal names one that is. No unit is reported sold without both of its counts.
+- A sheet gets no statement exactly when a SKU lacks a count that it needs, more went out than came
+  in, a discount is more than its sales, or money was taken and there's no count in, not even one of 0.
+  If a SKU is at fault, the refusal names one that is. That settling also needs the takings to be
+  entered, and the van to have had what's gone, isn't part of the proof.
+- No unit is reported sold without both of its counts.
 - Each kind's sales are the net of its lines, and its cut is the venue's rate on those, rounded down
   to the cent. The cuts are the same whether a unit is given away or carried back out.
 - The lines and the kinds add up to the totals. The venue's cut is never more than the sales, and it
@@ -141,56 +143,64 @@ don't overflow.
   sold, without giveaways or damage, and counts it as sold out if none were left.
 
 **A count of the van** (src/stocktake.stet)
-- Allowing for an unsettled night takes off just what settling its sheet would. It's refused exactly
-  when a listed size's counts there are missing or impossible, except that before the doors open a
-  count in is enough. Going through those nights, and refusing a count because a show has no counts
-  at all, are only tested.
+- An unsettled night lowers `expected` by what went into its venue and hasn't come back out, as
+  settling it would. Going through all such nights is only tested.
+- A night's sheet holds up a count exactly when a listed size lacks a count that settling would need,
+  or has more going out than came in. Before the doors open, a count in is enough.
+- A size that isn't on the sheet, or has only a count in of 0, doesn't hold it up. So if that size did
+  sell, its sales are reported missing, and come off again when they're entered and settled. Refusing
+  a count because a show has no counts at all is only tested.
 - The reply's lines are in the order sent, and each `difference` is `counted` less `expected`.
 - Each size is corrected by its difference. There's no change for one that agrees, or isn't listed.
-- Once the van's expected stock has moved by those corrections, the same count finds no difference.
-  That saving them moves it so is only tested.
+- Once those corrections are added to `expected`, the same count finds no difference. That saving them
+  does add them is only tested.
 
 **The forecast** (src/demand.stet, src/forecasts.stet)
 - A size's rate is its units over the attendance, on the nights that didn't sell out and on just the
   sell-outs that beat that rate. If it has always sold out, it's the best night's. It's never above
-  the best night's, nor below that of the nights that didn't sell out.
-- At an unsettled night where a size is counted, its demand is what's gone, and it misses nothing.
-  Finding those nights, and what's gone by their counts, is only tested.
+  the best night's, nor below that of the nights that didn't sell out. A night with an attendance of 0
+  is left out, whatever it sold. A size with no nights to go by has no rate, and no forecast.
+- At an unsettled night where a size is counted in and out, its demand is what's gone, and it misses
+  nothing. That's so even if the show is still to come. Finding those nights, and what's gone by their
+  counts, is only tested.
 - At the other shows, the demand so far is the rate times their crowds so far, rounded up. So each
   one's is less than one unit from its own crowd's share.
 - If a size is counted at every unsettled night that's been played, the next show starts with the
-  van's stock less all that's gone, besides parcels. That supposes that the van can have had what's
-  gone, that none of its stock is dated after that show, and that no parcel is still waiting at one of
-  those nights. Finding what the van can have had is only tested.
+  van's stock less all that's gone, plus any parcels that are due. This isn't proved if those nights
+  took more than the van had by then, if a parcel that was due at one of them isn't marked received, or
+  if a received reprint came after the next show's doors. Finding what the van had by then is only
+  tested.
 - A reprint that's on its way is counted once, at the first show that can sell it, unless the band
   has left its stop. Then it's listed as overdue.
-- The unsettled shows up to any one share only the least that the van has held since its doors, so
-  they don't sell a reprint that came later, unless their counts took more than that. Finding when
-  each came, and putting that in order with the settled nights, is only tested.
+- An unsettled show isn't forecast to sell a received reprint that came after its doors, unless the
+  counts need those boxes to have come sooner. Finding when each came, and putting that in order with
+  the settled nights, is only tested.
 - What's missed and left at each stop, and where a size first runs out, follow from those. The
   `learned` figures in the reply are only tested.
 
 **The plan** (src/plans.stet, src/printing.stet, src/worth.stet, src/shipping.stet)
+
+A sale here is one that's forecast. A size with no rate is taken to miss none, so the plan orders none
+of it, however few are left.
 - An item has an order exactly when a reprint to some stop would save a sale. Its verdict and each
   size's `need` are as described above.
 - The order's stop accepts parcels and is reached before the band leaves, and no other stop would
   get the goods on sale at an earlier show.
 - The order is in whole packs, meets the minimum, and has a unit for each sale that would be missed
-  from that show on. Take away any one pack, and one of those fails. A size with no rate is taken to
-  miss none.
-- A size has a spare pack only if its rate is above 0, and without that pack it would have the least
-  cover, and be the first of any that tie.
+  from that show on. Take away any one pack, and one of those fails.
+- A pack that's only there to meet the minimum goes to a size that sells. Without it, that size's
+  leftovers would serve the fewest fans. The size that's listed first wins a tie.
 - `cost` is the order's units at `unit_cost`. `saves` is each show's saved sales at the price list, less
   that stop's cut for the item's kind, which is rounded down to the cent. That this agrees with
   settling those sales is only tested.
 - `needed_at` is the first show at which the order saves a sale. Of the stops that an order placed now
   could reach in time for it, the last call names the one with the latest deadline, and the earlier of
   a tie. That deadline is never in the past.
-- If nothing else changes, the same order placed any time before the last call, to its stop, reaches
+- If nothing else changes, the plan's order placed any time before the last call, to its stop, reaches
   that stop and saves the very sales that ordering now would. Any order that's placed after it, to any
   stop that it may be sent to, leaves some size missing more.
-- Once that order is on its way, and if nothing else has changed, no size runs short from that show
-  on, and the plan has no further order for the item. That `POST /reprints` saves the order with the
+- If the plan's order is placed now and nothing else changes, no size runs short once the boxes are on
+  sale, and the plan has no further order for the item. That `POST /reprints` saves the order with the
   plan's shipping time is only tested.
 - An order that's placed before `ship_to`'s `order_before` still reaches that stop, and the same shows
   can sell it, given that stops don't overlap. A later one misses the band, or that stop's show.
