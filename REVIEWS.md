@@ -1,5 +1,51 @@
 # Reviews
 
+## 2027-01-09, a second look at the same code
+**No bug found.** The gaps below could hurt a user. README.md and NOTES.md allow each, or don't say, so
+they're for the owner to decide. They're numbered on from those of the review below, which still stand.
+
+### What was tried
+All of it went through development builds of the server, on Postgres.
+- Upgrades from three older builds, with a tour under way and three new copies starting at once. The
+  stock, sheets, settlements, reprints, invitations and retry keys were all kept.
+- Two copies, with 1,030 database connections cut, 179 of them at a commit's reply. With keys, six tours
+  did each write once, and each count found just what was lost. One key at both copies at once was done
+  once. With the database away, a read got 503, and worked once it was back.
+- 500 random tours played half a day at a time, with sheets left blank for days, nights that sold out or
+  were reopened, and the plan ordered whole or in part, to its stop or the last call's. All 128,178
+  forecasts of a size at a show to come matched a model of the van. No whole order was asked for twice.
+- Gap 8 at a large real tour's size: 150 sizes and 180 stops, with up to 60 nights unsettled, alone, among
+  1,500 other tours, and with stale statistics. No plan, forecast, count or settling took over 0.6 s. With
+  500 items, 500 stops and 999 reprints, the plan took 0.2 s, and a count of the van 1.9 s.
+- Odd PATCH bodies, times and cursors, a key reused on another tour or after a demotion, a parcel going
+  overdue by the real clock, and README.md's first night as it's printed.
+
+### Gaps for the owner, worst first
+12 to 15 start from the same tour as the gaps below.
+
+11. **Someone who's removed can come back by a spare invitation, and take the tour.** Ann invites Bob,
+    a seller, as a manager. His `POST /join` is 409 `already_on_crew`, which leaves the invitation good.
+    She removes him. That week he joins with it and removes her, and she gets 404 for her own tour. No
+    route lists or withdraws an invitation. Should removing someone end the tour's open ones?
+12. **A postponed show keeps its old counts.** Count 40 M in and 40 out at a show for 500 that's called
+    off, and move it to day 20. It's forecast to want no M, so the plan orders 30 where 50 is right. On
+    the new night, count 50 in and forget the count out. It's settled on the old one, with 10 sold, and
+    not refused. As in gap 3, the counts can't be cleared. Should moving a show offer that?
+13. **A show that expects nobody doesn't hold up a count, even if it was played.** Enter last night's show
+    with an expected attendance of 0, as it wasn't known. It sold 20 M, and its sheet is blank. Count 30 M
+    and then settle it. As in gap 1, the van lists 10 M and the plan orders 70, where 30 and 50 are right.
+14. **A size that has only sold out can be called `enough`.** A new shirt has 22 in the van. Just 2 go into
+    a show of 1,000, and both sell. Each later show is forecast to want 1, and the verdict is `enough`.
+    Neither reply says that the rate is only the least that it could be.
+15. **Two things about a parcel are accepted with no warning.**
+    - Order 30 M to B, and send its receipt with `lines` of the 10 that came. It's 204, the body is
+      ignored, and the van gains 30. A route that takes a body refuses a field that it doesn't know.
+    - Order the plan's 30 M and 7 L to B, and then change B's `venue` to another town. The verdict stays
+      `enough`, though the boxes are addressed to the old one.
+16. **Staff can't be shut out for sure.** One can add another staff account and keep its token, which
+    still works once their own is replaced. No route lists accounts or takes the role away.
+17. **`GET /healthz` is 200 while the database is away,** and a tour's `GET /van` is 503.
+
 ## 2027-01-09, after counting the van was added
 **No bug found.** The gaps below could hurt a user. NOTES.md or README.md allows each, so they're for
 the owner to decide.
