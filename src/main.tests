@@ -108,6 +108,44 @@ test "an invitation works once, for a week, and only while its sender manages th
   })
 }
 
+test "removing anyone ends all of that tour's unused invitations" {
+  with_server(() => {
+    (band, other, (_, cy)) = (new_band(), new_band("bo"), add_account("cy"))
+    (as_manager, as_seller) =
+      (invite(band.manager, band.path, "manager"), invite(band.manager, band.path, "seller"))
+    elsewhere = invite(other.manager, other.path, "seller")
+    expect band.manager.delete("{band.path}/crew/{band.seller_id}").status() == 204
+    expect join(band.seller, as_manager).status() == 404 and join(cy, as_seller).status() == 404
+    expect band.seller.get("{band.path}/van").status() == 404
+    expect join(band.seller, elsewhere).status() == 201
+
+    // A removal that's refused ends none.
+    later = invite(band.manager, band.path, "seller")
+    expect band.manager.delete("{band.path}/crew/{band.manager_id}").text_at("code")
+      == "last_manager"
+    expect join(band.seller, later).status() == 201
+    expect band.seller.get("{band.path}/van").status() == 200
+  })
+}
+
+test "someone who joins just as they're removed doesn't get back in" {
+  set_time_limit(120s)
+  with_server(() => {
+    band = new_band()
+    spare = invite(band.manager, band.path, "manager")
+    (removed, joined) = simulate(
+      only: [],
+      () => tasks.all(
+        () => band.manager.delete("{band.path}/crew/{band.seller_id}").status(),
+        () => join(band.seller, spare).status(),
+      ),
+    )
+
+    expect removed == 204 and (joined == 404 or joined == 409)
+    expect band.seller.get("{band.path}/van").status() == 404
+  })
+}
+
 test "when both managers step down at once, one of them stays" {
   with_server(() => {
     band = new_band()
