@@ -267,6 +267,13 @@ pub Migrations is db.Schema {
     ),
     db_rules.always("settled_night_leaves_the_van_2", "settlement", night_has_left_the_van),
     db_rules.always("received_reprint_joins_the_van_2", "reprint", receipt_has_joined_the_van),
+
+    // An invitation works for whoever has it, so none may outlast anyone's removal.
+    db_rules.on_delete(
+      "removal_ends_invitations",
+      "st_seat",
+      "not exists (select 1 from invitation where tour_id = old.tenant)",
+    ),
   ]
 }
 

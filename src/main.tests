@@ -2106,6 +2106,14 @@ test "when two stops are added for the same night at once, one of them is refuse
   })
 }
 
+test "the database lets nobody leave a crew that has an unused invitation" {
+  with_server(() => {
+    band = new_band()
+    _ = invite(band.manager, band.path, "seller")
+    expect breaks("removal_ends_invitations", "delete from st_seat where role = 'seller'")
+  })
+}
+
 test "the database stores no token for the admin, and ends one that it had" {
   before_the_rule = database.Migrations.steps[..30]
   stored: Sql = "update account set token_hash = sha256('a stored token')"
