@@ -32,10 +32,11 @@
 11. The same count of the van, sent again straight away, finds no difference.
 12. A count of the van changes no settlement, no size's sales per attendee, and no size that it
     doesn't list.
+13. Nobody joins a tour by an invitation that was made before someone's removal from it.
 
 ## Other rules
 - A tour always has a manager. An invitation works once, for a week, and only while its sender is
-  still a manager.
+  still a manager. Leaving a crew is a removal too, but a change of job isn't.
 - Stops can't overlap: the band leaves one no later than the next one's doors.
 - A SKU that's added to or counted out needs a count in, even if that's 0, and one that was in the
   venue needs a count out. One that's in neither count is taken to have stayed in the van.

@@ -68,7 +68,7 @@ The rest are under `/tours/:tour`, for that tour's crew. Those in **bold** are f
 | Route | Body, or what it gives |
 |-|-|
 | **`POST /invitations`**, **`PUT /crew/:account`** | `job`, which is `seller` or `manager` |
-| `GET /crew`, **`DELETE /crew/:account`** | |
+| `GET /crew`, **`DELETE /crew/:account`** | Removing anyone ends all of the tour's unused invitations |
 | `GET /items`, **`POST /items`**, **`PATCH /items/:id`** | `name`, `kind` (`apparel`, `music` or `other`), `print_days` if it can be reprinted, any of its terms (below), and for a new one, `skus` |
 | **`POST /items/:id/skus`**, **`PATCH /skus/:id`** | `size` and `price`. A SKU is one size of an item |
 | `GET /van`, `GET /van/changes`, `POST /van/changes` | `lines` of `sku_id` and `units`, which are negative to take stock off, and a `note` |
@@ -214,6 +214,7 @@ break each.
   come back out, and a reprint has added its lines if it's been received, and otherwise nothing.
 - A settlement is never edited, and nor are its night's counts, prices, entries and takings.
 - A tour's stops don't overlap.
+- When someone is removed from a crew, that tour is left with no unused invitation.
 - No token is stored for the admin's account, so changing ADMIN_TOKEN ends the only one that it has.
 
 The server checks that the stops ahead are in order each time that it reads them.

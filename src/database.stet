@@ -274,6 +274,12 @@ pub Migrations is db.Schema {
       "st_seat",
       "not exists (select 1 from invitation where tour_id = old.tenant)",
     ),
+
+    // All that's left of an earlier removal is a gap in the seats' numbers, which names no tour.
+    db.step(
+      "end_invitations_after_any_removal",
+      "delete from invitation where (select count(*) from st_seat) < (select last_value from st_seat_n_seq)",
+    ),
   ]
 }
 

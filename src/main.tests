@@ -128,6 +128,24 @@ test "removing anyone ends all of that tour's unused invitations" {
   })
 }
 
+test "an invitation from an older build is ended, unless nobody was ever removed" {
+  (removal, kept): (Sql, Int) =
+    each(("delete from st_seat where who = 'bo'", 0), ("delete from st_seat where false", 1))
+  tour: Sql = "insert into tour values ('old', 'Spring')"
+  crew: Sql = """
+    insert into st_seat (tenant, who, role) values ('old', 'ann', 'manager'), ('old', 'bo', 'seller')
+    """
+  invitation: Sql = "insert into invitation values (sha256('a'), 'old', 'manager', 'ann', now() + interval '7 days')"
+  test_db.run(
+    main,
+    database.Migrations.steps[..40],
+    inserts: [tour, crew, invitation, removal],
+    () => {
+      expect test_db.rows("select job from invitation").size == kept
+    },
+  )
+}
+
 test "someone who joins just as they're removed doesn't get back in" {
   set_time_limit(120s)
   with_server(() => {

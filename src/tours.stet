@@ -85,18 +85,22 @@ fn join(caller: SignedIn<Text>, edit tx: Tx, invitation: Invitation) -> Created<
 fn set_job(manager: Manager, edit tx: Tx, account: Int, new: NewJob) {
   who: Text = "{account}"
   tx.must_change("update {manager.seats()} set role = {new.job} where who = {who}")
-  if new.job is not :manager { step_down(manager, edit tx, who) }
+  if new.job is :manager { return }
+
+  // Someone who no longer manages the tour mustn't get back in by an invitation that they made.
+  tx.execute("delete from {manager.invitations()} where sent_by = {who}")
+  check_has_manager(manager, edit tx)
 }
 
+// They may have any of the tour's invitations, whoever it was meant for.
 fn remove_from_crew(manager: Manager, edit tx: Tx, account: Int) {
   who: Text = "{account}"
   tx.must_change("delete from {manager.seats()} where who = {who}")
-  step_down(manager, edit tx, who)
+  tx.execute("delete from {manager.invitations()}")
+  check_has_manager(manager, edit tx)
 }
 
-// Someone who no longer manages the tour mustn't get back in by an invitation that they made.
-fn step_down(manager: Manager, edit tx: Tx, who: Str) {
-  tx.execute("delete from {manager.invitations()} where sent_by = {who}")
+fn check_has_manager(manager: Manager, edit tx: Tx) {
   if not tx.all<Job>("select role from {manager.seats()}").has(:manager) {
     fail error.conflict("a tour needs a manager", code: "last_manager")
   }
