@@ -1441,12 +1441,13 @@ fn Band.add_show(self, venue: Str, on_day: Int) -> TestStop {
   TestStop { id, path: "{@path}/stops/{id}" }
 }
 
-// Yesterday 1,000 people bought 10 S, 40 M and 30 L, and the van now has 30, 50 and 53. The shows
-// are on days 6, 10, 14 and 18. So M misses 10 at D and 20 at E, and L misses 7 at E.
+// At A, three days ago, 1,000 people bought 10 S, 40 M and 30 L, and the van now has 30, 50 and 53.
+// The others are on days 6, 10, 14 and 18. So M misses 10 at D and 20 at E, and L misses 7 at E.
 data ShortTour {
   band: Band,
   shirt: Text,
   sizes: List<Text>,
+  a: TestStop,
   b: TestStop,
   c: TestStop,
   d: TestStop,
@@ -1464,16 +1465,17 @@ fn short_tour() -> ShortTour {
   )
 
   sizes = List.filled_by(3, at => shirt.text_at("skus.{at}.id"))
-  loaded = [(sizes[0], 40), (sizes[1], 90), (sizes[2], 83)]
-  yesterday = band.add_show("A", -1)
-  _ = [band.load(loaded), band.count_in(yesterday, loaded)]
-  _ = band.count_out(yesterday, [(sizes[0], 30), (sizes[1], 50), (sizes[2], 53)])
-  _ = band.set_takings(yesterday, 1000, 1950)
-  expect band.settle(yesterday).status() == 201
+  a = band.add_show("A", -3)
+  _ = band.load([(sizes[0], 40), (sizes[1], 90), (sizes[2], 83)])
+  _ = band.count_in(a, [(sizes[0], 20), (sizes[1], 50), (sizes[2], 40)])
+  _ = band.count_out(a, sizes.map(size => (size, 10)))
+  _ = band.set_takings(a, 1000, 1950)
+  expect band.settle(a).status() == 201
   ShortTour {
     band,
     shirt: shirt.text_at("id"),
     sizes,
+    a,
     b: band.add_show("B", 6),
     c: band.add_show("C", 10),
     d: band.add_show("D", 14),
@@ -1703,13 +1705,12 @@ test "a count changes the plan, but not other sizes, a settlement or what's been
   with_server(() => {
     tour = short_tour()
     (band, (_, medium, _)) = (tour.band, tour.s_m_l())
-    yesterday = band.seller.get("{band.path}/stops").text_at("items.0.id")
-    settlement = band.seller.get("{band.path}/stops/{yesterday}/settlement").body
+    settlement = band.seller.get("{tour.a.path}/settlement").body
     expect tour.order() == (tour.b.id, [0, 30, 7])
 
     expect findings(band.count_van([(medium, 39)])) == [(50, 39, -11)]
     expect band.van() == [30, 39, 53] and tour.order() == (tour.b.id, [0, 41, 7])
-    expect band.seller.get("{band.path}/stops/{yesterday}/settlement").body == settlement
+    expect band.seller.get("{tour.a.path}/settlement").body == settlement
     forecast = band.forecast(tour.shirt)
     for at, sold in [10, 40, 30] {
       expect forecast.int_at("skus.{at}.learned.sold") == sold
@@ -1973,6 +1974,95 @@ test "a show that has no counts yet doesn't have its sales taken for losses" {
     }
 
     expect findings(band.count_van([(shirt.medium, 90)])) == [(100 - sold, 90, sold - 10)]
+  })
+}
+
+// ## What's entered after a count of the van
+
+fn Band.reopen(self, stop: TestStop) -> Reply { @manager.delete("{stop.path}/settlement") }
+
+fn Band.move(self, stop: TestStop, doors_at: Moment, leaves_at: Moment) {
+  times = json.object().put("doors_at", doors_at).put("leaves_at", leaves_at)
+  expect @manager.patch(stop.path, times.finish()).status() == 200
+}
+
+// The sum of each size's changes.
+fn ShortTour.added_up(self) -> List<Int> {
+  changes = @band.changes()
+  @sizes.map(size => changes.sum(change => if change.sku_id == size { change.units } else { 0 }))
+}
+
+test "a count stands, even one that agreed, when an earlier night is corrected" {
+  with_server(() => {
+    tour = short_tour()
+    (band, (_, medium, large), counted) = (tour.band, tour.s_m_l(), each(48, 50))
+    expect findings(band.count_van([(medium, counted)])) == [(50, counted, counted - 50)]
+    for _ in 0..2 {
+      _ = [band.reopen(tour.a), band.count_out(tour.a, [(medium, 8), (large, 8)])]
+      settled = band.settle(tour.a)
+      expect settled.int_at("lines.1.sold") == 42 and settled.int_at("lines.2.sold") == 32
+      expect band.van() == [30, counted, 51] and tour.added_up() == band.van()
+      expect tour.order().1 == [0, 84 - counted, 13]
+    }
+  })
+}
+
+test "a count stands when a size is put on last night's sheet afterwards" {
+  with_server(() => {
+    tour = short_tour()
+    (band, (small, medium, _)) = (tour.band, tour.s_m_l())
+    (last_night, is_blank) = (band.add_show("Y", -1), each(false, true))
+    if is_blank {
+      _ = band.manager.patch(last_night.path, `{"expected_attendance":0}`)
+    } else {
+      band.count(last_night, small, went_in: 10, came_out: 5)
+    }
+
+    expect findings(band.count_van([(medium, 30)])) == [(50, 30, -20)]
+    band.count(last_night, medium, went_in: 50, came_out: 30)
+    expect along_tour(band.forecast(tour.shirt), 1, "left")[1] == 10
+    if each(false, true) {
+      expect findings(band.count_van([(medium, 30)])) == [(30, 30, 0)]
+    }
+
+    _ = band.set_takings(last_night, 500, 600)
+    expect band.settle(last_night).int_at("lines.{if is_blank { 0 } else { 1 }}.sold") == 20
+    expect band.van() == [if is_blank { 30 } else { 25 }, 30, 53] and tour.added_up() == band.van()
+    expect tour.order().1 == [0, 50, 7]
+  })
+}
+
+test "a show that the band hadn't left when the van was counted still takes its sales" {
+  with_server(() => {
+    tour = short_tour()
+    (band, (_, medium, _)) = (tour.band, tour.s_m_l())
+    tonight = band.add_show("T", 0)
+    band.move(tonight, day_at(0, hours: -1), day_at(0, hours: 4))
+    expect findings(band.count_van([(medium, 50)])) == [(50, 50, 0)]
+    if each(false, true) { move_clock(day) }
+    band.count(tonight, medium, went_in: 20, came_out: 5)
+    _ = band.set_takings(tonight, 500, 375)
+    expect band.settle(tonight).status() == 201 and band.van() == [30, 35, 53]
+  })
+}
+
+test "a count stands when an earlier show is deleted" {
+  with_server(() => {
+    tour = short_tour()
+    (band, (_, medium, _)) = (tour.band, tour.s_m_l())
+    _ = band.count_van([(medium, 50)])
+    expect band.reopen(tour.a).status() == 204 and band.manager.delete(tour.a.path).status() == 204
+    expect band.van() == [40, 50, 83] and tour.added_up() == band.van()
+  })
+}
+
+test "the forecast starts from a count, though an earlier night sold a load that wasn't recorded" {
+  with_server(() => {
+    MidTour { band, shirt, last_night, .. } = mid_tour()
+    band.count(last_night, shirt.medium, went_in: 130, came_out: 10)
+    _ = band.receive(band.follow_plan().text_at("id"))
+    expect findings(band.count_van([(shirt.medium, 40)])) == [(40, 40, 0)]
+    expect along_tour(band.forecast(shirt.item), 0, "left") == [0, 10, 0]
   })
 }
 
