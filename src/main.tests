@@ -2066,6 +2066,103 @@ test "the forecast starts from a count, though an earlier night sold a load that
   })
 }
 
+type WhichShow = Int where 0 <= it <= 2
+data Sold { size: Which, gone: Few, came_out: Few, is_out_first: Bool }
+type SheetStep = enter(Sold) | add(Which, Few) | remove_addition | settle | delete_show
+data ShowStep { show: WhichShow, step: SheetStep }
+
+// A day ends with one more show played, and then maybe with a count of each size in the van.
+data CountedDay { boxes: Few, astray: [ByHand?; 2], steps: [ShowStep; 4] }
+
+// A show as the model has it. An addition has its id, its size and its units.
+data ModelShow {
+  stop: TestStop,
+  counted: [Int?; 2] = [none, none],
+  additions: List<(Text, Which, Int)> = [],
+}
+
+fn ModelShow.gone(self, size: Which) -> Int {
+  (@counted[size] else 0) + @additions.sum(((_, of, units)) => if of == size { units } else { 0 })
+}
+
+fn Band.take_step(self, edit show: ModelShow, on_day: Int, sizes: [Text], step: SheetStep) {
+  _ = @reopen(show.stop)
+  match step {
+    :enter(Sold { size, gone, came_out, is_out_first }) => {
+      if is_out_first {
+        expect @count_out(show.stop, [(sizes[size], came_out)]).status() == 204
+      }
+
+      @count(show.stop, sizes[size], went_in: gone + came_out, came_out)
+      show.counted[size] = gone
+    }
+    :add(size, units) => if units > 0 and show.counted[size] is not none {
+      show.additions.push(
+        (@enter(show.stop, "addition", sizes[size], units).text_at("id"), size, units)
+      )
+    }
+    :remove_addition => if show.additions.pop() is some((id, _, _)) {
+      expect @seller.delete("{show.stop.path}/entries/{id}").status() == 204
+    }
+    :settle => {
+      _ = @set_takings(show.stop, 10, 0)
+      expect @settle(show.stop).status() == 201
+    }
+    :delete_show => {
+      expect @manager.delete(show.stop.path).status() == 204
+      show = ModelShow { stop: @add_stop(on_day, attendance: 0) }
+    }
+  }
+}
+
+test "the van holds what was last counted, less just what later shows took" (
+  days: [CountedDay; 3],
+) {
+  set_time_limit(5m)
+  with_server(() => {
+    band = new_band()
+    (Merch { shirt, medium, large, .. }, first) = (band.add_merch(), band.add_stop(1))
+    sizes = [medium, large]
+    _ = band.load([(medium, 101), (large, 101)])
+    for size in sizes { band.play(first, size, on_table: 5, crowd: 10) }
+    _ = band.settle(first)
+    var shows = List.filled_by(3, at => ModelShow { stop: band.add_stop(2 + at, attendance: 0) })
+    next = band.add_stop(20, attendance: 0)
+
+    // For each size, what the van holds, and how many shows were over when it was last counted.
+    var held = [100, 100], played_by_count = [0, 0]
+    move_clock(day)
+    for today, CountedDay { boxes, astray, steps } in days {
+      move_clock(day)
+      if boxes > 0 {
+        _ = band.receive(band.order(shirt, next, [(medium, boxes)]).text_at("id"))
+      }
+
+      held[0] += boxes
+      for size in 0..2 {
+        lost = astray[size] else continue
+        counted = held[size] - lost
+        expect findings(band.count_van([(sizes[size], counted)])) == [(held[size], counted, -lost)]
+        held[size] = counted
+        played_by_count[size] = today + 1
+      }
+
+      for ShowStep { show, step } in steps {
+        before = [shows[show].gone(0), shows[show].gone(1)]
+        band.take_step(edit shows[show], 2 + show, sizes, step)
+        forecast = band.forecast(shirt)
+        for size in 0..2 {
+          if show >= played_by_count[size] { held[size] -= shows[show].gone(size) - before[size] }
+          expect along_tour(forecast, size, "left").last() == held[size]
+        }
+      }
+    }
+
+    for at, edit show in shows { band.take_step(edit show, 2 + at, sizes, :settle) }
+    expect band.van() == [held[0], held[1], 0]
+  })
+}
+
 // ## What the database refuses
 // These send statements that no route does, as a new handler might if it forgot a check.
 
