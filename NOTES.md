@@ -1,12 +1,10 @@
 # Notes
 
 ## Open questions
-- May a count of the van be refused? The ticket doesn't say so, but while a show's own counts are
-  missing, its sales would be taken for losses, and leave the van again when it's settled. Rules 5 and
-  8 forbid that, so such a count is 409 until they're entered. The cases are under Other rules.
-- Should a count of the van outrank what's entered later about the time before it? Today it doesn't.
-  If an earlier night's counts are then changed, or boxes that it counted are then received, the stock
-  moves again, and it and the forecast (rule 8) are wrong until the van is counted again.
+- Is a show that's moved across a count of the van treated as you'd want? The ticket goes by
+  `leaves_at`, and doesn't say what happens when that changes. Today the count stands either way, as
+  under Other rules. So if a show's date was typed too early, and its sheet was entered before that was
+  put right, its sales don't leave the van until it's counted again.
 
 ## What must always hold
 1. What we sold is the count in, plus additions, less the count out, giveaways and damage. A night
@@ -33,6 +31,7 @@
 12. A count of the van changes no settlement, no size's sales per attendee, and no size that it
     doesn't list.
 13. Nobody joins a tour by an invitation that was made before someone's removal from it.
+14. Nothing that's entered about a show that we'd already left undoes a count of the van.
 
 ## Other rules
 - A tour always has a manager. An invitation works once, for a week, and only while its sender is
@@ -46,8 +45,9 @@
   takings, so a short till is the band's loss.
 - Deleting a stop deletes its sheet. A settled stop can't be deleted.
 - A night is settled with the venue's rates and the items' kinds as they are then.
-- The van's stock only drops when a night is settled. If the van never had what's gone, the night
-  can't be settled until the missing load is recorded, though its draft can still be read.
+- A night's sales only come off the van's list when it's settled. If the van never had what's gone,
+  the night can't be settled until the missing load is recorded or the van is counted, though its draft
+  can still be read.
 - A count of the van expects the van's list, less what went into a venue on an unsettled night and
   hasn't come back out. So `GET /van` only comes down to the count once those nights are settled. If
   they took more than the list has, `expected` is negative, and the difference makes up the missing load.
@@ -56,6 +56,12 @@
   counted in and not out is taken to be in the venue.
 - A count of the van that finds a difference is refused while an unsettled show whose doors have opened
   has nothing counted in at all, unless its expected attendance is 0.
+- A show is before a count of the van if its `leaves_at` is sooner, and not if it's the very moment.
+  Its correction is made as its sheet changes, and goes by what's gone once a size is counted there. A
+  change that would take the list below zero, as later nights sold a load that wasn't recorded, is 409.
+- Moving a show to before a count of the van puts the stock back as if it had always been there. Moving
+  one from before a count to after it changes no stock, but later changes to its sheet do. If its doors
+  are after the count too, it was postponed, so lowering or clearing its old counts puts nothing back.
 - A SKU's rate is its units sold over the attendance, on the settled nights when it was on sale. A
   night that it sold out counts only if that raises the rate, so if it has always sold out, its best
   night sets the rate. With no such nights, it has no forecast and no reprint is suggested.
@@ -85,7 +91,7 @@
 - If counted nights took more than those dates allow, that much came sooner and is `delivered` there,
   as when boxes are opened mid-show. What's still lacking is put down to a load that wasn't recorded,
   so the next show is forecast to have all of a reprint that was ordered after the band left, until
-  settling the night takes the difference from the van's list.
+  settling the night takes the difference from the van's list, or the van is counted.
 - Once the band has left a stop, a reprint that was sent there and not received is listed as
   overdue, and isn't counted on until it's received or redirected.
 - The plan's order is to the first stop that the boxes can reach, even if the shortage is weeks off

@@ -13,8 +13,9 @@ database.
     export ADMIN_TOKEN=$(openssl rand -hex 16)
     DATABASE_URL=postgres://merch:secret@localhost/merch out/main
 
-When you upgrade from a build that has no `POST /van/count`, stop every copy first, since the new one
-rewrites the table of van changes.
+When you upgrade, stop every copy of the old build first. If a count of the van didn't stand in that
+build, it kept no record of its counts, so count the van again. Nor did it record who was removed from
+which crew, so that upgrade may end all unused invitations.
 
 ## A first night
 This uses curl, jq and GNU date, in a shell that has the same ADMIN_TOKEN.
@@ -90,6 +91,11 @@ A count of the van records each `difference` that isn't 0 as a change by hand. I
 some are missing. `expected` is the van's list, less what nights that aren't settled have taken. So
 enter those nights' counts first: while they're missing, a count can be refused with 409. Mark any
 boxes that have come as received first, too.
+
+A count stands, even if it agreed. Whatever is later entered, corrected, removed or settled for a show
+whose `leaves_at` is before it, the van is still taken to hold the same of each size that it listed.
+That night's settlement and the sales per attendee follow its sheet, and the van's changes get a line
+that makes up the difference. It has that show as its `corrects_stop_id`, and isn't a change by hand.
 
 An item's terms are `pack` (1 to 1,000: each size is printed in multiples of this), `min_run` (1 to
 10,000: the fewest units in an order), `unit_cost`, and `notice_days` (1 to 365: how long before the

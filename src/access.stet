@@ -196,7 +196,23 @@ VanChanges is tables.OfTenant {
   tenant_column = "tour_id"
 }
 
+pub type VanCounts {}
+
+VanCounts is tables.OfTenant {
+  name = "van_count"
+  tenant_column = "tour_id"
+}
+
+pub type Allowances {}
+
+Allowances is tables.OfTenant {
+  name = "allowance"
+  tenant_column = "tour_id"
+}
+
 pub fn Crew.van_changes(self) -> sql.Writable<VanChanges> { VanChanges.writable(@tour) }
+pub fn Crew.van_counts(self) -> sql.Writable<VanCounts> { VanCounts.writable(@tour) }
+pub fn Crew.allowances(self) -> sql.Writable<Allowances> { Allowances.writable(@tour) }
 
 // ## Stops
 // The crew reads them, and a manager changes them.

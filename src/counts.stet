@@ -3,12 +3,15 @@ import sql { Row }
 import uuid { Uuid }
 import server/db { Tx }
 import ./access { Crew }
+import ./standing
 import ./stops { Stop }
 import ./van
 
 pub data Count {
-  gone: Size,        // what went into the venue and didn't come back out
-  came_later: Size,  // how much of the van's stock is sure to have come after the band left
+  gone: Size,  // what went into the venue and didn't come back out
+  // How much of the van's stock is sure to have come after the band left. Once the van has been
+  // counted since then, that count says what's left, so this is 0.
+  came_later: Size,
 }
 
 // By SKU and by stop.
@@ -36,12 +39,19 @@ pub fn at_stops(crew: Crew, edit tx: Tx, shows: [Stop], skus: [Uuid]) -> Counts 
 
   leaving_times = Map.of(shows, show => (show.id, show.details.leaves_at))
   moves = van.moves_at_fullest(crew, edit tx, rows.map(nights => nights.sku_id))
+  van_counts = standing.last_counts(crew, edit tx)
   var counts = Counts()
   for nights in rows {
     changes = moves.get(nights.sku_id) else []
+    counted_at = van_counts.get(nights.sku_id)
     for at, stop_id in nights.stops {
       leaves_at = leaving_times.get(stop_id) else panic("only these shows were read")
-      later = changes.sum(move => if move.at > leaves_at { move.units } else { 0 })
+      later = if counted_at is some(time) and leaves_at < time {
+        0
+      } else {
+        changes.sum(move => if move.at > leaves_at { move.units } else { 0 })
+      }
+
       counts[(nights.sku_id, stop_id)] = Count { gone: nights.gone[at], came_later: max(later, 0) }
     }
   }

@@ -280,6 +280,31 @@ pub Migrations is db.Schema {
       "end_invitations_after_any_removal",
       "delete from invitation where (select count(*) from st_seat) < (select last_value from st_seat_n_seq)",
     ),
+
+    // A correction outlasts the stop that it's for, so `corrects_stop_id` has no foreign key.
+    db.step(
+      "create_van_count",
+      """
+        create table van_count (
+          tour_id text not null,
+          sku_id uuid not null,
+          counted_at timestamptz not null,
+          primary key (tour_id, sku_id),
+          foreign key (tour_id, sku_id) references sku (tour_id, id));
+        create table allowance (
+          tour_id text not null,
+          stop_id uuid not null,
+          sku_id uuid not null,
+          units int not null,
+          was_over boolean not null,
+          primary key (tour_id, stop_id, sku_id),
+          foreign key (tour_id, stop_id) references stop (tour_id, id) on delete cascade,
+          foreign key (tour_id, sku_id) references van_count);
+        alter table van_change add column corrects_stop_id uuid;
+        create unique index van_correction on van_change (tour_id, corrects_stop_id, sku_id)
+          where corrects_stop_id is not null
+        """,
+    ),
   ]
 }
 

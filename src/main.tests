@@ -1670,6 +1670,7 @@ data ListedChange is Json {
   note: Text,
   stop_id: Text?,
   reprint_id: Text?,
+  corrects_stop_id: Text?,
 }
 
 fn Band.changes(self) -> List<ListedChange> {
@@ -1762,7 +1763,7 @@ test "a count that's refused changes nothing, even for its good lines" {
 test "only a count's differences use up the tour's lines" {
   with_server(() => {
     band = new_band()
-    Merch { medium, large, lp, .. } = band.add_merch()
+    (Merch { medium, large, lp, .. }, played) = (band.add_merch(), band.add_show("A", -1))
     with db.Pool = db.new_pool(), db.Db = test_db.of_scene() {
       db.transaction(tx => tx.execute("""
         insert into van_change (tour_id, sku_id, units)
@@ -1770,12 +1771,17 @@ test "only a count's differences use up the tour's lines" {
         """))
     }
 
+    band.count(played, lp, went_in: 0, came_out: 0)
     expect band.count_van([(medium, 1), (large, 1)]).text_at("code") == "over_quota"
     expect band.van() == [0, 0, 0]
     expect band.count_van([(medium, 1), (large, 0), (lp, 0)]).status() == 200
     expect band.count_van([(medium, 1), (large, 0), (lp, 0)]).status() == 200
     expect band.count_van([(medium, 2)]).text_at("code") == "over_quota"
     expect band.load([(medium, 1)]).text_at("code") == "over_quota" and band.van() == [1, 0, 0]
+
+    // A correction for a late entry needs none, and uses none.
+    band.count(played, medium, went_in: 5, came_out: 1)
+    expect findings(band.count_van([(medium, 1)])) == [(1, 1, 0)]
   })
 }
 
@@ -1954,7 +1960,11 @@ test "a show that has no counts yet doesn't have its sales taken for losses" {
     refused = band.count_van([(shirt.medium, 90)])
     expect refused.status() == 409 and refused.text_at("code") == "not_counted_in"
     expect refused.contains("2027-03-03T19:00") and band.van() == [100]
-    expect findings(band.count_van([(shirt.medium, 100)])) == [(100, 100, 0)]
+    has_agreed = each(false, true)
+    if has_agreed {
+      expect findings(band.count_van([(shirt.medium, 100)])) == [(100, 100, 0)]
+    }
+
     expect findings(band.count_van([])).is_empty()
 
     // It's entered, or it was canceled, or it's settled with nothing sold.
@@ -1973,7 +1983,8 @@ test "a show that has no counts yet doesn't have its sales taken for losses" {
       }
     }
 
-    expect findings(band.count_van([(shirt.medium, 90)])) == [(100 - sold, 90, sold - 10)]
+    expected = if has_agreed { 100 } else { 100 - sold }
+    expect findings(band.count_van([(shirt.medium, 90)])) == [(expected, 90, 90 - expected)]
   })
 }
 
@@ -2063,6 +2074,83 @@ test "the forecast starts from a count, though an earlier night sold a load that
     _ = band.receive(band.follow_plan().text_at("id"))
     expect findings(band.count_van([(shirt.medium, 40)])) == [(40, 40, 0)]
     expect along_tour(band.forecast(shirt.item), 0, "left") == [0, 10, 0]
+  })
+}
+
+test "a show's corrections are one line for each size, which is gone once they cancel out" {
+  with_server(() => {
+    tour = short_tour()
+    (band, (_, medium, _)) = (tour.band, tour.s_m_l())
+    _ = [band.count_van([(medium, 50)]), band.reopen(tour.a)]
+    for (came_out, corrected) in [(8, 2), (13, -3), (51, -40), (10, 0)] {
+      _ = band.count_out(tour.a, [(medium, came_out)])
+      corrections = band.changes().filter(change => change.corrects_stop_id == tour.a.id)
+      expect corrections.map(change => (change.sku_id, change.units, change.stop_id))
+        == if corrected == 0 { [] } else { [(medium, corrected, none)] }
+    }
+  })
+}
+
+test "a count stands when a show is postponed and cleared, and its new night takes its sales" {
+  with_server(() => {
+    tour = short_tour()
+    (band, (_, medium, _)) = (tour.band, tour.s_m_l())
+    _ = band.count_van([(medium, 48)])
+    band.move(tour.a, day_at(20), day_at(20, hours: 5))
+    expect band.van()[1] == 48
+    _ = band.reopen(tour.a)
+    band.count(tour.a, medium, went_in: 10, came_out: 10)
+    expect band.van()[1] == 48
+
+    move_clock(day * 21)
+    band.count(tour.a, medium, went_in: 48, came_out: 3)
+    expect band.settle(tour.a).status() == 201 and band.van()[1] == 3
+  })
+}
+
+test "a show that turns out to have ended after a count moves the stock by just what then changes" {
+  with_server(() => {
+    tour = short_tour()
+    (band, (_, medium, _)) = (tour.band, tour.s_m_l())
+    _ = band.count_van([(medium, 48)])
+    band.move(tour.a, day_at(-3), day_at(1))
+    _ = [band.reopen(tour.a), band.count_out(tour.a, [(medium, 13)])]
+    expect band.settle(tour.a).status() == 201 and band.van()[1] == 51
+  })
+}
+
+test "a count stands when a show turns out to have been before it" {
+  with_server(() => {
+    tour = short_tour()
+    (band, (_, medium, _)) = (tour.band, tour.s_m_l())
+    if each(false, true) { _ = band.count_in(tour.b, [(medium, 20)]) }
+    _ = band.count_van([(medium, 30)])
+    band.count(tour.b, medium, went_in: 20, came_out: 5)
+    _ = band.set_takings(tour.b, 500, 375)
+    is_settled_first = each(false, true)
+    if is_settled_first { _ = band.settle(tour.b) }
+    band.move(tour.b, day_at(-1), day_at(-1, hours: 5))
+    if not is_settled_first { _ = band.settle(tour.b) }
+    expect band.van() == [30, 30, 53]
+  })
+}
+
+test "a count stands when an earlier night is corrected and settled at the same time" {
+  set_time_limit(120s)
+  with_server(() => {
+    MidTour { band, shirt, last_night, .. } = mid_tour()
+    band.count(last_night, shirt.medium, went_in: 60, came_out: 30)
+    _ = band.set_takings(last_night, 300, 750)
+    (counted, _, settled) = simulate(
+      only: [],
+      () => tasks.all(
+        () => band.count_van([(shirt.medium, 65)]).status(),
+        () => band.count_out(last_night, [(shirt.medium, 25)]).status(),
+        () => band.settle(last_night).status(),
+      ),
+    )
+
+    expect counted == 200 and settled == 201 and band.van() == [65]
   })
 }
 

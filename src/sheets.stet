@@ -14,6 +14,7 @@ import ./access { Crew, Entries }
 import ./items
 import ./quota { Quota }
 import ./sales { Line }
+import ./standing
 import ./stops
 import ./terms { Amount, Attendance, Note, Price, SomeUnits, Units }
 
@@ -68,9 +69,16 @@ fn show_sheet(crew: Crew, edit tx: Tx, stop: Uuid) -> Sheet {
 // A count sets the SKUs that it lists and leaves the others, so two people can each count a box.
 // It's one statement, since the database's rules have work to do after each.
 
-// Gives each SKU a line, unless it has one. A line keeps the price that it began with, so a change
-// to the price list doesn't reach back to a night that's waiting to be settled.
-fn begin_lines(crew: Crew, edit tx: Tx, stop: Uuid, skus: [Uuid]) {
+// Changes an open night's counts or entries, once each of these SKUs has a line. A line keeps the
+// price that it began with, so a change to the price list doesn't reach back to a night that's
+// waiting to be settled.
+fn change_sheet<R: Owned, E>(
+  crew: Crew,
+  edit tx: Tx,
+  stop: Uuid,
+  skus: [Uuid],
+  change: fn(edit Tx) -> R fails E,
+) -> R {
   _ = stops.find_open(crew, edit tx, stop)
   items.check_skus(crew, edit tx, skus)
   tx.execute("""
@@ -78,6 +86,8 @@ fn begin_lines(crew: Crew, edit tx: Tx, stop: Uuid, skus: [Uuid]) {
     select {stop}::uuid, id, price from {crew.skus()} where id = any({skus})
     on conflict (tour_id, stop_id, sku_id) do nothing
     """)
+
+  standing.keep_counts(crew, edit tx, stop, change)
 }
 
 data CountedIn is Json { sku_id: Uuid, units: Units, price: Price? }
@@ -85,14 +95,13 @@ data CountIn is Json { lines: List<CountedIn> }
 
 fn count_in(crew: Crew, edit tx: Tx, stop: Uuid, count: CountIn) {
   skus = count.lines.map(line => line.sku_id)
-  begin_lines(crew, edit tx, stop, skus)
   (units, prices) = (count.lines.map(line => line.units), count.lines.map(line => line.price))
-  tx.execute("""
+  change_sheet(crew, edit tx, stop, skus, same => same.execute("""
     update {crew.lines()}
     set count_in = ({units}::int[])[array_position({skus}::uuid[], sku_id)],
       price = coalesce(({prices}::numeric[])[array_position({skus}::uuid[], sku_id)], price)
     where stop_id = {stop} and sku_id = any({skus})
-    """)
+    """))
 }
 
 data CountedOut is Json { sku_id: Uuid, units: Units }
@@ -100,11 +109,10 @@ data CountOut is Json { lines: List<CountedOut> }
 
 fn count_out(crew: Crew, edit tx: Tx, stop: Uuid, count: CountOut) {
   (skus, units) = (count.lines.map(line => line.sku_id), count.lines.map(line => line.units))
-  begin_lines(crew, edit tx, stop, skus)
-  tx.execute("""
+  change_sheet(crew, edit tx, stop, skus, same => same.execute("""
     update {crew.lines()} set count_out = ({units}::int[])[array_position({skus}::uuid[], sku_id)]
     where stop_id = {stop} and sku_id = any({skus})
-    """)
+    """))
 }
 
 // ## Entries and takings
@@ -137,18 +145,23 @@ fn add_entry(crew: Crew, edit tx: Tx, stop: Uuid, new: NewEntry) -> Created<Entr
     "a discount has only an amount, and any other entry has only units",
   )
 
-  begin_lines(crew, edit tx, stop, [new.sku_id])
-  count = row.required(tx.one<Int>("select count(*) from {crew.entries()} where stop_id = {stop}"))
-  Quota.entries.check(count + 1)
-  Created(row.required(tx.execute_one<Entry>("""
-    insert into {crew.entries()} (stop_id, sku_id, type, units, amount, note)
-    values ({stop}, {new.sku_id}, {new.type}, {new.units}, {new.amount}, {new.note}) returning *
-    """)))
+  added = change_sheet(crew, edit tx, stop, [new.sku_id], same => {
+    count =
+      row.required(same.one<Int>("select count(*) from {crew.entries()} where stop_id = {stop}"))
+    Quota.entries.check(count + 1)
+    same.execute_one<Entry>("""
+      insert into {crew.entries()} (stop_id, sku_id, type, units, amount, note)
+      values ({stop}, {new.sku_id}, {new.type}, {new.units}, {new.amount}, {new.note}) returning *
+      """)
+  })
+
+  Created(row.required(added))
 }
 
 fn remove_entry(crew: Crew, edit tx: Tx, stop: Uuid, id: Uuid) {
-  _ = stops.find_open(crew, edit tx, stop)
-  tx.must_change("delete from {crew.entries()} where stop_id = {stop} and id = {id}")
+  change_sheet(crew, edit tx, stop, [], same => {
+    same.must_change("delete from {crew.entries()} where stop_id = {stop} and id = {id}")
+  })
 }
 
 fn set_takings(crew: Crew, edit tx: Tx, stop: Uuid, new: Takings) {

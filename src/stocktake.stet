@@ -10,6 +10,7 @@ import ./aftermath { not_carried_back }
 import ./items
 import ./sales { Line }
 import ./sheets
+import ./standing
 import ./stops
 import ./terms { Note, Units }
 import ./van { Adjustment }
@@ -33,6 +34,7 @@ fn count_van(crew: Crew, edit tx: Tx, count: NewCount) -> Findings {
   changes = corrections(findings)
   if not changes.is_empty() { check_no_blank_sheet(crew, edit tx, now) }
   van.change_by_hand(crew, edit tx, changes, count.note)
+  standing.record_count(crew, edit tx, skus, now)
   Findings { lines: findings }
 }
 

@@ -10,6 +10,7 @@ import server/row_ids { Id }
 import server/verbs { Verbs }
 import ./access { Crew, Manager, Stops }
 import ./quota { Quota }
+import ./standing
 import ./terms { Attendance, CutRates, Days, Name }
 
 pub fn add_routes(edit router: http.Router<Text>) {
@@ -98,7 +99,7 @@ fn change_stop(manager: Manager, edit tx: Tx, id: Uuid, patch: http.Patch<Detail
   before = find(manager.crew, edit tx, id)
   after = Stop { id, details: patch.applied_to(before.details) }
   check_times(after.details, all(manager.crew, edit tx).filter(other => other.id != id))
-  tx.save(manager.stops(), before, after)
+  standing.keep_counts(manager.crew, edit tx, id, same => same.save(manager.stops(), before, after))
   after.view()
 }
 
@@ -125,5 +126,9 @@ fn check_times(stop: Details, others: [Stop]) {
 
 fn remove_stop(manager: Manager, edit tx: Tx, id: Uuid) {
   _ = find_open(manager.crew, edit tx, id)
+  standing.keep_counts(manager.crew, edit tx, id, same => {
+    same.execute("delete from {manager.crew.lines()} where stop_id = {id}")
+  })
+
   tx.must_change("delete from {manager.stops()} where id = {id}")
 }

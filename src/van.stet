@@ -66,7 +66,7 @@ pub fn moves_after(crew: Crew, edit tx: Tx, skus: [Uuid], from: Moment) -> Map<U
 
 // Each SKU's moves, dated so that the van is as full as it can have been. A reprint came as soon as
 // it was ordered, and units were taken off by hand only when that was recorded. Loads by hand are
-// left out, since they may always have been there.
+// left out, since they may always have been there, and so are corrections, which move nothing.
 pub fn moves_at_fullest(crew: Crew, edit tx: Tx, skus: [Uuid]) -> Map<Uuid, List<Move>> {
   by_sku(tx.all<MovesRow>("""
     select moved.sku_id, array_agg(moved.at) as times, array_agg(moved.units) as units
@@ -77,7 +77,8 @@ pub fn moves_at_fullest(crew: Crew, edit tx: Tx, skus: [Uuid]) -> Map<Uuid, List
       select van_change.sku_id, van_change.units, reprint.ordered_at
       from {crew.van_changes()} join {crew.reprints()} on reprint.id = van_change.reprint_id
       union all
-      select sku_id, units, at from {crew.van_changes()} where stop_id is null and units < 0
+      select sku_id, units, at from {crew.van_changes()}
+      where stop_id is null and corrects_stop_id is null and units < 0
     ) moved
     where moved.sku_id = any({skus}) group by moved.sku_id
     """))
@@ -159,16 +160,31 @@ data ChangeByHand is Row { line: Adjustment, note: Text }
 
 // The database refuses a change that would leave less than none.
 pub fn change_by_hand(crew: Crew, edit tx: Tx, lines: [Adjustment], note: Note) {
-  by_hand = row.required(
-    tx.one<Int>(
-      "select count(*) from {crew.van_changes()} where stop_id is null and reprint_id is null"
-    )
-  )
+  by_hand = row.required(tx.one<Int>("""
+    select count(*) from {crew.van_changes()}
+    where stop_id is null and reprint_id is null and corrects_stop_id is null
+    """))
   Quota.van_changes.check(by_hand + lines.size)
   _ = tx.insert_all(crew.van_changes(), lines.map(line => ChangeByHand { line, note }))
 }
 
+// A show has at most one correction for each SKU, however often its sheet changes.
+pub fn correct_for_show(crew: Crew, edit tx: Tx, stop: Uuid, lines: [Adjustment]) {
+  if lines.is_empty() { return }
+  (skus, units) = (lines.map(line => line.sku_id), lines.map(line => line.units))
+  tx.execute("""
+    insert into {crew.van_changes()} (corrects_stop_id, sku_id, units, note)
+    select {stop}::uuid, unnest({skus}::uuid[]), unnest({units}::bigint[]),
+      'a show changed after the van was counted'
+    on conflict (tour_id, corrects_stop_id, sku_id) where corrects_stop_id is not null do update
+    set units = van_change.units + excluded.units, at = excluded.at
+    """)
+
+  tx.execute("delete from {crew.van_changes()} where corrects_stop_id = {stop} and units = 0")
+}
+
 // One that came of settling a night has that `stop_id`, and one that came of a reprint has its id.
+// One that keeps a count true has the show that changed as its `corrects_stop_id`.
 data Change is Json, Row {
   id: Uuid,
   at: Moment,
@@ -177,6 +193,7 @@ data Change is Json, Row {
   note: Text,
   stop_id: Uuid?,
   reprint_id: Uuid?,
+  corrects_stop_id: Uuid?,
 }
 
 fn list_changes(crew: Crew, edit tx: Tx, paging: owned.Wanted<500>) -> Page<Change> {

@@ -1,0 +1,119 @@
+// Makes a count of the van stand, whatever is entered afterwards about a show that was over by
+// then. The van is taken to hold its list, less what unsettled nights took. So when such a show's
+// sheet comes to say that it took more or less, the list is corrected by as much, and the two
+// cancel out.
+import sql { Row }
+import uuid { Uuid }
+import server/db { Tx }
+import ./access { Crew }
+import ./aftermath { not_carried_back }
+import ./sales { Line }
+import ./sheets
+import ./stops { Details }
+import ./van { Adjustment }
+
+// What a SKU's last count takes a show to have had from the van already. Only the rest of what its
+// sheet says moves the stock.
+data Allowance {
+  units: Size,
+  was_over: Bool,  // Its dates have put the show before that count, even if it's been moved since.
+}
+
+// An allowance is only saved once it differs from what this gives.
+fn Allowance.as_counted(line: Line?, show: Details, counted_at: Moment) -> Allowance {
+  Allowance {
+    units: line.map(it => max((it.count_in else 0) + it.added - (it.count_out else 0), 0)) else 0,
+    was_over: show.leaves_at < counted_at,
+  }
+}
+
+// The allowance once the show has this line and these dates.
+fn Allowance.following(self, line: Line?, show: Details, counted_at: Moment) -> Allowance {
+  gone = line.map(it => gone_by_counts(it)) else 0
+  if show.leaves_at < counted_at { return Allowance { units: gone, was_over: true } }
+
+  // Clearing a postponed show's old counts puts nothing back in the van.
+  is_postponed = @was_over and counted_at <= show.doors_at
+  Allowance { ..self, units: if is_postponed { min(@units, gone) } else { @units } }
+}
+
+// It's 0 until the line has two counts that make sense.
+fn gone_by_counts(line: Line) -> Size {
+  (some(went_in), some(came_out)) = (line.count_in, line.count_out) else return 0
+  max(went_in + line.added - came_out, 0)
+}
+
+// ## Saving
+
+// A new count has allowed for every sheet as it now is.
+pub fn record_count(crew: Crew, edit tx: Tx, skus: [Uuid], now: Moment) {
+  tx.execute("delete from {crew.allowances()} where sku_id = any({skus})")
+  tx.execute("""
+    insert into {crew.van_counts()} (sku_id, counted_at)
+    select unnest({skus}::uuid[]), {now}::timestamptz
+    on conflict (tour_id, sku_id) do update set counted_at = excluded.counted_at
+    """)
+}
+
+data LastCount is Row { sku_id: Uuid, counted_at: Moment }
+
+// When each SKU was last counted in the van, if it has been.
+pub fn last_counts(crew: Crew, edit tx: Tx) -> Map<Uuid, Moment> {
+  rows = tx.all<LastCount>("select * from {crew.van_counts()}")
+  Map.of(rows, count => (count.sku_id, count.counted_at))
+}
+
+data AllowanceRow is Row { sku_id: Uuid, allowance: Allowance }
+
+// Every change to a stop's counts, entries or dates has to be made through this.
+pub fn keep_counts<R: Owned, E>(
+  crew: Crew,
+  edit tx: Tx,
+  stop: Uuid,
+  change: fn(edit Tx) -> R fails E,
+) -> R {
+  counts = last_counts(crew, edit tx)
+  if counts.is_empty() { return change(edit tx) }
+
+  (old_show, old_lines) = read_show(crew, edit tx, stop)
+  changed = change(edit tx)
+  (show, lines) = read_show(crew, edit tx, stop)
+  rows = tx.all<AllowanceRow>("select * from {crew.allowances()} where stop_id = {stop}")
+  saved = Map.of(rows, row => (row.sku_id, row.allowance))
+
+  var corrections = List<Adjustment>(), to_save = List<AllowanceRow>()
+  for sku_id, counted_at in counts {
+    before =
+      saved.get(sku_id) else Allowance.as_counted(old_lines.get(sku_id), old_show, counted_at)
+    after = before.following(lines.get(sku_id), show, counted_at)
+    if after.units != before.units {
+      corrections.push(Adjustment { sku_id, units: after.units - before.units })
+    }
+
+    if after != (saved.get(sku_id) else Allowance.as_counted(lines.get(sku_id), show, counted_at)) {
+      to_save.push(AllowanceRow { sku_id, allowance: after })
+    }
+  }
+
+  save(crew, edit tx, stop, to_save)
+  van.correct_for_show(crew, edit tx, stop, corrections)
+  changed
+}
+
+fn read_show(crew: Crew, edit tx: Tx, stop: Uuid) -> (Details, Map<Uuid, Line>) {
+  lines = Map.of(sheets.lines(crew, edit tx, stop), line => (line.sku_id, line))
+  (stops.find(crew, edit tx, stop).details, lines)
+}
+
+fn save(crew: Crew, edit tx: Tx, stop: Uuid, rows: [AllowanceRow]) {
+  if rows.is_empty() { return }
+  skus = rows.map(row => row.sku_id)
+  (units, were_over) =
+    (rows.map(row => row.allowance.units), rows.map(row => row.allowance.was_over))
+  tx.execute("""
+    insert into {crew.allowances()} (stop_id, sku_id, units, was_over)
+    select {stop}::uuid, unnest({skus}::uuid[]), unnest({units}::int[]), unnest({were_over}::boolean[])
+    on conflict (tour_id, stop_id, sku_id) do update
+    set units = excluded.units, was_over = excluded.was_over
+    """)
+}
