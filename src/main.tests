@@ -2251,6 +2251,34 @@ test "the van holds what was last counted, less just what later shows took" (
   })
 }
 
+// ## Counting boxes that aren't marked received
+
+test "a count is refused while its surplus may be a reprint, so the boxes go into the van once" {
+  with_server(() => {
+    tour = short_tour()
+    (band, (small, medium, _)) = (tour.band, tour.s_m_l())
+    id = band.order(tour.shirt, tour.b, [(medium, 30)]).text_at("id")
+    for units in [80, 65] {
+      refused = band.count_van([(small, 28), (medium, units)])
+      expect refused.status() == 409 and refused.text_at("code") == "reprint_not_received"
+      expect refused.text_at("field") == medium and refused.contains(id)
+      expect band.van() == [30, 50, 53]
+    }
+
+    expect band.receive(id).status() == 204
+    expect findings(band.count_van([(medium, 80)])) == [(80, 80, 0)] and band.van() == [30, 80, 53]
+  })
+}
+
+test "a surplus that's under half of a reprint, or is of another size, is taken" {
+  with_server(() => {
+    tour = short_tour()
+    (band, (_, medium, large)) = (tour.band, tour.s_m_l())
+    _ = band.order(tour.shirt, tour.b, [(medium, 30)])
+    expect findings(band.count_van([(medium, 64), (large, 90)])) == [(50, 64, 14), (53, 90, 37)]
+  })
+}
+
 // ## What the database refuses
 // These send statements that no route does, as a new handler might if it forgot a check.
 
