@@ -2279,6 +2279,50 @@ test "a surplus that's under half of a reprint, or is of another size, is taken"
   })
 }
 
+type BoxUnits = Int where 1 <= it <= 7
+type Whereabouts = on_its_way | overdue | received | undone | canceled
+data Shipment { units: [BoxUnits; 2], whereabouts: Whereabouts }
+
+// Each reprint has both sizes, and every count is a few over or under for each.
+test "no count takes in half of a reprint that's still to be received, and any other is taken" (
+  shipments: [Shipment; 3],
+  surpluses: [[ByHand; 2]; 6],
+) {
+  set_time_limit(5m)
+  with_server(() => {
+    band = new_band()
+    Merch { shirt, medium, large, .. } = band.add_merch()
+    (sizes, passed, ahead) = ([medium, large], band.add_stop(6, attendance: 0), band.add_stop(20))
+    _ = band.load([(medium, 50), (large, 50)])
+    var awaited = Map<Text, [BoxUnits; 2]>()
+    for Shipment { units, whereabouts } in shipments {
+      to = if whereabouts is :overdue { passed } else { ahead }
+      id = band.order(shirt, to, [(medium, units[0]), (large, units[1])]).text_at("id")
+      if whereabouts is :received | :undone { _ = band.receive(id) }
+      if whereabouts is :undone { _ = band.undo_receipt(id) }
+      if whereabouts is :canceled { _ = band.manager.delete("{band.path}/reprints/{id}") }
+      if whereabouts is not :received | :canceled { awaited[id] = units }
+    }
+
+    move_clock(day * 7)
+    for over in surpluses {
+      before = band.van()
+      counted = [before[0] + over[0], before[1] + over[1], 0]
+      reply = band.count_van([(medium, counted[0]), (large, counted[1])])
+      suspects = [0, 1].flat_map(size => awaited.filter_map((id, units) => {
+        if over[size] * 2 >= units[size] { (sizes[size], id) } else { none }
+      }))
+
+      if suspects.is_empty() {
+        expect reply.status() == 200 and band.van() == counted
+      } else {
+        expect reply.status() == 409 and band.van() == before
+        expect suspects.any(((size, id)) => reply.text_at("field") == size and reply.contains(id))
+      }
+    }
+  })
+}
+
 // ## What the database refuses
 // These send statements that no route does, as a new handler might if it forgot a check.
 
