@@ -56,6 +56,8 @@
   counted in and not out is taken to be in the venue.
 - A count of the van that finds a difference is refused while an unsettled show whose doors have opened
   has nothing counted in at all, unless its expected attendance is 0.
+- Those two refusals come before `reprint_not_received`. If several reprints could be a surplus, that
+  names the one whose units are nearest to it, and the first ordered of a tie.
 - A show is before a count of the van if its `leaves_at` is sooner, and not if it's the very moment.
   Its correction is made as its sheet changes, and goes by what's gone once a size is counted there. A
   change that would take the list below zero, as later nights sold a load that wasn't recorded, is 409.

@@ -89,13 +89,21 @@ The rest are under `/tours/:tour`, for that tour's crew. Those in **bold** are f
 
 A count of the van records each `difference` that isn't 0 as a change by hand. It's negative when
 some are missing. `expected` is the van's list, less what nights that aren't settled have taken. So
-enter those nights' counts first: while they're missing, a count can be refused with 409. Mark any
-boxes that have come as received first, too.
+enter those nights' counts first: while they're missing, a count can be refused with 409.
+
+Mark any boxes that have come as received first, too. A count is 409 `reprint_not_received` if a size's
+`difference` is at least half of what any one unreceived reprint, overdue or not, has of that size. The
+refusal names the size and the reprint. Mark that received, or enter a real surplus by hand.
 
 A count stands, even if it agreed. Whatever is later entered, corrected, removed or settled for a show
 whose `leaves_at` is before it, the van is still taken to hold the same of each size that it listed.
 That night's settlement and the sales per attendee follow its sheet, and the van's changes get a line
 that makes up the difference. It has that show as its `corrects_stop_id`, and isn't a change by hand.
+
+Nothing says when boxes or loads really came. So count the van again after any of these:
+- A count took in a smaller surplus that was part of a reprint, and that's then marked received.
+- A load from before a count is recorded after it.
+- A receipt from before a count is undone.
 
 An item's terms are `pack` (1 to 1,000: each size is printed in multiples of this), `min_run` (1 to
 10,000: the fewest units in an order), `unit_cost`, and `notice_days` (1 to 365: how long before the

@@ -2279,6 +2279,17 @@ test "a surplus that's under half of a reprint, or is of another size, is taken"
   })
 }
 
+test "a surplus is put down to the reprint that's nearest to it, and can be loaded by hand" {
+  with_server(() => {
+    tour = short_tour()
+    (band, (_, medium, _)) = (tour.band, tour.s_m_l())
+    ids = [10, 30, 50].map(units => band.order(tour.shirt, tour.b, [(medium, units)]).text_at("id"))
+    expect band.count_van([(medium, 79)]).contains(ids[1])
+    _ = band.load([(medium, 29)])
+    expect findings(band.count_van([(medium, 79)])) == [(79, 79, 0)]
+  })
+}
+
 type BoxUnits = Int where 1 <= it <= 7
 type Whereabouts = on_its_way | overdue | received | undone | canceled
 data Shipment { units: [BoxUnits; 2], whereabouts: Whereabouts }

@@ -1,6 +1,7 @@
 // Compares a count of the van with what it should have held, and corrects the stock.
 import error
 import json { Json }
+import sql { Row }
 import uuid { Uuid }
 import server/db { Tx }
 import server/http
@@ -32,7 +33,11 @@ fn count_van(crew: Crew, edit tx: Tx, count: NewCount) -> Findings {
   now = Clock.now()
   findings = compare(count.lines, expected_stock(crew, edit tx, skus, now))
   changes = corrections(findings)
-  if not changes.is_empty() { check_no_blank_sheet(crew, edit tx, now) }
+  if not changes.is_empty() {
+    check_no_blank_sheet(crew, edit tx, now)
+    check_no_reprint_came(crew, edit tx, changes)
+  }
+
   van.change_by_hand(crew, edit tx, changes, count.note)
   standing.record_count(crew, edit tx, skus, now)
   Findings { lines: findings }
@@ -74,6 +79,33 @@ fn check_no_blank_sheet(crew: Crew, edit tx: Tx, now: Moment) {
     "the show at {doors_at} has no counts. Enter those first, or delete it if it was canceled",
     code: "not_counted_in",
   )
+}
+
+data Surplus is Row { sku_id: Uuid, units: Int, reprint_id: Uuid }
+
+// Boxes that were counted now would join the van again when they're marked received. If several
+// reprints could be the surplus, this names the one that's nearest to it.
+fn check_no_reprint_came(crew: Crew, edit tx: Tx, changes: [Adjustment]) {
+  over = changes.filter(change => change.units > 0)
+  (skus, surpluses) = (over.map(change => change.sku_id), over.map(change => change.units))
+  Surplus { sku_id, units, reprint_id } = tx.one<Surplus>("""
+    select surplus.sku_id, surplus.units, reprint.id as reprint_id
+    from unnest({skus}::uuid[], {surpluses}::bigint[]) as surplus (sku_id, units)
+    join {crew.reprint_lines()} on reprint_line.sku_id = surplus.sku_id
+    join {crew.reprints()} on reprint.id = reprint_line.reprint_id
+    where reprint.received_at is null and surplus.units * 2 >= reprint_line.units
+    order by abs(surplus.units - reprint_line.units), reprint.ordered_at, reprint_line.n limit 1
+    """)
+    else return
+
+  // The message may be logged, which is safe for an id that the server made.
+  reprint = error.any_text("reprint {reprint_id}")
+  refusal = error.conflict(
+    "is {units} over, which may be {reprint}. Mark that received, or load them by hand",
+    code: "reprint_not_received",
+  )
+
+  fail error.with_field(refusal, "{sku_id}")
 }
 
 fn allow_for_night(edit should_hold: Map<Uuid, Int>, sheet: [Line], has_begun: Bool) {
