@@ -2334,6 +2334,71 @@ test "no count takes in half of a reprint that's still to be received, and any o
   })
 }
 
+// ## Taking back a count on a sheet
+
+// `way` is "in" or "out".
+fn Band.remove_count(self, stop: TestStop, way: Str, sku_id: Text) -> Reply {
+  body = lines([(sku_id, 0)]).finish().replace(`"units":0`, `"units":null`)
+  @seller.patch("{stop.path}/count-{way}", body)
+}
+
+fn Band.clear(self, stop: TestStop, sku_id: Text) {
+  for way in ["in", "out"] { expect @remove_count(stop, way, sku_id).status() == 204 }
+}
+
+test "counts that were entered at the wrong stop can be removed" {
+  with_server(() => {
+    tour = short_tour()
+    (band, (_, medium, _)) = (tour.band, tour.s_m_l())
+    band.count(tour.c, medium, went_in: 50, came_out: 30)
+    for _ in 0..2 {
+      band.clear(tour.c, medium)
+      expect band.seller.get("{tour.c.path}/sheet").int_at("lines.size") == 0
+      expect along_tour(band.forecast(tour.shirt), 1, "demand")[1] == 20
+      expect tour.order().1 == [0, 30, 7]
+    }
+  })
+}
+
+test "a count isn't removed by leaving out its units, with a price, or from a settled night" {
+  with_server(() => {
+    tour = short_tour()
+    (band, (small, medium, _)) = (tour.band, tour.s_m_l())
+    band.count(tour.c, medium, went_in: 50, came_out: 30)
+    before = band.seller.get("{tour.c.path}/sheet").body
+    for way in ["in", "out"] {
+      for bad in ["", `,"price":20`, `,"units":null,"price":20`, `,"units":null,"price":0`] {
+        body = lines([(small, 1), (medium, 0)]).finish().replace(`,"units":0`, bad)
+        for stop in [tour.a, tour.c] {
+          expect band.seller.patch("{stop.path}/count-{way}", body).status() == 400
+        }
+      }
+
+      refused = band.remove_count(tour.a, way, medium)
+      expect refused.status() == 409 and refused.text_at("code") == "settled"
+      expect band.remove_count(tour.c, way, tour.shirt).text_at("code") == "bad_sku"
+    }
+
+    expect band.seller.get("{tour.c.path}/sheet").body == before
+  })
+}
+
+test "a postponed show that's been cleared isn't settled on its old count out" {
+  with_server(() => {
+    tour = short_tour()
+    (band, (_, medium, _)) = (tour.band, tour.s_m_l())
+    postponed = band.add_show("Y", -1)
+    band.count(postponed, medium, went_in: 40, came_out: 40)
+    band.move(postponed, day_at(20), day_at(20, hours: 5))
+    band.clear(postponed, medium)
+    expect tour.order().1 == [0, 50, 22]
+
+    _ = [band.count_in(postponed, [(medium, 50)]), band.set_takings(postponed, 500, 500)]
+    refused = band.settle(postponed)
+    expect refused.status() == 409 and refused.text_at("code") == "not_counted_out"
+  })
+}
+
 // ## What the database refuses
 // These send statements that no route does, as a new handler might if it forgot a check.
 
