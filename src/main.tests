@@ -2399,6 +2399,64 @@ test "a postponed show that's been cleared isn't settled on its old count out" {
   })
 }
 
+data SetCount { is_in: Bool, units: [Few?; 2] }
+type SheetEdit = set(SetCount) | give_away(Which) | remove_entry
+
+// The price list changes before each edit, which shows when a night first mentioned a size.
+test "a sheet has just the sizes that still have a count or an entry" (edits: [SheetEdit; 10]) {
+  set_time_limit(5m)
+  with_server(() => {
+    band = new_band()
+    (Merch { medium, large, .. }, stop) = (band.add_merch(), band.add_stop(1))
+    sizes = [medium, large]
+    var went_in: [Few?; 2] = [none, none], came_out: [Few?; 2] = [none, none]
+    var entries = List<(Text, Which)>(), prices: [Int?; 2] = [none, none]
+    for price, change in edits {
+      for size in sizes {
+        _ = band.manager.patch(
+          "{band.path}/skus/{size}",
+          json.object().put("price", price).finish(),
+        )
+      }
+
+      match change {
+        :set(SetCount { is_in, units }) => {
+          body = lines([0, 1].map(size => (sizes[size], units[size] else -1))).finish()
+          path = "{stop.path}/count-{if is_in { "in" } else { "out" }}"
+          expect band.seller.patch(path, body.replace(":-1", ":null")).status() == 204
+          if is_in { went_in = units } else { came_out = units }
+        }
+        :give_away(size) =>
+          entries.push((band.enter(stop, "giveaway", sizes[size], 1).text_at("id"), size))
+        :remove_entry => if entries.pop() is some((id, _)) {
+          expect band.seller.delete("{stop.path}/entries/{id}").status() == 204
+        }
+      }
+
+      sheet = band.seller.get("{stop.path}/sheet")
+      var listed = 0
+      for size in 0..2 {
+        if went_in[size] is none
+            and came_out[size] is none
+            and entries.all(((_, of)) => of != size) {
+          prices[size] = none
+          continue
+        }
+
+        kept = prices[size] else price
+        prices[size] = kept
+        expect sheet.text_at("lines.{listed}.sku_id") == sizes[size]
+        expect sheet.json_at("lines.{listed}.price") == "{kept}.00"
+        expect sheet.json_at("lines.{listed}.count_in") == json.encode(went_in[size])
+        expect sheet.json_at("lines.{listed}.count_out") == json.encode(came_out[size])
+        listed += 1
+      }
+
+      expect sheet.int_at("lines.size") == listed and sheet.int_at("entries.size") == entries.size
+    }
+  })
+}
+
 // ## What the database refuses
 // These send statements that no route does, as a new handler might if it forgot a check.
 
