@@ -40,6 +40,7 @@
 - A SKU that's added to or counted out needs a count in, even if that's 0, and one that was in the
   venue needs a count out. One that's in neither count is taken to have stayed in the van.
 - A night keeps each price from when it first mentioned that SKU, unless its count in gives another.
+  Removing that count in doesn't undo the price while the SKU has another count or an entry.
 - A seller may set a night's price, even to 0. Rule 7's deals are the venues' rates and the price list.
 - The venue's cut is taken after discounts, from what the counts say was sold and not from the
   takings, so a short till is the band's loss.

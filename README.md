@@ -75,7 +75,7 @@ The rest are under `/tours/:tour`, for that tour's crew. Those in **bold** are f
 | `GET /van`, `GET /van/changes`, `POST /van/changes` | `lines` of `sku_id` and `units`, which are negative to take stock off, and a `note` |
 | `POST /van/count` | `lines` of `sku_id` and the `units` that are really in the van, and a `note`. It gives each line's `expected`, `counted` and `difference` |
 | `GET /stops`, **`POST /stops`**, **`PATCH /stops/:id`**, **`DELETE /stops/:id`** | As in the example. `transit_days` is from the printer to that stop |
-| `PATCH /stops/:id/count-in`, `PATCH /stops/:id/count-out` | `lines`, which set just the SKUs that they list. In a count in, a line may have that night's `price` |
+| `PATCH /stops/:id/count-in`, `PATCH /stops/:id/count-out` | `lines`, which set just the SKUs that they list. Null `units` remove that count. In a count in, any other line may have that night's `price` |
 | `POST /stops/:id/entries`, `DELETE /stops/:id/entries/:entry` | `sku_id`, a `note`, and a `type` of `addition`, `giveaway` or `damage` with `units`, or `discount` with the whole `amount` taken off. Leave damaged units out of the count out |
 | `PUT /stops/:id/takings` | `attendance`, `cash` and `card` |
 | `GET /stops/:id/sheet` | All that has been recorded for that night |
@@ -86,6 +86,10 @@ The rest are under `/tours/:tour`, for that tour's crew. Those in **bold** are f
 | `GET /reprints`, **`POST /reprints`**, **`DELETE /reprints/:id`** | `item_id`, `stop_id` and `lines`, as in the plan's `order`. This records an order, and doesn't contact the printer |
 | **`PUT /reprints/:id/stop`** | `stop_id`, to redirect it |
 | `POST /reprints/:id/receipt`, **`DELETE /reprints/:id/receipt`** | Puts its boxes in the van, or takes them out again and leaves it on its way |
+
+A size with no counts or entries left is as if that night had never mentioned it. Moving a show keeps
+its sheet, so when one is postponed, clear it: reopen it if it's settled, send null `units` to both
+counts, and delete its entries. Its takings stay until you enter the new night's.
 
 A count of the van records each `difference` that isn't 0 as a change by hand. It's negative when
 some are missing. `expected` is the van's list, less what nights that aren't settled have taken. So

@@ -305,6 +305,19 @@ pub Migrations is db.Schema {
           where corrects_stop_id is not null
         """,
     ),
+
+    // Removing a SKU's last entry used to leave its line. A settled night stays as it is.
+    db.step(
+      "remove_empty_lines",
+      """
+        delete from line where count_in is null and count_out is null
+          and not exists (
+            select 1 from entry e
+            where e.tour_id = line.tour_id and e.stop_id = line.stop_id and e.sku_id = line.sku_id)
+          and not exists (
+            select 1 from settlement s where s.tour_id = line.tour_id and s.stop_id = line.stop_id)
+        """,
+    ),
   ]
 }
 

@@ -2099,7 +2099,7 @@ test "a count stands when a show is postponed and cleared, and its new night tak
     band.move(tour.a, day_at(20), day_at(20, hours: 5))
     expect band.van()[1] == 48
     _ = band.reopen(tour.a)
-    band.count(tour.a, medium, went_in: 10, came_out: 10)
+    band.clear(tour.a, medium)
     expect band.van()[1] == 48
 
     move_clock(day * 21)
@@ -2156,7 +2156,15 @@ test "a count stands when an earlier night is corrected and settled at the same 
 
 type WhichShow = Int where 0 <= it <= 2
 data Sold { size: Which, gone: Few, came_out: Few, is_out_first: Bool }
-type SheetStep = enter(Sold) | add(Which, Few) | remove_addition | settle | delete_show
+
+type SheetStep =
+  | enter(Sold)
+  | add(Which, Few)
+  | remove_addition
+  | clear(Which)
+  | settle
+  | delete_show
+
 data ShowStep { show: WhichShow, step: SheetStep }
 
 // A day ends with one more show played, and then maybe with a count of each size in the van.
@@ -2191,6 +2199,10 @@ fn Band.take_step(self, edit show: ModelShow, on_day: Int, sizes: [Text], step: 
     }
     :remove_addition => if show.additions.pop() is some((id, _, _)) {
       expect @seller.delete("{show.stop.path}/entries/{id}").status() == 204
+    }
+    :clear(size) => if show.additions.all(((_, of, _)) => of != size) {
+      @clear(show.stop, sizes[size])
+      show.counted[size] = none
     }
     :settle => {
       _ = @set_takings(show.stop, 10, 0)
@@ -2396,6 +2408,34 @@ test "a postponed show that's been cleared isn't settled on its old count out" {
     _ = [band.count_in(postponed, [(medium, 50)]), band.set_takings(postponed, 500, 500)]
     refused = band.settle(postponed)
     expect refused.status() == 409 and refused.text_at("code") == "not_counted_out"
+  })
+}
+
+test "an empty line from an older build is removed, unless its night is settled" {
+  tour: Sql = "insert into tour values ('old', 'Spring')"
+  item: Sql = "insert into item (tour_id, name, kind) values ('old', 'Cap', 'apparel')"
+  sku: Sql = "insert into sku (tour_id, item_id, size, price) select 'old', id, 'M', 9 from item"
+  shows: Sql = """
+    insert into stop (tour_id, venue, doors_at, leaves_at, expected_attendance, apparel_cut,
+      music_cut, other_cut, accepts_parcels, transit_days)
+    select 'old', venue, now() + n * interval '2 hours', now() + (n * 2 + 1) * interval '1 hour',
+      0, 0, 0, 0, true, 0
+    from unnest(array['empty', 'counted', 'entered', 'settled']) with ordinality as shows (venue, n)
+    """
+  sheets: Sql = """
+    insert into line (tour_id, stop_id, sku_id, price, count_out)
+    select 'old', stop.id, sku.id, 9, case when venue = 'counted' then 0 end from stop, sku
+    """
+  entry: Sql = """
+    insert into entry (tour_id, stop_id, sku_id, type, units, note)
+    select 'old', stop.id, sku.id, 'giveaway', 1, '' from stop, sku where venue = 'entered'
+    """
+  settlement: Sql =
+    "insert into settlement select 'old', id, now(), 0, 'null' from stop where venue = 'settled'"
+  inserts = [tour, item, sku, shows, sheets, entry, settlement]
+  test_db.run(main, database.Migrations.steps[..40], inserts: inserts, () => {
+    expect test_db.rows("select venue from line join stop on stop.id = stop_id order by venue")
+      == [["counted"], ["entered"], ["settled"]]
   })
 }
 
@@ -2646,7 +2686,8 @@ fn set_up_band(name: Str) -> Customer {
   settled_at = band.settle(last_night).text_at("settled_at")
 
   tonight = band.add_stop(2)
-  _ = band.count_in(tonight, [(merch.medium, 20)])
+  priced = lines([(merch.medium, 20)]).finish().replace(`"units"`, `"price":25,"units"`)
+  _ = band.seller.patch("{tonight.path}/count-in", priced)
   for entry_type in ["addition", "giveaway", "damage", "discount"] {
     _ = band.enter(tonight, entry_type, merch.medium, 1)
   }

@@ -67,11 +67,11 @@ fn show_sheet(crew: Crew, edit tx: Tx, stop: Uuid) -> Sheet {
 
 // ## Counts
 // A count sets the SKUs that it lists and leaves the others, so two people can each count a box.
-// It's one statement, since the database's rules have work to do after each.
+// Null units remove one. It's one statement, since the database's rules have work to do after each.
 
 // Changes an open night's counts or entries, once each of these SKUs has a line. A line keeps the
 // price that it began with, so a change to the price list doesn't reach back to a night that's
-// waiting to be settled.
+// waiting to be settled. It ends when it has no counts or entries left.
 fn change_sheet<R: Owned, E>(
   crew: Crew,
   edit tx: Tx,
@@ -87,15 +87,37 @@ fn change_sheet<R: Owned, E>(
     on conflict (tour_id, stop_id, sku_id) do nothing
     """)
 
-  standing.keep_counts(crew, edit tx, stop, change)
+  changed = standing.keep_counts(crew, edit tx, stop, change)
+  tx.execute("""
+    delete from {crew.lines()} where stop_id = {stop} and count_in is null and count_out is null
+      and sku_id not in (select entry.sku_id from {crew.entries()} where entry.stop_id = {stop})
+    """)
+
+  changed
 }
 
-data CountedIn is Json { sku_id: Uuid, units: Units, price: Price? }
+// Units that are left out aren't taken for null.
+fn units_given(sent: [Units??]) -> List<Units?> {
+  var given = List<Units?>()
+  for at, units in sent {
+    given.push(error.check_field("lines[{at}].units", units, "is needed"))
+  }
+
+  given
+}
+
+data CountedIn is Json { sku_id: Uuid, units: Units??, price: Price? }
 data CountIn is Json { lines: List<CountedIn> }
 
 fn count_in(crew: Crew, edit tx: Tx, stop: Uuid, count: CountIn) {
   skus = count.lines.map(line => line.sku_id)
-  (units, prices) = (count.lines.map(line => line.units), count.lines.map(line => line.price))
+  units = units_given(count.lines.map(line => line.units))
+  prices = count.lines.map(line => line.price)
+  error.check(
+    every at, price in prices { price is none or units[at] is not none },
+    "a line whose units are null can't have a price",
+  )
+
   change_sheet(crew, edit tx, stop, skus, same => same.execute("""
     update {crew.lines()}
     set count_in = ({units}::int[])[array_position({skus}::uuid[], sku_id)],
@@ -104,11 +126,12 @@ fn count_in(crew: Crew, edit tx: Tx, stop: Uuid, count: CountIn) {
     """))
 }
 
-data CountedOut is Json { sku_id: Uuid, units: Units }
+data CountedOut is Json { sku_id: Uuid, units: Units?? }
 data CountOut is Json { lines: List<CountedOut> }
 
 fn count_out(crew: Crew, edit tx: Tx, stop: Uuid, count: CountOut) {
-  (skus, units) = (count.lines.map(line => line.sku_id), count.lines.map(line => line.units))
+  skus = count.lines.map(line => line.sku_id)
+  units = units_given(count.lines.map(line => line.units))
   change_sheet(crew, edit tx, stop, skus, same => same.execute("""
     update {crew.lines()} set count_out = ({units}::int[])[array_position({skus}::uuid[], sku_id)]
     where stop_id = {stop} and sku_id = any({skus})
