@@ -2497,6 +2497,42 @@ test "a sheet has just the sizes that still have a count or an entry" (edits: [S
   })
 }
 
+// ## Writes that take no body
+
+test "a receipt or a settling that's sent with a field is refused, and changes nothing" {
+  with_server(() => {
+    tour = short_tour()
+    (band, (_, medium, _)) = (tour.band, tour.s_m_l())
+    id = band.order(tour.shirt, tour.b, [(medium, 30)]).text_at("id")
+    receipt = "{band.path}/reprints/{id}/receipt"
+    expect band.seller.post(receipt, lines([(medium, 10)]).finish()).status() == 400
+    expect band.seller.get("{band.path}/reprints").json_at("items.0.received_at") == "null"
+    expect band.van() == [30, 50, 53]
+    expect band.seller.post(receipt, `{}`).status() == 204 and band.van() == [30, 80, 53]
+
+    _ = band.reopen(tour.a)
+    expect band.seller.post("{tour.a.path}/settlement", `{"cash": 100}`).status() == 400
+    expect band.seller.get("{tour.a.path}/settlement").json_at("settled_at") == "null"
+  })
+}
+
+test "an empty body or object is taken whatever its content type, and nothing else is" {
+  with_server(() => {
+    band = new_band()
+    (Shirt { item, medium }, stop) = (band.add_shirt(loaded: 0), band.add_stop(6))
+    receipt = "{band.path}/reprints/{band.order(item, stop, [(medium, 30)]).text_at("id")}/receipt"
+    body_type: scenarios.BodyType = each(:json, :form, :text)
+    for body in [`{"lines":null}`, `{"":0}`, `[{"units":10}]`, "units=10", `{}{"units":10}`] {
+      expect band.seller.post(receipt, body, body_type).status() == 400 and band.van() == [0]
+    }
+
+    for body in ["", "\n", `{}`, " \{ \}\n"] {
+      expect band.seller.post(receipt, body, body_type).status() == 204 and band.van() == [30]
+      expect band.manager.call("DELETE", receipt, body, body_type).status() == 204
+    }
+  })
+}
+
 // ## What the database refuses
 // These send statements that no route does, as a new handler might if it forgot a check.
 
