@@ -2791,6 +2791,33 @@ test "each route keeps bands apart" {
   )
 }
 
+// This finds each route by itself too. A handler that ignored the body would get as far as a 404,
+// or save something.
+test "every write refuses a field that it doesn't know" {
+  with_server(() => {
+    band = new_band()
+    (merch, stop) = (band.add_merch(), band.add_stop(1))
+    var careless = List<Text>()
+    for (method, pattern) in scenarios.served_routes() {
+      if method == "GET" { continue }
+      path = pattern
+        .replace("/tours/:tour", band.path)
+        .replace("/accounts/:id", "/accounts/999")
+        .replace(":account", "999")
+        .replace("/items/:id", "/items/{merch.shirt}")
+        .replace("/skus/:id", "/skus/{merch.medium}")
+        .replace(":stop", stop.id)
+        .replace(":id", stop.id)
+      caller = if path.starts_with("/accounts") { admin() } else { band.manager }
+      if caller.call(method, path, `{"unheard_of":1}`).status() != 400 {
+        careless.push("{method} {pattern}")
+      }
+    }
+
+    expect careless == []
+  })
+}
+
 // The test above can't run its queries around these routes.
 test "a seller can't add a stop, and entries and settling leave the prices and the deals alone" {
   with_server(() => {
