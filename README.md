@@ -56,7 +56,8 @@ api POST $TOUR/reprints "$(api GET $TOUR/reprint-plan | jq '.items[0].order')" |
 ## Routes
 Bodies are JSON, times are RFC 3339, and money has two decimal places. A write that's sent again
 with the same `Idempotency-Key` header is done once, except those that make a token. A refusal is
-`{"error": …}`, often with a `code`. A list that has a `next` takes it as `?after=`.
+`{"error": …}`, often with a `code`. A list that has a `next` takes it as `?after=`. A write
+that takes no body may be sent `{}`, and any other body is 400.
 
 | Route | Body, or what it gives |
 |-|-|

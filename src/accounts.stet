@@ -8,6 +8,7 @@ import server/http { Created, Staff }
 import server/row
 import server/verbs { Verbs }
 import ./access { Role }
+import ./bodies { NoBody }
 import ./terms { Name }
 
 pub fn add_routes(edit router: http.Router<Text>) {
@@ -28,7 +29,7 @@ fn add_account(staff: Staff<Text>, edit tx: Tx, new: NewAccount) -> Created<Adde
 }
 
 // The account's last token stops working. `must_change` fails with 404 if no row matches.
-fn replace_token(staff: Staff<Text>, edit tx: Tx, id: Int) -> http.Response {
+fn replace_token(staff: Staff<Text>, edit tx: Tx, id: Int, _: NoBody) -> http.Response {
   if id == access.admin_id {
     fail error.conflict("the admin's token is the setting ADMIN_TOKEN", code: "admin_account")
   }

@@ -10,6 +10,7 @@ import server/owned
 import server/row
 import server/verbs { Verbs }
 import ./access { Crew, Manager }
+import ./bodies { NoBody }
 import ./items
 import ./quota { Quota }
 import ./shipping
@@ -150,7 +151,7 @@ fn redirect(manager: Manager, edit tx: Tx, id: Uuid, to: Destination) {
   tx.save(manager.reprints(), reprint, ReprintRow { ..reprint, stop_id: to.stop_id, ships_at })
 }
 
-fn receive(crew: Crew, edit tx: Tx, id: Uuid) {
+fn receive(crew: Crew, edit tx: Tx, id: Uuid, _: NoBody) {
   _ = find_on_its_way(crew, edit tx, id)
   tx.must_change(crew.mark_received(id))
   _ = tx.insert_all(crew.van_changes(), lines_of(crew, edit tx, id))
@@ -161,7 +162,7 @@ fn lines_of(crew: Crew, edit tx: Tx, id: Uuid) -> List<LineRow> {
 }
 
 // The database would refuse the same things, but its advice is for a reprint that's on its way.
-fn undo_receipt(manager: Manager, edit tx: Tx, id: Uuid) {
+fn undo_receipt(manager: Manager, edit tx: Tx, id: Uuid, _: NoBody) {
   reprint = error.found(tx.find<ReprintRow>(manager.reprints(), id))
   if reprint.received_at is none {
     fail error.conflict(
@@ -205,6 +206,6 @@ fn check_still_reached(stop: Stop, ships_at: Moment) {
   }
 }
 
-fn cancel(manager: Manager, edit tx: Tx, id: Uuid) {
+fn cancel(manager: Manager, edit tx: Tx, id: Uuid, _: NoBody) {
   tx.delete(manager.reprints(), find_on_its_way(manager.crew, edit tx, id))
 }

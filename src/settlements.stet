@@ -10,6 +10,7 @@ import server/http { Created }
 import server/verbs { Verbs }
 import ./access { Crew, Manager }
 import ./aftermath
+import ./bodies { NoBody }
 import ./sales { BadLine, Line, NothingCountedIn, Statement }
 import ./sheets
 import ./stops { Stop }
@@ -68,7 +69,7 @@ fn refusal(bad: BadLine) -> error.Error {
   }
 }
 
-fn settle(crew: Crew, edit tx: Tx, stop: Uuid) -> Created<Settlement> {
+fn settle(crew: Crew, edit tx: Tx, stop: Uuid, _: NoBody) -> Created<Settlement> {
   found = stops.find_open(crew, edit tx, stop)
   lines = sheets.lines(crew, edit tx, stop)
   Settlement { attendance, statement, .. } = draft(crew, edit tx, found, lines)
@@ -87,6 +88,6 @@ fn settle(crew: Crew, edit tx: Tx, stop: Uuid) -> Created<Settlement> {
 }
 
 // The database deletes all that came of the settlement along with it.
-fn reopen(manager: Manager, edit tx: Tx, stop: Uuid) {
+fn reopen(manager: Manager, edit tx: Tx, stop: Uuid, _: NoBody) {
   tx.must_change("delete from {manager.crew.settlements()} where stop_id = {stop}")
 }

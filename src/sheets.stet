@@ -11,6 +11,7 @@ import server/row
 import server/row_ids { Id }
 import server/verbs { Verbs }
 import ./access { Crew, Entries }
+import ./bodies { NoBody }
 import ./items
 import ./quota { Quota }
 import ./sales { Line }
@@ -181,7 +182,7 @@ fn add_entry(crew: Crew, edit tx: Tx, stop: Uuid, new: NewEntry) -> Created<Entr
   Created(row.required(added))
 }
 
-fn remove_entry(crew: Crew, edit tx: Tx, stop: Uuid, id: Uuid) {
+fn remove_entry(crew: Crew, edit tx: Tx, stop: Uuid, id: Uuid, _: NoBody) {
   change_sheet(crew, edit tx, stop, [], same => {
     same.must_change("delete from {crew.entries()} where stop_id = {stop} and id = {id}")
   })

@@ -9,6 +9,7 @@ import server/http { Created }
 import server/row_ids { Id }
 import server/verbs { Verbs }
 import ./access { Crew, Manager, Stops }
+import ./bodies { NoBody }
 import ./quota { Quota }
 import ./standing
 import ./terms { Attendance, CutRates, Days, Name }
@@ -124,7 +125,7 @@ fn check_times(stop: Details, others: [Stop]) {
   }
 }
 
-fn remove_stop(manager: Manager, edit tx: Tx, id: Uuid) {
+fn remove_stop(manager: Manager, edit tx: Tx, id: Uuid, _: NoBody) {
   _ = find_open(manager.crew, edit tx, id)
   standing.keep_counts(manager.crew, edit tx, id, same => {
     same.execute("delete from {manager.crew.lines()} where stop_id = {id}")

@@ -10,6 +10,7 @@ import server/row
 import server/row_ids { Id }
 import server/verbs { Verbs }
 import ./access { Crew, Job, Manager, Tours }
+import ./bodies { NoBody }
 import ./quota { Quota }
 import ./terms { Name }
 
@@ -93,7 +94,7 @@ fn set_job(manager: Manager, edit tx: Tx, account: Int, new: NewJob) {
 }
 
 // They may have any of the tour's invitations, whoever it was meant for.
-fn remove_from_crew(manager: Manager, edit tx: Tx, account: Int) {
+fn remove_from_crew(manager: Manager, edit tx: Tx, account: Int, _: NoBody) {
   who: Text = "{account}"
   tx.must_change("delete from {manager.seats()} where who = {who}")
   tx.execute("delete from {manager.invitations()}")
