@@ -161,18 +161,21 @@ overflow. They go by what's been entered, and can't tell if that's wrong.
 - The forecast learns from just the lines that sold some or had some left. It takes each one's units
   sold, without giveaways or damage, and counts it as sold out if none were left.
 
-**A count of the van** (src/stocktake.stet)
+**A count of the van** (src/stocktake.stet, src/standing.stet)
 - An unsettled night lowers `expected` by what went into its venue and hasn't come back out, as
   settling it would. Going through all such nights is only tested.
 - A night's sheet holds up a count exactly when a listed size lacks a count that settling would need,
   or has more going out than came in. Before the doors open, a count in is enough.
 - A size that isn't on the sheet, or has only a count in of 0, doesn't hold it up. So if that size did
-  sell, its sales are reported missing, and come off again when they're entered and settled. Refusing
-  a count because a show has no counts at all is only tested.
+  sell, its sales are reported missing. Refusing a count because a show has no counts at all, or because
+  a reprint isn't received, is only tested.
 - The reply's lines are in the order sent, and each `difference` is `counted` less `expected`.
 - Each size is corrected by its difference. There's no change for one that agrees, or isn't listed.
 - Once those corrections are added to `expected`, the same count finds no difference. That saving them
   does add them is only tested.
+- Once a size's line on a show that was before its last count can be settled, or is gone, that count
+  allows for just what settling takes from the van. A show that has always been later gets no
+  correction. Saving the corrections, and so that a count stands, is only tested.
 
 **The forecast** (src/demand.stet, src/forecasts.stet)
 - A size's rate is its units over the attendance, on the nights that didn't sell out and on just the
@@ -250,6 +253,8 @@ The server checks that the stops ahead are in order each time that it reads them
 - The limits on an item's terms, and that they bind no order that a manager records.
 - That a count of the van changes no settlement and no size's sales per attendee, and that one that's
   refused changes nothing.
+- That removing a count or an entry leaves a sheet with just the sizes that still have one.
+- That every write refuses a field that it doesn't know. The test finds each route by itself.
 - That no run of requests gets a 500.
 
 src/plans.tests plays small tours an hour at a time, and compares them with the plan. test/tours.py

@@ -19,8 +19,13 @@ data Allowance {
   was_over: Bool,  // Its dates have put the show before that count, even if it's been moved since.
 }
 
+spec fn taken_by(line: Line?) -> Int { line.map(it => not_carried_back(it)) else 0 }
+
 // An allowance is only saved once it differs from what this gives.
 fn Allowance.as_counted(line: Line?, show: Details, counted_at: Moment) -> Allowance {
+  // It's what a count of the van allows for, if that isn't refused.
+  claim result.units == max(taken_by(line), 0)
+
   Allowance {
     units: line.map(it => max((it.count_in else 0) + it.added - (it.count_out else 0), 0)) else 0,
     was_over: show.leaves_at < counted_at,
@@ -29,6 +34,17 @@ fn Allowance.as_counted(line: Line?, show: Details, counted_at: Moment) -> Allow
 
 // The allowance once the show has this line and these dates.
 fn Allowance.following(self, line: Line?, show: Details, counted_at: Moment) -> Allowance {
+  spec is_before = show.leaves_at < counted_at
+
+  // Settling a show that was before the count takes nothing that hasn't been allowed for.
+  claim if is_before and (line.map(it => sales.is_sound(it)) else true) {
+    result.units == taken_by(line)
+  }
+
+  // A later show never adds to the list, and one that has always been later gets no correction.
+  claim if not is_before { result.units <= @units }
+  claim if not is_before and not @was_over { result == self }
+
   gone = line.map(it => gone_by_counts(it)) else 0
   if show.leaves_at < counted_at { return Allowance { units: gone, was_over: true } }
 
