@@ -7,9 +7,9 @@ import uuid { Uuid }
 import server/db { Tx }
 import ./access { Crew }
 import ./aftermath { not_carried_back }
-import ./sales { Line }
-import ./sheets
+import ./sales { Line, Total }
 import ./stops { Details }
+import ./terms { Units }
 import ./van { Adjustment }
 
 // What a SKU's last count takes a show to have had from the van already. Only the rest of what its
@@ -19,44 +19,48 @@ data Allowance {
   was_over: Bool,  // Its dates have put the show before that count, even if it's been moved since.
 }
 
-spec fn taken_by(line: Line?) -> Int { line.map(it => not_carried_back(it)) else 0 }
+// The part of a sheet's line that moves stock.
+data Flow { count_in: Units? = none, added: Total = 0, count_out: Units? = none }
 
-// An allowance is only saved once it differs from what this gives.
-fn Allowance.as_counted(line: Line?, show: Details, counted_at: Moment) -> Allowance {
-  // It's what a count of the van allows for, if that isn't refused.
-  claim result.units == max(taken_by(line), 0)
-
-  Allowance {
-    units: line.map(it => max((it.count_in else 0) + it.added - (it.count_out else 0), 0)) else 0,
-    was_over: show.leaves_at < counted_at,
-  }
+spec fn flow_of(line: Line) -> Flow {
+  Flow { count_in: line.count_in, added: line.added, count_out: line.count_out }
 }
 
-// The allowance once the show has this line and these dates.
-fn Allowance.following(self, line: Line?, show: Details, counted_at: Moment) -> Allowance {
+fn Flow.gone(self) -> Size { max((@count_in else 0) + @added - (@count_out else 0), 0) }
+
+// An allowance is only saved once it differs from what this gives.
+fn Allowance.as_counted(flow: Flow, show: Details, counted_at: Moment) -> Allowance {
+  // It's what a count of the van allows for, if that isn't refused.
+  claim every line: Line {
+    if flow == flow_of(line) { result.units == max(not_carried_back(line), 0) }
+  }
+
+  Allowance { units: flow.gone(), was_over: show.leaves_at < counted_at }
+}
+
+// The allowance once the show has this flow and these dates.
+fn Allowance.following(self, flow: Flow, show: Details, counted_at: Moment) -> Allowance {
   spec is_before = show.leaves_at < counted_at
 
   // Settling a show that was before the count takes nothing that hasn't been allowed for.
-  claim if is_before and (line.map(it => sales.is_sound(it)) else true) {
-    result.units == taken_by(line)
+  claim every line: Line {
+    if is_before and flow == flow_of(line) and sales.is_sound(line) {
+      result.units == not_carried_back(line)
+    }
   }
+
+  claim if is_before and flow == Flow {} { result.units == 0 }
 
   // A later show never adds to the list, and one that has always been later gets no correction.
   claim if not is_before { result.units <= @units }
   claim if not is_before and not @was_over { result == self }
 
-  gone = line.map(it => gone_by_counts(it)) else 0
+  gone = if flow.count_in is none or flow.count_out is none { 0 } else { flow.gone() }
   if show.leaves_at < counted_at { return Allowance { units: gone, was_over: true } }
 
   // Clearing a postponed show's old counts puts nothing back in the van.
   is_postponed = @was_over and counted_at <= show.doors_at
   Allowance { ..self, units: if is_postponed { min(@units, gone) } else { @units } }
-}
-
-// It's 0 until the line has two counts that make sense.
-fn gone_by_counts(line: Line) -> Size {
-  (some(went_in), some(came_out)) = (line.count_in, line.count_out) else return 0
-  max(went_in + line.added - came_out, 0)
 }
 
 // ## Saving
@@ -91,22 +95,22 @@ pub fn keep_counts<R: Owned, E>(
   counts = last_counts(crew, edit tx)
   if counts.is_empty() { return change(edit tx) }
 
-  (old_show, old_lines) = read_show(crew, edit tx, stop)
+  (old_show, old_flows) = read_show(crew, edit tx, stop)
   changed = change(edit tx)
-  (show, lines) = read_show(crew, edit tx, stop)
+  (show, flows) = read_show(crew, edit tx, stop)
   rows = tx.all<AllowanceRow>("select * from {crew.allowances()} where stop_id = {stop}")
   saved = Map.of(rows, row => (row.sku_id, row.allowance))
 
   var corrections = List<Adjustment>(), to_save = List<AllowanceRow>()
   for sku_id, counted_at in counts {
-    before =
-      saved.get(sku_id) else Allowance.as_counted(old_lines.get(sku_id), old_show, counted_at)
-    after = before.following(lines.get(sku_id), show, counted_at)
+    (old_flow, flow) = (old_flows.get(sku_id) else Flow {}, flows.get(sku_id) else Flow {})
+    before = saved.get(sku_id) else Allowance.as_counted(old_flow, old_show, counted_at)
+    after = before.following(flow, show, counted_at)
     if after.units != before.units {
       corrections.push(Adjustment { sku_id, units: after.units - before.units })
     }
 
-    if after != (saved.get(sku_id) else Allowance.as_counted(lines.get(sku_id), show, counted_at)) {
+    if after != (saved.get(sku_id) else Allowance.as_counted(flow, show, counted_at)) {
       to_save.push(AllowanceRow { sku_id, allowance: after })
     }
   }
@@ -116,9 +120,21 @@ pub fn keep_counts<R: Owned, E>(
   changed
 }
 
-fn read_show(crew: Crew, edit tx: Tx, stop: Uuid) -> (Details, Map<Uuid, Line>) {
-  lines = Map.of(sheets.lines(crew, edit tx, stop), line => (line.sku_id, line))
-  (stops.find(crew, edit tx, stop).details, lines)
+data FlowRow is Row { sku_id: Uuid, flow: Flow }
+
+// This has no join, since it runs twice for each change to a sheet.
+fn read_show(crew: Crew, edit tx: Tx, stop: Uuid) -> (Details, Map<Uuid, Flow>) {
+  rows = tx.all<FlowRow>("""
+    select sku_id, max(count_in) as count_in, sum(added) as added, max(count_out) as count_out
+    from (
+      select sku_id, count_in, 0 as added, count_out from {crew.lines()} where stop_id = {stop}
+      union all
+      select sku_id, null, coalesce(units, 0), null from {crew.entries()}
+      where stop_id = {stop} and type = 'addition'
+    ) sheet group by sku_id
+    """)
+
+  (stops.find(crew, edit tx, stop).details, Map.of(rows, row => (row.sku_id, row.flow)))
 }
 
 fn save(crew: Crew, edit tx: Tx, stop: Uuid, rows: [AllowanceRow]) {
