@@ -6,8 +6,9 @@ from pathlib import Path
 
 sys.path.insert(0, str(Path(__file__).resolve().parent.parent / "test"))
 
-from largest import REPRINTS, STOPS, run
+from largest import REPRINTS, STOPS, run, surplus
 from service import Server
 
 with Server():
     run(nights=STOPS - 1, reprints=REPRINTS)
+    surplus(REPRINTS)

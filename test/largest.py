@@ -117,7 +117,21 @@ def run(nights, reprints):
         assert [line["difference"] for line in found] == [difference] * SKUS
     check_full("/van/changes", lines(1))
     check_full("/van/count", lines(1))
+
+    # That count stands while the first night is changed, cleared, moved and deleted.
+    entry_id = call("GET", f"{first}/sheet")["entries"][0]["id"]
+    call("DELETE", f"{first}/entries/{entry_id}")
+    call("POST", f"{first}/entries", entry)
+    call("PATCH", f"{first}/count-in", lines(None))
+    call("PATCH", f"{first}/count-in", lines(7))
+    call("PATCH", f"{first}/count-out", lines(UNITS))
+    call("PATCH", f"/stops/{stops[2]}/count-out", lines(1))
+    call("PATCH", f"/stops/{stops[2]}", stop_on(-4))
+    call("PATCH", first, stop_on(STOPS))
+    assert call("GET", "/reprint-plan")["items"]
     call("DELETE", first)
+    found = call("POST", "/van/count", lines(UNITS))["lines"]
+    assert [line["difference"] for line in found] == [0] * SKUS
 
     for route, seconds in slowest.items():
         print(f"{seconds:6.2f} s  {route}")
@@ -149,7 +163,30 @@ def top_up():
     tour("POST", "/reprints", order)
 
 
+def surplus(reprints):
+    """Every size is one over, and every reprint has two of each."""
+    tour = new_tour()
+    sizes = [{"size": f"{n}", "price": 1} for n in range(SKUS)]
+    item = tour("POST", "/items", {"name": "Shirt", "kind": "apparel", "print_days": 0, "skus": sizes})
+    deal = {
+        "expected_attendance": 1,
+        "cut_percent": {"apparel": 0, "music": 0, "other": 0},
+        "accepts_parcels": True,
+        "transit_days": 0,
+    }
+    order = {"item_id": item["id"], "stop_id": tour("POST", "/stops", stop_on(0, **deal))["id"]}
+    one_each = [{"sku_id": sku["id"], "units": 1} for sku in item["skus"]]
+    for _ in range(reprints):
+        tour("POST", "/reprints", {**order, "lines": [{**line, "units": 2} for line in one_each]})
+
+    began = time.monotonic()
+    status, reply = tour.send("POST", "/van/count", {"lines": one_each})
+    print(f"{time.monotonic() - began:6.2f} s  POST van count, with no reprint received")
+    assert (status, reply["code"]) == (409, "reprint_not_received"), reply
+
+
 if __name__ == "__main__":
     with Server():
         run(nights=3, reprints=50)
         top_up()
+        surplus(reprints=50)
