@@ -63,37 +63,37 @@ fn list(crew: Crew, edit tx: Tx, paging: owned.Wanted<50>) -> Page<Reprint> {
 
 pub data Parcel { reprint_id: Uuid, to: Stop, ships_at: Moment, lines: List<OrderLine> }
 
-data ParcelRow is Row {
-  reprint_id: Uuid,
-  to: Stop,
-  ships_at: Moment,
-  skus: List<Uuid>,
-  units: List<OrderedUnits>,
-}
+data ParcelRow is Row { reprint_id: Uuid, to: Stop, ships_at: Moment }
+data PackedRow is Row { reprint_id: Uuid, skus: List<Uuid>, units: List<OrderedUnits> }
 
-// The reprints of these items that haven't been received.
+// The reprints of these items that haven't been received. Their lines are read apart, since with a
+// join, Postgres may gather all of a new tour's lines again for each reprint.
 pub fn on_their_way(crew: Crew, edit tx: Tx, item_ids: [Uuid]) -> List<Parcel> {
   rows = tx.all<ParcelRow>("""
-    select stop.*, reprint.id as reprint_id, reprint.ships_at, packed.skus, packed.units
-    from {crew.reprints()}
-    join {crew.stops()} on stop.id = reprint.stop_id
-    join (
-      select reprint_id, array_agg(sku_id) as skus, array_agg(units) as units
-      from {crew.reprint_lines()} group by reprint_id
-    ) packed on packed.reprint_id = reprint.id
+    select stop.*, reprint.id as reprint_id, reprint.ships_at
+    from {crew.reprints()} join {crew.stops()} on stop.id = reprint.stop_id
     where reprint.received_at is null and reprint.item_id = any({item_ids})
     order by reprint.ordered_at, reprint.id
     """)
 
+  if rows.is_empty() { return [] }
+  ids = rows.map(found => found.reprint_id)
+  packed = tx.all<PackedRow>("""
+    select reprint_id, array_agg(sku_id) as skus, array_agg(units) as units
+    from {crew.reprint_lines()} where reprint_id = any({ids}) group by reprint_id
+    """)
+
+  var lines = Map.of(packed, found => (found.reprint_id, found.lines()))
   rows.map(found => Parcel {
     reprint_id: found.reprint_id,
     to: found.to,
     ships_at: found.ships_at,
-    lines: List.filled_by(found.skus.size, at => OrderLine {
-      sku_id: found.skus[at],
-      units: found.units[at],
-    }),
+    lines: lines.swap_remove(found.reprint_id) else panic("every reprint has a line"),
   })
+}
+
+fn PackedRow.lines(self) -> List<OrderLine> {
+  List.filled_by(@skus.size, at => OrderLine { sku_id: @skus[at], units: @units[at] })
 }
 
 // The database has the same rule, which also keeps a stop from changing under a reprint.
