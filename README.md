@@ -167,8 +167,11 @@ overflow. They go by what's been entered, and can't tell if that's wrong.
 - A night's sheet holds up a count exactly when a listed size lacks a count that settling would need,
   or has more going out than came in. Before the doors open, a count in is enough.
 - A size that isn't on the sheet, or has only a count in of 0, doesn't hold it up. So if that size did
-  sell, its sales are reported missing. Refusing a count because a show has no counts at all, or because
-  a reprint isn't received, is only tested.
+  sell, its sales are reported missing. Refusing a count because a show has no counts at all is only
+  tested.
+- A surplus is put down to a reprint exactly when it's at least half of that reprint's line for its
+  size, and the size and reprint that are named are such a pair. Finding the unreceived reprints, and
+  choosing among several, is only tested.
 - The reply's lines are in the order sent, and each `difference` is `counted` less `expected`.
 - Each size is corrected by its difference. There's no change for one that agrees, or isn't listed.
 - Once those corrections are added to `expected`, the same count finds no difference. That saving them

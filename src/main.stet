@@ -28,7 +28,6 @@ fn add_routes(edit router: http.Router<Text>) {
   tours.add_routes(edit router)
   items.add_routes(edit router)
   van.add_routes(edit router)
-  stocktake.add_routes(edit router)
   stops.add_routes(edit router)
   sheets.add_routes(edit router)
   settlements.add_routes(edit router)
@@ -36,6 +35,7 @@ fn add_routes(edit router: http.Router<Text>) {
 
   // These take about a second for a tour that's at all of its quotas.
   router.with(http.Options { cpu: 5s }, group => {
+    stocktake.add_routes(edit group)
     forecasts.add_routes(edit group)
     plans.add_routes(edit group)
   })

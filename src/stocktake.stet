@@ -1,7 +1,6 @@
 // Compares a count of the van with what it should have held, and corrects the stock.
 import error
 import json { Json }
-import sql { Row }
 import uuid { Uuid }
 import server/db { Tx }
 import server/http
@@ -9,6 +8,7 @@ import server/verbs { Verbs }
 import ./access { Crew }
 import ./aftermath { not_carried_back }
 import ./items
+import ./reprints { OrderLine, Parcel }
 import ./sales { Line }
 import ./sheets
 import ./standing
@@ -81,22 +81,13 @@ fn check_no_blank_sheet(crew: Crew, edit tx: Tx, now: Moment) {
   )
 }
 
-data Surplus is Row { sku_id: Uuid, units: Int, reprint_id: Uuid }
-
-// Boxes that were counted now would join the van again when they're marked received. If several
-// reprints could be the surplus, this names the one that's nearest to it.
+// Boxes that were counted now would join the van again when they're marked received.
 fn check_no_reprint_came(crew: Crew, edit tx: Tx, changes: [Adjustment]) {
-  over = changes.filter(change => change.units > 0)
-  (skus, surpluses) = (over.map(change => change.sku_id), over.map(change => change.units))
-  Surplus { sku_id, units, reprint_id } = tx.one<Surplus>("""
-    select surplus.sku_id, surplus.units, reprint.id as reprint_id
-    from unnest({skus}::uuid[], {surpluses}::bigint[]) as surplus (sku_id, units)
-    join {crew.reprint_lines()} on reprint_line.sku_id = surplus.sku_id
-    join {crew.reprints()} on reprint.id = reprint_line.reprint_id
-    where reprint.received_at is null and surplus.units * 2 >= reprint_line.units
-    order by abs(surplus.units - reprint_line.units), reprint.ordered_at, reprint_line.n limit 1
-    """)
-    else return
+  if changes.all(change => change.units < 0) { return }
+  differences = Map.of(changes, change => (change.sku_id, change.units))
+  parcels =
+    reprints.on_their_way(crew, edit tx, items.all(crew, edit tx).map(item => item.id.value))
+  Surplus { sku_id, units, reprint_id } = likeliest_boxes(differences, parcels) else return
 
   // The message may be logged, which is safe for an id that the server made.
   reprint = error.any_text("reprint {reprint_id}")
@@ -106,6 +97,41 @@ fn check_no_reprint_came(crew: Crew, edit tx: Tx, changes: [Adjustment]) {
   )
 
   fail error.with_field(refusal, "{sku_id}")
+}
+
+data Surplus { sku_id: Uuid, units: Int, reprint_id: Uuid }
+
+spec fn may_have_come(line: OrderLine, differences: Map<Uuid, Int>) -> Bool {
+  differences.get(line.sku_id) is some(difference) and difference * 2 >= line.units
+}
+
+// If several reprints could be a surplus, this gives the one that's nearest to it.
+fn likeliest_boxes(differences: Map<Uuid, Int>, parcels: [Parcel]) -> Surplus? {
+  claim (result is none) == every parcel in parcels {
+    every line in parcel.lines { not may_have_come(line, differences) }
+  }
+
+  claim if result is some(surplus) {
+    any parcel in parcels {
+      parcel.reprint_id == surplus.reprint_id and any line in parcel.lines {
+        line.sku_id == surplus.sku_id and may_have_come(line, differences)
+      }
+    }
+  }
+
+  var likeliest: Surplus? = none, least_gap = 0
+  for parcel in parcels {
+    for line in parcel.lines {
+      units = differences.get(line.sku_id) else continue
+      gap = (units - line.units).abs()
+      if units * 2 >= line.units and (likeliest is none or gap < least_gap) {
+        likeliest = Surplus { sku_id: line.sku_id, units, reprint_id: parcel.reprint_id }
+        least_gap = gap
+      }
+    }
+  }
+
+  likeliest
 }
 
 fn allow_for_night(edit should_hold: Map<Uuid, Int>, sheet: [Line], has_begun: Bool) {
