@@ -1,11 +1,5 @@
 # Notes
 
-## Open questions
-- Is a show that's moved across a count of the van treated as you'd want? The ticket goes by
-  `leaves_at`, and doesn't say what happens when that changes. Today the count stands either way, as
-  under Other rules. So if a show's date was typed too early, and its sheet was entered before that was
-  put right, its sales don't leave the van until it's counted again.
-
 ## What must always hold
 1. What we sold is the count in, plus additions, less the count out, giveaways and damage. A night
    whose counts are missing or impossible isn't settled.

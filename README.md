@@ -109,6 +109,7 @@ Nothing says when boxes or loads really came. So count the van again after any o
 - A count took in a smaller surplus that was part of a reprint, and that's then marked received.
 - A load from before a count is recorded after it.
 - A receipt from before a count is undone.
+- A show's date was wrong, and putting it right moves the show from one side of a count to the other.
 
 An item's terms are `pack` (1 to 1,000: each size is printed in multiples of this), `min_run` (1 to
 10,000: the fewest units in an order), `unit_cost`, and `notice_days` (1 to 365: how long before the
