@@ -128,6 +128,35 @@ test "removing anyone ends all of that tour's unused invitations" {
   })
 }
 
+test "leaving a crew ends its invitations, and a change of job ends nobody else's" {
+  with_server(() => {
+    band = short_tour().band
+    ((bo_id, bo), (_, cy), (_, di)) = (add_account("bo"), add_account("cy"), add_account("di"))
+    expect join(bo, invite(band.manager, band.path, "manager")).status() == 201
+    invitations = ["seller", "seller"].map(job => invite(band.manager, band.path, job))
+    seat = "{band.path}/crew/{bo_id}"
+    expect band.manager.put(seat, `{"job":"seller"}`).status() == 204
+    expect join(cy, invitations[0]).status() == 201
+
+    expect band.manager.put(seat, `{"job":"manager"}`).status() == 204
+    expect bo.delete(seat).status() == 204
+    expect join(di, invitations[1]).status() == 404
+  })
+}
+
+test "unused invitations count toward the crew's limit, until a removal ends them" {
+  with_server(() => {
+    band = short_tour().band
+    (path, body) = ("{band.path}/invitations", `{"job":"seller"}`)
+    for _ in 0..98 { expect band.manager.post(path, body).status() == 201 }
+    refused = band.manager.post(path, body)
+    expect refused.status() == 409 and refused.text_at("code") == "over_quota"
+
+    expect band.manager.delete("{band.path}/crew/{band.seller_id}").status() == 204
+    expect band.manager.post(path, body).status() == 201
+  })
+}
+
 test "an invitation from an older build is ended, unless nobody was ever removed" {
   (removal, kept): (Sql, Int) =
     each(("delete from st_seat where who = 'bo'", 0), ("delete from st_seat where false", 1))
@@ -455,6 +484,22 @@ test "a night keeps the prices that it began with, unless its count in gives oth
   })
 }
 
+test "a night's price lasts until the size has no count left there" {
+  with_server(() => {
+    tour = short_tour()
+    (band, (_, medium, _), sheet) = (tour.band, tour.s_m_l(), "{tour.c.path}/sheet")
+    priced = lines([(medium, 50)]).finish().replace(`"units"`, `"price":18,"units"`)
+    expect band.seller.patch("{tour.c.path}/count-in", priced).status() == 204
+    expect band.count_out(tour.c, [(medium, 30)]).status() == 204
+    expect band.remove_count(tour.c, "in", medium).status() == 204
+    expect band.seller.get(sheet).json_at("lines.0.price") == "18.00"
+
+    expect band.remove_count(tour.c, "out", medium).status() == 204
+    expect band.count_in(tour.c, [(medium, 50)]).status() == 204
+    expect band.seller.get(sheet).json_at("lines.0.price") == "25.00"
+  })
+}
+
 test "a count may list its SKUs in any order, with a price for just some" {
   with_server(() => {
     band = new_band()
@@ -595,6 +640,18 @@ test "a settled night stays as it is until a manager reopens it" {
     expect band.manager.delete(path).status() == 204 and band.van() == [100, 0, 30]
     _ = band.count_out(stop, [(merch.lp, 16)])
     expect band.settle(stop).json_at("cuts.music.amount") == "60.00" and band.van() == [77, 0, 26]
+  })
+}
+
+test "an item's new kind changes the plan at once, and a settled night once it's settled again" {
+  with_server(() => {
+    tour = short_tour()
+    tour.change_shirt(`{"kind":"music"}`)
+    expect tour.band.seller.get("{tour.a.path}/settlement").json_at("venue_cut") == "390.00"
+    expect tour.planned("saves") == "832.50"
+
+    expect tour.band.reopen(tour.a).status() == 204
+    expect tour.band.settle(tour.a).json_at("venue_cut") == "195.00"
   })
 }
 
@@ -2119,6 +2176,35 @@ test "a show that turns out to have ended after a count moves the stock by just 
   })
 }
 
+test "a show that was dated too early leaves its sales in the van until that's counted again" {
+  with_server(() => {
+    tour = short_tour()
+    (band, (_, medium, _)) = (tour.band, tour.s_m_l())
+    expect band.count_van([(medium, 50)]).status() == 200
+    misdated = band.add_show("Y", -1)
+    band.count(misdated, medium, went_in: 20, came_out: 5)
+    _ = band.set_takings(misdated, 500, 375)
+    band.move(misdated, day_at(0, hours: -1), day_at(0, hours: 4))
+    expect band.settle(misdated).int_at("lines.0.sold") == 15 and band.van() == [30, 50, 53]
+    expect findings(band.count_van([(medium, 35)])) == [(50, 35, -15)]
+  })
+}
+
+test "a change to an earlier night is refused if its correction would take the van below zero" {
+  with_server(() => {
+    tour = short_tour()
+    (band, (_, medium, _)) = (tour.band, tour.s_m_l())
+    expect band.count_van([(medium, 50)]).status() == 200 and band.reopen(tour.a).status() == 204
+    band.count(tour.b, medium, went_in: 80, came_out: 0)
+    _ = band.set_takings(tour.b, 500, 2000)
+    expect band.settle(tour.b).status() == 201 and band.van()[1] == 10
+
+    expect band.count_out(tour.a, [(medium, 21)]).status() == 409 and band.van()[1] == 10
+    expect band.seller.get("{tour.a.path}/sheet").int_at("lines.1.count_out") == 10
+    expect band.count_out(tour.a, [(medium, 20)]).status() == 204 and band.van()[1] == 0
+  })
+}
+
 test "a count stands when a show turns out to have been before it" {
   with_server(() => {
     tour = short_tour()
@@ -2299,6 +2385,35 @@ test "a surplus is put down to the reprint that's nearest to it, and can be load
     expect band.count_van([(medium, 79)]).contains(ids[1])
     _ = band.load([(medium, 29)])
     expect findings(band.count_van([(medium, 79)])) == [(79, 79, 0)]
+  })
+}
+
+test "of two reprints that are as near, the first ordered is named, unless a sheet is blank" {
+  with_server(() => {
+    tour = short_tour()
+    (band, (_, medium, _)) = (tour.band, tour.s_m_l())
+    (first_units, second_units) = each((40, 20), (20, 40))
+    first = band.order(tour.shirt, tour.b, [(medium, first_units)]).text_at("id")
+    move_clock(1m)
+    second = band.order(tour.shirt, tour.b, [(medium, second_units)]).text_at("id")
+    refused = band.count_van([(medium, 80)])
+    expect refused.status() == 409 and refused.text_at("code") == "reprint_not_received"
+    expect refused.contains(first) and not refused.contains(second)
+
+    _ = band.add_show("Y", -1)
+    blank = band.count_van([(medium, 80)])
+    expect blank.status() == 409 and blank.text_at("code") == "not_counted_in"
+  })
+}
+
+test "a small surplus that was part of a reprint is in the van twice, until the next count" {
+  with_server(() => {
+    tour = short_tour()
+    (band, (_, medium, _)) = (tour.band, tour.s_m_l())
+    id = band.order(tour.shirt, tour.b, [(medium, 30)]).text_at("id")
+    expect band.count_van([(medium, 64)]).status() == 200
+    expect band.receive(id).status() == 204 and band.van() == [30, 94, 53]
+    expect findings(band.count_van([(medium, 80)])) == [(94, 80, -14)]
   })
 }
 
