@@ -3,24 +3,18 @@
 import sql { Row }
 import uuid { Uuid }
 import ./demand { Showing }
-import ./sales { Line, Sale, brought_in, is_sale_of, is_sound, units_sold }
+import ./outflow { Flow, not_carried_back }
+import ./sales { Line, Sale, is_sale_of, is_sound, units_sold }
 import ./terms { Attendance }
 
 // `units` is negative, as for anything that's taken off the van.
 pub data Gone is Row { stop_id: Uuid, sku_id: Uuid, units: Int }
 pub data Lesson is Row { stop_id: Uuid, sku_id: Uuid, showing: Showing }
 
-spec fn are_sales_of(sold: [Sale], lines: [Line]) -> Bool {
-  sold.size == lines.size
-    and every at, line in lines { is_sound(line) and is_sale_of(sold[at], line) }
-}
-
 // ## The van
 
-pub spec fn not_carried_back(line: Line) -> Int { brought_in(line) - (line.count_out else 0) }
-
-pub fn gone(stop_id: Uuid, lines: [Line], sold: [Sale]) -> List<Gone> {
-  proved require are_sales_of(sold, lines)
+pub fn gone(stop_id: Uuid, lines: [Line]) -> List<Gone> {
+  proved require every line in lines { is_sound(line) }
 
   // The van loses just what went into the venue and didn't come back out, and gains nothing.
   claim every sku_id: Uuid {
@@ -31,8 +25,8 @@ pub fn gone(stop_id: Uuid, lines: [Line], sold: [Sale]) -> List<Gone> {
   claim every change in result { change.stop_id == stop_id and change.units < 0 }
 
   var changes = List<Gone>()
-  for at, line in lines {
-    units = sold[at].sold + line.given_away + line.damaged
+  for line in lines {
+    units = Flow.of(line).so_far()
     if units > 0 {
       changes.push(Gone { stop_id, sku_id: line.sku_id, units: -units })
     }
@@ -42,6 +36,11 @@ pub fn gone(stop_id: Uuid, lines: [Line], sold: [Sale]) -> List<Gone> {
 }
 
 // ## The forecasts
+
+spec fn are_sales_of(sold: [Sale], lines: [Line]) -> Bool {
+  sold.size == lines.size
+    and every at, line in lines { is_sound(line) and is_sale_of(sold[at], line) }
+}
 
 // A fan could have bought one: some were sold, or some were still there at the end.
 spec fn was_on_sale(line: Line) -> Bool { units_sold(line) > 0 or (line.count_out else 0) > 0 }

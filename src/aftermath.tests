@@ -26,7 +26,7 @@ test "what's gone leaves the van, and only what was on sale is learned from" {
   ]
 
   sold = sales.settle(lines, CutRates { apparel: 0, music: 0, other: 0 }, 0).lines
-  expect gone(stop, lines, sold).map(change => change.units) == [-23, -4, -1]
+  expect gone(stop, lines).map(change => change.units) == [-23, -4, -1]
   expect lessons(stop, lines, sold, 200).map(lesson => lesson.showing) == [
     Showing { sold: 20, attendance: 200, sold_out: false },
     Showing { sold: 0, attendance: 200, sold_out: false },

@@ -1,8 +1,8 @@
 // What the counts at nights that aren't settled say has left the van.
-import sql { Row }
 import uuid { Uuid }
 import server/db { Tx }
 import ./access { Crew }
+import ./outflow
 import ./standing
 import ./stops { Stop }
 import ./van
@@ -17,26 +17,8 @@ pub data Count {
 // By SKU and by stop.
 pub type Counts = Map<(Uuid, Uuid), Count>
 
-data NightsRow is Row { sku_id: Uuid, stops: List<Uuid>, gone: List<Size> }
-
-// A SKU is counted at a stop once it has both counts, unless more came out than went in.
 pub fn at_stops(crew: Crew, edit tx: Tx, shows: [Stop], skus: [Uuid]) -> Counts {
-  ids = shows.map(show => show.id)
-  rows = tx.all<NightsRow>("""
-    select night.sku_id, array_agg(night.stop_id) as stops, array_agg(night.gone) as gone
-    from (
-      select line.sku_id, line.stop_id,
-        line.count_in + coalesce(added.units, 0) - line.count_out as gone
-      from {crew.lines()}
-      left join (
-        select stop_id, sku_id, sum(units) as units from {crew.entries()}
-        where type = 'addition' and stop_id = any({ids}) group by stop_id, sku_id
-      ) added on added.stop_id = line.stop_id and added.sku_id = line.sku_id
-      where line.stop_id = any({ids}) and line.sku_id = any({skus})
-    ) night
-    where night.gone >= 0 group by night.sku_id
-    """)
-
+  rows = outflow.counted_stops(crew, edit tx, shows.map(show => show.id), skus)
   leaving_times = Map.of(shows, show => (show.id, show.details.leaves_at))
   moves = van.moves_at_fullest(crew, edit tx, rows.map(nights => nights.sku_id))
   van_counts = standing.last_counts(crew, edit tx)

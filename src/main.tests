@@ -10,6 +10,7 @@ import server/db { Schema }
 import server/request_search
 import server/scenarios { Reply, TestClient, anonymous, as_user, day, move_clock }
 import server/test_db
+import ./outflow { Flow }
 
 with scenarios
 
@@ -1120,6 +1121,22 @@ test "a counted night's demand is all that left the van, with additions, giveawa
     // All that went in may come out again.
     _ = band.count_out(last_night, [(shirt.medium, 80)])
     expect along_tour(band.forecast(shirt.item), 0, "demand") == [0, 30, 30]
+  })
+}
+
+// With no count to go by, last night's crowd would want 10.
+test "the forecast's query takes a night to be counted just when `Flow.once_counted` does" {
+  with_server(() => {
+    MidTour { band, shirt, last_night, .. } = mid_tour()
+    flow = Flow { count_in: each(none, 0, 4), added: each(0, 2), count_out: each(none, 0, 4, 5, 7) }
+    if flow.count_in is some(units) { _ = band.count_in(last_night, [(shirt.medium, units)]) }
+    if flow.added > 0 {
+      _ = band.enter(last_night, "addition", shirt.medium, flow.added)
+    }
+
+    if flow.count_out is some(units) { _ = band.count_out(last_night, [(shirt.medium, units)]) }
+    _ = band.enter(last_night, "giveaway", shirt.medium, 1)
+    expect along_tour(band.forecast(shirt.item), 0, "demand")[0] == (flow.once_counted() else 10)
   })
 }
 

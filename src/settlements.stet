@@ -82,7 +82,7 @@ fn settle(crew: Crew, edit tx: Tx, stop: Uuid, _: NoBody) -> Created<Settlement>
   })
 
   sold = statement.value.lines
-  _ = tx.insert_all(crew.van_changes(), aftermath.gone(stop, lines, sold))
+  _ = tx.insert_all(crew.van_changes(), aftermath.gone(stop, lines))
   _ = tx.insert_all(crew.sales(), aftermath.lessons(stop, lines, sold, attendance))
   Created(Settlement { settled_at, attendance, statement })
 }

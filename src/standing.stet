@@ -6,10 +6,9 @@ import sql { Row }
 import uuid { Uuid }
 import server/db { Tx }
 import ./access { Crew }
-import ./aftermath { not_carried_back }
-import ./sales { Line, Total }
+import ./outflow { Flow, is_flow_of, not_carried_back }
+import ./sales { Line }
 import ./stops { Details }
-import ./terms { Units }
 import ./van { Adjustment }
 
 // What a SKU's last count takes a show to have had from the van already. Only the rest of what its
@@ -19,23 +18,14 @@ data Allowance {
   was_over: Bool,  // Its dates have put the show before that count, even if it's been moved since.
 }
 
-// The part of a sheet's line that moves stock.
-data Flow { count_in: Units? = none, added: Total = 0, count_out: Units? = none }
-
-spec fn flow_of(line: Line) -> Flow {
-  Flow { count_in: line.count_in, added: line.added, count_out: line.count_out }
-}
-
-fn Flow.gone(self) -> Size { max((@count_in else 0) + @added - (@count_out else 0), 0) }
-
 // An allowance is only saved once it differs from what this gives.
 fn Allowance.as_counted(flow: Flow, show: Details, counted_at: Moment) -> Allowance {
   // It's what a count of the van allows for, if that isn't refused.
   claim every line: Line {
-    if flow == flow_of(line) { result.units == max(not_carried_back(line), 0) }
+    if is_flow_of(flow, line) { result.units == max(not_carried_back(line), 0) }
   }
 
-  Allowance { units: flow.gone(), was_over: show.leaves_at < counted_at }
+  Allowance { units: flow.so_far(), was_over: show.leaves_at < counted_at }
 }
 
 // The allowance once the show has this flow and these dates.
@@ -44,7 +34,7 @@ fn Allowance.following(self, flow: Flow, show: Details, counted_at: Moment) -> A
 
   // Settling a show that was before the count takes nothing that hasn't been allowed for.
   claim every line: Line {
-    if is_before and flow == flow_of(line) and sales.is_sound(line) {
+    if is_before and is_flow_of(flow, line) and sales.is_sound(line) {
       result.units == not_carried_back(line)
     }
   }
@@ -55,7 +45,7 @@ fn Allowance.following(self, flow: Flow, show: Details, counted_at: Moment) -> A
   claim if not is_before { result.units <= @units }
   claim if not is_before and not @was_over { result == self }
 
-  gone = if flow.count_in is none or flow.count_out is none { 0 } else { flow.gone() }
+  gone = flow.once_counted() else 0
   if show.leaves_at < counted_at { return Allowance { units: gone, was_over: true } }
 
   // Clearing a postponed show's old counts puts nothing back in the van.
@@ -120,21 +110,8 @@ pub fn keep_counts<R: Owned, E>(
   changed
 }
 
-data FlowRow is Row { sku_id: Uuid, flow: Flow }
-
-// This has no join, since it runs twice for each change to a sheet.
 fn read_show(crew: Crew, edit tx: Tx, stop: Uuid) -> (Details, Map<Uuid, Flow>) {
-  rows = tx.all<FlowRow>("""
-    select sku_id, max(count_in) as count_in, sum(added) as added, max(count_out) as count_out
-    from (
-      select sku_id, count_in, 0 as added, count_out from {crew.lines()} where stop_id = {stop}
-      union all
-      select sku_id, null, coalesce(units, 0), null from {crew.entries()}
-      where stop_id = {stop} and type = 'addition'
-    ) sheet group by sku_id
-    """)
-
-  (stops.find(crew, edit tx, stop).details, Map.of(rows, row => (row.sku_id, row.flow)))
+  (stops.find(crew, edit tx, stop).details, outflow.flows_at(crew, edit tx, stop))
 }
 
 fn save(crew: Crew, edit tx: Tx, stop: Uuid, rows: [AllowanceRow]) {

@@ -6,8 +6,8 @@ import server/db { Tx }
 import server/http
 import server/verbs { Verbs }
 import ./access { Crew }
-import ./aftermath { not_carried_back }
 import ./items
+import ./outflow { is_known, not_carried_back }
 import ./reprints { OrderLine, Parcel }
 import ./sales { Line }
 import ./sheets
@@ -152,29 +152,10 @@ fn allow_for_night(edit should_hold: Map<Uuid, Int>, sheet: [Line], has_begun: B
   claim if every line in sheet { sales.is_sound(line) } { succeeds }
 
   for line in sheet {
-    if edit should_hold.get(line.sku_id) is some(units) { units -= out_of_van(line, has_begun) }
+    if edit should_hold.get(line.sku_id) is some(units) {
+      units -= outflow.checked(line, has_begun)
+    }
   }
-}
-
-// Once the doors have opened, only a count out says how much is back in the van.
-spec fn is_known(line: Line, has_begun: Bool) -> Bool {
-  match (line.count_in, line.count_out) {
-    (some(_), some(_)) => sales.units_sold(line) >= 0
-    (some(_), none) => not has_begun or sales.brought_in(line) + line.given_away + line.damaged == 0
-    (none, some(_)) => false
-    (none, none) => line.added + line.given_away + line.damaged == 0
-  }
-}
-
-fn out_of_van(line: Line, has_begun: Bool) -> Int {
-  claim succeeds == is_known(line, has_begun)
-  claim if succeeds { result == not_carried_back(line) and result >= 0 }
-
-  if not has_begun and line.count_out is none and line.count_in is some(went_in) {
-    return went_in + line.added
-  }
-
-  sales.sold_by_counts(line) + line.given_away + line.damaged
 }
 
 fn compare(lines: [Counted], should_hold: Map<Uuid, Int>) -> List<Finding> {
