@@ -6,7 +6,7 @@ import server/db { Tx }
 import server/http
 import server/verbs { Verbs }
 import ./access { Crew }
-import ./counts { Count, Counts }
+import ./counted_nights { CountedNight, CountedNights }
 import ./demand { Rate, Showing }
 import ./items { Item, Sku }
 import ./projection { Night, Shortfall }
@@ -31,7 +31,7 @@ pub type Outlook {
   stock: Map<Uuid, Size>,
   // What has joined or left the stock since the first of those shows.
   moves: Map<Uuid, List<Move>>,
-  counts: Counts,
+  counted_nights: CountedNights,
   rates: Map<Uuid, Rate>,
   // The reprints that haven't been received.
   pub readonly parcels: List<Parcel>,
@@ -75,8 +75,8 @@ spec fn Outlook.held_by(self, sku_id: Uuid, show: Int) -> Int {
   van.least_held(stock, moves, stop.details.doors_at)
 }
 
-spec fn Outlook.count_at(self, sku_id: Uuid, show: Int) -> Count? {
-  @counts.get((sku_id, (try @ahead.get(show)).id))
+spec fn Outlook.counted_night_at(self, sku_id: Uuid, show: Int) -> CountedNight? {
+  @counted_nights.get((sku_id, (try @ahead.get(show)).id))
 }
 
 // What the counts at this many shows took from the van's stock. None took what came after it.
@@ -85,8 +85,8 @@ spec fn Outlook.used_over(self, sku_id: Uuid, shows: Int) -> Int {
 
   if shows <= 0 { return 0 }
   before = @used_over(sku_id, shows - 1)
-  count = @count_at(sku_id, shows - 1) else return before
-  ((@stock.get(sku_id) else 0) - count.came_later).clamp(before, before + count.gone)
+  counted = @counted_night_at(sku_id, shows - 1) else return before
+  ((@stock.get(sku_id) else 0) - counted.came_later).clamp(before, before + counted.gone)
 }
 
 // How much of the stock had come by the end of this many shows. If their counts took more than the
@@ -113,7 +113,7 @@ pub spec fn Outlook.has_rate(self, sku_id: Uuid) -> Bool { @rates.has(sku_id) }
 // The crowd at each show, unless the SKU is counted there.
 spec fn Outlook.crowds(self, sku_id: Uuid) -> [Int] {
   @ahead.map(stop => {
-    if @counts.has((sku_id, stop.id)) { 0 } else { stop.details.expected_attendance }
+    if @counted_nights.has((sku_id, stop.id)) { 0 } else { stop.details.expected_attendance }
   })
 }
 
@@ -125,7 +125,7 @@ spec fn Outlook.expected_over(self, sku_id: Uuid, shows: Int) -> Int {
 }
 
 spec fn Outlook.wanted(self, sku_id: Uuid, show: Int) -> Int {
-  @count_at(sku_id, show)?.gone
+  @counted_night_at(sku_id, show)?.gone
     else (@expected_over(sku_id, show + 1) - @expected_over(sku_id, show))
 }
 
@@ -145,11 +145,11 @@ spec fn Outlook.known_after(self, sku_id: Uuid, shows: Int) -> Int {
   max(@known_after(sku_id, last) + @known_to_come(sku_id, last) - @wanted(sku_id, last), 0)
 }
 
-// What a show asks of the van. If a count says that more left than the van is known to have had,
+// What a show asks of the van. If its counts say that more left than the van is known to have had,
 // the rest came from a load that wasn't recorded.
 spec fn Outlook.asked(self, sku_id: Uuid, show: Int) -> Int {
-  count = @count_at(sku_id, show) else return @wanted(sku_id, show)
-  min(count.gone, @known_after(sku_id, show) + @known_to_come(sku_id, show))
+  counted = @counted_night_at(sku_id, show) else return @wanted(sku_id, show)
+  min(counted.gone, @known_after(sku_id, show) + @known_to_come(sku_id, show))
 }
 
 pub spec fn Outlook.left_after(self, sku_id: Uuid, shows: Int) -> Int {
@@ -197,7 +197,7 @@ spec fn Outlook.gone_over(self, sku_id: Uuid, shows: Int) -> Int {
   claim result >= 0
 
   if shows <= 0 { return 0 }
-  @gone_over(sku_id, shows - 1) + (@count_at(sku_id, shows - 1)?.gone else 0)
+  @gone_over(sku_id, shows - 1) + (@counted_night_at(sku_id, shows - 1)?.gone else 0)
 }
 
 // Once a SKU is counted at each night that's been played, the next show starts with the van's stock
@@ -207,7 +207,8 @@ pub proof fn next_show_starts_with_whats_left(outlook: Outlook, sku_id: Uuid, pl
   spec stock = outlook.stock.get(sku_id) else 0
 
   require played >= 0 and are_counted_from_stock(outlook, sku_id, played)
-  require outlook.held_by(sku_id, played) == stock and outlook.count_at(sku_id, played) is none
+  require outlook.held_by(sku_id, played) == stock
+    and outlook.counted_night_at(sku_id, played) is none
 
   claim outlook.left_after(sku_id, played) + outlook.received(sku_id, played)
     == stock - outlook.gone_over(sku_id, played)
@@ -217,8 +218,8 @@ pub proof fn next_show_starts_with_whats_left(outlook: Outlook, sku_id: Uuid, pl
 
 spec fn are_counted_from_stock(outlook: Outlook, sku_id: Uuid, shows: Int) -> Bool {
   every show in 0..shows {
-    outlook.count_at(sku_id, show) is some(count)
-      and outlook.gone_over(sku_id, show + 1) + count.came_later
+    outlook.counted_night_at(sku_id, show) is some(counted)
+      and outlook.gone_over(sku_id, show + 1) + counted.came_later
         <= (outlook.stock.get(sku_id) else 0)
       and due(outlook.parcels, outlook.ahead, outlook.now, sku_id, show) == 0
   }
@@ -230,14 +231,14 @@ pub fn Outlook.new(
   take ahead: InOrder,
   take stock: Map<Uuid, Size>,
   take moves: Map<Uuid, List<Move>>,
-  take counts: Counts,
+  take counted: CountedNights,
   take rates: Map<Uuid, Rate>,
   take parcels: List<Parcel>,
   now: Moment,
 ) -> Outlook {
   claim result.ahead == old ahead and result.parcels == old parcels and result.now == now
   claim identical(result.stock, old stock) and identical(result.moves, old moves)
-  claim identical(result.counts, old counts) and identical(result.rates, old rates)
+  claim identical(result.counted_nights, old counted) and identical(result.rates, old rates)
 
   var deliveries = Map<(Uuid, Size), Int>()
   for at, parcel in parcels {
@@ -255,7 +256,7 @@ pub fn Outlook.new(
     )
   }
 
-  Outlook { ahead, stock, moves, counts, rates, parcels, now, deliveries }
+  Outlook { ahead, stock, moves, counted_nights: counted, rates, parcels, now, deliveries }
 }
 
 fn unpack(edit deliveries: Map<(Uuid, Size), Int>, parcel: Parcel, first_show: Size) {
@@ -306,7 +307,7 @@ pub fn Outlook.load(crew: Crew, edit tx: Tx, wanted: [Item], now: Moment) -> Out
   parcels = reprints.on_their_way(crew, edit tx, wanted.map(item => item.id.value))
   skus = wanted.flat_map(item => item.skus.map(sku => sku.id.value))
   moves = van.moves_after(crew, edit tx, skus, ahead.first()?.details.doors_at else now)
-  counted = counts.at_stops(crew, edit tx, ahead, skus)
+  counted = counted_nights.at_stops(crew, edit tx, ahead, skus)
   rates = learn_rates(crew, edit tx, skus)
   Outlook(ahead, van.stock(crew, edit tx), moves, counted, rates, parcels, now)
 }
@@ -349,7 +350,9 @@ fn Outlook.on_hand(self, sku: Sku, show: Size) -> Size {
 // None until the SKU has been on sale on a settled night.
 pub fn Outlook.rate(self, sku: Sku) -> Rate? { @rates.get(sku.id.value) }
 
-fn Outlook.count(self, sku: Sku, stop: Stop) -> Count? { @counts.get((sku.id.value, stop.id)) }
+fn Outlook.counted_night(self, sku: Sku, stop: Stop) -> CountedNight? {
+  @counted_nights.get((sku.id.value, stop.id))
+}
 
 // The units that each show wants: what's gone if it's been counted, or else its crowd's share.
 fn Outlook.demands(self, sku: Sku, rate: Rate) -> List<Int> {
@@ -358,7 +361,7 @@ fn Outlook.demands(self, sku: Sku, rate: Rate) -> List<Int> {
   claim every at, units in result { units == @wanted(sku.id.value, at) and units >= 0 }
 
   crowds: List<Attendance> = @ahead.map(stop => {
-    if @count(sku, stop) is none { stop.details.expected_attendance } else { 0 }
+    if @counted_night(sku, stop) is none { stop.details.expected_attendance } else { 0 }
   })
 
   expected = rate.demand(crowds)
@@ -371,7 +374,7 @@ fn Outlook.demands(self, sku: Sku, rate: Rate) -> List<Int> {
     units == @expected_over(sku.id.value, at + 1) - @expected_over(sku.id.value, at)
   }
 
-  List.filled_by(@ahead.size, at => @count(sku, @ahead[at])?.gone else expected[at])
+  List.filled_by(@ahead.size, at => @counted_night(sku, @ahead[at])?.gone else expected[at])
 }
 
 // How much of the van's stock first goes on sale at each show, besides what it starts with.
@@ -385,8 +388,8 @@ fn Outlook.receipts(self, sku: Sku) -> List<Int> {
     invariant receipts.size == at
     invariant every show, units in receipts { units == @received(sku.id.value, show) }
 
-    if @count(sku, stop) is some(count) {
-      used = (@in_van(sku) - count.came_later).clamp(used, used + count.gone)
+    if @counted_night(sku, stop) is some(counted) {
+      used = (@in_van(sku) - counted.came_later).clamp(used, used + counted.gone)
     }
 
     by_now = max(@on_hand(sku, at), used)
@@ -410,7 +413,7 @@ fn Outlook.nights(self, sku: Sku, rate: Rate) -> List<Night> {
 
     delivered = (@deliveries.get((sku.id.value, at)) else 0) + received[at]
     known += if stop.details.doors_at < @now { delivered } else { received[at] }
-    asked = if @count(sku, stop) is none { wanted[at] } else { min(wanted[at], known) }
+    asked = if @counted_night(sku, stop) is none { wanted[at] } else { min(wanted[at], known) }
     nights.push(Night { delivered, demand: asked })
     known = max(known - wanted[at], 0)
   }
@@ -475,8 +478,8 @@ fn Outlook.forecast(self, sku: Sku) -> SkuForecast {
 
   // A show that's been counted wanted what's gone, and is never said to have turned a fan away.
   claim every view in result.stops {
-    if @counts.get((sku_id, view.stop_id)) is some(count) {
-      view.demand == count.gone and view.missed == 0
+    if @counted_nights.get((sku_id, view.stop_id)) is some(counted) {
+      view.demand == counted.gone and view.missed == 0
     }
   }
 
@@ -502,7 +505,7 @@ fn Outlook.forecast(self, sku: Sku) -> SkuForecast {
   views = List.filled_by(nights.size, at => NightView {
     stop_id: @ahead[at].id,
     delivered: nights[at].delivered,
-    demand: @count(sku, @ahead[at])?.gone else nights[at].demand,
+    demand: @counted_night(sku, @ahead[at])?.gone else nights[at].demand,
     missed: outcomes[at].missed,
     left: outcomes[at].left,
   })

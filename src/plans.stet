@@ -9,7 +9,7 @@ import ./demand { Rate }
 import ./forecasts { Outlook }
 import ./items { Item, Sku }
 import ./printing { Want }
-import ./projection { Count, Shortfall }
+import ./projection { Quantity, Shortfall }
 import ./reprints { Parcel }
 import ./shipping
 import ./stops { Stop }
@@ -467,7 +467,7 @@ fn Prospect.plan(self) -> SkuPlan {
   SkuPlan { sku_id: @sku.id.value, size: @sku.size, need }
 }
 
-fn Prospect.saved_at(self, show: Size) -> Count {
+fn Prospect.saved_at(self, show: Size) -> Quantity {
   claim result == @saves_on(show)
 
   (@lack else return 0).saved[show]

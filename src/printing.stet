@@ -1,10 +1,10 @@
 // Turns what an item's sizes lack into a run that the printer takes.
 import ./demand { Rate }
-import ./projection { Count }
+import ./projection { Quantity }
 import ./terms { Pack }
 
 // One size. It needs this many, and with just those it has `left` after the last show.
-pub data Want { need: Count, left: Count, rate: Rate }
+pub data Want { need: Quantity, left: Quantity, rate: Rate }
 
 // ## The rules
 

@@ -1,4 +1,4 @@
-fn want(need: Count, left: Count, sold: Size, attendees: Size = 100) -> Want {
+fn want(need: Quantity, left: Quantity, sold: Size, attendees: Size = 100) -> Want {
   Want { need, left, rate: Rate { sold, attendees } }
 }
 

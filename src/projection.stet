@@ -1,10 +1,11 @@
 // Walks one SKU's stock along the remaining shows. A fan who finds it sold out doesn't buy later.
 
-pub type Count = Int where it >= 0
+// Units in stock, wanted or missed. A forecast has no upper limit.
+pub type Quantity = Int where it >= 0
 
 // `delivered` is what reprints bring in time for this show.
-pub data Night { delivered: Count, demand: Count }
-pub data Outcome { missed: Count, left: Count }
+pub data Night { delivered: Quantity, demand: Quantity }
+pub data Outcome { missed: Quantity, left: Quantity }
 
 pub spec fn left_after(stock: Int, nights: [Night]) -> Int {
   claim if stock >= 0 { result >= 0 }
@@ -22,7 +23,7 @@ pub spec fn missed_over(stock: Int, nights: [Night]) -> Int {
   missed_over(stock, earlier) + max(last.demand - last.delivered - left_after(stock, earlier), 0)
 }
 
-pub fn project(stock: Count, nights: [Night]) -> List<Outcome> {
+pub fn project(stock: Quantity, nights: [Night]) -> List<Outcome> {
   claim result.size == nights.size
   claim every at, outcome in result { outcome.left == left_after(stock, nights[..at + 1]) }
   claim result.sum(outcome => outcome.missed) == missed_over(stock, nights)
@@ -50,12 +51,12 @@ pub fn project(stock: Count, nights: [Night]) -> List<Outcome> {
 pub data Shortfall {
   missed_anyway: Int,
   reprint: Int,
-  left: Count,         // after the last night, which a reprint of just that many doesn't change
-  saved: List<Count>,  // the sales that it saves on each night
+  left: Quantity,         // after the last night, which a reprint of just that many doesn't change
+  saved: List<Quantity>,  // the sales that it saves on each night
 }
 
 // The units to reprint, if they'll be on sale from `nights[first]` on.
-pub fn shortfall(stock: Count, nights: [Night], first: Size) -> Shortfall {
+pub fn shortfall(stock: Quantity, nights: [Night], first: Size) -> Shortfall {
   require first <= nights.size
   claim result.missed_anyway == missed_over(stock, nights[..first])
   claim result.reprint >= 0

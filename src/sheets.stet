@@ -88,7 +88,7 @@ fn change_sheet<R: Owned, E>(
     on conflict (tour_id, stop_id, sku_id) do nothing
     """)
 
-  changed = standing.keep_counts(crew, edit tx, stop, change)
+  changed = standing.keep_van_counts(crew, edit tx, stop, change)
   tx.execute("""
     delete from {crew.lines()} where stop_id = {stop} and count_in is null and count_out is null
       and sku_id not in (select entry.sku_id from {crew.entries()} where entry.stop_id = {stop})

@@ -56,7 +56,7 @@ fn Allowance.following(self, flow: Flow, show: Details, counted_at: Moment) -> A
 // ## Saving
 
 // A new count has allowed for every sheet as it now is.
-pub fn record_count(crew: Crew, edit tx: Tx, skus: [Uuid], now: Moment) {
+pub fn record_van_count(crew: Crew, edit tx: Tx, skus: [Uuid], now: Moment) {
   tx.execute("delete from {crew.allowances()} where sku_id = any({skus})")
   tx.execute("""
     insert into {crew.van_counts()} (sku_id, counted_at)
@@ -65,25 +65,25 @@ pub fn record_count(crew: Crew, edit tx: Tx, skus: [Uuid], now: Moment) {
     """)
 }
 
-data LastCount is Row { sku_id: Uuid, counted_at: Moment }
+data LastVanCount is Row { sku_id: Uuid, counted_at: Moment }
 
 // When each SKU was last counted in the van, if it has been.
-pub fn last_counts(crew: Crew, edit tx: Tx) -> Map<Uuid, Moment> {
-  rows = tx.all<LastCount>("select * from {crew.van_counts()}")
+pub fn last_van_counts(crew: Crew, edit tx: Tx) -> Map<Uuid, Moment> {
+  rows = tx.all<LastVanCount>("select * from {crew.van_counts()}")
   Map.of(rows, count => (count.sku_id, count.counted_at))
 }
 
 data AllowanceRow is Row { sku_id: Uuid, allowance: Allowance }
 
 // Every change to a stop's counts, entries or dates has to be made through this.
-pub fn keep_counts<R: Owned, E>(
+pub fn keep_van_counts<R: Owned, E>(
   crew: Crew,
   edit tx: Tx,
   stop: Uuid,
   change: fn(edit Tx) -> R fails E,
 ) -> R {
-  counts = last_counts(crew, edit tx)
-  if counts.is_empty() { return change(edit tx) }
+  van_counts = last_van_counts(crew, edit tx)
+  if van_counts.is_empty() { return change(edit tx) }
 
   (old_show, old_flows) = read_show(crew, edit tx, stop)
   changed = change(edit tx)
@@ -92,7 +92,7 @@ pub fn keep_counts<R: Owned, E>(
   saved = Map.of(rows, row => (row.sku_id, row.allowance))
 
   var corrections = List<Adjustment>(), to_save = List<AllowanceRow>()
-  for sku_id, counted_at in counts {
+  for sku_id, counted_at in van_counts {
     (old_flow, flow) = (old_flows.get(sku_id) else Flow {}, flows.get(sku_id) else Flow {})
     before = saved.get(sku_id) else Allowance.as_counted(old_flow, old_show, counted_at)
     after = before.following(flow, show, counted_at)

@@ -20,14 +20,14 @@ pub fn add_routes(edit router: http.Router<Text>) {
   router.change("POST /tours/:tour/van/count", count_van)
 }
 
-data Counted is Json { sku_id: Uuid, units: Units }
-data NewCount is Json { lines: List<Counted>, note: Note = "" }
+data VanCountLine is Json { sku_id: Uuid, units: Units }
+data NewVanCount is Json { lines: List<VanCountLine>, note: Note = "" }
 
 // `difference` is negative when some are missing.
 data Finding is Json { sku_id: Uuid, expected: Int, counted: Units, difference: Int }
 data Findings is Json { lines: List<Finding> }
 
-fn count_van(crew: Crew, edit tx: Tx, count: NewCount) -> Findings {
+fn count_van(crew: Crew, edit tx: Tx, count: NewVanCount) -> Findings {
   skus = count.lines.map(line => line.sku_id)
   items.check_skus(crew, edit tx, skus)
   now = Clock.now()
@@ -39,7 +39,7 @@ fn count_van(crew: Crew, edit tx: Tx, count: NewCount) -> Findings {
   }
 
   van.change_by_hand(crew, edit tx, changes, count.note)
-  standing.record_count(crew, edit tx, skus, now)
+  standing.record_van_count(crew, edit tx, skus, now)
   Findings { lines: findings }
 }
 
@@ -158,7 +158,7 @@ fn allow_for_night(edit should_hold: Map<Uuid, Int>, sheet: [Line], has_begun: B
   }
 }
 
-fn compare(lines: [Counted], should_hold: Map<Uuid, Int>) -> List<Finding> {
+fn compare(lines: [VanCountLine], should_hold: Map<Uuid, Int>) -> List<Finding> {
   claim result.size == lines.size
   claim every at, found in result {
     found.sku_id == lines[at].sku_id
@@ -201,7 +201,7 @@ fn corrections(findings: [Finding]) -> List<Adjustment> {
 
 // Once a count's corrections are made, the same count finds no difference.
 pub proof fn same_count_agrees(
-  lines: [Counted],
+  lines: [VanCountLine],
   before: Map<Uuid, Int>,
   findings: [Finding],
   after: Map<Uuid, Int>,

@@ -100,7 +100,12 @@ fn change_stop(manager: Manager, edit tx: Tx, id: Uuid, patch: http.Patch<Detail
   before = find(manager.crew, edit tx, id)
   after = Stop { id, details: patch.applied_to(before.details) }
   check_times(after.details, all(manager.crew, edit tx).filter(other => other.id != id))
-  standing.keep_counts(manager.crew, edit tx, id, same => same.save(manager.stops(), before, after))
+  standing.keep_van_counts(
+    manager.crew,
+    edit tx,
+    id,
+    same => same.save(manager.stops(), before, after),
+  )
   after.view()
 }
 
@@ -127,7 +132,7 @@ fn check_times(stop: Details, others: [Stop]) {
 
 fn remove_stop(manager: Manager, edit tx: Tx, id: Uuid, _: NoBody) {
   _ = find_open(manager.crew, edit tx, id)
-  standing.keep_counts(manager.crew, edit tx, id, same => {
+  standing.keep_van_counts(manager.crew, edit tx, id, same => {
     same.execute("delete from {manager.crew.lines()} where stop_id = {id}")
   })
 

@@ -55,7 +55,7 @@ pub spec fn adds_parcel(before: Outlook, parcel: Parcel, after: Outlook) -> Bool
     and after.now == before.now
     and identical(after.stock, before.stock)
     and identical(after.moves, before.moves)
-    and identical(after.counts, before.counts)
+    and identical(after.counted_nights, before.counted_nights)
     and identical(after.rates, before.rates)
 }
 

@@ -1,4 +1,4 @@
-// What the counts at nights that aren't settled say has left the van.
+// Nights that aren't settled, but whose sheets have a SKU's counts in and out.
 import uuid { Uuid }
 import server/db { Tx }
 import ./access { Crew }
@@ -7,7 +7,7 @@ import ./standing
 import ./stops { Stop }
 import ./van
 
-pub data Count {
+pub data CountedNight {
   gone: Size,  // what went into the venue and didn't come back out
   // How much of the van's stock is sure to have come after the band left. Once the van has been
   // counted since then, that count says what's left, so this is 0.
@@ -15,14 +15,14 @@ pub data Count {
 }
 
 // By SKU and by stop.
-pub type Counts = Map<(Uuid, Uuid), Count>
+pub type CountedNights = Map<(Uuid, Uuid), CountedNight>
 
-pub fn at_stops(crew: Crew, edit tx: Tx, shows: [Stop], skus: [Uuid]) -> Counts {
+pub fn at_stops(crew: Crew, edit tx: Tx, shows: [Stop], skus: [Uuid]) -> CountedNights {
   rows = outflow.counted_stops(crew, edit tx, shows.map(show => show.id), skus)
   leaving_times = Map.of(shows, show => (show.id, show.details.leaves_at))
   moves = van.moves_at_fullest(crew, edit tx, rows.map(nights => nights.sku_id))
-  van_counts = standing.last_counts(crew, edit tx)
-  var counts = Counts()
+  van_counts = standing.last_van_counts(crew, edit tx)
+  var counted = CountedNights()
   for nights in rows {
     changes = moves.get(nights.sku_id) else []
     counted_at = van_counts.get(nights.sku_id)
@@ -34,9 +34,12 @@ pub fn at_stops(crew: Crew, edit tx: Tx, shows: [Stop], skus: [Uuid]) -> Counts 
         changes.sum(move => if move.at > leaves_at { move.units } else { 0 })
       }
 
-      counts[(nights.sku_id, stop_id)] = Count { gone: nights.gone[at], came_later: max(later, 0) }
+      counted[(nights.sku_id, stop_id)] = CountedNight {
+        gone: nights.gone[at],
+        came_later: max(later, 0),
+      }
     }
   }
 
-  counts
+  counted
 }
