@@ -3,15 +3,12 @@ import uuid { Uuid }
 import server/db { Tx }
 import ./access { Crew }
 import ./outflow
-import ./standing
 import ./stops { Stop }
-import ./van
+import ./timeline
 
 pub data CountedNight {
-  gone: Size,  // what went into the venue and didn't come back out
-  // How much of the van's stock is sure to have come after the band left. Once the van has been
-  // counted since then, that count says what's left, so this is 0.
-  came_later: Size,
+  gone: Size,       // what it took from the van, by `Flow.once_counted`
+  held_back: Size,  // how much of the van's list that can't have come from, by the fullest dating
 }
 
 // By SKU and by stop.
@@ -20,24 +17,14 @@ pub type CountedNights = Map<(Uuid, Uuid), CountedNight>
 pub fn at_stops(crew: Crew, edit tx: Tx, shows: [Stop], skus: [Uuid]) -> CountedNights {
   rows = outflow.counted_stops(crew, edit tx, shows.map(show => show.id), skus)
   leaving_times = Map.of(shows, show => (show.id, show.details.leaves_at))
-  moves = van.moves_at_fullest(crew, edit tx, rows.map(nights => nights.sku_id))
-  van_counts = standing.last_van_counts(crew, edit tx)
+  datings = timeline.fullest_datings(crew, edit tx, rows.map(nights => nights.sku_id))
   var counted = CountedNights()
   for nights in rows {
-    changes = moves.get(nights.sku_id) else []
-    counted_at = van_counts.get(nights.sku_id)
+    dating = datings.get(nights.sku_id)
     for at, stop_id in nights.stops {
       leaves_at = leaving_times.get(stop_id) else panic("only these shows were read")
-      later = if counted_at is some(time) and leaves_at < time {
-        0
-      } else {
-        changes.sum(move => if move.at > leaves_at { move.units } else { 0 })
-      }
-
-      counted[(nights.sku_id, stop_id)] = CountedNight {
-        gone: nights.gone[at],
-        came_later: max(later, 0),
-      }
+      held_back = dating?.held_back_from(leaves_at) else 0
+      counted[(nights.sku_id, stop_id)] = CountedNight { gone: nights.gone[at], held_back }
     }
   }
 

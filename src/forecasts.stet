@@ -14,7 +14,8 @@ import ./reprints { OrderLine, Parcel }
 import ./shipping
 import ./stops { InOrder, Stop }
 import ./terms { Attendance }
-import ./van { Move }
+import ./timeline { LikelyMove }
+import ./van
 
 part proofs/forecasts
 
@@ -30,7 +31,7 @@ pub type Outlook {
   pub readonly ahead: InOrder,
   stock: Map<Uuid, Size>,
   // What has joined or left the stock since the first of those shows.
-  moves: Map<Uuid, List<Move>>,
+  likely_moves: Map<Uuid, List<LikelyMove>>,
   counted_nights: CountedNights,
   rates: Map<Uuid, Rate>,
   // The reprints that haven't been received.
@@ -71,26 +72,26 @@ spec fn Outlook.held_by(self, sku_id: Uuid, show: Int) -> Int {
 
   stock = @stock.get(sku_id) else 0
   stop = @ahead.get(show) else return stock
-  moves = @moves.get(sku_id) else return stock
-  van.least_held(stock, moves, stop.details.doors_at)
+  moves = @likely_moves.get(sku_id) else return stock
+  timeline.least_held(stock, moves, stop.details.doors_at)
 }
 
 spec fn Outlook.counted_night_at(self, sku_id: Uuid, show: Int) -> CountedNight? {
   @counted_nights.get((sku_id, (try @ahead.get(show)).id))
 }
 
-// What the counts at this many shows took from the van's stock. None took what came after it.
+// What the counts at this many shows took from the van's stock. None took what's held back from it.
 spec fn Outlook.used_over(self, sku_id: Uuid, shows: Int) -> Int {
   claim result >= 0
 
   if shows <= 0 { return 0 }
   before = @used_over(sku_id, shows - 1)
   counted = @counted_night_at(sku_id, shows - 1) else return before
-  ((@stock.get(sku_id) else 0) - counted.came_later).clamp(before, before + counted.gone)
+  ((@stock.get(sku_id) else 0) - counted.held_back).clamp(before, before + counted.gone)
 }
 
 // How much of the stock had come by the end of this many shows. If their counts took more than the
-// dates allow, some boxes came sooner than they're dated.
+// likely dating allows, some boxes came sooner.
 spec fn Outlook.come_over(self, sku_id: Uuid, shows: Int) -> Int {
   max(@held_by(sku_id, max(shows - 1, 0)), @used_over(sku_id, shows))
 }
@@ -219,7 +220,7 @@ pub proof fn next_show_starts_with_whats_left(outlook: Outlook, sku_id: Uuid, pl
 spec fn are_counted_from_stock(outlook: Outlook, sku_id: Uuid, shows: Int) -> Bool {
   every show in 0..shows {
     outlook.counted_night_at(sku_id, show) is some(counted)
-      and outlook.gone_over(sku_id, show + 1) + counted.came_later
+      and outlook.gone_over(sku_id, show + 1) + counted.held_back
         <= (outlook.stock.get(sku_id) else 0)
       and due(outlook.parcels, outlook.ahead, outlook.now, sku_id, show) == 0
   }
@@ -230,14 +231,14 @@ spec fn are_counted_from_stock(outlook: Outlook, sku_id: Uuid, shows: Int) -> Bo
 pub fn Outlook.new(
   take ahead: InOrder,
   take stock: Map<Uuid, Size>,
-  take moves: Map<Uuid, List<Move>>,
+  take likely_moves: Map<Uuid, List<LikelyMove>>,
   take counted: CountedNights,
   take rates: Map<Uuid, Rate>,
   take parcels: List<Parcel>,
   now: Moment,
 ) -> Outlook {
   claim result.ahead == old ahead and result.parcels == old parcels and result.now == now
-  claim identical(result.stock, old stock) and identical(result.moves, old moves)
+  claim identical(result.stock, old stock) and identical(result.likely_moves, old likely_moves)
   claim identical(result.counted_nights, old counted) and identical(result.rates, old rates)
 
   var deliveries = Map<(Uuid, Size), Int>()
@@ -256,7 +257,7 @@ pub fn Outlook.new(
     )
   }
 
-  Outlook { ahead, stock, moves, counted_nights: counted, rates, parcels, now, deliveries }
+  Outlook { ahead, stock, likely_moves, counted_nights: counted, rates, parcels, now, deliveries }
 }
 
 fn unpack(edit deliveries: Map<(Uuid, Size), Int>, parcel: Parcel, first_show: Size) {
@@ -306,7 +307,7 @@ pub fn Outlook.load(crew: Crew, edit tx: Tx, wanted: [Item], now: Moment) -> Out
   ahead = stops.unsettled(crew, edit tx)
   parcels = reprints.on_their_way(crew, edit tx, wanted.map(item => item.id.value))
   skus = wanted.flat_map(item => item.skus.map(sku => sku.id.value))
-  moves = van.moves_after(crew, edit tx, skus, ahead.first()?.details.doors_at else now)
+  moves = timeline.likely_moves(crew, edit tx, skus, ahead.first()?.details.doors_at else now)
   counted = counted_nights.at_stops(crew, edit tx, ahead, skus)
   rates = learn_rates(crew, edit tx, skus)
   Outlook(ahead, van.stock(crew, edit tx), moves, counted, rates, parcels, now)
@@ -343,8 +344,8 @@ fn Outlook.on_hand(self, sku: Sku, show: Size) -> Size {
 
   stock = @in_van(sku)
   stop = @ahead.get(show) else return stock
-  moves = @moves.get(sku.id.value) else return stock
-  van.on_hand(stock, moves, stop.details.doors_at)
+  moves = @likely_moves.get(sku.id.value) else return stock
+  timeline.on_hand(stock, moves, stop.details.doors_at)
 }
 
 // None until the SKU has been on sale on a settled night.
@@ -377,7 +378,9 @@ fn Outlook.demands(self, sku: Sku, rate: Rate) -> List<Int> {
   List.filled_by(@ahead.size, at => @counted_night(sku, @ahead[at])?.gone else expected[at])
 }
 
-// How much of the van's stock first goes on sale at each show, besides what it starts with.
+// How much of the van's stock first goes on sale at each show, besides what it starts with. By each
+// show, as much has come as the likely dating says, or as the counts have used if that's more.
+// timeline.stet says why, with an example.
 fn Outlook.receipts(self, sku: Sku) -> List<Int> {
   claim result.size == @ahead.size
   claim every at, units in result { units == @received(sku.id.value, at) }
@@ -389,7 +392,7 @@ fn Outlook.receipts(self, sku: Sku) -> List<Int> {
     invariant every show, units in receipts { units == @received(sku.id.value, show) }
 
     if @counted_night(sku, stop) is some(counted) {
-      used = (@in_van(sku) - counted.came_later).clamp(used, used + counted.gone)
+      used = (@in_van(sku) - counted.held_back).clamp(used, used + counted.gone)
     }
 
     by_now = max(@on_hand(sku, at), used)

@@ -36,108 +36,6 @@ pub fn stock(crew: Crew, edit tx: Tx) -> Map<Uuid, Size> {
   Map.of(stock_list(crew, edit tx), line => (line.sku_id, line.units))
 }
 
-// A change to a SKU's stock, and when it's taken to have been made.
-pub data Move { at: Moment, units: Int }
-
-data MovesRow is Row { sku_id: Uuid, times: List<Moment>, units: List<Int> }
-
-// Each SKU's moves after that time, latest first. A reprint came when it was due to go on sale, or
-// when it was received if that was sooner, and before a show whose doors opened at the same moment.
-// Changes by hand are left out, since they may be recorded long after they were made.
-pub fn moves_after(crew: Crew, edit tx: Tx, skus: [Uuid], from: Moment) -> Map<Uuid, List<Move>> {
-  rows = tx.all<MovesRow>("""
-    select moved.sku_id, array_agg(moved.at order by moved.at desc, moved.units) as times,
-      array_agg(moved.units order by moved.at desc, moved.units) as units
-    from (
-      select van_change.sku_id, van_change.units, stop.doors_at as at
-      from {crew.van_changes()} join {crew.stops()} on stop.id = van_change.stop_id
-      union all
-      select van_change.sku_id, van_change.units, least(reprint.received_at,
-        greatest(stop.doors_at, reprint.ships_at + stop.transit_days * interval '24 hours'))
-      from {crew.van_changes()}
-      join {crew.reprints()} on reprint.id = van_change.reprint_id
-      join {crew.stops()} on stop.id = reprint.stop_id
-    ) moved
-    where moved.at > {from} and moved.sku_id = any({skus}) group by moved.sku_id
-    """)
-
-  by_sku(rows)
-}
-
-// Each SKU's moves, dated so that the van is as full as it can have been. A reprint came as soon as
-// it was ordered, and units were taken off by hand only when that was recorded. Loads by hand are
-// left out, since they may always have been there, and so are corrections, which move nothing.
-pub fn moves_at_fullest(crew: Crew, edit tx: Tx, skus: [Uuid]) -> Map<Uuid, List<Move>> {
-  by_sku(tx.all<MovesRow>("""
-    select moved.sku_id, array_agg(moved.at) as times, array_agg(moved.units) as units
-    from (
-      select van_change.sku_id, van_change.units, stop.leaves_at as at
-      from {crew.van_changes()} join {crew.stops()} on stop.id = van_change.stop_id
-      union all
-      select van_change.sku_id, van_change.units, reprint.ordered_at
-      from {crew.van_changes()} join {crew.reprints()} on reprint.id = van_change.reprint_id
-      union all
-      select sku_id, units, at from {crew.van_changes()}
-      where stop_id is null and corrects_stop_id is null and units < 0
-    ) moved
-    where moved.sku_id = any({skus}) group by moved.sku_id
-    """))
-}
-
-fn by_sku(rows: [MovesRow]) -> Map<Uuid, List<Move>> {
-  Map.of(
-    rows,
-    found => (
-      found.sku_id,
-      List.filled_by(found.times.size, n => Move { at: found.times[n], units: found.units[n] }),
-    ),
-  )
-}
-
-// The least that the van has held since that time, found by undoing its moves, latest first.
-// Undoing a reprint can take it below 0, if the boxes were short and that was corrected by hand.
-pub spec fn least_held(stock: Int, moves: [Move], from: Moment) -> Int {
-  claim 0 <= result <= max(stock, 0)
-
-  if moves.first() is some(latest) and latest.at > from {
-    min(max(stock, 0), least_held(stock - latest.units, moves[1..], from))
-  } else {
-    max(stock, 0)
-  }
-}
-
-pub proof fn least_held_never_falls(stock: Int, moves: [Move], earlier: Moment, later: Moment) {
-  require earlier <= later
-  claim least_held(stock, moves, earlier) <= least_held(stock, moves, later)
-
-  if moves.first() is some(latest) {
-    least_held_never_falls(stock - latest.units, moves[1..], earlier, later)
-  }
-}
-
-// The most that the unsettled shows up to that time can have sold. The rest of the stock hadn't
-// come yet, or was sold on a later night.
-pub fn on_hand(stock: Size, moves: [Move], from: Moment) -> Size {
-  claim result == least_held(stock, moves, from)
-
-  // No show sells what came after it.
-  claim if every move in moves { move.at > from } {
-    result <= max(stock - moves.sum(move => move.units), 0)
-  }
-
-  var held: Int = stock, least = stock
-  for done, move in moves {
-    invariant held == stock - moves[..done].sum(each => each.units) and least <= max(held, 0)
-    invariant min(least, least_held(held, moves[done..], from)) == least_held(stock, moves, from)
-
-    if move.at <= from { break }
-    held -= move.units
-    least = min(least, max(held, 0))
-  }
-
-  least
-}
-
 data Van is Json { items: List<Stock> }
 
 fn show_van(crew: Crew, edit tx: Tx) -> Van { Van { items: stock_list(crew, edit tx) } }

@@ -15,8 +15,8 @@ proof fn held_never_falls(outlook: Outlook, sku_id: Uuid, show: Int) {
     outlook.held_by(sku_id, show - 1) <= outlook.held_by(sku_id, show)
   }
 
-  if 0 < show < outlook.ahead.size and outlook.moves.get(sku_id) is some(moves) {
-    van.least_held_never_falls(
+  if 0 < show < outlook.ahead.size and outlook.likely_moves.get(sku_id) is some(moves) {
+    timeline.least_held_never_falls(
       outlook.stock.get(sku_id) else 0,
       moves,
       outlook.ahead[show - 1].details.doors_at,
@@ -54,7 +54,7 @@ pub spec fn adds_parcel(before: Outlook, parcel: Parcel, after: Outlook) -> Bool
     and after.ahead == before.ahead
     and after.now == before.now
     and identical(after.stock, before.stock)
-    and identical(after.moves, before.moves)
+    and identical(after.likely_moves, before.likely_moves)
     and identical(after.counted_nights, before.counted_nights)
     and identical(after.rates, before.rates)
 }
