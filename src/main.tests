@@ -4,17 +4,19 @@ import json { Json }
 import keys { FakeKeys }
 import sql
 import tasks
-import time
 import server/access_test { Customer }
 import server/db { Schema }
 import server/request_search
 import server/scenarios { Reply, TestClient, anonymous, as_user, day, move_clock }
 import server/test_db
 import ./outflow { Flow }
+import ./scenes/helpers {
+  Band, ByHand, Few, Merch, Shirt, TestStop, Which, add_account, admin, admin_token, along_tour,
+  breaks, day_at, entry_json, findings, invite, join, lines, new_band, stop_json,
+}
+import ./scenes/sample_tours { MidTour, mid_tour, short_tour }
 
 with scenarios
-
-const admin_token: Str = "the admin's token for tests"
 
 // The test database accepts any client, so its password is empty.
 with Keys, KeyChecks =
@@ -23,18 +25,6 @@ with Keys, KeyChecks =
 fn with_server(scene: fn()) { test_db.run(main, database.Migrations.steps, scene) }
 
 // ## Accounts and tours
-
-fn with_token(name: Str, token: Str) -> TestClient {
-  as_user(name).with_header("authorization", "Bearer {token}")
-}
-
-fn admin() -> TestClient { with_token("admin", admin_token) }
-
-fn add_account(name: Str, role: Str = "member") -> (Int, TestClient) {
-  body = json.object().put("name", name).put("role", role).finish()
-  id = admin().post("/accounts", body).int_at("id")
-  (id, with_token(name, admin().post("/accounts/{id}/token", "").text_at("token")))
-}
 
 test "only staff hand out tokens, and a new token ends the last one" {
   with_server(() => {
@@ -57,25 +47,6 @@ test "ADMIN_TOKEN is the only way to sign in as the admin" {
       expect refused.status() == 409 and refused.text_at("code") == "admin_account"
     }
   })
-}
-
-// A tour with its crew. `path` is the start of each of its routes.
-data Band { path: Text, manager: TestClient, manager_id: Int, seller: TestClient, seller_id: Int }
-
-fn invite(manager: TestClient, tour_path: Str, job: Str) -> Text {
-  manager.post("{tour_path}/invitations", json.object().put("job", job).finish()).text_at("token")
-}
-
-fn join(client: TestClient, token: Str) -> Reply {
-  client.post("/join", json.object().put("token", token).finish())
-}
-
-fn new_band(name: Str = "ann") -> Band {
-  (manager_id, manager) = add_account(name)
-  (seller_id, seller) = add_account("{name}-seller")
-  id = manager.post("/tours", json.object().put("name", name).finish()).text_at("id")
-  expect join(seller, invite(manager, "/tours/{id}", "seller")).text_at("id") == id
-  Band { path: "/tours/{id}", manager, manager_id, seller, seller_id }
 }
 
 test "only a manager changes the crew, and someone who's removed loses the tour" {
@@ -208,31 +179,6 @@ test "when both managers step down at once, one of them stays" {
 
 // ## Items
 
-// A shirt at 25.00 that takes 3 days to print, and a record at 30.00 that can't be reprinted.
-data Merch { shirt: Text, medium: Text, large: Text, record: Text, lp: Text }
-
-fn Band.add_merch(self) -> Merch {
-  shirt = @manager.post(
-    "{@path}/items",
-    `
-      {"name":"Moth shirt","kind":"apparel","print_days":3,
-       "skus":[{"size":"M","price":25},{"size":"L","price":25}]}
-      `,
-  )
-  record = @manager.post(
-    "{@path}/items",
-    `{"name":"Debut","kind":"music","skus":[{"size":"LP","price":30}]}`,
-  )
-
-  Merch {
-    shirt: shirt.text_at("id"),
-    medium: shirt.text_at("skus.0.id"),
-    large: shirt.text_at("skus.1.id"),
-    record: record.text_at("id"),
-    lp: record.text_at("skus.0.id"),
-  }
-}
-
 test "a manager keeps the list of items, and each size is on it once" {
   with_server(() => {
     band = new_band()
@@ -317,23 +263,6 @@ test "an item from before there were terms has none" {
 
 // ## The van
 
-data SkuUnits is Json { sku_id: Text, units: Int }
-
-// The JSON of a request's lines, to which a test may add other fields.
-fn lines(pairs: [(Text, Int)]) -> json.Writer {
-  json.object().put("lines", pairs.map(((sku_id, units)) => SkuUnits { sku_id, units }))
-}
-
-fn Band.load(self, pairs: [(Text, Int)]) -> Reply {
-  @seller.post("{@path}/van/changes", lines(pairs).finish())
-}
-
-// The units of each SKU, in the order that they were added.
-fn Band.van(self) -> List<Int> {
-  van = @seller.get("{@path}/van")
-  List.filled_by(van.int_at("items.size"), at => van.int_at("items.{at}.units"))
-}
-
 test "the van has what was loaded, and a change that it can't bear is refused whole" {
   with_server(() => {
     band = new_band()
@@ -358,33 +287,6 @@ test "when two people take the last units at once, only one gets them" {
 }
 
 // ## Stops
-
-// A show on a day that's counted from March 1, from 19:00 until 23:30. Its venue takes 20% on
-// apparel and 10% on music, and parcels take 2 days to get there.
-fn stop_json(on_day: Int, accepts_parcels: Bool = true, attendance: Int = 200) -> Text {
-  date = if on_day <= 31 { "03-{on_day.zero_pad(2)}" } else { "04-{(on_day - 31).zero_pad(2)}" }
-  json.object()
-    .put("venue", "Hall {on_day}")
-    .put("doors_at", "2027-{date}T19:00:00Z")
-    .put("leaves_at", "2027-{date}T23:30:00Z")
-    .put("expected_attendance", attendance)
-    .object("cut_percent", json.object().put("apparel", 20).put("music", 10).put("other", 0))
-    .put("accepts_parcels", accepts_parcels)
-    .put("transit_days", 2)
-    .finish()
-}
-
-data TestStop { id: Text, path: Text }
-
-fn Band.add_stop(
-  self,
-  on_day: Int,
-  accepts_parcels: Bool = true,
-  attendance: Int = 200,
-) -> TestStop {
-  id = @manager.post("{@path}/stops", stop_json(on_day, accepts_parcels, attendance)).text_at("id")
-  TestStop { id, path: "{@path}/stops/{id}" }
-}
 
 test "stops are listed by date, and the band is only at one at a time" {
   with_server(() => {
@@ -419,29 +321,6 @@ test "a stop's times may be far off, but not beyond what RFC 3339 can say" {
 }
 
 // ## Sheets
-
-fn Band.count_in(self, stop: TestStop, pairs: [(Text, Int)]) -> Reply {
-  @seller.patch("{stop.path}/count-in", lines(pairs).finish())
-}
-
-fn Band.count_out(self, stop: TestStop, pairs: [(Text, Int)]) -> Reply {
-  @seller.patch("{stop.path}/count-out", lines(pairs).finish())
-}
-
-// `number` is a discount's amount, or another entry's units.
-fn entry_json(entry_type: Str, sku_id: Str, number: Int) -> Text {
-  field = if entry_type == "discount" { "amount" } else { "units" }
-  json.object().put("type", entry_type).put("sku_id", sku_id).put(field, number).finish()
-}
-
-fn Band.enter(self, stop: TestStop, entry_type: Str, sku_id: Str, number: Int) -> Reply {
-  @seller.post("{stop.path}/entries", entry_json(entry_type, sku_id, number))
-}
-
-fn Band.set_takings(self, stop: TestStop, attendance: Int, cash: Int, card: Int = 0) -> Reply {
-  body = json.object().put("attendance", attendance).put("cash", cash).put("card", card)
-  @seller.put("{stop.path}/takings", body.finish())
-}
 
 test "a sheet adds up its entries, and anything on it can be corrected" {
   with_server(() => {
@@ -536,20 +415,6 @@ test "a giveaway that's sent again after a lost reply is entered once" {
 }
 
 // ## Settlements
-
-fn Band.settle(self, stop: TestStop) -> Reply { @seller.post("{stop.path}/settlement", "") }
-
-// Fills in a sheet on which 20 medium shirts and 5 records were sold, and 3 more shirts are gone.
-fn Band.play_usual_night(self, merch: Merch, stop: TestStop) {
-  _ = @load([(merch.medium, 100), (merch.lp, 30)])
-  _ = @count_in(stop, [(merch.medium, 40), (merch.lp, 20)])
-  for (entry_type, number) in [("addition", 10), ("giveaway", 2), ("damage", 1), ("discount", 15)] {
-    _ = @enter(stop, entry_type, merch.medium, number)
-  }
-
-  _ = @count_out(stop, [(merch.medium, 27), (merch.lp, 15)])
-  _ = @set_takings(stop, 200, 230, 400)
-}
 
 test "settling saves what the draft showed, and takes what's gone from the van" {
   with_server(() => {
@@ -679,14 +544,6 @@ test "a night that two people settle at once is settled once, with any giveaway 
 
 // ## Forecasts
 
-// One field of a SKU's forecast, at each stop.
-fn along_tour(forecast: Reply, sku: Int, field: Str) -> List<Int> {
-  path = "skus.{sku}.stops"
-  List.filled_by(forecast.int_at("{path}.size"), at => forecast.int_at("{path}.{at}.{field}"))
-}
-
-fn Band.forecast(self, item: Str) -> Reply { @seller.get("{@path}/items/{item}/forecast") }
-
 test "each size's sales per attendee are projected over the stops that aren't settled" {
   with_server(() => {
     band = new_band()
@@ -743,21 +600,6 @@ test "a night that runs out of a size doesn't lower its rate" {
 
 // ## Reprints
 // A shirt that's ordered as a scene begins ships on March 4, and arrives on March 6 at 09:00.
-
-fn Band.order(self, item: Str, stop: TestStop, pairs: [(Text, Int)]) -> Reply {
-  @manager.post(
-    "{@path}/reprints",
-    lines(pairs).put("item_id", item).put("stop_id", stop.id).finish(),
-  )
-}
-
-fn Band.redirect(self, reprint: Str, stop: TestStop) -> Reply {
-  @manager.put("{@path}/reprints/{reprint}/stop", json.object().put("stop_id", stop.id).finish())
-}
-
-fn Band.receive(self, reprint: Str) -> Reply {
-  @seller.post("{@path}/reprints/{reprint}/receipt", "")
-}
 
 test "a reprint is only ordered to a stop that takes parcels and that it reaches in time" {
   with_server(() => {
@@ -862,8 +704,6 @@ test "a forecast counts a reprint from its stop on, until the band has left with
 
 // ## Plans
 
-fn Band.plan(self) -> Reply { @manager.get("{@path}/reprint-plan") }
-
 test "the plan reprints what the tour lacks from the first stop that the boxes can reach" {
   with_server(() => {
     band = new_band()
@@ -960,8 +800,6 @@ test "receiving a reprint doesn't make the plan order more, while an earlier nig
   })
 }
 
-type Few = Int where 0 <= it <= 3
-
 // Boxes that come `:early` reach the band before the first of the shows below, and those that are
 // `:entered_late` are received after the last.
 type Receipt = on_time | early | entered_late
@@ -1019,59 +857,7 @@ test "the forecast knows what's left after the nights played, whichever of them 
   })
 }
 
-// Fills in a night's sheet, on which one fan in ten buys a shirt for as long as there are any.
-fn Band.play(self, stop: TestStop, sku_id: Text, on_table: Int, crowd: Int) {
-  sold = min(on_table, crowd / 10)
-  _ = @count_in(stop, [(sku_id, on_table)])
-  _ = @count_out(stop, [(sku_id, on_table - sold)])
-  _ = @set_takings(stop, crowd, sold * 25)
-}
-
 // ## Nights that are counted but not settled
-
-data Shirt { item: Text, medium: Text }
-
-// An item with one size, which takes 3 days to print.
-fn Band.add_shirt(self, loaded: Int) -> Shirt {
-  added = @manager.post(
-    "{@path}/items",
-    `{"name":"Shirt","kind":"apparel","print_days":3,"skus":[{"size":"M","price":25}]}`,
-  )
-
-  medium = added.text_at("skus.0.id")
-  _ = @load([(medium, loaded)])
-  Shirt { item: added.text_at("id"), medium }
-}
-
-// The van has 100 shirts, and one fan in ten buys one. Last night expected 100 people and has no
-// sheet yet. The next show is in ten days, and it and the one after each expect 300.
-data MidTour { band: Band, shirt: Shirt, last_night: TestStop, next: TestStop }
-
-fn mid_tour() -> MidTour {
-  band = new_band()
-  (shirt, first) = (band.add_shirt(loaded: 110), band.add_stop(1, attendance: 100))
-  (last_night, next) = (band.add_stop(3, attendance: 100), band.add_stop(14, attendance: 300))
-  _ = band.add_stop(15, attendance: 300)
-  move_clock(day * 3)
-  band.play(first, shirt.medium, on_table: 50, crowd: 100)
-  expect band.settle(first).status() == 201
-  MidTour { band, shirt, last_night, next }
-}
-
-fn Band.count(self, stop: TestStop, sku_id: Text, went_in: Int, came_out: Int) {
-  expect @count_in(stop, [(sku_id, went_in)]).status() == 204
-  expect @count_out(stop, [(sku_id, came_out)]).status() == 204
-}
-
-// The stop and the units of the plan's first order.
-fn Band.planned_order(self) -> (Text, Int) {
-  plan = @plan()
-  (plan.text_at("items.0.order.stop_id"), plan.int_at("items.0.order.lines.0.units"))
-}
-
-fn Band.follow_plan(self) -> Reply {
-  @manager.post("{@path}/reprints", @plan().json_at("items.0.order"))
-}
 
 test "the plan believes last night's counts, before and after it's settled" {
   with_server(() => {
@@ -1227,8 +1013,6 @@ test "boxes that were short leave the next show with less, though a change by ha
 type Sent = to_that_stop | ahead_of_time | that_morning
 data Delivery { units: Few, sent: Sent, comes_mid_show: Bool, is_entered_late: Bool }
 
-// What's loaded after a show, or lost if it's negative.
-type ByHand = Int where -3 <= it <= 3
 data CountedNight { wanted: Few, gifts: Few, delivery: Delivery, by_hand: ByHand, is_settled: Bool }
 
 test "the next show starts with what's really in the van, whichever counted nights are settled" (
@@ -1293,18 +1077,6 @@ test "the next show starts with what's really in the van, whichever counted nigh
 
 // ## Undoing a receipt
 
-fn Band.undo_receipt(self, reprint: Str) -> Reply {
-  @manager.delete("{@path}/reprints/{reprint}/receipt")
-}
-
-// The van is down to 5, and the plan's 55 are ordered. Returns that reprint's id.
-fn MidTour.sell_and_reorder(self) -> Text {
-  @band.count(@last_night, @shirt.medium, went_in: 100, came_out: 5)
-  _ = @band.set_takings(@last_night, 950, 2375)
-  _ = @band.settle(@last_night)
-  @band.follow_plan().text_at("id")
-}
-
 test "a manager can undo a receipt, and the reprint is on its way as it was" {
   with_server(() => {
     tour = mid_tour()
@@ -1367,7 +1139,6 @@ test "a reprint whose receipt is undone can be overdue, redirected and canceled"
   })
 }
 
-type Which = Int where 0 <= it <= 1
 type ReceiptStep = receive(Which) | undo(Which) | load(Which, ByHand) | accept_parcels(Bool)
 
 // There are two reprints, and each has both sizes.
@@ -1496,102 +1267,6 @@ test "the plan's order can be placed, received and undone, whatever the crowd" (
 
 // ## The printer's terms
 
-// The start of a day that's counted from when the scene began, or some hours into it.
-fn day_at(days: Int, hours: Int = 0) -> Moment {
-  (time.parse("2027-03-01T09:00:00Z") else panic("that's a time")) + day * days + 1h * hours
-}
-
-// Its doors open as that day starts, and the band leaves 5 hours later. It expects 500 people.
-fn Band.add_show(self, venue: Str, on_day: Int) -> TestStop {
-  body = json.object()
-    .put("venue", venue)
-    .put("doors_at", day_at(on_day))
-    .put("leaves_at", day_at(on_day, hours: 5))
-    .put("expected_attendance", 500)
-    .object("cut_percent", json.object().put("apparel", 20).put("music", 10).put("other", 0))
-    .put("accepts_parcels", true)
-    .put("transit_days", 2)
-  id = @manager.post("{@path}/stops", body.finish()).text_at("id")
-  TestStop { id, path: "{@path}/stops/{id}" }
-}
-
-// At A, three days ago, 1,000 people bought 10 S, 40 M and 30 L, and the van now has 30, 50 and 53.
-// The others are on days 6, 10, 14 and 18. So M misses 10 at D and 20 at E, and L misses 7 at E.
-data ShortTour {
-  band: Band,
-  shirt: Text,
-  sizes: List<Text>,
-  a: TestStop,
-  b: TestStop,
-  c: TestStop,
-  d: TestStop,
-  e: TestStop,
-}
-
-fn short_tour() -> ShortTour {
-  band = new_band()
-  shirt = band.manager.post(
-    "{band.path}/items",
-    `
-      {"name":"Shirt","kind":"apparel","print_days":3,
-       "skus":[{"size":"S","price":20},{"size":"M","price":25},{"size":"L","price":25}]}
-      `,
-  )
-
-  sizes = List.filled_by(3, at => shirt.text_at("skus.{at}.id"))
-  a = band.add_show("A", -3)
-  _ = band.load([(sizes[0], 40), (sizes[1], 90), (sizes[2], 83)])
-  _ = band.count_in(a, [(sizes[0], 20), (sizes[1], 50), (sizes[2], 40)])
-  _ = band.count_out(a, sizes.map(size => (size, 10)))
-  _ = band.set_takings(a, 1000, 1950)
-  expect band.settle(a).status() == 201
-  ShortTour {
-    band,
-    shirt: shirt.text_at("id"),
-    sizes,
-    a,
-    b: band.add_show("B", 6),
-    c: band.add_show("C", 10),
-    d: band.add_show("D", 14),
-    e: band.add_show("E", 18),
-  }
-}
-
-fn ShortTour.change_shirt(self, fields: Str) {
-  expect @band.manager.patch("{@band.path}/items/{@shirt}", fields).status() == 200
-}
-
-// A field of the shirt's plan, as JSON.
-fn ShortTour.planned(self, field: Str) -> Text { @band.plan().json_at("items.0.{field}") }
-
-fn ShortTour.verdict(self) -> Text { @band.plan().text_at("items.0.verdict") }
-
-// The plan's stop, and its units of S, M and L.
-fn ShortTour.order(self) -> (Text, List<Int>) {
-  lines = json.decode<List<SkuUnits>>(@planned("order.lines"))
-  expect lines.all(line => line.units > 0)
-  units = @sizes.map(size => lines.sum(line => if line.sku_id == size { line.units } else { 0 }))
-  (@band.plan().text_at("items.0.order.stop_id"), units)
-}
-
-// The boxes would come on day 5, so the order has until day 1 to make B's doors.
-fn ShortTour.ships_to_b(self) -> Bool {
-  plan = @band.plan()
-  plan.text_at("items.0.ship_to.stop_id") == @b.id
-    and plan.text_at("items.0.ship_to.arrives_at").starts_with("2027-03-06T09:00")
-    and time.parse(plan.text_at("items.0.ship_to.order_before")) == day_at(1)
-}
-
-// The stop that it's needed at, the stop that it's for, and its deadline.
-fn ShortTour.last_call(self) -> (Text, Text, Moment?) {
-  plan = @band.plan()
-  (
-    plan.text_at("items.0.last_call.needed_at"),
-    plan.text_at("items.0.last_call.stop_id"),
-    time.parse(plan.text_at("items.0.last_call.order_before")),
-  )
-}
-
 test "the order is in whole packs, and is made up to the minimum with the least covered sizes" {
   with_server(() => {
     tour = short_tour()
@@ -1718,40 +1393,6 @@ test "an order just before the last call saves every sale, and one just after it
 }
 
 // ## Counting the van
-
-fn Band.count_van(self, pairs: [(Text, Int)], note: Str? = none) -> Reply {
-  body = if note is some(text) { lines(pairs).put("note", text) } else { lines(pairs) }
-  @seller.post("{@path}/van/count", body.finish())
-}
-
-// Each line's expected, counted and difference.
-fn findings(reply: Reply) -> List<(Int, Int, Int)> {
-  expect reply.status() == 200
-  List.filled_by(
-    reply.int_at("lines.size"),
-    at => (
-      reply.int_at("lines.{at}.expected"),
-      reply.int_at("lines.{at}.counted"),
-      reply.int_at("lines.{at}.difference"),
-    ),
-  )
-}
-
-data ListedChange is Json {
-  id: Text,
-  sku_id: Text,
-  units: Int,
-  note: Text,
-  stop_id: Text?,
-  reprint_id: Text?,
-  corrects_stop_id: Text?,
-}
-
-fn Band.changes(self) -> List<ListedChange> {
-  json.decode<List<ListedChange>>(@seller.get("{@path}/van/changes").json_at("items"))
-}
-
-fn ShortTour.s_m_l(self) -> (Text, Text, Text) { (@sizes[0], @sizes[1], @sizes[2]) }
 
 test "a count corrects each size that differs, and finds nothing when it's sent again" {
   with_server(() => {
@@ -2063,19 +1704,6 @@ test "a show that has no counts yet doesn't have its sales taken for losses" {
 }
 
 // ## What's entered after a count of the van
-
-fn Band.reopen(self, stop: TestStop) -> Reply { @manager.delete("{stop.path}/settlement") }
-
-fn Band.move(self, stop: TestStop, doors_at: Moment, leaves_at: Moment) {
-  times = json.object().put("doors_at", doors_at).put("leaves_at", leaves_at)
-  expect @manager.patch(stop.path, times.finish()).status() == 200
-}
-
-// The sum of each size's changes.
-fn ShortTour.added_up(self) -> List<Int> {
-  changes = @band.changes()
-  @sizes.map(size => changes.sum(change => if change.sku_id == size { change.units } else { 0 }))
-}
 
 test "a count stands, even one that agreed, when an earlier night is corrected" {
   with_server(() => {
@@ -2480,16 +2108,6 @@ test "no count takes in half of a reprint that's still to be received, and any o
 
 // ## Taking back a count on a sheet
 
-// `way` is "in" or "out".
-fn Band.remove_count(self, stop: TestStop, way: Str, sku_id: Text) -> Reply {
-  body = lines([(sku_id, 0)]).finish().replace(`"units":0`, `"units":null`)
-  @seller.patch("{stop.path}/count-{way}", body)
-}
-
-fn Band.clear(self, stop: TestStop, sku_id: Text) {
-  for way in ["in", "out"] { expect @remove_count(stop, way, sku_id).status() == 204 }
-}
-
 test "counts that were entered at the wrong stop can be removed" {
   with_server(() => {
     tour = short_tour()
@@ -2667,15 +2285,6 @@ test "an empty body or object is taken whatever its content type, and nothing el
 
 // ## What the database refuses
 // These send statements that no route does, as a new handler might if it forgot a check.
-
-// Sends a statement, and tells whether it was rolled back because of that rule.
-fn breaks(rule: Str, statement: sql.Statement) -> Bool {
-  with db.Pool = db.new_pool(), db.Db = test_db.of_scene() {
-    db.transaction(tx => tx.execute(statement)) catch e { return "{e}".contains(rule) }
-  }
-
-  false
-}
 
 test "the database keeps a settled night's sheet closed" {
   with_server(() => {

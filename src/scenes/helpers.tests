@@ -1,0 +1,324 @@
+// What the scenes share: a helper for each thing that a band does.
+import json { Json }
+import sql
+import time
+import server/db
+import server/scenarios { Reply, TestClient, as_user, day }
+import server/test_db
+
+pub const admin_token: Str = "the admin's token for tests"
+
+// ## Accounts and crews
+
+pub fn with_token(name: Str, token: Str) -> TestClient {
+  as_user(name).with_header("authorization", "Bearer {token}")
+}
+
+pub fn admin() -> TestClient { with_token("admin", admin_token) }
+
+pub fn add_account(name: Str, role: Str = "member") -> (Int, TestClient) {
+  body = json.object().put("name", name).put("role", role).finish()
+  id = admin().post("/accounts", body).int_at("id")
+  (id, with_token(name, admin().post("/accounts/{id}/token", "").text_at("token")))
+}
+
+// A tour with its crew. `path` is the start of each of its routes.
+pub data Band {
+  path: Text,
+  manager: TestClient,
+  manager_id: Int,
+  seller: TestClient,
+  seller_id: Int,
+}
+
+pub fn new_band(name: Str = "ann") -> Band {
+  (manager_id, manager) = add_account(name)
+  (seller_id, seller) = add_account("{name}-seller")
+  id = manager.post("/tours", json.object().put("name", name).finish()).text_at("id")
+  expect join(seller, invite(manager, "/tours/{id}", "seller")).text_at("id") == id
+  Band { path: "/tours/{id}", manager, manager_id, seller, seller_id }
+}
+
+pub fn invite(manager: TestClient, tour_path: Str, job: Str) -> Text {
+  manager.post("{tour_path}/invitations", json.object().put("job", job).finish()).text_at("token")
+}
+
+pub fn join(client: TestClient, token: Str) -> Reply {
+  client.post("/join", json.object().put("token", token).finish())
+}
+
+// ## Items
+
+// A shirt at 25.00 that takes 3 days to print, and a record at 30.00 that can't be reprinted.
+pub data Merch { shirt: Text, medium: Text, large: Text, record: Text, lp: Text }
+
+pub fn Band.add_merch(self) -> Merch {
+  shirt = @manager.post(
+    "{@path}/items",
+    `
+      {"name":"Moth shirt","kind":"apparel","print_days":3,
+       "skus":[{"size":"M","price":25},{"size":"L","price":25}]}
+      `,
+  )
+  record = @manager.post(
+    "{@path}/items",
+    `{"name":"Debut","kind":"music","skus":[{"size":"LP","price":30}]}`,
+  )
+
+  Merch {
+    shirt: shirt.text_at("id"),
+    medium: shirt.text_at("skus.0.id"),
+    large: shirt.text_at("skus.1.id"),
+    record: record.text_at("id"),
+    lp: record.text_at("skus.0.id"),
+  }
+}
+
+pub data Shirt { item: Text, medium: Text }
+
+// An item with one size, which takes 3 days to print.
+pub fn Band.add_shirt(self, loaded: Int) -> Shirt {
+  added = @manager.post(
+    "{@path}/items",
+    `{"name":"Shirt","kind":"apparel","print_days":3,"skus":[{"size":"M","price":25}]}`,
+  )
+
+  medium = added.text_at("skus.0.id")
+  _ = @load([(medium, loaded)])
+  Shirt { item: added.text_at("id"), medium }
+}
+
+// ## Lines
+
+pub data SkuUnits is Json { sku_id: Text, units: Int }
+
+// The JSON of a request's lines, to which a test may add other fields.
+pub fn lines(pairs: [(Text, Int)]) -> json.Writer {
+  json.object().put("lines", pairs.map(((sku_id, units)) => SkuUnits { sku_id, units }))
+}
+
+// ## The van
+
+pub fn Band.load(self, pairs: [(Text, Int)]) -> Reply {
+  @seller.post("{@path}/van/changes", lines(pairs).finish())
+}
+
+// The units of each SKU, in the order that they were added.
+pub fn Band.van(self) -> List<Int> {
+  van = @seller.get("{@path}/van")
+  List.filled_by(van.int_at("items.size"), at => van.int_at("items.{at}.units"))
+}
+
+pub data ListedChange is Json {
+  id: Text,
+  sku_id: Text,
+  units: Int,
+  note: Text,
+  stop_id: Text?,
+  reprint_id: Text?,
+  corrects_stop_id: Text?,
+}
+
+pub fn Band.changes(self) -> List<ListedChange> {
+  json.decode<List<ListedChange>>(@seller.get("{@path}/van/changes").json_at("items"))
+}
+
+pub fn Band.count_van(self, pairs: [(Text, Int)], note: Str? = none) -> Reply {
+  body = if note is some(text) { lines(pairs).put("note", text) } else { lines(pairs) }
+  @seller.post("{@path}/van/count", body.finish())
+}
+
+// Each line's expected, counted and difference.
+pub fn findings(reply: Reply) -> List<(Int, Int, Int)> {
+  expect reply.status() == 200
+  List.filled_by(
+    reply.int_at("lines.size"),
+    at => (
+      reply.int_at("lines.{at}.expected"),
+      reply.int_at("lines.{at}.counted"),
+      reply.int_at("lines.{at}.difference"),
+    ),
+  )
+}
+
+// ## Stops
+
+// The start of a day that's counted from when the scene began, or some hours into it.
+pub fn day_at(days: Int, hours: Int = 0) -> Moment {
+  (time.parse("2027-03-01T09:00:00Z") else panic("that's a time")) + day * days + 1h * hours
+}
+
+// A show on a day that's counted from March 1, from 19:00 until 23:30. Its venue takes 20% on
+// apparel and 10% on music, and parcels take 2 days to get there.
+pub fn stop_json(on_day: Int, accepts_parcels: Bool = true, attendance: Int = 200) -> Text {
+  date = if on_day <= 31 { "03-{on_day.zero_pad(2)}" } else { "04-{(on_day - 31).zero_pad(2)}" }
+  json.object()
+    .put("venue", "Hall {on_day}")
+    .put("doors_at", "2027-{date}T19:00:00Z")
+    .put("leaves_at", "2027-{date}T23:30:00Z")
+    .put("expected_attendance", attendance)
+    .object("cut_percent", json.object().put("apparel", 20).put("music", 10).put("other", 0))
+    .put("accepts_parcels", accepts_parcels)
+    .put("transit_days", 2)
+    .finish()
+}
+
+pub data TestStop { id: Text, path: Text }
+
+pub fn Band.add_stop(
+  self,
+  on_day: Int,
+  accepts_parcels: Bool = true,
+  attendance: Int = 200,
+) -> TestStop {
+  id = @manager.post("{@path}/stops", stop_json(on_day, accepts_parcels, attendance)).text_at("id")
+  TestStop { id, path: "{@path}/stops/{id}" }
+}
+
+// Its doors open as that day starts, and the band leaves 5 hours later. It expects 500 people.
+pub fn Band.add_show(self, venue: Str, on_day: Int) -> TestStop {
+  body = json.object()
+    .put("venue", venue)
+    .put("doors_at", day_at(on_day))
+    .put("leaves_at", day_at(on_day, hours: 5))
+    .put("expected_attendance", 500)
+    .object("cut_percent", json.object().put("apparel", 20).put("music", 10).put("other", 0))
+    .put("accepts_parcels", true)
+    .put("transit_days", 2)
+  id = @manager.post("{@path}/stops", body.finish()).text_at("id")
+  TestStop { id, path: "{@path}/stops/{id}" }
+}
+
+pub fn Band.move(self, stop: TestStop, doors_at: Moment, leaves_at: Moment) {
+  times = json.object().put("doors_at", doors_at).put("leaves_at", leaves_at)
+  expect @manager.patch(stop.path, times.finish()).status() == 200
+}
+
+// ## Sheets
+
+pub fn Band.count_in(self, stop: TestStop, pairs: [(Text, Int)]) -> Reply {
+  @seller.patch("{stop.path}/count-in", lines(pairs).finish())
+}
+
+pub fn Band.count_out(self, stop: TestStop, pairs: [(Text, Int)]) -> Reply {
+  @seller.patch("{stop.path}/count-out", lines(pairs).finish())
+}
+
+pub fn Band.count(self, stop: TestStop, sku_id: Text, went_in: Int, came_out: Int) {
+  expect @count_in(stop, [(sku_id, went_in)]).status() == 204
+  expect @count_out(stop, [(sku_id, came_out)]).status() == 204
+}
+
+// `way` is "in" or "out".
+pub fn Band.remove_count(self, stop: TestStop, way: Str, sku_id: Text) -> Reply {
+  body = lines([(sku_id, 0)]).finish().replace(`"units":0`, `"units":null`)
+  @seller.patch("{stop.path}/count-{way}", body)
+}
+
+pub fn Band.clear(self, stop: TestStop, sku_id: Text) {
+  for way in ["in", "out"] { expect @remove_count(stop, way, sku_id).status() == 204 }
+}
+
+// `number` is a discount's amount, or another entry's units.
+pub fn entry_json(entry_type: Str, sku_id: Str, number: Int) -> Text {
+  field = if entry_type == "discount" { "amount" } else { "units" }
+  json.object().put("type", entry_type).put("sku_id", sku_id).put(field, number).finish()
+}
+
+pub fn Band.enter(self, stop: TestStop, entry_type: Str, sku_id: Str, number: Int) -> Reply {
+  @seller.post("{stop.path}/entries", entry_json(entry_type, sku_id, number))
+}
+
+pub fn Band.set_takings(self, stop: TestStop, attendance: Int, cash: Int, card: Int = 0) -> Reply {
+  body = json.object().put("attendance", attendance).put("cash", cash).put("card", card)
+  @seller.put("{stop.path}/takings", body.finish())
+}
+
+// Fills in a night's sheet, on which one fan in ten buys a shirt for as long as there are any.
+pub fn Band.play(self, stop: TestStop, sku_id: Text, on_table: Int, crowd: Int) {
+  sold = min(on_table, crowd / 10)
+  _ = @count_in(stop, [(sku_id, on_table)])
+  _ = @count_out(stop, [(sku_id, on_table - sold)])
+  _ = @set_takings(stop, crowd, sold * 25)
+}
+
+// Fills in a sheet on which 20 medium shirts and 5 records were sold, and 3 more shirts are gone.
+pub fn Band.play_usual_night(self, merch: Merch, stop: TestStop) {
+  _ = @load([(merch.medium, 100), (merch.lp, 30)])
+  _ = @count_in(stop, [(merch.medium, 40), (merch.lp, 20)])
+  for (entry_type, number) in [("addition", 10), ("giveaway", 2), ("damage", 1), ("discount", 15)] {
+    _ = @enter(stop, entry_type, merch.medium, number)
+  }
+
+  _ = @count_out(stop, [(merch.medium, 27), (merch.lp, 15)])
+  _ = @set_takings(stop, 200, 230, 400)
+}
+
+// ## Settlements
+
+pub fn Band.settle(self, stop: TestStop) -> Reply { @seller.post("{stop.path}/settlement", "") }
+
+pub fn Band.reopen(self, stop: TestStop) -> Reply { @manager.delete("{stop.path}/settlement") }
+
+// ## Reprints
+
+pub fn Band.order(self, item: Str, stop: TestStop, pairs: [(Text, Int)]) -> Reply {
+  @manager.post(
+    "{@path}/reprints",
+    lines(pairs).put("item_id", item).put("stop_id", stop.id).finish(),
+  )
+}
+
+pub fn Band.redirect(self, reprint: Str, stop: TestStop) -> Reply {
+  @manager.put("{@path}/reprints/{reprint}/stop", json.object().put("stop_id", stop.id).finish())
+}
+
+pub fn Band.receive(self, reprint: Str) -> Reply {
+  @seller.post("{@path}/reprints/{reprint}/receipt", "")
+}
+
+pub fn Band.undo_receipt(self, reprint: Str) -> Reply {
+  @manager.delete("{@path}/reprints/{reprint}/receipt")
+}
+
+// ## Forecasts and plans
+
+pub fn Band.forecast(self, item: Str) -> Reply { @seller.get("{@path}/items/{item}/forecast") }
+
+// One field of a SKU's forecast, at each stop.
+pub fn along_tour(forecast: Reply, sku: Int, field: Str) -> List<Int> {
+  path = "skus.{sku}.stops"
+  List.filled_by(forecast.int_at("{path}.size"), at => forecast.int_at("{path}.{at}.{field}"))
+}
+
+pub fn Band.plan(self) -> Reply { @manager.get("{@path}/reprint-plan") }
+
+// The stop and the units of the plan's first order.
+pub fn Band.planned_order(self) -> (Text, Int) {
+  plan = @plan()
+  (plan.text_at("items.0.order.stop_id"), plan.int_at("items.0.order.lines.0.units"))
+}
+
+pub fn Band.follow_plan(self) -> Reply {
+  @manager.post("{@path}/reprints", @plan().json_at("items.0.order"))
+}
+
+// ## The database
+
+// Sends a statement, and tells whether it was rolled back because of that rule.
+pub fn breaks(rule: Str, statement: sql.Statement) -> Bool {
+  with db.Pool = db.new_pool(), db.Db = test_db.of_scene() {
+    db.transaction(tx => tx.execute(statement)) catch e { return "{e}".contains(rule) }
+  }
+
+  false
+}
+
+// ## Generated inputs
+
+pub type Few = Int where 0 <= it <= 3
+
+pub type Which = Int where 0 <= it <= 1
+
+// What's loaded after a show, or lost if it's negative.
+pub type ByHand = Int where -3 <= it <= 3
