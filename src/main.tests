@@ -12,7 +12,7 @@ import server/test_db
 import ./outflow { Flow }
 import ./scenes/helpers {
   Band, ByHand, Few, Merch, Shirt, TestStop, Which, add_account, admin, admin_token, along_tour,
-  breaks, day_at, entry_json, findings, invite, join, lines, new_band, stop_json,
+  breaks, day_at, entry_json, findings, invite, join, lines, new_band, stop_json, times,
 }
 import ./scenes/sample_tours { MidTour, mid_tour, short_tour }
 
@@ -291,10 +291,11 @@ test "when two people take the last units at once, only one gets them" {
 test "stops are listed by date, and the band is only at one at a time" {
   with_server(() => {
     band = new_band()
-    (later, earlier) = (band.add_stop(9), band.add_stop(4))
+    (later, earlier) = (band.add_stop(8), band.add_stop(3))
     expect band.seller.get("{band.path}/stops").text_at("items.0.id") == earlier.id
-    expect band.manager.post("{band.path}/stops", stop_json(4)).text_at("code") == "stops_overlap"
+    expect band.manager.post("{band.path}/stops", stop_json(3)).text_at("code") == "stops_overlap"
 
+    // The later one's doors open at 19:00 UTC on March 9, and the earlier one's on March 4.
     change = band.manager.patch(earlier.path, `{"leaves_at":"2027-03-09T14:00:01-05:00"}`)
     expect change.text_at("code") == "stops_overlap"
     expect band.manager.patch(earlier.path, `{"leaves_at":"2027-03-09T19:00:00Z"}`).status() == 200
@@ -311,7 +312,7 @@ test "stops are listed by date, and the band is only at one at a time" {
 test "a stop's times may be far off, but not beyond what RFC 3339 can say" {
   with_server(() => {
     band = new_band()
-    stop = band.add_stop(4)
+    stop = band.add_stop(3)
     expect band.manager.patch(stop.path, `{"doors_at":"0000-01-01T00:00:00+23:00"}`).status() == 400
     expect band.manager.patch(stop.path, `{"leaves_at":"9999-12-31T23:59:59-23:00"}`).status()
       == 400
@@ -325,7 +326,7 @@ test "a stop's times may be far off, but not beyond what RFC 3339 can say" {
 test "a sheet adds up its entries, and anything on it can be corrected" {
   with_server(() => {
     band = new_band()
-    (Merch { medium, lp, .. }, stop, other) = (band.add_merch(), band.add_stop(1), band.add_stop(2))
+    (Merch { medium, lp, .. }, stop, other) = (band.add_merch(), band.add_stop(0), band.add_stop(1))
     _ = band.count_in(stop, [(medium, 400), (lp, 10)])
     expect band.count_in(stop, [(medium, 40)]).status() == 204
     for units in [1, 2] { _ = band.enter(stop, "giveaway", medium, units) }
@@ -352,7 +353,7 @@ test "a sheet adds up its entries, and anything on it can be corrected" {
 test "a night keeps the prices that it began with, unless its count in gives others" {
   with_server(() => {
     band = new_band()
-    (Merch { medium, .. }, stop) = (band.add_merch(), band.add_stop(1))
+    (Merch { medium, .. }, stop) = (band.add_merch(), band.add_stop(0))
     _ = band.count_in(stop, [(medium, 40)])
     _ = band.manager.patch("{band.path}/skus/{medium}", `{"price":35}`)
     _ = band.count_in(stop, [(medium, 41)])
@@ -383,7 +384,7 @@ test "a night's price lasts until the size has no count left there" {
 test "a count may list its SKUs in any order, with a price for just some" {
   with_server(() => {
     band = new_band()
-    (Merch { medium, large, lp, .. }, stop) = (band.add_merch(), band.add_stop(1))
+    (Merch { medium, large, lp, .. }, stop) = (band.add_merch(), band.add_stop(0))
     counted = lines([(lp, 3), (large, 2), (medium, 1)]).finish()
     _ = band.seller.patch(
       "{stop.path}/count-in",
@@ -406,7 +407,7 @@ test "a count may list its SKUs in any order, with a price for just some" {
 test "a giveaway that's sent again after a lost reply is entered once" {
   with_server(() => {
     band = new_band()
-    (Merch { medium, .. }, stop) = (band.add_merch(), band.add_stop(1))
+    (Merch { medium, .. }, stop) = (band.add_merch(), band.add_stop(0))
     phone = Band { ..band, seller: band.seller.with_header("idempotency-key", "k") }
     _ = simulate(only: [:lost_reply], () => phone.enter(stop, "giveaway", medium, 1))
     expect phone.enter(stop, "giveaway", medium, 1).status() == 201
@@ -419,7 +420,7 @@ test "a giveaway that's sent again after a lost reply is entered once" {
 test "settling saves what the draft showed, and takes what's gone from the van" {
   with_server(() => {
     band = new_band()
-    (merch, stop) = (band.add_merch(), band.add_stop(1))
+    (merch, stop) = (band.add_merch(), band.add_stop(0))
     band.play_usual_night(merch, stop)
     draft = band.seller.get("{stop.path}/settlement")
     expect draft.json_at("settled_at") == "null" and band.van() == [100, 0, 30]
@@ -440,7 +441,7 @@ test "settling saves what the draft showed, and takes what's gone from the van" 
 test "a night isn't settled until its sheet makes sense, and the van had what was sold" {
   with_server(() => {
     band = new_band()
-    (Merch { lp, .. }, stop) = (band.add_merch(), band.add_stop(1))
+    (Merch { lp, .. }, stop) = (band.add_merch(), band.add_stop(0))
     _ = band.count_in(stop, [(lp, 10)])
     expect band.settle(stop).text_at("code") == "no_takings"
     _ = band.set_takings(stop, 100, 60)
@@ -461,7 +462,7 @@ test "a night isn't settled until its sheet makes sense, and the van had what wa
 test "a night isn't settled without its count in" {
   with_server(() => {
     band = new_band()
-    (Merch { medium, lp, .. }, stop) = (band.add_merch(), band.add_stop(1))
+    (Merch { medium, lp, .. }, stop) = (band.add_merch(), band.add_stop(0))
     _ = band.load([(medium, 100), (lp, 10)])
     _ = band.set_takings(stop, 200, 1375)
     nothing_counted = band.settle(stop)
@@ -483,7 +484,7 @@ test "a night isn't settled without its count in" {
 test "a settled night stays as it is until a manager reopens it" {
   with_server(() => {
     band = new_band()
-    (merch, stop) = (band.add_merch(), band.add_stop(1))
+    (merch, stop) = (band.add_merch(), band.add_stop(0))
     band.play_usual_night(merch, stop)
     (settled, path) = (band.settle(stop), "{stop.path}/settlement")
     entry = band.seller.get("{stop.path}/sheet").text_at("entries.0.id")
@@ -525,7 +526,7 @@ test "a night that two people settle at once is settled once, with any giveaway 
   set_time_limit(120s)
   with_server(() => {
     band = new_band()
-    (merch, stop) = (band.add_merch(), band.add_stop(1))
+    (merch, stop) = (band.add_merch(), band.add_stop(0))
     band.play_usual_night(merch, stop)
     (first, second, giveaway) = simulate(
       only: [],
@@ -547,9 +548,9 @@ test "a night that two people settle at once is settled once, with any giveaway 
 test "each size's sales per attendee are projected over the stops that aren't settled" {
   with_server(() => {
     band = new_band()
-    (merch, first) = (band.add_merch(), band.add_stop(1, attendance: 999))
-    last = band.add_stop(5, attendance: 400)
-    _ = band.add_stop(3, attendance: 500)
+    (merch, first) = (band.add_merch(), band.add_stop(0, attendance: 999))
+    last = band.add_stop(4, attendance: 400)
+    _ = band.add_stop(2, attendance: 500)
     band.play_usual_night(merch, first)
     _ = band.count_in(first, [(merch.large, 0)])
     expect band.forecast(merch.shirt).json_at("skus.0.learned") == "null"
@@ -573,7 +574,7 @@ test "each size's sales per attendee are projected over the stops that aren't se
 test "a size that was only given away isn't taken for one that doesn't sell" {
   with_server(() => {
     band = new_band()
-    (merch, stop) = (band.add_merch(), band.add_stop(1))
+    (merch, stop) = (band.add_merch(), band.add_stop(0))
     band.play_usual_night(merch, stop)
     _ = band.load([(merch.large, 1)])
     _ = band.count_in(stop, [(merch.large, 1)])
@@ -587,7 +588,7 @@ test "a size that was only given away isn't taken for one that doesn't sell" {
 test "a night that runs out of a size doesn't lower its rate" {
   with_server(() => {
     band = new_band()
-    (merch, first, second) = (band.add_merch(), band.add_stop(1), band.add_stop(2))
+    (merch, first, second) = (band.add_merch(), band.add_stop(0), band.add_stop(1))
     band.play_usual_night(merch, first)
     _ = band.count_in(second, [(merch.medium, 2), (merch.lp, 2)])
     _ = band.count_out(second, [(merch.medium, 0), (merch.lp, 1)])
@@ -599,13 +600,13 @@ test "a night that runs out of a size doesn't lower its rate" {
 }
 
 // ## Reprints
-// A shirt that's ordered as a scene begins ships on March 4, and arrives on March 6 at 09:00.
+// A shirt that's ordered as a scene begins ships as day 3 starts, and arrives as day 5 does.
 
 test "a reprint is only ordered to a stop that takes parcels and that it reaches in time" {
   with_server(() => {
     band = new_band()
     Merch { shirt, medium, record, lp, .. } = band.add_merch()
-    (early, good, closed) = (band.add_stop(5), band.add_stop(6), band.add_stop(7, false))
+    (early, good, closed) = (band.add_stop(4), band.add_stop(5), band.add_stop(6, false))
     expect band.order(shirt, early, [(medium, 50)]).text_at("code") == "arrives_too_late"
     expect band.order(shirt, closed, [(medium, 50)]).text_at("code") == "takes_no_parcels"
     expect band.order(record, good, [(lp, 50)]).text_at("code") == "not_reprintable"
@@ -621,12 +622,12 @@ test "a stop can't change so that a reprint would miss it, until that has been r
   with_server(() => {
     band = new_band()
     Merch { shirt, medium, .. } = band.add_merch()
-    (first, closed, second) = (band.add_stop(6), band.add_stop(7, false), band.add_stop(8))
+    (first, closed, second) = (band.add_stop(5), band.add_stop(6, false), band.add_stop(7))
     id = band.order(shirt, first, [(medium, 50)]).text_at("id")
     for change in [
       `{"accepts_parcels":false}`,
       `{"transit_days":3}`,
-      `{"doors_at":"2027-03-05T19:00:00Z","leaves_at":"2027-03-06T08:00:00Z"}`,
+      times(day_at(4, hours: 10), day_at(5, hours: -1)).finish(),
     ] {
       refused = band.manager.patch(first.path, change)
       expect refused.status() == 409 and refused.contains("Redirect or cancel")
@@ -637,8 +638,8 @@ test "a stop can't change so that a reprint would miss it, until that has been r
     expect band.redirect(id, second).status() == 204
     expect band.manager.delete(first.path).status() == 204
 
-    // On March 7, boxes that are sent on can't be anywhere before March 9.
-    (too_soon, later) = (band.add_stop(6), band.add_stop(9))
+    // On day 6, boxes that are sent on can't be anywhere before day 8.
+    (too_soon, later) = (band.add_stop(5), band.add_stop(8))
     move_clock(day * 6)
     expect band.redirect(id, too_soon).text_at("code") == "arrives_too_late"
     expect band.redirect(id, later).status() == 204
@@ -650,7 +651,7 @@ test "when a stop closes to parcels just as a reprint is ordered to it, one of t
   set_time_limit(120s)
   with_server(() => {
     band = new_band()
-    (Merch { shirt, medium, .. }, stop) = (band.add_merch(), band.add_stop(6))
+    (Merch { shirt, medium, .. }, stop) = (band.add_merch(), band.add_stop(5))
     statuses = simulate(
       only: [],
       () => tasks.all(
@@ -666,7 +667,7 @@ test "when a stop closes to parcels just as a reprint is ordered to it, one of t
 test "a reprint joins the van once, and a canceled one never does" {
   with_server(() => {
     band = new_band()
-    (Merch { shirt, medium, large, .. }, stop) = (band.add_merch(), band.add_stop(6))
+    (Merch { shirt, medium, large, .. }, stop) = (band.add_merch(), band.add_stop(5))
     kept = band.order(shirt, stop, [(medium, 50), (large, 20)]).text_at("id")
     canceled = band.order(shirt, stop, [(medium, 7)]).text_at("id")
     expect band.manager.delete("{band.path}/reprints/{canceled}").status() == 204
@@ -682,16 +683,17 @@ test "a reprint joins the van once, and a canceled one never does" {
 test "a forecast counts a reprint from its stop on, until the band has left without it" {
   with_server(() => {
     band = new_band()
-    (merch, first) = (band.add_merch(), band.add_stop(1))
+    (merch, first) = (band.add_merch(), band.add_stop(0))
     band.play_usual_night(merch, first)
     _ = band.settle(first)
-    ahead = [5, 6, 7, 8].map(on_day => band.add_stop(on_day))
+    ahead = [4, 5, 6, 7].map(on_day => band.add_stop(on_day))
     id = band.order(merch.shirt, ahead[2], [(merch.medium, 30)]).text_at("id")
     _ = band.order(merch.shirt, ahead[2], [(merch.medium, 5), (merch.large, 9)])
     expect along_tour(band.forecast(merch.shirt), 0, "delivered") == [0, 0, 35, 0]
 
     // The boxes now come an hour after the doors open.
-    _ = band.manager.patch(ahead[2].path, `{"transit_days":3,"doors_at":"2027-03-07T08:00:00Z"}`)
+    slower = times(doors_at: day_at(6, hours: -1)).put("transit_days", 3)
+    _ = band.manager.patch(ahead[2].path, slower.finish())
     expect along_tour(band.forecast(merch.shirt), 0, "left") == [57, 37, 17, 32]
 
     move_clock(day * 7)
@@ -707,7 +709,7 @@ test "a forecast counts a reprint from its stop on, until the band has left with
 test "the plan reprints what the tour lacks from the first stop that the boxes can reach" {
   with_server(() => {
     band = new_band()
-    (merch, first) = (band.add_merch(), band.add_stop(1))
+    (merch, first) = (band.add_merch(), band.add_stop(0))
     band.play_usual_night(merch, first)
     expect band.plan().text_at("items.0.verdict") == "unknown"
     _ = band.settle(first)
@@ -715,10 +717,10 @@ test "the plan reprints what the tour lacks from the first stop that the boxes c
 
     // The van has 77 mediums, and each of these wants 50. The boxes are too late for the first, and
     // the second takes no parcels.
-    _ = [band.add_stop(5, true, 500), band.add_stop(6, false, 500)]
+    _ = [band.add_stop(4, true, 500), band.add_stop(5, false, 500)]
     expect band.plan().text_at("items.0.verdict") == "out_of_reach"
     expect band.plan().json_at("items.0.order") == "null"
-    (reached, _) = (band.add_stop(7, true, 500), band.add_stop(8, true, 500))
+    (reached, _) = (band.add_stop(6, true, 500), band.add_stop(7, true, 500))
 
     plan = band.plan()
     expect plan.text_at("items.0.verdict") == "reprint"
@@ -741,11 +743,11 @@ test "the plan reprints what the tour lacks from the first stop that the boxes c
 test "boxes can catch up where the band stays on after a show that's been settled" {
   with_server(() => {
     band = new_band()
-    (merch, first) = (band.add_merch(), band.add_stop(1))
+    (merch, first) = (band.add_merch(), band.add_stop(0))
     band.play_usual_night(merch, first)
     _ = band.settle(first)
-    _ = band.manager.patch(first.path, `{"leaves_at":"2027-03-06T12:00:00Z"}`)
-    _ = band.add_stop(7, false, 1000)
+    band.move(first, leaves_at: day_at(5, hours: 3))
+    _ = band.add_stop(6, false, 1000)
 
     plan = band.plan()
     expect plan.text_at("items.0.order.stop_id") == first.id
@@ -761,10 +763,10 @@ test "boxes can catch up where the band stays on after a show that's been settle
 test "the plan passes over a canceled show that can't be deleted, once it's closed to parcels" {
   with_server(() => {
     band = new_band()
-    (merch, first) = (band.add_merch(), band.add_stop(1))
+    (merch, first) = (band.add_merch(), band.add_stop(0))
     band.play_usual_night(merch, first)
     _ = band.settle(first)
-    (canceled, next) = (band.add_stop(7), band.add_stop(8, attendance: 1000))
+    (canceled, next) = (band.add_stop(6), band.add_stop(7, attendance: 1000))
     _ = band.receive(band.order(merch.shirt, canceled, [(merch.medium, 1)]).text_at("id"))
     expect band.manager.delete(canceled.path).status() == 409
 
@@ -779,15 +781,15 @@ test "the plan passes over a canceled show that can't be deleted, once it's clos
 test "receiving a reprint doesn't make the plan order more, while an earlier night isn't settled" {
   with_server(() => {
     band = new_band()
-    (merch, first) = (band.add_merch(), band.add_stop(1))
+    (merch, first) = (band.add_merch(), band.add_stop(0))
     band.play_usual_night(merch, first)
     _ = band.settle(first)
 
-    // The van's 77 mediums run out on March 3. The boxes come an hour after the next doors open.
-    _ = band.add_stop(3, attendance: 1000)
-    reached = band.add_stop(6, attendance: 100)
-    _ = band.manager.patch(reached.path, `{"doors_at":"2027-03-06T08:00:00Z"}`)
-    _ = band.add_stop(20, attendance: 500)
+    // The van's 77 mediums run out on day 2. The boxes come an hour after the next doors open.
+    _ = band.add_stop(2, attendance: 1000)
+    reached = band.add_stop(5, attendance: 100)
+    band.move(reached, doors_at: day_at(5, hours: -1))
+    _ = band.add_stop(19, attendance: 500)
     id = band.manager.post("{band.path}/reprints", band.plan().json_at("items.0.order"))
       .text_at("id")
     move_clock(day * 5 + 1h)
@@ -814,13 +816,13 @@ test "the forecast knows what's left after the nights played, whichever of them 
   set_time_limit(5m)
   with_server(() => {
     band = new_band()
-    (Merch { shirt, medium, .. }, first) = (band.add_merch(), band.add_stop(1))
+    (Merch { shirt, medium, .. }, first) = (band.add_merch(), band.add_stop(0))
     _ = band.load([(medium, stock + 1)])
     band.play(first, medium, on_table: stock + 1, crowd: 10)
     _ = band.settle(first)
 
-    played = List.filled_by(3, at => band.add_stop(7 + at, attendance: nights[at].wanted * 10))
-    _ = band.add_stop(20, attendance: 0)
+    played = List.filled_by(3, at => band.add_stop(6 + at, attendance: nights[at].wanted * 10))
+    _ = band.add_stop(19, attendance: 0)
     var sent = List<(Int, Text)>()
     for at, night in nights {
       if night.boxes.units == 0 { continue }
@@ -962,13 +964,13 @@ test "a counted night can have sold boxes that were waiting there, and aren't ye
 test "a counted night's crowd doesn't round the demand at other shows, and other sizes keep it" {
   with_server(() => {
     band = new_band()
-    (Merch { shirt, medium, large, .. }, first) = (band.add_merch(), band.add_stop(1))
+    (Merch { shirt, medium, large, .. }, first) = (band.add_merch(), band.add_stop(0))
     _ = band.load([(medium, 50), (large, 50)])
     for sku_id in [medium, large] { band.play(first, sku_id, on_table: 50, crowd: 100) }
     _ = band.settle(first)
 
-    counted = band.add_stop(2, attendance: 15)
-    _ = band.add_stop(3, attendance: 15)
+    counted = band.add_stop(1, attendance: 15)
+    _ = band.add_stop(2, attendance: 15)
     band.count(counted, medium, went_in: 10, came_out: 3)
     expect along_tour(band.forecast(shirt), 0, "demand") == [7, 2]
     expect along_tour(band.forecast(shirt), 1, "demand") == [2, 1]
@@ -978,7 +980,7 @@ test "a counted night's crowd doesn't round the demand at other shows, and other
 test "boxes that come mid-show and are sold there aren't counted on for the next show" {
   with_server(() => {
     MidTour { band, shirt, last_night, next } = mid_tour()
-    _ = band.manager.patch(last_night.path, `{"leaves_at":"2027-03-04T12:00:00Z"}`)
+    band.move(last_night, leaves_at: day_at(3, hours: 3))
     _ = band.receive(band.order(shirt.item, next, [(shirt.medium, 55)]).text_at("id"))
     _ = band.enter(last_night, "addition", shirt.medium, 55)
     band.count(last_night, shirt.medium, went_in: 100, came_out: 15)
@@ -1022,12 +1024,12 @@ test "the next show starts with what's really in the van, whichever counted nigh
   set_time_limit(5m)
   with_server(() => {
     band = new_band()
-    (Shirt { item, medium }, first) = (band.add_shirt(loaded: stock + 1), band.add_stop(1))
+    (Shirt { item, medium }, first) = (band.add_shirt(loaded: stock + 1), band.add_stop(0))
     band.play(first, medium, on_table: stock + 1, crowd: 10)
     _ = band.settle(first)
 
-    played = List.filled_by(3, at => band.add_stop(7 + at))
-    next = band.add_stop(20, attendance: 0)
+    played = List.filled_by(3, at => band.add_stop(6 + at))
+    next = band.add_stop(19, attendance: 0)
     var reprints = Map<Int, Text>()
     for at, night in nights {
       Delivery { units, sent, .. } = night.delivery
@@ -1133,7 +1135,7 @@ test "a reprint whose receipt is undone can be overdue, redirected and canceled"
     move_clock(day * 11)
     expect band.undo_receipt(id).status() == 204
     expect band.plan().text_at("overdue_reprints.0") == id
-    expect band.redirect(id, band.add_stop(20)).status() == 204
+    expect band.redirect(id, band.add_stop(19)).status() == 204
     expect band.manager.delete("{band.path}/reprints/{id}").status() == 204
     expect band.undo_receipt(id).status() == 404 and band.van() == [5]
   })
@@ -1148,7 +1150,7 @@ test "however often receipts are made and undone, boxes are in the van just whil
   set_time_limit(5m)
   with_server(() => {
     band = new_band()
-    (Merch { shirt, medium, large, .. }, stop) = (band.add_merch(), band.add_stop(6))
+    (Merch { shirt, medium, large, .. }, stop) = (band.add_merch(), band.add_stop(5))
     (sizes, boxes) = ([medium, large], [[1, 3], [2, 1]])
     ids = boxes.map(units => {
       band.order(shirt, stop, [(medium, units[0]), (large, units[1])]).text_at("id")
@@ -1195,7 +1197,7 @@ test "of two undos, a loss and a stop's closing that come at once, only those th
   set_time_limit(120s)
   with_server(() => {
     band = new_band()
-    (Shirt { item, medium }, stop) = (band.add_shirt(loaded: 5), band.add_stop(6))
+    (Shirt { item, medium }, stop) = (band.add_shirt(loaded: 5), band.add_stop(5))
     id = band.order(item, stop, [(medium, 55)]).text_at("id")
     _ = band.receive(id)
     (first, second, loss, closing) = simulate(
@@ -1218,11 +1220,11 @@ test "of two undos, a loss and a stop's closing that come at once, only those th
 test "a stadium tour's order is accepted, as is any up to 10,000,000 of a size" {
   with_server(() => {
     band = new_band()
-    (Shirt { item, medium }, first) = (band.add_shirt(loaded: 5000), band.add_stop(1))
+    (Shirt { item, medium }, first) = (band.add_shirt(loaded: 5000), band.add_stop(0))
     move_clock(day)
     band.count(first, medium, went_in: 5000, came_out: 1000)
     _ = [band.set_takings(first, 60_000, 100_000), band.settle(first)]
-    shows = List.filled_by(30, at => band.add_stop(12 + at, attendance: 60_000))
+    shows = List.filled_by(30, at => band.add_stop(11 + at, attendance: 60_000))
     expect band.planned_order() == (shows[0].id, 119_000)
 
     ordered = band.follow_plan()
@@ -1249,10 +1251,10 @@ test "the plan's order can be placed, received and undone, whatever the crowd" (
   set_time_limit(5m)
   with_server(() => {
     band = new_band()
-    (Shirt { item, medium }, first) = (band.add_shirt(loaded: 10), band.add_stop(1))
+    (Shirt { item, medium }, first) = (band.add_shirt(loaded: 10), band.add_stop(0))
     band.count(first, medium, went_in: 10, came_out: 0)
     _ = [band.set_takings(first, 1, 250), band.settle(first)]
-    _ = band.add_stop(12, attendance: crowd)
+    _ = band.add_stop(11, attendance: crowd)
 
     ordered = band.follow_plan()
     expect ordered.status() == 201
@@ -1478,7 +1480,7 @@ test "a count that's refused changes nothing, even for its good lines" {
 test "only a count's differences use up the tour's lines" {
   with_server(() => {
     band = new_band()
-    (Merch { medium, large, lp, .. }, played) = (band.add_merch(), band.add_show("A", -1))
+    (Merch { medium, large, lp, .. }, played) = (band.add_merch(), band.add_morning_stop("A", -1))
     with db.Pool = db.new_pool(), db.Db = test_db.of_scene() {
       db.transaction(tx => tx.execute("""
         insert into van_change (tour_id, sku_id, units)
@@ -1514,7 +1516,7 @@ test "a difference that's beyond 32 bits is one change" {
   set_time_limit(120s)
   with_server(() => {
     band = new_band()
-    (Shirt { item, medium }, stop) = (band.add_shirt(loaded: 0), band.add_stop(9))
+    (Shirt { item, medium }, stop) = (band.add_shirt(loaded: 0), band.add_stop(8))
     for _ in 0..215 {
       _ = band.receive(band.order(item, stop, [(medium, 10_000_000)]).text_at("id"))
     }
@@ -1611,11 +1613,11 @@ test "a count finds just what went astray, whichever nights are settled before o
   set_time_limit(5m)
   with_server(() => {
     band = new_band()
-    (Shirt { item, medium }, first) = (band.add_shirt(loaded: stock + 1), band.add_stop(1))
+    (Shirt { item, medium }, first) = (band.add_shirt(loaded: stock + 1), band.add_stop(0))
     band.play(first, medium, on_table: stock + 1, crowd: 10)
     _ = band.settle(first)
-    played = List.filled_by(3, at => band.add_stop(7 + at))
-    next = band.add_stop(20, attendance: 0)
+    played = List.filled_by(3, at => band.add_stop(6 + at))
+    next = band.add_stop(19, attendance: 0)
 
     var in_van: Int = stock
     move_clock(day * 6)
@@ -1724,7 +1726,7 @@ test "a count stands when a size is put on last night's sheet afterwards" {
   with_server(() => {
     tour = short_tour()
     (band, (small, medium, _)) = (tour.band, tour.s_m_l())
-    (last_night, is_blank) = (band.add_show("Y", -1), each(false, true))
+    (last_night, is_blank) = (band.add_morning_stop("Y", -1), each(false, true))
     if is_blank {
       _ = band.manager.patch(last_night.path, `{"expected_attendance":0}`)
     } else {
@@ -1749,7 +1751,7 @@ test "a show that the band hadn't left when the van was counted still takes its 
   with_server(() => {
     tour = short_tour()
     (band, (_, medium, _)) = (tour.band, tour.s_m_l())
-    tonight = band.add_show("T", 0)
+    tonight = band.add_morning_stop("T", 0)
     band.move(tonight, day_at(0, hours: -1), day_at(0, hours: 4))
     expect findings(band.count_van([(medium, 50)])) == [(50, 50, 0)]
     if each(false, true) { move_clock(day) }
@@ -1826,7 +1828,7 @@ test "a show that was dated too early leaves its sales in the van until that's c
     tour = short_tour()
     (band, (_, medium, _)) = (tour.band, tour.s_m_l())
     expect band.count_van([(medium, 50)]).status() == 200
-    misdated = band.add_show("Y", -1)
+    misdated = band.add_morning_stop("Y", -1)
     band.count(misdated, medium, went_in: 20, came_out: 5)
     _ = band.set_takings(misdated, 500, 375)
     band.move(misdated, day_at(0, hours: -1), day_at(0, hours: 4))
@@ -1952,13 +1954,13 @@ test "the van holds what was last counted, less just what later shows took" (
   set_time_limit(5m)
   with_server(() => {
     band = new_band()
-    (Merch { shirt, medium, large, .. }, first) = (band.add_merch(), band.add_stop(1))
+    (Merch { shirt, medium, large, .. }, first) = (band.add_merch(), band.add_stop(0))
     sizes = [medium, large]
     _ = band.load([(medium, 101), (large, 101)])
     for size in sizes { band.play(first, size, on_table: 5, crowd: 10) }
     _ = band.settle(first)
-    var shows = List.filled_by(3, at => ModelShow { stop: band.add_stop(2 + at, attendance: 0) })
-    next = band.add_stop(20, attendance: 0)
+    var shows = List.filled_by(3, at => ModelShow { stop: band.add_stop(1 + at, attendance: 0) })
+    next = band.add_stop(19, attendance: 0)
 
     // For each size, what the van holds, and how many shows were over when it was last counted.
     var held = [100, 100], played_by_count = [0, 0]
@@ -1980,7 +1982,7 @@ test "the van holds what was last counted, less just what later shows took" (
 
       for ShowStep { show, step } in steps {
         before = [shows[show].gone(0), shows[show].gone(1)]
-        band.take_step(edit shows[show], 2 + show, sizes, step)
+        band.take_step(edit shows[show], 1 + show, sizes, step)
         forecast = band.forecast(shirt)
         for size in 0..2 {
           if show >= played_by_count[size] { held[size] -= shows[show].gone(size) - before[size] }
@@ -1989,7 +1991,7 @@ test "the van holds what was last counted, less just what later shows took" (
       }
     }
 
-    for at, edit show in shows { band.take_step(edit show, 2 + at, sizes, :settle) }
+    for at, edit show in shows { band.take_step(edit show, 1 + at, sizes, :settle) }
     expect band.van() == [held[0], held[1], 0]
   })
 }
@@ -2045,7 +2047,7 @@ test "of two reprints that are as near, the first ordered is named, unless a she
     expect refused.status() == 409 and refused.text_at("code") == "reprint_not_received"
     expect refused.contains(first) and not refused.contains(second)
 
-    _ = band.add_show("Y", -1)
+    _ = band.add_morning_stop("Y", -1)
     blank = band.count_van([(medium, 80)])
     expect blank.status() == 409 and blank.text_at("code") == "not_counted_in"
   })
@@ -2075,7 +2077,7 @@ test "no count takes in half of a reprint that's still to be received, and any o
   with_server(() => {
     band = new_band()
     Merch { shirt, medium, large, .. } = band.add_merch()
-    (sizes, passed, ahead) = ([medium, large], band.add_stop(6, attendance: 0), band.add_stop(20))
+    (sizes, passed, ahead) = ([medium, large], band.add_stop(5, attendance: 0), band.add_stop(19))
     _ = band.load([(medium, 50), (large, 50)])
     var awaited = Map<Text, [BoxUnits; 2]>()
     for Shipment { units, whereabouts } in shipments {
@@ -2149,7 +2151,7 @@ test "a postponed show that's been cleared isn't settled on its old count out" {
   with_server(() => {
     tour = short_tour()
     (band, (_, medium, _)) = (tour.band, tour.s_m_l())
-    postponed = band.add_show("Y", -1)
+    postponed = band.add_morning_stop("Y", -1)
     band.count(postponed, medium, went_in: 40, came_out: 40)
     band.move(postponed, day_at(20), day_at(20, hours: 5))
     band.clear(postponed, medium)
@@ -2197,7 +2199,7 @@ test "a sheet has just the sizes that still have a count or an entry" (edits: [S
   set_time_limit(5m)
   with_server(() => {
     band = new_band()
-    (Merch { medium, large, .. }, stop) = (band.add_merch(), band.add_stop(1))
+    (Merch { medium, large, .. }, stop) = (band.add_merch(), band.add_stop(0))
     sizes = [medium, large]
     var went_in: [Few?; 2] = [none, none], came_out: [Few?; 2] = [none, none]
     var entries = List<(Text, Which)>(), prices: [Int?; 2] = [none, none]
@@ -2269,7 +2271,7 @@ test "a receipt or a settling that's sent with a field is refused, and changes n
 test "an empty body or object is taken whatever its content type, and nothing else is" {
   with_server(() => {
     band = new_band()
-    (Shirt { item, medium }, stop) = (band.add_shirt(loaded: 0), band.add_stop(6))
+    (Shirt { item, medium }, stop) = (band.add_shirt(loaded: 0), band.add_stop(5))
     receipt = "{band.path}/reprints/{band.order(item, stop, [(medium, 30)]).text_at("id")}/receipt"
     body_type: scenarios.BodyType = each(:json, :form, :text)
     for body in [`{"lines":null}`, `{"":0}`, `[{"units":10}]`, "units=10", `{}{"units":10}`] {
@@ -2289,7 +2291,7 @@ test "an empty body or object is taken whatever its content type, and nothing el
 test "the database keeps a settled night's sheet closed" {
   with_server(() => {
     band = new_band()
-    (merch, settled, open) = (band.add_merch(), band.add_stop(1), band.add_stop(2))
+    (merch, settled, open) = (band.add_merch(), band.add_stop(0), band.add_stop(1))
     band.play_usual_night(merch, settled)
     _ = band.settle(settled)
     expect breaks("settlement_is_final", "update settlement set attendance = 1")
@@ -2336,7 +2338,7 @@ test "the database keeps a settled night's sheet closed" {
 test "the database keeps a settled night's empty line" {
   with_server(() => {
     band = new_band()
-    (Merch { lp, .. }, stop) = (band.add_merch(), band.add_stop(1))
+    (Merch { lp, .. }, stop) = (band.add_merch(), band.add_stop(0))
     _ = [band.count_in(stop, [(lp, 0)]), band.set_takings(stop, 1, 0)]
     expect band.settle(stop).status() == 201
     expect breaks("line_leaves_an_open_night", "delete from line")
@@ -2346,7 +2348,7 @@ test "the database keeps a settled night's empty line" {
 test "the database makes a settled night take just what's gone from the van" {
   with_server(() => {
     band = new_band()
-    (merch, settled, open) = (band.add_merch(), band.add_stop(1), band.add_stop(2))
+    (merch, settled, open) = (band.add_merch(), band.add_stop(0), band.add_stop(1))
     for stop in [settled, open] { band.play_usual_night(merch, stop) }
     _ = band.settle(settled)
 
@@ -2369,7 +2371,7 @@ test "the database puts a reprint in the van when it's received, and not before"
   with_server(() => {
     band = new_band()
     Merch { shirt, medium, large, .. } = band.add_merch()
-    id = band.order(shirt, band.add_stop(6), [(medium, 50)]).text_at("id")
+    id = band.order(shirt, band.add_stop(5), [(medium, 50)]).text_at("id")
 
     rule = "received_reprint_joins_the_van"
     expect breaks(rule, "update reprint set received_at = now()")
@@ -2391,7 +2393,7 @@ test "the database puts a reprint in the van when it's received, and not before"
 test "the database keeps a tour's stops from overlapping" {
   with_server(() => {
     band = new_band()
-    (first, _) = (band.add_stop(1), band.add_stop(2))
+    (first, _) = (band.add_stop(0), band.add_stop(1))
     expect breaks(
       "new_stop_overlaps_none",
       """
@@ -2409,7 +2411,7 @@ test "the database keeps a tour's stops from overlapping" {
 
     // Another band may play on the same night.
     other = new_band("bo")
-    expect other.manager.post("{other.path}/stops", stop_json(1)).status() == 201
+    expect other.manager.post("{other.path}/stops", stop_json(0)).status() == 201
   })
 }
 
@@ -2417,7 +2419,7 @@ test "when two stops are added for the same night at once, one of them is refuse
   with_server(() => {
     band = new_band()
     statuses =
-      tasks.map_index(2, _ => band.manager.post("{band.path}/stops", stop_json(1)).status())
+      tasks.map_index(2, _ => band.manager.post("{band.path}/stops", stop_json(0)).status())
     expect statuses.sorted() == [201, 409]
   })
 }
@@ -2458,11 +2460,11 @@ fn set_up_band(name: Str) -> Customer {
   changes = "{band.path}/van/changes"
   _ = band.seller.get("{changes}?after={band.seller.get("{changes}?limit=1").text_at("next")}")
 
-  last_night = band.add_stop(1)
+  last_night = band.add_stop(0)
   band.play_usual_night(merch, last_night)
   settled_at = band.settle(last_night).text_at("settled_at")
 
-  tonight = band.add_stop(2)
+  tonight = band.add_stop(1)
   priced = lines([(merch.medium, 20)]).finish().replace(`"units"`, `"price":25,"units"`)
   _ = band.seller.patch("{tonight.path}/count-in", priced)
   for entry_type in ["addition", "giveaway", "damage", "discount"] {
@@ -2473,10 +2475,10 @@ fn set_up_band(name: Str) -> Customer {
   _ = band.seller.delete("{tonight.path}/entries/{mistake}")
   _ = band.count_out(tonight, [(merch.medium, 10)])
   _ = band.set_takings(tonight, 100, 224)
-  _ = band.manager.delete(band.add_stop(3).path)
+  _ = band.manager.delete(band.add_stop(2).path)
 
-  reprint = band.order(merch.shirt, band.add_stop(20), [(merch.medium, 10)]).text_at("id")
-  _ = band.redirect(reprint, band.add_stop(21))
+  reprint = band.order(merch.shirt, band.add_stop(19), [(merch.medium, 10)]).text_at("id")
+  _ = band.redirect(reprint, band.add_stop(20))
   _ = [band.receive(reprint), band.undo_receipt(reprint)]
 
   tour = band.path.trim_prefix("/tours/")
@@ -2537,7 +2539,7 @@ test "each route keeps bands apart" {
 test "every write refuses a field that it doesn't know" {
   with_server(() => {
     band = new_band()
-    (merch, stop) = (band.add_merch(), band.add_stop(1))
+    (merch, stop) = (band.add_merch(), band.add_stop(0))
     var careless = List<Text>()
     for (method, pattern) in scenarios.served_routes() {
       if method == "GET" { continue }
@@ -2563,9 +2565,9 @@ test "every write refuses a field that it doesn't know" {
 test "a seller can't add a stop, and entries and settling leave the prices and the deals alone" {
   with_server(() => {
     band = new_band()
-    (merch, stop) = (band.add_merch(), band.add_stop(1))
+    (merch, stop) = (band.add_merch(), band.add_stop(0))
     before = ["items", "stops"].map(list => band.manager.get("{band.path}/{list}").body)
-    expect band.seller.post("{band.path}/stops", stop_json(2)).status() == 403
+    expect band.seller.post("{band.path}/stops", stop_json(1)).status() == 403
     discount = band.enter(stop, "discount", merch.lp, 5)
     expect discount.status() == 201
     expect ["items", "stops"].map(list => band.manager.get("{band.path}/{list}").body) == before
@@ -2595,7 +2597,7 @@ test "an outsider, even on the staff, is told the same of a tour as of one that 
   with_server(() => {
     (band, rival) = (new_band("ann"), new_band("bo"))
     (_, clerk) = add_account("clerk", role: "staff")
-    (merch, stop) = (band.add_merch(), band.add_stop(1))
+    (merch, stop) = (band.add_merch(), band.add_stop(0))
     band.play_usual_night(merch, stop)
     _ = band.settle(stop)
 
@@ -2609,7 +2611,7 @@ test "an outsider, even on the staff, is told the same of a tour as of one that 
     }
 
     // Nor does a route of their own tour say that the night is settled, or that the SKU exists.
-    (own_stop, no_id) = (rival.add_stop(1), "00000000-0000-4000-8000-000000000000")
+    (own_stop, no_id) = (rival.add_stop(0), "00000000-0000-4000-8000-000000000000")
     settle = [stop.id, no_id].map(id => rival.seller.post("{rival.path}/stops/{id}/settlement", ""))
     expect settle[0].status() == 404 and settle[0].body == settle[1].body
     count = [merch.lp, no_id].map(id => rival.count_in(own_stop, [(id, 1)]))

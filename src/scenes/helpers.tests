@@ -142,25 +142,43 @@ pub fn findings(reply: Reply) -> List<(Int, Int, Int)> {
 }
 
 // ## Stops
+// Days are counted from when a scene begins, so day 0 starts at 09:00 UTC on March 1, and day 5 at
+// 09:00 on March 6.
 
-// The start of a day that's counted from when the scene began, or some hours into it.
+// The start of a day, or some hours into it.
 pub fn day_at(days: Int, hours: Int = 0) -> Moment {
   (time.parse("2027-03-01T09:00:00Z") else panic("that's a time")) + day * days + 1h * hours
 }
 
-// A show on a day that's counted from March 1, from 19:00 until 23:30. Its venue takes 20% on
-// apparel and 10% on music, and parcels take 2 days to get there.
-pub fn stop_json(on_day: Int, accepts_parcels: Bool = true, attendance: Int = 200) -> Text {
-  date = if on_day <= 31 { "03-{on_day.zero_pad(2)}" } else { "04-{(on_day - 31).zero_pad(2)}" }
-  json.object()
-    .put("venue", "Hall {on_day}")
-    .put("doors_at", "2027-{date}T19:00:00Z")
-    .put("leaves_at", "2027-{date}T23:30:00Z")
+// How far into its day a show's doors open, and the band leaves.
+pub table Slot | doors: Duration | leaves: Duration {
+  morning      | 0h              | 5h
+  evening      | 10h             | 14.5h  // from 19:00 until 23:30
+}
+
+// Its venue takes 20% on apparel and 10% on music, and parcels take 2 days to get there.
+pub fn stop_json(
+  on_day: Int,
+  accepts_parcels: Bool = true,
+  attendance: Int = 200,
+  slot: Slot = :evening,
+  venue: Str = "Hall",
+) -> Text {
+  times(day_at(on_day) + slot.doors, day_at(on_day) + slot.leaves)
+    .put("venue", venue)
     .put("expected_attendance", attendance)
     .object("cut_percent", json.object().put("apparel", 20).put("music", 10).put("other", 0))
     .put("accepts_parcels", accepts_parcels)
     .put("transit_days", 2)
     .finish()
+}
+
+// The JSON of just the times that are given, to which a test may add other fields.
+pub fn times(doors_at: Moment? = none, leaves_at: Moment? = none) -> json.Writer {
+  var fields = json.object()
+  if doors_at is some(at) { fields = fields.put("doors_at", at) }
+  if leaves_at is some(at) { fields = fields.put("leaves_at", at) }
+  fields
 }
 
 pub data TestStop { id: Text, path: Text }
@@ -170,28 +188,21 @@ pub fn Band.add_stop(
   on_day: Int,
   accepts_parcels: Bool = true,
   attendance: Int = 200,
+  slot: Slot = :evening,
+  venue: Str = "Hall",
 ) -> TestStop {
-  id = @manager.post("{@path}/stops", stop_json(on_day, accepts_parcels, attendance)).text_at("id")
+  body = stop_json(on_day, accepts_parcels, attendance, slot, venue)
+  id = @manager.post("{@path}/stops", body).text_at("id")
   TestStop { id, path: "{@path}/stops/{id}" }
 }
 
-// Its doors open as that day starts, and the band leaves 5 hours later. It expects 500 people.
-pub fn Band.add_show(self, venue: Str, on_day: Int) -> TestStop {
-  body = json.object()
-    .put("venue", venue)
-    .put("doors_at", day_at(on_day))
-    .put("leaves_at", day_at(on_day, hours: 5))
-    .put("expected_attendance", 500)
-    .object("cut_percent", json.object().put("apparel", 20).put("music", 10).put("other", 0))
-    .put("accepts_parcels", true)
-    .put("transit_days", 2)
-  id = @manager.post("{@path}/stops", body.finish()).text_at("id")
-  TestStop { id, path: "{@path}/stops/{id}" }
+// A stop like those of `short_tour`, whose deadlines fall on whole days.
+pub fn Band.add_morning_stop(self, venue: Str, on_day: Int) -> TestStop {
+  @add_stop(on_day, attendance: 500, slot: :morning, venue: venue)
 }
 
-pub fn Band.move(self, stop: TestStop, doors_at: Moment, leaves_at: Moment) {
-  times = json.object().put("doors_at", doors_at).put("leaves_at", leaves_at)
-  expect @manager.patch(stop.path, times.finish()).status() == 200
+pub fn Band.move(self, stop: TestStop, doors_at: Moment? = none, leaves_at: Moment? = none) {
+  expect @manager.patch(stop.path, times(doors_at, leaves_at).finish()).status() == 200
 }
 
 // ## Sheets

@@ -12,9 +12,9 @@ pub data MidTour { band: Band, shirt: Shirt, last_night: TestStop, next: TestSto
 
 pub fn mid_tour() -> MidTour {
   band = new_band()
-  (shirt, first) = (band.add_shirt(loaded: 110), band.add_stop(1, attendance: 100))
-  (last_night, next) = (band.add_stop(3, attendance: 100), band.add_stop(14, attendance: 300))
-  _ = band.add_stop(15, attendance: 300)
+  (shirt, first) = (band.add_shirt(loaded: 110), band.add_stop(0, attendance: 100))
+  (last_night, next) = (band.add_stop(2, attendance: 100), band.add_stop(13, attendance: 300))
+  _ = band.add_stop(14, attendance: 300)
   move_clock(day * 3)
   band.play(first, shirt.medium, on_table: 50, crowd: 100)
   expect band.settle(first).status() == 201
@@ -55,7 +55,7 @@ pub fn short_tour() -> ShortTour {
   )
 
   sizes = List.filled_by(3, at => shirt.text_at("skus.{at}.id"))
-  a = band.add_show("A", -3)
+  a = band.add_morning_stop("A", -3)
   _ = band.load([(sizes[0], 40), (sizes[1], 90), (sizes[2], 83)])
   _ = band.count_in(a, [(sizes[0], 20), (sizes[1], 50), (sizes[2], 40)])
   _ = band.count_out(a, sizes.map(size => (size, 10)))
@@ -66,10 +66,10 @@ pub fn short_tour() -> ShortTour {
     shirt: shirt.text_at("id"),
     sizes,
     a,
-    b: band.add_show("B", 6),
-    c: band.add_show("C", 10),
-    d: band.add_show("D", 14),
-    e: band.add_show("E", 18),
+    b: band.add_morning_stop("B", 6),
+    c: band.add_morning_stop("C", 10),
+    d: band.add_morning_stop("D", 14),
+    e: band.add_morning_stop("E", 18),
   }
 }
 
