@@ -11,8 +11,8 @@ import server/scenarios { Reply, TestClient, anonymous, as_user, day, move_clock
 import server/test_db
 import ./outflow { Flow }
 import ./scenes/helpers {
-  Band, ByHand, Few, Merch, Shirt, TestStop, Which, add_account, admin, admin_token, along_tour,
-  breaks, day_at, entry_json, findings, invite, join, lines, new_band, stop_json, times,
+  Band, ByHand, Few, Merch, SentLine, Shirt, TestStop, Which, add_account, admin, admin_token,
+  along_tour, breaks, day_at, line, findings, invite, join, lines, new_band, stop_json, times,
 }
 import ./scenes/sample_tours { MidTour, mid_tour, short_tour }
 
@@ -333,11 +333,11 @@ test "a sheet adds up its entries, and anything on it can be corrected" {
     _ = band.enter(other, "giveaway", medium, 7)
     _ = band.enter(stop, "discount", lp, 5)
     mistake = band.enter(stop, "damage", medium, 9).text_at("id")
-    expect band.seller.delete("{other.path}/entries/{mistake}").status() == 404
-    expect band.seller.delete("{stop.path}/entries/{mistake}").status() == 204
+    expect band.remove_entry(other, mistake).status() == 404
+    expect band.remove_entry(stop, mistake).status() == 204
     for cash in [1, 100] { _ = band.set_takings(stop, 200, cash) }
 
-    sheet = band.seller.get("{stop.path}/sheet")
+    sheet = band.sheet(stop)
     expect sheet.int_at("lines.0.count_in") == 40 and sheet.json_at("lines.0.count_out") == "null"
     expect sheet.int_at("lines.0.given_away") == 3 and sheet.int_at("lines.0.damaged") == 0
     expect sheet.int_at("lines.1.count_in") == 10 and sheet.json_at("lines.1.discount") == "5.00"
@@ -345,8 +345,8 @@ test "a sheet adds up its entries, and anything on it can be corrected" {
 
     expect band.count_out(stop, [(medium, -1)]).status() == 400
     expect band.enter(stop, "giveaway", medium, 0).status() == 400
-    priced_giveaway = entry_json("discount", medium, 5).replace("discount", "giveaway")
-    expect band.seller.post("{stop.path}/entries", priced_giveaway).status() == 400
+    priced_giveaway = json.object().put("type", "giveaway").put("sku_id", medium).put("amount", 5)
+    expect band.seller.post("{stop.path}/entries", priced_giveaway.finish()).status() == 400
   })
 }
 
@@ -357,27 +357,25 @@ test "a night keeps the prices that it began with, unless its count in gives oth
     _ = band.count_in(stop, [(medium, 40)])
     _ = band.manager.patch("{band.path}/skus/{medium}", `{"price":35}`)
     _ = band.count_in(stop, [(medium, 41)])
-    expect band.seller.get("{stop.path}/sheet").json_at("lines.0.price") == "25.00"
+    expect band.sheet(stop).json_at("lines.0.price") == "25.00"
 
-    priced = lines([(medium, 41)]).finish().replace(`"units"`, `"price":20,"units"`)
-    _ = band.seller.patch("{stop.path}/count-in", priced)
-    expect band.seller.get("{stop.path}/sheet").json_at("lines.0.price") == "20.00"
+    _ = band.send_count(stop, "in", [line(medium, 41, price: 20)])
+    expect band.sheet(stop).json_at("lines.0.price") == "20.00"
   })
 }
 
 test "a night's price lasts until the size has no count left there" {
   with_server(() => {
     tour = short_tour()
-    (band, (_, medium, _), sheet) = (tour.band, tour.s_m_l(), "{tour.c.path}/sheet")
-    priced = lines([(medium, 50)]).finish().replace(`"units"`, `"price":18,"units"`)
-    expect band.seller.patch("{tour.c.path}/count-in", priced).status() == 204
+    (band, (_, medium, _)) = (tour.band, tour.s_m_l())
+    expect band.send_count(tour.c, "in", [line(medium, 50, price: 18)]).status() == 204
     expect band.count_out(tour.c, [(medium, 30)]).status() == 204
     expect band.remove_count(tour.c, "in", medium).status() == 204
-    expect band.seller.get(sheet).json_at("lines.0.price") == "18.00"
+    expect band.sheet(tour.c).json_at("lines.0.price") == "18.00"
 
     expect band.remove_count(tour.c, "out", medium).status() == 204
     expect band.count_in(tour.c, [(medium, 50)]).status() == 204
-    expect band.seller.get(sheet).json_at("lines.0.price") == "25.00"
+    expect band.sheet(tour.c).json_at("lines.0.price") == "25.00"
   })
 }
 
@@ -385,15 +383,11 @@ test "a count may list its SKUs in any order, with a price for just some" {
   with_server(() => {
     band = new_band()
     (Merch { medium, large, lp, .. }, stop) = (band.add_merch(), band.add_stop(0))
-    counted = lines([(lp, 3), (large, 2), (medium, 1)]).finish()
-    _ = band.seller.patch(
-      "{stop.path}/count-in",
-      counted.replace(`"units":2`, `"units":2,"price":9.5`),
-    )
+    _ = band.send_count(stop, "in", [line(lp, 3), line(large, 2, price: 9.5), line(medium, 1)])
     _ = band.count_out(stop, [(lp, 2), (medium, 0)])
     expect band.count_in(stop, []).status() == 204 and band.count_out(stop, []).status() == 204
 
-    sheet = band.seller.get("{stop.path}/sheet")
+    sheet = band.sheet(stop)
     for (field, values) in [
       ("count_in", ["1", "2", "3"]),
       ("price", ["25.00", "9.50", "30.00"]),
@@ -411,7 +405,7 @@ test "a giveaway that's sent again after a lost reply is entered once" {
     phone = Band { ..band, seller: band.seller.with_header("idempotency-key", "k") }
     _ = simulate(only: [:lost_reply], () => phone.enter(stop, "giveaway", medium, 1))
     expect phone.enter(stop, "giveaway", medium, 1).status() == 201
-    expect band.seller.get("{stop.path}/sheet").int_at("lines.0.given_away") == 1
+    expect band.sheet(stop).int_at("lines.0.given_away") == 1
   })
 }
 
@@ -422,12 +416,12 @@ test "settling saves what the draft showed, and takes what's gone from the van" 
     band = new_band()
     (merch, stop) = (band.add_merch(), band.add_stop(0))
     band.play_usual_night(merch, stop)
-    draft = band.seller.get("{stop.path}/settlement")
+    draft = band.settlement(stop)
     expect draft.json_at("settled_at") == "null" and band.van() == [100, 0, 30]
 
     settled = band.settle(stop)
     expect settled.status() == 201 and band.van() == [77, 0, 25]
-    expect band.seller.get("{stop.path}/settlement").body == settled.body
+    expect band.settlement(stop).body == settled.body
     for reply in [draft, settled] {
       expect reply.int_at("lines.0.sold") == 20 and reply.int_at("lines.1.sold") == 5
       expect reply.json_at("cuts.apparel") == `{"sales":485.00,"percent":20.00,"amount":97.00}`
@@ -452,7 +446,7 @@ test "a night isn't settled until its sheet makes sense, and the van had what wa
     _ = band.count_out(stop, [(lp, 8)])
     discount = band.enter(stop, "discount", lp, 61).text_at("id")
     expect band.settle(stop).text_at("code") == "discount_over_sales"
-    _ = band.seller.delete("{stop.path}/entries/{discount}")
+    _ = band.remove_entry(stop, discount)
     expect band.settle(stop).contains("more from the van")
     _ = band.load([(lp, 10)])
     expect band.settle(stop).status() == 201 and band.van() == [0, 0, 8]
@@ -486,13 +480,13 @@ test "a settled night stays as it is until a manager reopens it" {
     band = new_band()
     (merch, stop) = (band.add_merch(), band.add_stop(0))
     band.play_usual_night(merch, stop)
-    (settled, path) = (band.settle(stop), "{stop.path}/settlement")
-    entry = band.seller.get("{stop.path}/sheet").text_at("entries.0.id")
+    settled = band.settle(stop)
+    entry = band.sheet(stop).text_at("entries.0.id")
     for reply in [
       band.count_in(stop, [(merch.lp, 1)]),
       band.count_out(stop, [(merch.lp, 1)]),
       band.enter(stop, "giveaway", merch.lp, 1),
-      band.seller.delete("{stop.path}/entries/{entry}"),
+      band.remove_entry(stop, entry),
       band.set_takings(stop, 1, 1),
       band.settle(stop),
       band.manager.delete(stop.path),
@@ -501,10 +495,10 @@ test "a settled night stays as it is until a manager reopens it" {
     }
 
     _ = band.manager.patch(stop.path, `{"cut_percent":{"music":50}}`)
-    expect band.seller.delete(path).status() == 403
-    expect band.seller.get(path).body == settled.body
+    expect band.seller.delete("{stop.path}/settlement").status() == 403
+    expect band.settlement(stop).body == settled.body
 
-    expect band.manager.delete(path).status() == 204 and band.van() == [100, 0, 30]
+    expect band.reopen(stop).status() == 204 and band.van() == [100, 0, 30]
     _ = band.count_out(stop, [(merch.lp, 16)])
     expect band.settle(stop).json_at("cuts.music.amount") == "60.00" and band.van() == [77, 0, 26]
   })
@@ -514,7 +508,7 @@ test "an item's new kind changes the plan at once, and a settled night once it's
   with_server(() => {
     tour = short_tour()
     tour.change_shirt(`{"kind":"music"}`)
-    expect tour.band.seller.get("{tour.a.path}/settlement").json_at("venue_cut") == "390.00"
+    expect tour.band.settlement(tour.a).json_at("venue_cut") == "390.00"
     expect tour.planned("saves") == "832.50"
 
     expect tour.band.reopen(tour.a).status() == 204
@@ -538,7 +532,7 @@ test "a night that two people settle at once is settled once, with any giveaway 
     )
 
     expect [first, second].sorted() == [201, 409] and band.van() == [77, 0, 25]
-    sold = band.seller.get("{stop.path}/settlement").int_at("lines.1.sold")
+    sold = band.settlement(stop).int_at("lines.1.sold")
     expect (giveaway, sold) == (201, 4) or (giveaway, sold) == (409, 5)
   })
 }
@@ -566,7 +560,7 @@ test "each size's sales per attendee are projected over the stops that aren't se
     expect forecast.json_at("skus.1.learned") == "null"
     expect along_tour(band.forecast(merch.record), 0, "left") == [12, 2]
 
-    _ = band.manager.delete("{first.path}/settlement")
+    _ = band.reopen(first)
     expect band.forecast(merch.shirt).json_at("skus.0.learned") == "null"
   })
 }
@@ -670,12 +664,12 @@ test "a reprint joins the van once, and a canceled one never does" {
     (Merch { shirt, medium, large, .. }, stop) = (band.add_merch(), band.add_stop(5))
     kept = band.order(shirt, stop, [(medium, 50), (large, 20)]).text_at("id")
     canceled = band.order(shirt, stop, [(medium, 7)]).text_at("id")
-    expect band.manager.delete("{band.path}/reprints/{canceled}").status() == 204
+    expect band.cancel(canceled).status() == 204
     expect band.receive(canceled).status() == 404 and band.van() == [0, 0, 0]
 
     expect tasks.map_index(2, _ => band.receive(kept).status()).sorted() == [204, 409]
     expect band.van() == [50, 20, 0]
-    expect band.manager.delete("{band.path}/reprints/{kept}").text_at("code") == "received"
+    expect band.cancel(kept).text_at("code") == "received"
     expect band.manager.patch(stop.path, `{"accepts_parcels":false}`).status() == 200
   })
 }
@@ -733,7 +727,7 @@ test "the plan reprints what the tour lacks from the first stop that the boxes c
     expect plan.json_at("items.1.skus.0.need") == `{"short":25,"reprint":0,"missed_anyway":25}`
 
     // Following it leaves nothing more to order.
-    expect band.manager.post("{band.path}/reprints", plan.json_at("items.0.order")).status() == 201
+    expect band.follow_plan().status() == 201
     expect along_tour(band.forecast(merch.shirt), 0, "missed") == [0, 23, 0, 0]
     expect band.plan().json_at("items.0.skus.0.need")
       == `{"short":23,"reprint":0,"missed_anyway":23}`
@@ -767,7 +761,7 @@ test "the plan passes over a canceled show that can't be deleted, once it's clos
     band.play_usual_night(merch, first)
     _ = band.settle(first)
     (canceled, next) = (band.add_stop(6), band.add_stop(7, attendance: 1000))
-    _ = band.receive(band.order(merch.shirt, canceled, [(merch.medium, 1)]).text_at("id"))
+    band.order_and_receive(merch.shirt, canceled, [(merch.medium, 1)])
     expect band.manager.delete(canceled.path).status() == 409
 
     // With no crowd, it could still be a day off where the band picks up its mail.
@@ -790,8 +784,7 @@ test "receiving a reprint doesn't make the plan order more, while an earlier nig
     reached = band.add_stop(5, attendance: 100)
     band.move(reached, doors_at: day_at(5, hours: -1))
     _ = band.add_stop(19, attendance: 500)
-    id = band.manager.post("{band.path}/reprints", band.plan().json_at("items.0.order"))
-      .text_at("id")
+    id = band.follow_plan().text_at("id")
     move_clock(day * 5 + 1h)
     expect along_tour(band.forecast(merch.shirt), 0, "missed") == [23, 10, 0]
 
@@ -981,7 +974,7 @@ test "boxes that come mid-show and are sold there aren't counted on for the next
   with_server(() => {
     MidTour { band, shirt, last_night, next } = mid_tour()
     band.move(last_night, leaves_at: day_at(3, hours: 3))
-    _ = band.receive(band.order(shirt.item, next, [(shirt.medium, 55)]).text_at("id"))
+    band.order_and_receive(shirt.item, next, [(shirt.medium, 55)])
     _ = band.enter(last_night, "addition", shirt.medium, 55)
     band.count(last_night, shirt.medium, went_in: 100, came_out: 15)
 
@@ -1136,7 +1129,7 @@ test "a reprint whose receipt is undone can be overdue, redirected and canceled"
     expect band.undo_receipt(id).status() == 204
     expect band.plan().text_at("overdue_reprints.0") == id
     expect band.redirect(id, band.add_stop(19)).status() == 204
-    expect band.manager.delete("{band.path}/reprints/{id}").status() == 204
+    expect band.cancel(id).status() == 204
     expect band.undo_receipt(id).status() == 404 and band.van() == [5]
   })
 }
@@ -1423,12 +1416,12 @@ test "a count changes the plan, but not other sizes, a settlement or what's been
   with_server(() => {
     tour = short_tour()
     (band, (_, medium, _)) = (tour.band, tour.s_m_l())
-    settlement = band.seller.get("{tour.a.path}/settlement").body
+    settlement = band.settlement(tour.a).body
     expect tour.order() == (tour.b.id, [0, 30, 7])
 
     expect findings(band.count_van([(medium, 39)])) == [(50, 39, -11)]
     expect band.van() == [30, 39, 53] and tour.order() == (tour.b.id, [0, 41, 7])
-    expect band.seller.get("{tour.a.path}/settlement").body == settlement
+    expect band.settlement(tour.a).body == settlement
     forecast = band.forecast(tour.shirt)
     for at, sold in [10, 40, 30] {
       expect forecast.int_at("skus.{at}.learned.sold") == sold
@@ -1453,7 +1446,7 @@ test "a count's difference may be more than a change by hand may have" {
   with_server(() => {
     tour = short_tour()
     (band, (_, medium, _)) = (tour.band, tour.s_m_l())
-    _ = band.receive(band.order(tour.shirt, tour.b, [(medium, 119_000)]).text_at("id"))
+    band.order_and_receive(tour.shirt, tour.b, [(medium, 119_000)])
     expect findings(band.count_van([(medium, 100)])) == [(119_050, 100, -118_950)]
     expect band.van() == [30, 100, 53]
     expect findings(band.count_van([(medium, 100_000)])) == [(100, 100_000, 99_900)]
@@ -1469,8 +1462,9 @@ test "a count that's refused changes nothing, even for its good lines" {
       expect band.count_van([(small, 28), bad]).status() == 400
     }
 
-    fraction = lines([(small, 28), (medium, 15)]).finish().replace(`"units":15`, `"units":1.5`)
-    expect band.seller.post("{band.path}/van/count", fraction).status() == 400
+    fraction = json.object().put("sku_id", medium).put("units", 1.5).finish()
+    body = json.object().raw_list("lines", [json.encode(line(small, 28)), fraction])
+    expect band.seller.post("{band.path}/van/count", body.finish()).status() == 400
     expect band.count_van([(small, 28)], note: "n".repeat(201)).status() == 400
     expect Band { ..band, seller: rival.manager }.count_van([(small, 28)]).status() == 404
     expect band.van() == [30, 50, 53] and band.changes() == before
@@ -1517,9 +1511,7 @@ test "a difference that's beyond 32 bits is one change" {
   with_server(() => {
     band = new_band()
     (Shirt { item, medium }, stop) = (band.add_shirt(loaded: 0), band.add_stop(8))
-    for _ in 0..215 {
-      _ = band.receive(band.order(item, stop, [(medium, 10_000_000)]).text_at("id"))
-    }
+    for _ in 0..215 { band.order_and_receive(item, stop, [(medium, 10_000_000)]) }
 
     expect findings(band.count_van([(medium, 7)])) == [(2_150_000_000, 7, -2_149_999_993)]
     expect band.van() == [7] and band.changes().any(change => change.units == -2_149_999_993)
@@ -1556,7 +1548,7 @@ test "a count doesn't find an unsettled night's sales missing, so they leave the
     expect band.van() == [47] and band.planned_order() == (next.id, 13)
     expect findings(band.count_van([(shirt.medium, 47)])) == [(47, 47, 0)]
 
-    expect band.manager.delete("{last_night.path}/settlement").status() == 204
+    expect band.reopen(last_night).status() == 204
     expect findings(band.count_van([(shirt.medium, 47)])) == [(47, 47, 0)]
   })
 }
@@ -1629,9 +1621,7 @@ test "a count finds just what went astray, whichever nights are settled before o
       _ = band.set_takings(played[at], 200, 0)
       move_clock(day)
       if night.is_settled { expect band.settle(played[at]).status() == 201 }
-      if night.boxes > 0 {
-        _ = band.receive(band.order(item, next, [(medium, night.boxes)]).text_at("id"))
-      }
+      if night.boxes > 0 { band.order_and_receive(item, next, [(medium, night.boxes)]) }
 
       should_hold = came_out + night.boxes
       lost = min(night.astray, should_hold)
@@ -1847,7 +1837,7 @@ test "a change to an earlier night is refused if its correction would take the v
     expect band.settle(tour.b).status() == 201 and band.van()[1] == 10
 
     expect band.count_out(tour.a, [(medium, 21)]).status() == 409 and band.van()[1] == 10
-    expect band.seller.get("{tour.a.path}/sheet").int_at("lines.1.count_out") == 10
+    expect band.sheet(tour.a).int_at("lines.1.count_out") == 10
     expect band.count_out(tour.a, [(medium, 20)]).status() == 204 and band.van()[1] == 0
   })
 }
@@ -1931,7 +1921,7 @@ fn Band.take_step(self, edit show: ModelShow, on_day: Int, sizes: [Text], step: 
       )
     }
     :remove_addition => if show.additions.pop() is some((id, _, _)) {
-      expect @seller.delete("{show.stop.path}/entries/{id}").status() == 204
+      expect @remove_entry(show.stop, id).status() == 204
     }
     :clear(size) => if show.additions.all(((_, of, _)) => of != size) {
       @clear(show.stop, sizes[size])
@@ -1967,9 +1957,7 @@ test "the van holds what was last counted, less just what later shows took" (
     move_clock(day)
     for today, CountedDay { boxes, astray, steps } in days {
       move_clock(day)
-      if boxes > 0 {
-        _ = band.receive(band.order(shirt, next, [(medium, boxes)]).text_at("id"))
-      }
+      if boxes > 0 { band.order_and_receive(shirt, next, [(medium, boxes)]) }
 
       held[0] += boxes
       for size in 0..2 {
@@ -2085,7 +2073,7 @@ test "no count takes in half of a reprint that's still to be received, and any o
       id = band.order(shirt, to, [(medium, units[0]), (large, units[1])]).text_at("id")
       if whereabouts is :received | :undone { _ = band.receive(id) }
       if whereabouts is :undone { _ = band.undo_receipt(id) }
-      if whereabouts is :canceled { _ = band.manager.delete("{band.path}/reprints/{id}") }
+      if whereabouts is :canceled { _ = band.cancel(id) }
       if whereabouts is not :received | :canceled { awaited[id] = units }
     }
 
@@ -2117,7 +2105,7 @@ test "counts that were entered at the wrong stop can be removed" {
     band.count(tour.c, medium, went_in: 50, came_out: 30)
     for _ in 0..2 {
       band.clear(tour.c, medium)
-      expect band.seller.get("{tour.c.path}/sheet").int_at("lines.size") == 0
+      expect band.sheet(tour.c).int_at("lines.size") == 0
       expect along_tour(band.forecast(tour.shirt), 1, "demand")[1] == 20
       expect tour.order().1 == [0, 30, 7]
     }
@@ -2129,12 +2117,16 @@ test "a count isn't removed by leaving out its units, with a price, or from a se
     tour = short_tour()
     (band, (small, medium, _)) = (tour.band, tour.s_m_l())
     band.count(tour.c, medium, went_in: 50, came_out: 30)
-    before = band.seller.get("{tour.c.path}/sheet").body
+    before = band.sheet(tour.c).body
     for way in ["in", "out"] {
-      for bad in ["", `,"price":20`, `,"units":null,"price":20`, `,"units":null,"price":0`] {
-        body = lines([(small, 1), (medium, 0)]).finish().replace(`,"units":0`, bad)
+      for bad in [
+        SentLine { sku_id: medium, units: none },
+        SentLine { sku_id: medium, units: none, price: 20 },
+        line(medium, none, price: 20),
+        line(medium, none, price: 0),
+      ] {
         for stop in [tour.a, tour.c] {
-          expect band.seller.patch("{stop.path}/count-{way}", body).status() == 400
+          expect band.send_count(stop, way, [line(small, 1), bad]).status() == 400
         }
       }
 
@@ -2143,7 +2135,7 @@ test "a count isn't removed by leaving out its units, with a price, or from a se
       expect band.remove_count(tour.c, way, tour.shirt).text_at("code") == "bad_sku"
     }
 
-    expect band.seller.get("{tour.c.path}/sheet").body == before
+    expect band.sheet(tour.c).body == before
   })
 }
 
@@ -2213,19 +2205,18 @@ test "a sheet has just the sizes that still have a count or an entry" (edits: [S
 
       match change {
         :set(SetCount { is_in, units }) => {
-          body = lines([0, 1].map(size => (sizes[size], units[size] else -1))).finish()
-          path = "{stop.path}/count-{if is_in { "in" } else { "out" }}"
-          expect band.seller.patch(path, body.replace(":-1", ":null")).status() == 204
+          sent = [0, 1].map(size => line(sizes[size], units[size]))
+          expect band.send_count(stop, if is_in { "in" } else { "out" }, sent).status() == 204
           if is_in { went_in = units } else { came_out = units }
         }
         :give_away(size) =>
           entries.push((band.enter(stop, "giveaway", sizes[size], 1).text_at("id"), size))
         :remove_entry => if entries.pop() is some((id, _)) {
-          expect band.seller.delete("{stop.path}/entries/{id}").status() == 204
+          expect band.remove_entry(stop, id).status() == 204
         }
       }
 
-      sheet = band.seller.get("{stop.path}/sheet")
+      sheet = band.sheet(stop)
       var listed = 0
       for size in 0..2 {
         if went_in[size] is none
@@ -2264,7 +2255,7 @@ test "a receipt or a settling that's sent with a field is refused, and changes n
 
     _ = band.reopen(tour.a)
     expect band.seller.post("{tour.a.path}/settlement", `{"cash": 100}`).status() == 400
-    expect band.seller.get("{tour.a.path}/settlement").json_at("settled_at") == "null"
+    expect band.settlement(tour.a).json_at("settled_at") == "null"
   })
 }
 
@@ -2465,14 +2456,13 @@ fn set_up_band(name: Str) -> Customer {
   settled_at = band.settle(last_night).text_at("settled_at")
 
   tonight = band.add_stop(1)
-  priced = lines([(merch.medium, 20)]).finish().replace(`"units"`, `"price":25,"units"`)
-  _ = band.seller.patch("{tonight.path}/count-in", priced)
+  _ = band.send_count(tonight, "in", [line(merch.medium, 20, price: 25)])
   for entry_type in ["addition", "giveaway", "damage", "discount"] {
     _ = band.enter(tonight, entry_type, merch.medium, 1)
   }
 
   mistake = band.enter(tonight, "damage", merch.medium, 2).text_at("id")
-  _ = band.seller.delete("{tonight.path}/entries/{mistake}")
+  _ = band.remove_entry(tonight, mistake)
   _ = band.count_out(tonight, [(merch.medium, 10)])
   _ = band.set_takings(tonight, 100, 224)
   _ = band.manager.delete(band.add_stop(2).path)
@@ -2572,7 +2562,7 @@ test "a seller can't add a stop, and entries and settling leave the prices and t
     expect discount.status() == 201
     expect ["items", "stops"].map(list => band.manager.get("{band.path}/{list}").body) == before
 
-    expect band.seller.delete("{stop.path}/entries/{discount.text_at("id")}").status() == 204
+    expect band.remove_entry(stop, discount.text_at("id")).status() == 204
     band.play_usual_night(merch, stop)
     expect band.settle(stop).status() == 201
     expect ["items", "stops"].map(list => band.manager.get("{band.path}/{list}").body) == before

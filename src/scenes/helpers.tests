@@ -5,6 +5,7 @@ import time
 import server/db
 import server/scenarios { Reply, TestClient, as_user, day }
 import server/test_db
+import ../terms { Money }
 
 pub const admin_token: Str = "the admin's token for tests"
 
@@ -90,12 +91,20 @@ pub fn Band.add_shirt(self, loaded: Int) -> Shirt {
 
 // ## Lines
 
-pub data SkuUnits is Json { sku_id: Text, units: Int }
+// `units` is left out if it's none, and is null if it's `some(none)`.
+pub data SentLine is Json { sku_id: Text, units: Int??, price: Money? = none }
+
+// A line whose units are null if they're none.
+pub fn line(sku_id: Text, units: Int?, price: Money? = none) -> SentLine {
+  SentLine { sku_id, units: some(units), price }
+}
+
+fn lines_of(pairs: [(Text, Int)]) -> List<SentLine> {
+  pairs.map(((sku_id, units)) => line(sku_id, units))
+}
 
 // The JSON of a request's lines, to which a test may add other fields.
-pub fn lines(pairs: [(Text, Int)]) -> json.Writer {
-  json.object().put("lines", pairs.map(((sku_id, units)) => SkuUnits { sku_id, units }))
-}
+pub fn lines(pairs: [(Text, Int)]) -> json.Writer { json.object().put("lines", lines_of(pairs)) }
 
 // ## The van
 
@@ -207,12 +216,19 @@ pub fn Band.move(self, stop: TestStop, doors_at: Moment? = none, leaves_at: Mome
 
 // ## Sheets
 
+pub fn Band.sheet(self, stop: TestStop) -> Reply { @seller.get("{stop.path}/sheet") }
+
+// `way` is "in" or "out".
+pub fn Band.send_count(self, stop: TestStop, way: Str, sent: List<SentLine>) -> Reply {
+  @seller.patch("{stop.path}/count-{way}", json.object().put("lines", sent).finish())
+}
+
 pub fn Band.count_in(self, stop: TestStop, pairs: [(Text, Int)]) -> Reply {
-  @seller.patch("{stop.path}/count-in", lines(pairs).finish())
+  @send_count(stop, "in", lines_of(pairs))
 }
 
 pub fn Band.count_out(self, stop: TestStop, pairs: [(Text, Int)]) -> Reply {
-  @seller.patch("{stop.path}/count-out", lines(pairs).finish())
+  @send_count(stop, "out", lines_of(pairs))
 }
 
 pub fn Band.count(self, stop: TestStop, sku_id: Text, went_in: Int, came_out: Int) {
@@ -220,10 +236,8 @@ pub fn Band.count(self, stop: TestStop, sku_id: Text, went_in: Int, came_out: In
   expect @count_out(stop, [(sku_id, came_out)]).status() == 204
 }
 
-// `way` is "in" or "out".
 pub fn Band.remove_count(self, stop: TestStop, way: Str, sku_id: Text) -> Reply {
-  body = lines([(sku_id, 0)]).finish().replace(`"units":0`, `"units":null`)
-  @seller.patch("{stop.path}/count-{way}", body)
+  @send_count(stop, way, [line(sku_id, none)])
 }
 
 pub fn Band.clear(self, stop: TestStop, sku_id: Text) {
@@ -231,13 +245,14 @@ pub fn Band.clear(self, stop: TestStop, sku_id: Text) {
 }
 
 // `number` is a discount's amount, or another entry's units.
-pub fn entry_json(entry_type: Str, sku_id: Str, number: Int) -> Text {
+pub fn Band.enter(self, stop: TestStop, entry_type: Str, sku_id: Str, number: Int) -> Reply {
   field = if entry_type == "discount" { "amount" } else { "units" }
-  json.object().put("type", entry_type).put("sku_id", sku_id).put(field, number).finish()
+  body = json.object().put("type", entry_type).put("sku_id", sku_id).put(field, number)
+  @seller.post("{stop.path}/entries", body.finish())
 }
 
-pub fn Band.enter(self, stop: TestStop, entry_type: Str, sku_id: Str, number: Int) -> Reply {
-  @seller.post("{stop.path}/entries", entry_json(entry_type, sku_id, number))
+pub fn Band.remove_entry(self, stop: TestStop, id: Str) -> Reply {
+  @seller.delete("{stop.path}/entries/{id}")
 }
 
 pub fn Band.set_takings(self, stop: TestStop, attendance: Int, cash: Int, card: Int = 0) -> Reply {
@@ -267,6 +282,8 @@ pub fn Band.play_usual_night(self, merch: Merch, stop: TestStop) {
 
 // ## Settlements
 
+pub fn Band.settlement(self, stop: TestStop) -> Reply { @seller.get("{stop.path}/settlement") }
+
 pub fn Band.settle(self, stop: TestStop) -> Reply { @seller.post("{stop.path}/settlement", "") }
 
 pub fn Band.reopen(self, stop: TestStop) -> Reply { @manager.delete("{stop.path}/settlement") }
@@ -284,8 +301,15 @@ pub fn Band.redirect(self, reprint: Str, stop: TestStop) -> Reply {
   @manager.put("{@path}/reprints/{reprint}/stop", json.object().put("stop_id", stop.id).finish())
 }
 
+pub fn Band.cancel(self, reprint: Str) -> Reply { @manager.delete("{@path}/reprints/{reprint}") }
+
 pub fn Band.receive(self, reprint: Str) -> Reply {
   @seller.post("{@path}/reprints/{reprint}/receipt", "")
+}
+
+// Orders a reprint, and marks it received straight away.
+pub fn Band.order_and_receive(self, item: Str, stop: TestStop, pairs: [(Text, Int)]) {
+  expect @receive(@order(item, stop, pairs).text_at("id")).status() == 204
 }
 
 pub fn Band.undo_receipt(self, reprint: Str) -> Reply {

@@ -1,8 +1,8 @@
 // Two tours that are under way, for scenes to start from.
-import json
+import json { Json }
 import time
 import server/scenarios { day, move_clock }
-import ./helpers { Band, Shirt, SkuUnits, TestStop, day_at, new_band }
+import ./helpers { Band, Shirt, TestStop, day_at, new_band }
 
 // ## A tour with last night still open
 
@@ -89,6 +89,8 @@ pub fn ShortTour.added_up(self) -> List<Int> {
 pub fn ShortTour.planned(self, field: Str) -> Text { @band.plan().json_at("items.0.{field}") }
 
 pub fn ShortTour.verdict(self) -> Text { @band.plan().text_at("items.0.verdict") }
+
+data SkuUnits is Json { sku_id: Text, units: Int }
 
 // The plan's stop, and its units of S, M and L.
 pub fn ShortTour.order(self) -> (Text, List<Int>) {
