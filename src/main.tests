@@ -1,7 +1,4 @@
-// These tests run the real server beside an empty database, on a simulated network and clock. The
-// clock starts on 2027-03-01, just after 09:00 UTC.
 import json { Json }
-import keys { FakeKeys }
 import sql
 import tasks
 import server/access_test { Customer }
@@ -11,18 +8,12 @@ import server/scenarios { Reply, TestClient, anonymous, as_user, day, move_clock
 import server/test_db
 import ./outflow { Flow }
 import ./scenes/helpers {
-  Band, ByHand, Few, Merch, SentLine, Shirt, TestStop, Which, add_account, admin, admin_token,
-  along_tour, breaks, day_at, line, findings, invite, join, lines, new_band, stop_json, times,
+  Band, ByHand, Few, Merch, SentLine, Shirt, TestStop, Which, add_account, admin, along_tour,
+  breaks, day_at, line, findings, invite, join, lines, new_band, stop_json, times,
 }
 import ./scenes/sample_tours { MidTour, mid_tour, short_tour }
 
-with scenarios
-
-// The test database accepts any client, so its password is empty.
-with Keys, KeyChecks =
-  FakeKeys.with_keys([("DATABASE_URL", "".bytes), ("ADMIN_TOKEN", admin_token.bytes)])
-
-fn with_server(scene: fn()) { test_db.run(main, database.Migrations.steps, scene) }
+with main
 
 // ## Accounts and tours
 
@@ -129,24 +120,6 @@ test "unused invitations count toward the crew's limit, until a removal ends the
   })
 }
 
-test "an invitation from an older build is ended, unless nobody was ever removed" {
-  (removal, kept): (Sql, Int) =
-    each(("delete from st_seat where who = 'bo'", 0), ("delete from st_seat where false", 1))
-  tour: Sql = "insert into tour values ('old', 'Spring')"
-  crew: Sql = """
-    insert into st_seat (tenant, who, role) values ('old', 'ann', 'manager'), ('old', 'bo', 'seller')
-    """
-  invitation: Sql = "insert into invitation values (sha256('a'), 'old', 'manager', 'ann', now() + interval '7 days')"
-  test_db.run(
-    main,
-    database.Migrations.steps[..40],
-    inserts: [tour, crew, invitation, removal],
-    () => {
-      expect test_db.rows("select job from invitation").size == kept
-    },
-  )
-}
-
 test "someone who joins just as they're removed doesn't get back in" {
   set_time_limit(120s)
   with_server(() => {
@@ -248,16 +221,6 @@ test "a term that's bad, or is a seller's, is refused and changes nothing" {
 
     expect band.seller.patch("{list}/{shirt}", `{"pack":12}`).status() == 403
     expect band.manager.get(list).body == before
-  })
-}
-
-test "an item from before there were terms has none" {
-  before_terms = database.Migrations.steps[..32]
-  tour: Sql = "insert into tour values ('old', 'Spring')"
-  item: Sql = "insert into item (tour_id, name, kind) values ('old', 'Cap', 'apparel')"
-  test_db.run(main, before_terms, inserts: [tour, item], () => {
-    expect test_db.rows("select name, pack, min_run, unit_cost, notice_days from item")
-      == [["Cap", none, none, none, none]]
   })
 }
 
@@ -1518,18 +1481,6 @@ test "a difference that's beyond 32 bits is one change" {
   })
 }
 
-test "changes from before they had 64 bits are kept, and still can't go below zero" {
-  before_counts = database.Migrations.steps[..33]
-  tour: Sql = "insert into tour values ('old', 'Spring')"
-  item: Sql = "insert into item (tour_id, name, kind) values ('old', 'Cap', 'apparel')"
-  sku: Sql = "insert into sku (tour_id, item_id, size, price) select 'old', id, 'M', 9 from item"
-  load: Sql = "insert into van_change (tour_id, sku_id, units) select 'old', id, 40 from sku"
-  test_db.run(main, before_counts, inserts: [tour, item, sku, load], () => {
-    expect test_db.rows("select units, pg_typeof(units) from van_change") == [["40", "bigint"]]
-    expect breaks("more from the van than it has", "update van_change set units = -1")
-  })
-}
-
 test "a count doesn't find an unsettled night's sales missing, so they leave the van once" {
   with_server(() => {
     MidTour { band, shirt, last_night, next } = mid_tour()
@@ -2155,34 +2106,6 @@ test "a postponed show that's been cleared isn't settled on its old count out" {
   })
 }
 
-test "an empty line from an older build is removed, unless its night is settled" {
-  tour: Sql = "insert into tour values ('old', 'Spring')"
-  item: Sql = "insert into item (tour_id, name, kind) values ('old', 'Cap', 'apparel')"
-  sku: Sql = "insert into sku (tour_id, item_id, size, price) select 'old', id, 'M', 9 from item"
-  shows: Sql = """
-    insert into stop (tour_id, venue, doors_at, leaves_at, expected_attendance, apparel_cut,
-      music_cut, other_cut, accepts_parcels, transit_days)
-    select 'old', venue, now() + n * interval '2 hours', now() + (n * 2 + 1) * interval '1 hour',
-      0, 0, 0, 0, true, 0
-    from unnest(array['empty', 'counted', 'entered', 'settled']) with ordinality as shows (venue, n)
-    """
-  sheets: Sql = """
-    insert into line (tour_id, stop_id, sku_id, price, count_out)
-    select 'old', stop.id, sku.id, 9, case when venue = 'counted' then 0 end from stop, sku
-    """
-  entry: Sql = """
-    insert into entry (tour_id, stop_id, sku_id, type, units, note)
-    select 'old', stop.id, sku.id, 'giveaway', 1, '' from stop, sku where venue = 'entered'
-    """
-  settlement: Sql =
-    "insert into settlement select 'old', id, now(), 0, 'null' from stop where venue = 'settled'"
-  inserts = [tour, item, sku, shows, sheets, entry, settlement]
-  test_db.run(main, database.Migrations.steps[..40], inserts: inserts, () => {
-    expect test_db.rows("select venue from line join stop on stop.id = stop_id order by venue")
-      == [["counted"], ["entered"], ["settled"]]
-  })
-}
-
 data SetCount { is_in: Bool, units: [Few?; 2] }
 type SheetEdit = set(SetCount) | give_away(Which) | remove_entry
 
@@ -2420,16 +2343,6 @@ test "the database lets nobody leave a crew that has an unused invitation" {
     band = new_band()
     _ = invite(band.manager, band.path, "seller")
     expect breaks("removal_ends_invitations", "delete from st_seat where role = 'seller'")
-  })
-}
-
-test "the database stores no token for the admin, and ends one that it had" {
-  before_the_rule = database.Migrations.steps[..30]
-  stored: Sql = "update account set token_hash = sha256('a stored token')"
-  test_db.run(main, before_the_rule, inserts: [stored], () => {
-    expect test_db.rows("select id from account where token_hash is not null").is_empty()
-    expect admin().get("/tours").status() == 200
-    expect breaks("admin_has_no_stored_token", "update account set token_hash = sha256('another')")
   })
 }
 

@@ -5,9 +5,8 @@ import time
 import server/db
 import server/scenarios { Reply, TestClient, as_user, day }
 import server/test_db
+import ../main { admin_token }
 import ../terms { Money }
-
-pub const admin_token: Str = "the admin's token for tests"
 
 // ## Accounts and crews
 
