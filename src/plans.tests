@@ -317,5 +317,6 @@ test "an order saves as much up to the last call, and after it saves less wherev
 
 test "a last call that's exactly the notice away isn't waited for" {
   saves = Worth { cents: 0 }
-  expect advice(none, saves, 2, 48h) == :reprint and advice(none, saves, 2, 48h + 1us) == :wait
+  expect verdict_with_order(none, saves, 2, 48h) == :reprint
+    and verdict_with_order(none, saves, 2, 48h + 1us) == :wait
 }

@@ -28,126 +28,79 @@ fn plan_item(item: Item, outlook: Outlook, route: [Stop]) -> ItemPlan {
   }
 
   catching_up = catch_up(item, outlook, route)
-  first_show = catching_up?.first_show else outlook.ahead.size
-  prospects = item.skus.map(sku => prospect_of(sku, outlook, first_show))
-  skus = prospects.map(prospect => prospect.plan())
-
-  prove are_plans_of(skus, item, outlook, first_show)
-
-  plan = ItemPlan { item_id: item.id.value, name: item.name, verdict: verdict_on(item, skus), skus }
-  if plan.verdict is not :reprint { return plan }
-
-  // With no stop to send it to, no show can sell a reprint.
-  prove catching_up is not none
-  CatchUp { stop, ship_to, .. } = catching_up else never
-  wants = prospects.map(each => each.want())
-  run = printing.run(wants, item.pack else 1, item.min_run else 0)
-  order = Order { item_id: plan.item_id, stop_id: stop.id, lines: planned_lines(item.skus, run) }
-  cost = item.unit_cost.map(unit_cost => worth.cost(run, unit_cost))
-  saves = saved_over(outlook.ahead, item.kind, prospects)
-  prove any show in 0..outlook.ahead.size { saves_a_sale(item, outlook, first_show, show) } by {
-    short_item_has_a_sale_to_save(item, outlook, first_show)
+  prospects = Prospects(item, outlook, catching_up?.first_show else outlook.ahead.size)
+  if catching_up is some(found) and prospects.can_save_a_sale() {
+    return prospects.plan_with_order(found, route)
   }
 
-  needed_at = first_saved(outlook.ahead, prospects)
-  proof shipping.sells_from_first(
-    outlook.ahead,
-    stop.details,
-    shipping_time(item, outlook),
-    needed_at,
-  )
-  last_call = last_call_for(needed_at, item, outlook, route)
-  verdict = advice(cost, saves, item.notice_days, last_call.order_before - outlook.now)
-
-  prove are_wants_of(wants, item, outlook, first_show)
-  prove is_order_for(order, item, outlook, first_show)
-  prove is_run_for(order.lines, item, outlook, first_show)
-  prove is_first_saved(needed_at, item, outlook, first_show)
-  prove saves.cents == kept_over(item, outlook, first_show, outlook.ahead.size) by {
-    prospects_are_kept(prospects, item, outlook, first_show, outlook.ahead.size)
+  skus = prospects.sku_plans()
+  ItemPlan {
+    item_id: item.id.value,
+    name: item.name,
+    verdict: verdict_without_order(item, skus),
+    skus,
   }
-
-  ItemPlan { ..plan, verdict, ship_to, order, cost, saves, last_call }
 }
 
-// The verdict on an item that has an order.
-fn advice(cost: Worth?, saves: Worth, notice_days: NoticeDays?, time_left: Duration) -> Verdict {
+fn Prospects.plan_with_order(self, found: CatchUp, route: [Stop]) -> ItemPlan {
+  proved require runs_short(@item, @outlook, @first_show)
+  proved require route.has(found.stop) and can_be_sent(@item, @outlook, found.stop)
+  proved require @first_show == first_to_sell(@item, @outlook, found.stop)
+
+  order = @order(found.stop)
+  cost =
+    @item.unit_cost.map(unit_cost => worth.cost(order.lines.map(line => line.units), unit_cost))
+  saves = @saves()
+  needed_at = @first_saved()
+  proof shipping.sells_from_first(
+    @outlook.ahead,
+    found.stop.details,
+    shipping_time(@item, @outlook),
+    needed_at,
+  )
+  last_call = last_call_for(needed_at, @item, @outlook, route)
+  time_left = last_call.order_before - @outlook.now
+  ItemPlan {
+    item_id: @item.id.value,
+    name: @item.name,
+    verdict: verdict_with_order(cost, saves, @item.notice_days, time_left),
+    skus: @sku_plans(),
+    ship_to: found.ship_to,
+    order,
+    cost,
+    saves,
+    last_call,
+  }
+}
+
+// ## Verdicts
+
+fn verdict_with_order(
+  cost: Worth?,
+  saves: Worth,
+  notice_days: NoticeDays?,
+  time_left: Duration,
+) -> Verdict {
   if cost is some(price) and price.cents > saves.cents { return :not_worth_it }
   if notice_days is some(notice) and time_left > shipping.days(notice) { return :wait }
   :reprint
 }
 
-// The position of the first show at which a sale is saved.
-fn first_saved(shows: [Stop], prospects: [Prospect]) -> Size {
-  proved require any at in 0..shows.size {
-    any each in prospects { each.saves_on(at) > 0 }
+fn verdict_without_order(item: Item, skus: [SkuPlan]) -> Verdict {
+  spec is_short = any sku in skus { sku.need is some(need) and need.short > 0 }
+  claim result is not :reprint | :wait | :not_worth_it
+  claim (result is :out_of_reach) == (is_short and item.print_days is not none)
+  claim (result is :not_reprintable) == (is_short and item.print_days is none)
+  claim (result is :enough) == (not is_short and every sku in skus { sku.need is not none })
+
+  if skus.any(sku => sku.need is some(need) and need.short > 0) {
+    return if item.print_days is none { :not_reprintable } else { :out_of_reach }
   }
 
-  claim result < shows.size and any each in prospects { each.saves_on(result) > 0 }
-  claim every earlier in 0..result {
-    every each in prospects { each.saves_on(earlier) == 0 }
-  }
-
-  for at in 0..shows.size {
-    if prospects.any(each => each.saved_at(at) > 0) { return at }
-  }
-
-  never
+  if skus.any(sku => sku.need is none) { :unknown } else { :enough }
 }
 
-fn last_call_for(show: Size, item: Item, outlook: Outlook, route: [Stop]) -> LastCall {
-  proved require show < outlook.ahead.size and item.print_days is not none
-  proved require any stop in route {
-    shipping.is_in_time(
-      outlook.ahead[show].details.doors_at,
-      stop.details,
-      shipping_time(item, outlook),
-    )
-  }
-
-  claim is_last_call_for(result, outlook.ahead[show], item, outlook, route)
-
-  (needed_at, doors_at) = (outlook.ahead[show].id, outlook.ahead[show].details.doors_at)
-  at_printer = shipping.days(item.print_days else never)
-  Stop { id, details } = shipping.last_chance(route, doors_at, outlook.now + at_printer) else never
-  order_before = shipping.ship_by(details, doors_at) - at_printer
-  LastCall { needed_at, order_before, stop_id: id, venue: details.venue }
-}
-
-// The cut is rounded once for each show, as it will be when that night is settled.
-fn saved_over(shows: [Stop], kind: Kind, prospects: [Prospect]) -> Worth {
-  claim result.cents == kept_from(prospects, kind, shows, shows.size)
-
-  var cents: i128 = 0
-  for at, show in shows {
-    invariant cents == kept_from(prospects, kind, shows, at)
-
-    sales = Worth { cents: prospects.sum(each => i128(each.saved_at(at)) * each.sku.price.units) }
-    cents += worth.kept(sales, show.details.cut_percent, kind).cents
-  }
-
-  Worth { cents }
-}
-
-fn planned_lines(skus: [Sku], run: [Int]) -> List<PlannedLine> {
-  require run.size == skus.size
-  proved require every units in run { units >= 0 }
-  claim are_lines_of(result, skus, run) and total_of(result) == run.sum()
-  claim every at, sku in skus { planned_units(result, sku.id.value) >= run[at] }
-  claim every line in result {
-    line.units > 0
-      and any at in 0..run.size { line.sku_id == skus[at].id.value and line.units == run[at] }
-  }
-
-  var lines = List<PlannedLine>()
-  for at, units in run {
-    invariant are_lines_of(lines, skus[..at], run[..at]) and total_of(lines) == run[..at].sum()
-
-    if units > 0 { lines.push(PlannedLine { sku_id: skus[at].id.value, units }) }
-  }
-
-  lines
-}
+// ## Where the boxes can catch up
 
 // `first_show` is the position in the outlook of the first show that can sell the reprint.
 data CatchUp { stop: Stop, ship_to: ShipTo, first_show: Size }
@@ -175,16 +128,10 @@ fn catch_up(item: Item, outlook: Outlook, route: [Stop]) -> CatchUp? {
   }
 }
 
+// ## What each size needs
+
 // How a size fares over the rest of the tour. It has a `lack` if it has a rate.
 data Prospect { sku: Sku, rate: Rate?, lack: Shortfall? }
-
-spec fn is_prospect(prospect: Prospect, sku: Sku, outlook: Outlook, first_show: Int) -> Bool {
-  prospect.sku == sku and prospect.rate == outlook.rate(sku) and match prospect.lack {
-    none => not outlook.has_rate(sku.id.value)
-    some(lack) =>
-      outlook.has_rate(sku.id.value) and outlook.is_shortfall(lack, sku.id.value, first_show)
-  }
-}
 
 fn prospect_of(sku: Sku, outlook: Outlook, first_show: Size) -> Prospect {
   require first_show <= outlook.ahead.size
@@ -209,6 +156,42 @@ fn Prospect.saved_at(self, show: Size) -> Quantity {
   (@lack else return 0).saved[show]
 }
 
+// How all of an item's sizes fare, if a reprint would be on sale from `first_show` on.
+type Prospects { item: read Item, outlook: read Outlook, first_show: Size, sizes: List<Prospect> }
+  claim @first_show <= @outlook.ahead.size and are_prospects(@sizes, @item, @outlook, @first_show)
+
+fn Prospects.new(item: Item, outlook: Outlook, first_show: Size) -> Prospects {
+  require first_show <= outlook.ahead.size
+
+  sizes = item.skus.map(sku => prospect_of(sku, outlook, first_show))
+  Prospects { item, outlook, first_show, sizes }
+}
+
+fn Prospects.sku_plans(self) -> List<SkuPlan> {
+  claim are_plans_of(result, @item, @outlook, @first_show)
+
+  @sizes.map(size => size.plan())
+}
+
+fn Prospects.can_save_a_sale(self) -> Bool {
+  claim result == runs_short(@item, @outlook, @first_show)
+
+  @sizes.any(size => size.lack is some(lack) and lack.reprint > 0)
+}
+
+// ## The order, on the printer's terms
+
+fn Prospects.order(self, to: Stop) -> Order {
+  proved require runs_short(@item, @outlook, @first_show)
+  claim result.stop_id == to.id and is_order_for(result, @item, @outlook, @first_show)
+  claim is_run_for(result.lines, @item, @outlook, @first_show)
+
+  wants = @sizes.map(size => size.want())
+  prove are_wants_of(wants, @item, @outlook, @first_show)
+  run = printing.run(wants, @item.pack else 1, @item.min_run else 0)
+  Order { item_id: @item.id.value, stop_id: to.id, lines: planned_lines(@item.skus, run) }
+}
+
 // A size with no rate is printed as one that doesn't sell is, which is not at all.
 fn Prospect.want(self) -> Want {
   Want {
@@ -218,20 +201,73 @@ fn Prospect.want(self) -> Want {
   }
 }
 
-fn verdict_on(item: Item, skus: [SkuPlan]) -> Verdict {
-  spec can_help = any sku in skus { sku.need is some(need) and need.reprint > 0 }
-  spec is_short = any sku in skus { sku.need is some(need) and need.short > 0 }
-  claim (result is :reprint) == can_help
-  claim (result is :out_of_reach) == (is_short and not can_help and item.print_days is not none)
-  claim (result is :not_reprintable) == (is_short and not can_help and item.print_days is none)
-  claim (result is :enough)
-    == (not is_short and not can_help and every sku in skus { sku.need is not none })
-
-  needs = skus.filter_map(sku => sku.need)
-  if needs.any(need => need.reprint > 0) { return :reprint }
-  if needs.any(need => need.short > 0) {
-    return if item.print_days is none { :not_reprintable } else { :out_of_reach }
+fn planned_lines(skus: [Sku], run: [Int]) -> List<PlannedLine> {
+  require run.size == skus.size
+  proved require every units in run { units >= 0 }
+  claim are_lines_of(result, skus, run) and total_of(result) == run.sum()
+  claim every at, sku in skus { planned_units(result, sku.id.value) >= run[at] }
+  claim every line in result {
+    line.units > 0
+      and any at in 0..run.size { line.sku_id == skus[at].id.value and line.units == run[at] }
   }
 
-  if skus.any(sku => sku.need is none) { :unknown } else { :enough }
+  var lines = List<PlannedLine>()
+  for at, units in run {
+    invariant are_lines_of(lines, skus[..at], run[..at]) and total_of(lines) == run[..at].sum()
+
+    if units > 0 { lines.push(PlannedLine { sku_id: skus[at].id.value, units }) }
+  }
+
+  lines
+}
+
+// ## What it saves, and the last call
+
+// The cut is rounded once for each show, as it will be when that night is settled.
+fn Prospects.saves(self) -> Worth {
+  claim result.cents == kept_over(@item, @outlook, @first_show, @outlook.ahead.size) by {
+    prospects_are_kept(@sizes, @item, @outlook, @first_show, @outlook.ahead.size)
+  }
+
+  var cents: i128 = 0
+  for at, show in @outlook.ahead {
+    invariant cents == kept_from(@sizes, @item.kind, @outlook.ahead, at)
+
+    sales = Worth { cents: @sizes.sum(size => i128(size.saved_at(at)) * size.sku.price.units) }
+    cents += worth.kept(sales, show.details.cut_percent, @item.kind).cents
+  }
+
+  Worth { cents }
+}
+
+// The position of the first show at which a sale is saved.
+fn Prospects.first_saved(self) -> Size {
+  proved require runs_short(@item, @outlook, @first_show)
+  claim is_first_saved(result, @item, @outlook, @first_show)
+
+  proof short_item_has_a_sale_to_save(@item, @outlook, @first_show)
+  for at in 0..@outlook.ahead.size {
+    if @sizes.any(size => size.saved_at(at) > 0) { return at }
+  }
+
+  never
+}
+
+fn last_call_for(show: Size, item: Item, outlook: Outlook, route: [Stop]) -> LastCall {
+  proved require show < outlook.ahead.size and item.print_days is not none
+  proved require any stop in route {
+    shipping.is_in_time(
+      outlook.ahead[show].details.doors_at,
+      stop.details,
+      shipping_time(item, outlook),
+    )
+  }
+
+  claim is_last_call_for(result, outlook.ahead[show], item, outlook, route)
+
+  (needed_at, doors_at) = (outlook.ahead[show].id, outlook.ahead[show].details.doors_at)
+  at_printer = shipping.days(item.print_days else never)
+  Stop { id, details } = shipping.last_chance(route, doors_at, outlook.now + at_printer) else never
+  order_before = shipping.ship_by(details, doors_at) - at_printer
+  LastCall { needed_at, order_before, stop_id: id, venue: details.venue }
 }

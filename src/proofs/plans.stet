@@ -1,6 +1,19 @@
 // The terms and lemmas that only the plans' proofs use.
 part of plans
 
+spec fn is_prospect(prospect: Prospect, sku: Sku, outlook: Outlook, first_show: Int) -> Bool {
+  prospect.sku == sku and prospect.rate == outlook.rate(sku) and match prospect.lack {
+    none => not outlook.has_rate(sku.id.value)
+    some(lack) =>
+      outlook.has_rate(sku.id.value) and outlook.is_shortfall(lack, sku.id.value, first_show)
+  }
+}
+
+spec fn are_prospects(sizes: [Prospect], item: Item, outlook: Outlook, first_show: Int) -> Bool {
+  sizes.size == item.skus.size
+    and every at, sku in item.skus { is_prospect(sizes[at], sku, outlook, first_show) }
+}
+
 spec fn Prospect.saves_on(self, show: Int) -> Int {
   lack = @lack else return 0
   lack.saved.get(show) else 0
@@ -20,8 +33,7 @@ proof fn prospects_are_kept(
   first_show: Int,
   shows: Int,
 ) {
-  require prospects.size == item.skus.size and 0 <= shows <= outlook.ahead.size
-  require every at, sku in item.skus { is_prospect(prospects[at], sku, outlook, first_show) }
+  require are_prospects(prospects, item, outlook, first_show) and 0 <= shows <= outlook.ahead.size
   claim kept_from(prospects, item.kind, outlook.ahead, shows)
     == kept_over(item, outlook, first_show, shows)
 
