@@ -1,3 +1,4 @@
+// Plays small tours an hour at a time, and compares what happens with the plan.
 import server/row_ids { Id }
 import ./access { Items, Skus }
 import ./demand { Rate }
@@ -5,9 +6,9 @@ import ./sales
 import ./stops { Details, InOrder }
 import ./terms { CutRates, Days, Money, Pack, Price, Units }
 
-fn hour(count: Int) -> Moment { Moment.epoch() + 1h * count }
+// ## A small tour
 
-const medium = uuid.v4([255; 16])
+fn hour(count: Int) -> Moment { Moment.epoch() + 1h * count }
 
 type Few = Int where 0 <= it <= 3
 data Show { crowd: Few, transit_days: Few, accepts_parcels: Bool, stays_on: Bool, cuts: CutRates }
@@ -29,9 +30,29 @@ fn route_of(shows: Shows) -> InOrder {
   })
 }
 
-fn shirt(print_days: Days) -> Item {
-  skus: List<Sku> = [Sku { id: Id<Skus>(medium), size: "M", price: 25 }]
-  Item {
+// So many fans in ten want it, if it has a rate. `coming` is on its way to the last stop.
+data Stocked { in_ten: Few?, stock: Few, coming: Few, price: Price }
+
+fn size_id(at: Int) -> Uuid { uuid.v4([u8(100 + at); 16]) }
+
+fn parcel_of(to: Stop, ships_at: Moment, units: [Int]) -> Parcel {
+  var lines = List<reprints.OrderLine>()
+  for at, count in units {
+    if count > 0 {
+      lines.push(reprints.OrderLine { sku_id: size_id(at), units: count })
+    }
+  }
+
+  Parcel { reprint_id: to.id, to, ships_at, lines }
+}
+
+data Tour { item: Item, sizes: List<Stocked>, route: InOrder, parcels: List<Parcel>, now: Moment }
+
+// Its item has no terms. The hours are those around the doors and the departure, where the ties
+// are.
+fn Tour.new(shows: Shows, sizes: [Stocked], print_days: Days) -> Tour {
+  (route, now) = (route_of(shows), hour(each(18, 19, 20, 23)))
+  item = Item {
     id: Id<Items>(uuid.v4([0; 16])),
     name: "Shirt",
     kind: :apparel,
@@ -40,15 +61,45 @@ fn shirt(print_days: Days) -> Item {
     min_run: none,
     unit_cost: none,
     notice_days: none,
-    skus,
+    skus: List.filled_by(sizes.size, at => Sku {
+      id: Id<Skus>(size_id(at)),
+      size: "{at}",
+      price: sizes[at].price,
+    }),
   }
+
+  coming = sizes.map(size => Int(size.coming))
+  parcels = route.last_items(1)
+    .filter(stop => coming.sum() > 0 and shipping.refusal(stop.details, now) is none)
+    .map(stop => parcel_of(stop, now, coming))
+  Tour { item, sizes: copy sizes, route, parcels, now }
 }
 
-// One fan in ten wants a shirt.
-fn outlook_on(route: InOrder, stock: Size, parcels: List<Parcel>, now: Moment) -> Outlook {
-  rates = Map.of_pairs([(medium, Rate { sold: 1, attendees: 10 })])
-  Outlook(route, Map.of_pairs([(medium, stock)]), Map(), Map(), rates, parcels, now)
+fn Tour.plan(self) -> ItemPlan {
+  var stock = Map<Uuid, Size>(), rates = Map<Uuid, Rate>()
+  for at, size in @sizes {
+    stock[size_id(at)] = size.stock
+    if size.in_ten is some(sold) { rates[size_id(at)] = Rate { sold, attendees: 10 } }
+  }
+
+  plan_item(@item, Outlook(@route, stock, Map(), Map(), rates, @parcels, @now), @route)
 }
+
+fn Tour.stop(self, id: Uuid) -> Stop {
+  @route.first_where(stop => stop.id == id) else panic("it's on the route")
+}
+
+// The tour once these units of each size have been ordered at that time.
+fn Tour.with_order(self, to: Stop, ordered_at: Moment, units: [Int]) -> Tour {
+  ships_at = ordered_at + 24h * (@item.print_days else 0)
+  Tour { ..self, parcels: @parcels + [parcel_of(to, ships_at, units)] }
+}
+
+fn Tour.units_of(self, order: Order) -> List<Int> {
+  @item.skus.map(sku => order.lines.first_where(line => line.sku_id == sku.id.value)?.units else 0)
+}
+
+// ## Playing it
 
 // The fans who were turned away at each show, and the stock at the end.
 data Played { missed: List<Int>, left: Int }
@@ -80,174 +131,20 @@ fn play(route: [Stop], sku_id: Uuid, in_ten: Int, stock: Int, parcels: [Parcel])
   Played { missed, left }
 }
 
-fn turned_away(route: [Stop], stock: Int, parcels: [Parcel]) -> Int {
-  play(route, medium, 1, stock, parcels).missed.sum()
-}
-
-fn parcel_to(to: Stop, ships_at: Moment, units: Int) -> Parcel {
-  Parcel { reprint_id: to.id, to, ships_at, lines: [reprints.OrderLine { sku_id: medium, units }] }
-}
-
-// The hours are those around the doors and the departure, where the ties are.
-test "the plan turns away as few fans as any reprint could, and with one unit fewer it wouldn't" (
-  shows: Shows,
-  stock: Few,
-  print_days: Few,
-  coming: Few,
-) {
-  (route, now) = (route_of(shows), hour(each(18, 19, 20, 23)))
-  parcels = route.last_items(1)
-    .filter(stop => coming > 0 and shipping.refusal(stop.details, now) is none)
-    .map(stop => parcel_to(stop, now, coming))
-  plan = plan_item(shirt(print_days), outlook_on(route, stock, parcels, now), route)
-  need = plan.skus[0].need else panic("it has a rate")
-  expect turned_away(route, stock, parcels) == need.short
-
-  ships_at = now + 24h * print_days
-  for stop in route {
-    plenty = parcel_to(stop, ships_at, 100)
-    expect turned_away(route, stock, parcels + [plenty]) >= need.missed_anyway
-  }
-
-  order = plan.order else return
-  to = route.first_where(stop => stop.id == order.stop_id) else panic("it's on the route")
-  units = order.lines[0].units
-  followed = parcels + [parcel_to(to, ships_at, units)]
-  expect turned_away(route, stock, followed) == need.missed_anyway
-  expect plan_item(shirt(print_days), outlook_on(route, stock, followed, now), route).order is none
-  if units > 1 {
-    skimped = parcels + [parcel_to(to, ships_at, units - 1)]
-    expect turned_away(route, stock, skimped) == need.missed_anyway + 1
-  }
-}
-
-// ## Several sizes, on a printer's terms
-
-// So many fans in ten want it, if it has a rate. `coming` is on its way to the last stop.
-data Stocked { in_ten: Few?, stock: Few, coming: Few, price: Price }
-type Dozens = Int where 1 <= it <= 48
-
-data Drawn {
-  shows: [Show; 6],
-  sizes: [Stocked; 3],
-  print_days: Few,
-  pack: Few,  // 0 for none
-  min_run: Dozens?,
-  unit_cost: Price?,
-  kind: Kind,
-}
-
-data Tour { item: Item, sizes: List<Stocked>, route: InOrder, parcels: List<Parcel>, now: Moment }
-
-fn size_id(at: Int) -> Uuid { uuid.v4([u8(100 + at); 16]) }
-
-fn parcel_of(to: Stop, ships_at: Moment, units: [Int]) -> Parcel {
-  var lines = List<reprints.OrderLine>()
-  for at, count in units {
-    if count > 0 {
-      lines.push(reprints.OrderLine { sku_id: size_id(at), units: count })
-    }
-  }
-
-  Parcel { reprint_id: to.id, to, ships_at, lines }
-}
-
-// The hours are again those around the doors and the departure.
-fn Drawn.tour(self) -> Tour {
-  (route, now) = (route_of(copy @shows[..]), hour(each(18, 19, 20, 23)))
-  item = Item {
-    ..shirt(@print_days),
-    pack: Pack.of(@pack * 2),
-    min_run: @min_run,
-    unit_cost: @unit_cost,
-    kind: @kind,
-    skus: List.filled_by(3, at => Sku {
-      id: Id<Skus>(size_id(at)),
-      size: "{at}",
-      price: @sizes[at].price,
-    }),
-  }
-
-  parcels = route.last_items(1)
-    .filter(stop => stop.details.accepts_parcels)
-    .map(stop => parcel_of(stop, now, @sizes.map(size => Int(size.coming))))
-  Tour { item, sizes: copy @sizes[..], route, parcels, now }
-}
-
-fn Tour.plan(self) -> ItemPlan {
-  var stock = Map<Uuid, Size>(), rates = Map<Uuid, Rate>()
-  for at, size in @sizes {
-    stock[size_id(at)] = size.stock
-    if size.in_ten is some(sold) { rates[size_id(at)] = Rate { sold, attendees: 10 } }
-  }
-
-  plan_item(@item, Outlook(@route, stock, Map(), Map(), rates, @parcels, @now), @route)
-}
-
-fn Tour.stop(self, id: Uuid) -> Stop {
-  @route.first_where(stop => stop.id == id) else panic("it's on the route")
-}
-
-// How each size fares if these units of each are ordered at that time.
-fn Tour.play_order(self, to: Stop, ordered_at: Moment, units: [Int]) -> List<Played> {
-  parcels = @parcels + [parcel_of(to, ordered_at + 24h * (@item.print_days else 0), units)]
-  List.filled_by(3, at => {
-    play(@route, size_id(at), @sizes[at].in_ten else 0, @sizes[at].stock, parcels)
+// How each size fares.
+fn Tour.played(self) -> List<Played> {
+  List.filled_by(@sizes.size, at => {
+    play(@route, size_id(at), @sizes[at].in_ten else 0, @sizes[at].stock, @parcels)
   })
 }
 
-fn all_missed(sizes: [Played]) -> Int { sizes.sum(size => size.missed.sum()) }
-
-fn units_of(order: Order) -> List<Int> {
-  List.filled_by(3, at => order.lines.first_where(line => line.sku_id == size_id(at))?.units else 0)
-}
-
-test "the order is one that the printer takes, and does all that any could, with no pack to spare" (
-  drawn: Drawn,
-) {
-  tour = drawn.tour()
-  order = tour.plan().order else return
-  (to, units, pack) = (tour.stop(order.stop_id), units_of(order), tour.item.pack else 1)
-  fewest_missed = all_missed(tour.play_order(to, tour.now, [100, 100, 100]))
-  expect units.all(count => count % pack == 0) and units.sum() >= (tour.item.min_run else 0)
-  expect all_missed(tour.play_order(to, tour.now, units)) == fewest_missed
-  for at in 0..3 {
-    if units[at] == 0 { continue }
-    var fewer = copy units
-    fewer[at] -= pack
-    expect fewer.sum() < (tour.item.min_run else 0)
-      or all_missed(tour.play_order(to, tour.now, fewer)) > fewest_missed
-  }
-}
-
-test "the order is what comes of adding one pack at a time, and playing the tour after each" (
-  drawn: Drawn,
-) {
-  tour = drawn.tour()
-  plan = tour.plan()
-  order = plan.order else return
-  pack = tour.item.pack else 1
-  var units: List<Int> = [0, 0, 0]
-  for at, sku in plan.skus {
-    while units[at] < (sku.need?.reprint else 0) { units[at] += pack }
-  }
-
-  // Each rate above 0 divides 6, so the covers are whole numbers.
-  selling = [0, 1, 2].filter(at => (tour.sizes[at].in_ten else 0) > 0)
-  while units.sum() < (tour.item.min_run else 0) {
-    played = tour.play_order(tour.stop(order.stop_id), tour.now, units)
-    by_cover = selling.sorted_by(at => played[at].left * 6 / (tour.sizes[at].in_ten else 0))
-    units[by_cover[0]] += pack
-  }
-
-  expect units_of(order) == units
-}
+fn Tour.turned_away(self) -> Int { @played().sum(size => size.missed.sum()) }
 
 // What the band keeps, if each show is settled for so many sales of each size.
 fn Tour.settle(self, sold: fn(Int, Int) -> Int) -> Money {
   var kept: Money = 0
   for show, stop in @route {
-    lines = List.filled_by(3, at => sales.Line {
+    lines = List.filled_by(@sizes.size, at => sales.Line {
       sku_id: size_id(at),
       kind: @item.kind,
       price: @sizes[at].price,
@@ -266,6 +163,96 @@ fn Tour.settle(self, sold: fn(Int, Int) -> Int) -> Money {
   kept
 }
 
+// ## One size, with no terms
+
+test "the plan turns away as few fans as any reprint could, and with one unit fewer it wouldn't" (
+  shows: Shows,
+  stock: Few,
+  print_days: Few,
+  coming: Few,
+) {
+  tour = Tour(shows, [Stocked { in_ten: 1, stock, coming, price: 25 }], print_days)
+  plan = tour.plan()
+  need = plan.skus[0].need else panic("it has a rate")
+  expect tour.turned_away() == need.short
+  for stop in tour.route {
+    expect tour.with_order(stop, tour.now, [100]).turned_away() >= need.missed_anyway
+  }
+
+  order = plan.order else return
+  (to, units) = (tour.stop(order.stop_id), order.lines[0].units)
+  followed = tour.with_order(to, tour.now, [units])
+  expect followed.turned_away() == need.missed_anyway
+  expect followed.plan().order is none
+  if units > 1 {
+    expect tour.with_order(to, tour.now, [units - 1]).turned_away() == need.missed_anyway + 1
+  }
+}
+
+// ## Several sizes, on a printer's terms
+
+type Dozens = Int where 1 <= it <= 48
+
+data Drawn {
+  shows: [Show; 6],
+  sizes: [Stocked; 3],
+  print_days: Few,
+  pack: Few,  // 0 for none
+  min_run: Dozens?,
+  unit_cost: Price?,
+  kind: Kind,
+}
+
+fn Drawn.tour(self) -> Tour {
+  var tour = Tour(copy @shows[..], @sizes, @print_days)
+  tour.item.kind = @kind
+  tour.item.pack = Pack.of(@pack * 2)
+  tour.item.min_run = @min_run
+  tour.item.unit_cost = @unit_cost
+  tour
+}
+
+test "the order is one that the printer takes, and does all that any could, with no pack to spare" (
+  drawn: Drawn,
+) {
+  tour = drawn.tour()
+  order = tour.plan().order else return
+  (to, units, pack) = (tour.stop(order.stop_id), tour.units_of(order), tour.item.pack else 1)
+  fewest_missed = tour.with_order(to, tour.now, [100, 100, 100]).turned_away()
+  expect units.all(count => count % pack == 0) and units.sum() >= (tour.item.min_run else 0)
+  expect tour.with_order(to, tour.now, units).turned_away() == fewest_missed
+  for at in 0..3 {
+    if units[at] == 0 { continue }
+    var fewer = copy units
+    fewer[at] -= pack
+    expect fewer.sum() < (tour.item.min_run else 0)
+      or tour.with_order(to, tour.now, fewer).turned_away() > fewest_missed
+  }
+}
+
+test "the order is what comes of adding one pack at a time, and playing the tour after each" (
+  drawn: Drawn,
+) {
+  tour = drawn.tour()
+  plan = tour.plan()
+  order = plan.order else return
+  pack = tour.item.pack else 1
+  var units: List<Int> = [0, 0, 0]
+  for at, sku in plan.skus {
+    while units[at] < (sku.need?.reprint else 0) { units[at] += pack }
+  }
+
+  // Each rate above 0 divides 6, so the covers are whole numbers.
+  selling = [0, 1, 2].filter(at => (tour.sizes[at].in_ten else 0) > 0)
+  while units.sum() < (tour.item.min_run else 0) {
+    played = tour.with_order(tour.stop(order.stop_id), tour.now, units).played()
+    by_cover = selling.sorted_by(at => played[at].left * 6 / (tour.sizes[at].in_ten else 0))
+    units[by_cover[0]] += pack
+  }
+
+  expect tour.units_of(order) == units
+}
+
 test "an order saves what settling its sales would leave, and isn't worth it if it costs more" (
   drawn: Drawn,
 ) {
@@ -276,9 +263,9 @@ test "an order saves what settling its sales would leave, and isn't worth it if 
     return
   }
 
-  (to, units) = (tour.stop(order.stop_id), units_of(order))
-  without = tour.play_order(to, tour.now, [0, 0, 0])
-  followed = tour.play_order(to, tour.now, units)
+  (to, units) = (tour.stop(order.stop_id), tour.units_of(order))
+  without = tour.played()
+  followed = tour.with_order(to, tour.now, units).played()
   saves = tour.settle((at, show) => without[at].missed[show] - followed[at].missed[show])
   cost = drawn.unit_cost.map(price => Money(price) * units.sum())
   expect json.encode(plan.saves) == json.encode(saves)
@@ -293,9 +280,9 @@ test "an order saves as much up to the last call, and after it saves less wherev
   plan = tour.plan()
   expect (plan.last_call is none) == (plan.order is none)
   (order, call) = (plan.order else return, plan.last_call else return)
-  units = units_of(order)
-  ordered_now = tour.play_order(tour.stop(order.stop_id), tour.now, units)
-  without = tour.play_order(tour.stop(order.stop_id), tour.now, [0, 0, 0])
+  units = tour.units_of(order)
+  followed = tour.with_order(tour.stop(order.stop_id), tour.now, units)
+  (ordered_now, without) = (followed.played(), tour.played())
   first_saved = List.filled_by(6, show => show).first_where(show => {
     [0, 1, 2].any(at => ordered_now[at].missed[show] < without[at].missed[show])
   })
@@ -306,12 +293,12 @@ test "an order saves as much up to the last call, and after it saves less wherev
   (before, after) = (max(call.order_before - 1h, tour.now), call.order_before + 1h)
   expect call.order_before >= tour.now
   for ordered_at in [tour.now, before] {
-    expect all_missed(tour.play_order(tour.stop(call.stop_id), ordered_at, units))
-      == all_missed(ordered_now)
+    expect tour.with_order(tour.stop(call.stop_id), ordered_at, units).turned_away()
+      == followed.turned_away()
   }
 
   for stop in tour.route {
-    expect all_missed(tour.play_order(stop, after, [100, 100, 100])) > all_missed(ordered_now)
+    expect tour.with_order(stop, after, [100, 100, 100]).turned_away() > followed.turned_away()
   }
 }
 
