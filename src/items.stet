@@ -1,6 +1,7 @@
 // What the band sells. An item has a SKU for each of its sizes, and a record has just one. Counts,
 // stock and sales all go by SKU.
 import error
+import format
 import json { Json }
 import sql { Row }
 import uuid { Uuid }
@@ -22,7 +23,7 @@ pub fn add_routes(edit router: http.Router<Text>) {
 }
 
 // An item with no `print_days` can't be reprinted. It needn't have any of the terms after that.
-data ItemDetails is Json {
+pub data ItemDetails {
   name: Name,
   kind: Kind,
   print_days: Days?,
@@ -32,6 +33,8 @@ data ItemDetails is Json {
   notice_days: NoticeDays?,
 }
 
+pub ItemDetails is Json { writes_null = true }
+
 data SkuDetails is Json { size: Name, price: Price }
 
 data ItemRow is Row { id: Uuid, details: ItemDetails }
@@ -40,19 +43,7 @@ data SkuOfItem is Row { item_id: Uuid, sku: Sku }
 
 pub data Sku is Json, Row { id: Id<Skus>, size: Text, price: Price }
 
-pub data Item {
-  id: Id<Items>,
-  name: Text,
-  kind: Kind,
-  print_days: Days?,
-  pack: Pack?,
-  min_run: MinRun?,
-  unit_cost: Price?,
-  notice_days: NoticeDays?,
-  skus: List<Sku>,
-}
-
-pub Item is Json { writes_null = true }
+pub data Item { id: Id<Items>, details: ItemDetails, skus: List<Sku> }
 
 pub fn all(crew: Crew, edit tx: Tx) -> List<Item> {
   skus = tx.all<SkuOfItem>("select * from {crew.skus()} order by n")
@@ -74,10 +65,18 @@ pub fn check_skus(crew: Crew, edit tx: Tx, ids: [Uuid]) {
 }
 
 fn ItemRow.with_skus(self, take skus: List<Sku>) -> Item {
-  ItemDetails { name, kind, print_days, pack, min_run, unit_cost, notice_days } = @details
-  Item { id: Id<Items>(@id), name, kind, print_days, pack, min_run, unit_cost, notice_days, skus }
+  Item { id: Id<Items>(@id), details: @details, skus }
 }
 
+data ItemView is Json { id: Id<Items>, details: format.Flat<ItemDetails>, skus: List<Sku> }
+ItemView is row_ids.Searchable { skip details }
+
+fn Item.view(self) -> ItemView {
+  ItemView { id: @id, details: format.Flat(@details), skus: @skus }
+}
+
+// This repeats ItemDetails on purpose. A `format.Flat` field is read after the others, so a body
+// with several faults wouldn't be refused for the first of them.
 data NewItem is Json {
   name: Name,
   kind: Kind,
@@ -89,18 +88,18 @@ data NewItem is Json {
   skus: NewSkus,
 }
 
+fn NewItem.details(self) -> ItemDetails {
+  NewItem { name, kind, print_days, pack, min_run, unit_cost, notice_days, .. } = self
+  ItemDetails { name, kind, print_days, pack, min_run, unit_cost, notice_days }
+}
+
 type NewSkus = List<SkuDetails> where not it.is_empty(), "needs at least one size"
 
-fn add_item(manager: Manager, edit tx: Tx, new: NewItem) -> Created<Item> {
-  id = row.required(tx.execute_one<Uuid>("""
-    insert into {manager.items()} (name, kind, print_days, pack, min_run, unit_cost, notice_days)
-    values ({new.name}, {new.kind}, {new.print_days}, {new.pack}, {new.min_run}, {new.unit_cost},
-      {new.notice_days})
-    returning id
-    """))
-
+fn add_item(manager: Manager, edit tx: Tx, new: NewItem) -> Created<ItemView> {
+  id = uuid.v4(Random.bytes(16))
+  tx.insert(manager.items(), ItemRow { id, details: new.details() })
   insert_skus(manager, edit tx, id, new.skus)
-  Created(find(manager.crew, edit tx, id))
+  Created(find(manager.crew, edit tx, id).view())
 }
 
 data NewSku is Row { item_id: Uuid, details: SkuDetails }
@@ -110,20 +109,27 @@ fn insert_skus(manager: Manager, edit tx: Tx, item_id: Uuid, skus: [SkuDetails])
   _ = tx.insert_all(manager.skus(), skus.map(details => NewSku { item_id, details }))
 }
 
-data ItemList is Json { items: List<Item> }
+data ItemList is Json { items: List<ItemView> }
 
-fn list_items(crew: Crew, edit tx: Tx) -> ItemList { ItemList { items: all(crew, edit tx) } }
-
-fn change_item(manager: Manager, edit tx: Tx, id: Uuid, patch: http.Patch<ItemDetails>) -> Item {
-  item = error.found(tx.find<ItemRow>(manager.items(), id))
-  tx.save(manager.items(), item, ItemRow { id, details: patch.applied_to(item.details) })
-  find(manager.crew, edit tx, id)
+fn list_items(crew: Crew, edit tx: Tx) -> ItemList {
+  ItemList { items: all(crew, edit tx).map(item => item.view()) }
 }
 
-fn add_sku(manager: Manager, edit tx: Tx, id: Uuid, new: SkuDetails) -> Created<Item> {
+fn change_item(
+  manager: Manager,
+  edit tx: Tx,
+  id: Uuid,
+  patch: http.Patch<ItemDetails>,
+) -> ItemView {
+  item = error.found(tx.find<ItemRow>(manager.items(), id))
+  tx.save(manager.items(), item, ItemRow { id, details: patch.applied_to(item.details) })
+  find(manager.crew, edit tx, id).view()
+}
+
+fn add_sku(manager: Manager, edit tx: Tx, id: Uuid, new: SkuDetails) -> Created<ItemView> {
   _ = error.found(tx.find<ItemRow>(manager.items(), id))
   insert_skus(manager, edit tx, id, [new])
-  Created(find(manager.crew, edit tx, id))
+  Created(find(manager.crew, edit tx, id).view())
 }
 
 fn change_sku(manager: Manager, edit tx: Tx, id: Uuid, patch: http.Patch<SkuDetails>) -> Sku {

@@ -2,6 +2,7 @@
 import server/row_ids { Id }
 import ./access { Items, Skus }
 import ./demand { Rate }
+import ./items { ItemDetails }
 import ./sales
 import ./stops { Details, InOrder }
 import ./terms { CutRates, Days, Money, Pack, Price, Units }
@@ -54,13 +55,15 @@ fn Tour.new(shows: Shows, sizes: [Stocked], print_days: Days) -> Tour {
   (route, now) = (route_of(shows), hour(each(18, 19, 20, 23)))
   item = Item {
     id: Id<Items>(uuid.v4([0; 16])),
-    name: "Shirt",
-    kind: :apparel,
-    print_days,
-    pack: none,
-    min_run: none,
-    unit_cost: none,
-    notice_days: none,
+    details: ItemDetails {
+      name: "Shirt",
+      kind: :apparel,
+      print_days,
+      pack: none,
+      min_run: none,
+      unit_cost: none,
+      notice_days: none,
+    },
     skus: List.filled_by(sizes.size, at => Sku {
       id: Id<Skus>(size_id(at)),
       size: "{at}",
@@ -91,7 +94,7 @@ fn Tour.stop(self, id: Uuid) -> Stop {
 
 // The tour once these units of each size have been ordered at that time.
 fn Tour.with_order(self, to: Stop, ordered_at: Moment, units: [Int]) -> Tour {
-  ships_at = ordered_at + 24h * (@item.print_days else 0)
+  ships_at = ordered_at + 24h * (@item.details.print_days else 0)
   Tour { ..self, parcels: @parcels + [parcel_of(to, ships_at, units)] }
 }
 
@@ -146,7 +149,7 @@ fn Tour.settle(self, sold: fn(Int, Int) -> Int) -> Money {
   for show, stop in @route {
     lines = List.filled_by(@sizes.size, at => sales.Line {
       sku_id: size_id(at),
-      kind: @item.kind,
+      kind: @item.details.kind,
       price: @sizes[at].price,
       count_in: Units.of(sold(at, show)),
       added: 0,
@@ -205,10 +208,10 @@ data Drawn {
 
 fn Drawn.tour(self) -> Tour {
   var tour = Tour(copy @shows[..], @sizes, @print_days)
-  tour.item.kind = @kind
-  tour.item.pack = Pack.of(@pack * 2)
-  tour.item.min_run = @min_run
-  tour.item.unit_cost = @unit_cost
+  tour.item.details.kind = @kind
+  tour.item.details.pack = Pack.of(@pack * 2)
+  tour.item.details.min_run = @min_run
+  tour.item.details.unit_cost = @unit_cost
   tour
 }
 
@@ -217,15 +220,16 @@ test "the order is one that the printer takes, and does all that any could, with
 ) {
   tour = drawn.tour()
   order = tour.plan().order else return
-  (to, units, pack) = (tour.stop(order.stop_id), tour.units_of(order), tour.item.pack else 1)
+  (to, units, pack) =
+    (tour.stop(order.stop_id), tour.units_of(order), tour.item.details.pack else 1)
   fewest_missed = tour.with_order(to, tour.now, [100, 100, 100]).turned_away()
-  expect units.all(count => count % pack == 0) and units.sum() >= (tour.item.min_run else 0)
+  expect units.all(count => count % pack == 0) and units.sum() >= (tour.item.details.min_run else 0)
   expect tour.with_order(to, tour.now, units).turned_away() == fewest_missed
   for at in 0..3 {
     if units[at] == 0 { continue }
     var fewer = copy units
     fewer[at] -= pack
-    expect fewer.sum() < (tour.item.min_run else 0)
+    expect fewer.sum() < (tour.item.details.min_run else 0)
       or tour.with_order(to, tour.now, fewer).turned_away() > fewest_missed
   }
 }
@@ -236,7 +240,7 @@ test "the order is what comes of adding one pack at a time, and playing the tour
   tour = drawn.tour()
   plan = tour.plan()
   order = plan.order else return
-  pack = tour.item.pack else 1
+  pack = tour.item.details.pack else 1
   var units: List<Int> = [0, 0, 0]
   for at, sku in plan.skus {
     while units[at] < (sku.need?.reprint else 0) { units[at] += pack }
@@ -244,7 +248,7 @@ test "the order is what comes of adding one pack at a time, and playing the tour
 
   // Each rate above 0 divides 6, so the covers are whole numbers.
   selling = [0, 1, 2].filter(at => (tour.sizes[at].in_ten else 0) > 0)
-  while units.sum() < (tour.item.min_run else 0) {
+  while units.sum() < (tour.item.details.min_run else 0) {
     played = tour.with_order(tour.stop(order.stop_id), tour.now, units).played()
     by_cover = selling.sorted_by(at => played[at].left * 6 / (tour.sizes[at].in_ten else 0))
     units[by_cover[0]] += pack

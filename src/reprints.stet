@@ -116,8 +116,8 @@ fn order(manager: Manager, edit tx: Tx, new: NewReprint) -> Created<Reprint> {
     code: "bad_sku",
   )
 
-  print_days =
-    item.print_days else fail error.conflict("that item has no print_days", code: "not_reprintable")
+  print_days = item.details.print_days
+    else fail error.conflict("that item has no print_days", code: "not_reprintable")
   ordered_at = Clock.now()
   ships_at = ordered_at + shipping.days(print_days)
   check_destination(stops.find(manager.crew, edit tx, new.stop_id), ships_at)

@@ -36,7 +36,7 @@ fn plan_item(item: Item, outlook: Outlook, route: [Stop]) -> ItemPlan {
   skus = prospects.sku_plans()
   ItemPlan {
     item_id: item.id.value,
-    name: item.name,
+    name: item.details.name,
     verdict: verdict_without_order(item, skus),
     skus,
   }
@@ -48,8 +48,9 @@ fn Prospects.plan_with_order(self, found: CatchUp, route: [Stop]) -> ItemPlan {
   proved require @first_show == first_to_sell(@item, @outlook, found.stop)
 
   order = @order(found.stop)
-  cost =
-    @item.unit_cost.map(unit_cost => worth.cost(order.lines.map(line => line.units), unit_cost))
+  cost = @item.details.unit_cost.map(
+    unit_cost => worth.cost(order.lines.map(line => line.units), unit_cost)
+  )
   saves = @saves()
   needed_at = @first_saved()
   proof shipping.sells_from_first(
@@ -62,8 +63,8 @@ fn Prospects.plan_with_order(self, found: CatchUp, route: [Stop]) -> ItemPlan {
   time_left = last_call.order_before - @outlook.now
   ItemPlan {
     item_id: @item.id.value,
-    name: @item.name,
-    verdict: verdict_with_order(cost, saves, @item.notice_days, time_left),
+    name: @item.details.name,
+    verdict: verdict_with_order(cost, saves, @item.details.notice_days, time_left),
     skus: @sku_plans(),
     ship_to: found.ship_to,
     order,
@@ -89,12 +90,12 @@ fn verdict_with_order(
 fn verdict_without_order(item: Item, skus: [SkuPlan]) -> Verdict {
   spec is_short = any sku in skus { sku.need is some(need) and need.short > 0 }
   claim result is not :reprint | :wait | :not_worth_it
-  claim (result is :out_of_reach) == (is_short and item.print_days is not none)
-  claim (result is :not_reprintable) == (is_short and item.print_days is none)
+  claim (result is :out_of_reach) == (is_short and item.details.print_days is not none)
+  claim (result is :not_reprintable) == (is_short and item.details.print_days is none)
   claim (result is :enough) == (not is_short and every sku in skus { sku.need is not none })
 
   if skus.any(sku => sku.need is some(need) and need.short > 0) {
-    return if item.print_days is none { :not_reprintable } else { :out_of_reach }
+    return if item.details.print_days is none { :not_reprintable } else { :out_of_reach }
   }
 
   if skus.any(sku => sku.need is none) { :unknown } else { :enough }
@@ -115,7 +116,7 @@ fn catch_up(item: Item, outlook: Outlook, route: [Stop]) -> CatchUp? {
   }
 
   now = outlook.now
-  ships_at = now + shipping.days(try item.print_days)
+  ships_at = now + shipping.days(try item.details.print_days)
   stop = try shipping.catch_up(route, ships_at)
   Stop { id, details } = stop
 
@@ -188,7 +189,7 @@ fn Prospects.order(self, to: Stop) -> Order {
 
   wants = @sizes.map(size => size.want())
   prove are_wants_of(wants, @item, @outlook, @first_show)
-  run = printing.run(wants, @item.pack else 1, @item.min_run else 0)
+  run = printing.run(wants, @item.details.pack else 1, @item.details.min_run else 0)
   Order { item_id: @item.id.value, stop_id: to.id, lines: planned_lines(@item.skus, run) }
 }
 
@@ -231,10 +232,10 @@ fn Prospects.saves(self) -> Worth {
 
   var cents: i128 = 0
   for at, show in @outlook.ahead {
-    invariant cents == kept_from(@sizes, @item.kind, @outlook.ahead, at)
+    invariant cents == kept_from(@sizes, @item.details.kind, @outlook.ahead, at)
 
     sales = Worth { cents: @sizes.sum(size => i128(size.saved_at(at)) * size.sku.price.units) }
-    cents += worth.kept(sales, show.details.cut_percent, @item.kind).cents
+    cents += worth.kept(sales, show.details.cut_percent, @item.details.kind).cents
   }
 
   Worth { cents }
@@ -254,7 +255,7 @@ fn Prospects.first_saved(self) -> Size {
 }
 
 fn last_call_for(show: Size, item: Item, outlook: Outlook, route: [Stop]) -> LastCall {
-  proved require show < outlook.ahead.size and item.print_days is not none
+  proved require show < outlook.ahead.size and item.details.print_days is not none
   proved require any stop in route {
     shipping.is_in_time(
       outlook.ahead[show].details.doors_at,
@@ -266,7 +267,7 @@ fn last_call_for(show: Size, item: Item, outlook: Outlook, route: [Stop]) -> Las
   claim is_last_call_for(result, outlook.ahead[show], item, outlook, route)
 
   (needed_at, doors_at) = (outlook.ahead[show].id, outlook.ahead[show].details.doors_at)
-  at_printer = shipping.days(item.print_days else never)
+  at_printer = shipping.days(item.details.print_days else never)
   Stop { id, details } = shipping.last_chance(route, doors_at, outlook.now + at_printer) else never
   order_before = shipping.ship_by(details, doors_at) - at_printer
   LastCall { needed_at, order_before, stop_id: id, venue: details.venue }

@@ -63,7 +63,7 @@ pub proof fn order_can_wait_for_last_call(
 ) {
   spec plan = plan_item(item, before, route)
 
-  require delayed.ships_at == ordered_at + 24h * (item.print_days else 0)
+  require delayed.ships_at == ordered_at + 24h * (item.details.print_days else 0)
 
   require plan.order is some(order) and is_parcel_for(prompt, order, item, before, route)
   require plan.last_call is some(call)
@@ -133,7 +133,7 @@ pub proof fn order_after_last_call_saves_less(
 ) {
   spec plan = plan_item(item, before, route)
 
-  require delayed.ships_at == ordered_at + 24h * (item.print_days else 0)
+  require delayed.ships_at == ordered_at + 24h * (item.details.print_days else 0)
 
   require plan.order is some(order) and is_parcel_for(prompt, order, item, before, route)
   require plan.last_call is some(call) and ordered_at > call.order_before

@@ -4,11 +4,12 @@ part of plans
 
 // When a reprint that's ordered now would leave the printer.
 spec fn shipping_time(item: Item, outlook: Outlook) -> Moment {
-  outlook.now + 24h * (item.print_days else 0)
+  outlook.now + 24h * (item.details.print_days else 0)
 }
 
 spec fn can_be_sent(item: Item, outlook: Outlook, stop: Stop) -> Bool {
-  item.print_days is not none and shipping.reaches(stop.details, shipping_time(item, outlook))
+  item.details.print_days is not none
+    and shipping.reaches(stop.details, shipping_time(item, outlook))
 }
 
 spec fn first_to_sell(item: Item, outlook: Outlook, stop: Stop) -> Int {
@@ -60,7 +61,7 @@ spec fn total_of(lines: [PlannedLine]) -> Int { lines.sum(line => line.units) }
 // It's in whole packs, meets the minimum, and has a unit for each sale of this item that would be
 // missed from that show on. Take away any one pack, and one of those fails.
 spec fn is_order_for(order: Order, item: Item, outlook: Outlook, first_show: Int) -> Bool {
-  (pack, min_run) = (item.pack else 1, item.min_run else 0)
+  (pack, min_run) = (item.details.pack else 1, item.details.min_run else 0)
   order.item_id == item.id.value
     and total_of(order.lines) >= min_run
     and (every sku in item.skus {
@@ -99,8 +100,8 @@ spec fn is_run_for(lines: [PlannedLine], item: Item, outlook: Outlook, first_sho
   any wants: List<Want> {
     are_wants_of(wants, item, outlook, first_show) and any run: List<Int> {
       are_lines_of(lines, item.skus, run)
-        and printing.is_least_run(run, wants, item.pack else 1, item.min_run else 0)
-        and printing.has_fair_spares(run, wants, item.pack else 1)
+        and printing.is_least_run(run, wants, item.details.pack else 1, item.details.min_run else 0)
+        and printing.has_fair_spares(run, wants, item.details.pack else 1)
     }
   }
 }
@@ -116,7 +117,7 @@ spec fn kept_over(item: Item, outlook: Outlook, first_show: Int, shows: Int) -> 
   kept_over(item, outlook, first_show, shows - 1) + worth.after_cut(
     sales_saved(item, outlook, first_show, shows - 1),
     last.details.cut_percent,
-    item.kind,
+    item.details.kind,
   )
 }
 
@@ -141,7 +142,7 @@ spec fn is_last_call_for(
     shipping.is_last_chance(stop, route, show.details.doors_at, shipping_time(item, outlook))
       and call.stop_id == stop.id
       and call.venue == stop.details.venue
-      and call.order_before + 24h * (item.print_days else 0)
+      and call.order_before + 24h * (item.details.print_days else 0)
         == shipping.ship_by(stop.details, show.details.doors_at)
   }
 }
@@ -157,10 +158,11 @@ spec fn is_advice_in(
   saves = plan.saves else return false
   call = plan.last_call else return false
   costs_more = plan.cost is some(cost) and cost.cents > saves.cents
-  can_wait = item.notice_days is some(notice) and call.order_before - outlook.now > 24h * notice
+  can_wait =
+    item.details.notice_days is some(notice) and call.order_before - outlook.now > 24h * notice
 
-  (plan.cost is none) == (item.unit_cost is none)
-    and (if plan.cost is some(cost) and item.unit_cost is some(unit_cost) {
+  (plan.cost is none) == (item.details.unit_cost is none)
+    and (if plan.cost is some(cost) and item.details.unit_cost is some(unit_cost) {
       cost.cents == total_of(order.lines) * unit_cost.units
     })
     and saves.cents == kept_over(item, outlook, first_show, outlook.ahead.size)
@@ -181,8 +183,8 @@ spec fn is_verdict_on(verdict: Verdict, item: Item, outlook: Outlook, can_help: 
   is_known = every sku in item.skus { outlook.has_rate(sku.id.value) }
   match verdict {
     :reprint | :wait | :not_worth_it => can_help
-    :out_of_reach => is_short and not can_help and item.print_days is not none
-    :not_reprintable => is_short and not can_help and item.print_days is none
+    :out_of_reach => is_short and not can_help and item.details.print_days is not none
+    :not_reprintable => is_short and not can_help and item.details.print_days is none
     :unknown => not is_short and not can_help and not is_known
     :enough => not is_short and not can_help and is_known
   }

@@ -34,7 +34,7 @@ proof fn prospects_are_kept(
   shows: Int,
 ) {
   require are_prospects(prospects, item, outlook, first_show) and 0 <= shows <= outlook.ahead.size
-  claim kept_from(prospects, item.kind, outlook.ahead, shows)
+  claim kept_from(prospects, item.details.kind, outlook.ahead, shows)
     == kept_over(item, outlook, first_show, shows)
 
   if shows > 0 {

@@ -76,3 +76,11 @@ test "a term that's bad, or is a seller's, is refused and changes nothing" {
     expect band.manager.get(list).body == before
   })
 }
+
+test "a new item with several faults is refused for the first of them" {
+  with_server(() => {
+    band = new_band()
+    body = `{"name":"Cap","kind":"hat","skus":null,"unheard_of":1}`
+    expect band.manager.post("{band.path}/items", body).text_at("field") == "kind"
+  })
+}
