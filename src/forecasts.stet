@@ -334,9 +334,7 @@ fn learn_rates(crew: Crew, edit tx: Tx, skus: [Uuid]) -> Map<Uuid, Rate> {
   rates
 }
 
-fn Outlook.in_van(self, sku: Sku) -> Size {
-  @stock.get(sku.id.value) else panic("the van's list has every SKU")
-}
+fn Outlook.in_van(self, sku: Sku) -> Size { van.units_of(@stock, sku.id.value) }
 
 // How much of the van's stock the shows up to this one can sell.
 fn Outlook.on_hand(self, sku: Sku, show: Size) -> Size {

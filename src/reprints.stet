@@ -181,7 +181,7 @@ fn check_van_has_boxes(crew: Crew, edit tx: Tx, id: Uuid) {
   stock = van.stock(crew, edit tx)
   for packed in lines_of(crew, edit tx, id) {
     OrderLine { sku_id, units } = packed.line
-    in_van = stock.get(sku_id) else panic("the van's list has every SKU")
+    in_van = van.units_of(stock, sku_id)
     if in_van < units {
       refusal = error.conflict(
         "has {in_van} in the van, and that reprint brought {units}. Correct the van's stock first",

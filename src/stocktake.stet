@@ -47,8 +47,7 @@ fn count_van(crew: Crew, edit tx: Tx, count: NewVanCount) -> Findings {
 // missing now, that would leave the list twice.
 fn expected_stock(crew: Crew, edit tx: Tx, skus: [Uuid], now: Moment) -> Map<Uuid, Int> {
   stock = van.stock(crew, edit tx)
-  var should_hold =
-    Map.of(skus, id => (id, Int(stock.get(id) else panic("the van's list has every SKU"))))
+  var should_hold = Map.of(skus, id => (id, Int(van.units_of(stock, id))))
   for stop in stops.unsettled(crew, edit tx) {
     (sheet, doors_at) = (sheets.lines(crew, edit tx, stop.id), stop.details.doors_at)
     allow_for_night(edit should_hold, sheet, has_begun: doors_at < now) catch bad {

@@ -36,6 +36,11 @@ pub fn stock(crew: Crew, edit tx: Tx) -> Map<Uuid, Size> {
   Map.of(stock_list(crew, edit tx), line => (line.sku_id, line.units))
 }
 
+// One SKU's units, from what `stock` gave for that SKU's tour.
+pub fn units_of(listed: Map<Uuid, Size>, sku_id: Uuid) -> Size {
+  listed.get(sku_id) else panic("the van's list has every SKU")
+}
+
 data Van is Json { items: List<Stock> }
 
 fn show_van(crew: Crew, edit tx: Tx) -> Van { Van { items: stock_list(crew, edit tx) } }
