@@ -1,5 +1,7 @@
 #!/usr/bin/env python3
-"""test/largest.py, with all nights but one settled and every reprint ordered. It takes minutes.
+"""test/largest.py, with all nights but one settled and every reprint ordered. On four cores it takes
+about 20 minutes, mostly in its 1,000 receipts and 498 reopenings, which take up to 1.5 s each. The
+slowest requests are a forecast, a plan and a count of the van, at about 3 s.
 Like the scripts in test/, it needs PROGRAM, PORT and an empty database in DATABASE_URL."""
 import sys
 from pathlib import Path

@@ -33,7 +33,9 @@ fn add_routes(edit router: http.Router<Text>) {
   settlements.add_routes(edit router)
   reprints.add_routes(edit router)
 
-  // These take about a second for a tour that's at all of its quotas.
+  // For the tour in slow/full_tour.py, which is at all of its quotas, each of these takes up to
+  // about 3 s. Most of that is in Postgres, but a forecast or a plan uses about 0.5 s of CPU here,
+  // which is over the default limit.
   router.with(http.Options { cpu: 5s }, group => {
     stocktake.add_routes(edit group)
     forecasts.add_routes(edit group)
